@@ -1,0 +1,108 @@
+// A picture of the test tree in memory. Paths are resolved against this picture and never by the
+// kernel, so no link can lead to the host's files.
+import system
+
+// An entry's position in its tree.
+pub type Id = Size
+
+pub const root: Id = 0
+
+// Linux gives up on a path after this many links.
+const max_links = 40
+
+// `special` is a pipe, a socket or a device, and `unknown` an entry that couldn't be examined.
+pub type Shape = folder | file | link(target: Text) | special | unknown
+
+// Why an entry wasn't fully read. A folder with a gap may hold more than the tree shows.
+pub type Gap = failed(system.FsError) | mount_point
+
+pub data Entry {
+  name: Text,
+  parent: Id,
+  shape: Shape,
+  size: Int = 0,
+  modified: Moment = Moment.epoch(),
+  gap: Gap? = none,
+}
+
+pub type Tree { pub readonly entries: List<Entry>, children: Map<(Id, Text), Id> }
+  claim @entries.size > 0 and @entries[root].parent == root
+  // A folder comes before everything in it.
+  claim every id in 1..@entries.size { @entries[id].parent < id }
+  claim every _, id in @children { id < @entries.size }
+
+pub fn Tree.new() -> Tree {
+  Tree { entries: [Entry { name: "", parent: root, shape: :folder }], children: Map() }
+}
+
+pub fn Tree.add(edit self, take entry: Entry) -> Id {
+  require entry.parent < @entries.size
+
+  id = @entries.size
+  @children[(entry.parent, entry.name)] = id
+  @entries.push(entry)
+  id
+}
+
+pub fn Tree.set_gap(edit self, id: Id, gap: Gap?) { @entries[id].gap = gap }
+
+pub fn Tree.child(self, folder: Id, name: Str) -> Id? { @children.get((folder, name)) }
+
+// Returns the one spelling of the entry's path that passes through no link.
+pub fn Tree.path_of(self, id: Id) -> Text {
+  var names = List<Str>(), at = id
+  while at != root {
+    names.push(@entries[at].name)
+    at = @entries[at].parent
+  }
+
+  names.reverse()
+  "/{names.join("/")}"
+}
+
+// Where a path ends, or why it goes no further.
+pub type End =
+  | found(Id)
+  | absent(folder: Id, name: Text)
+  | not_folder(Id)
+  | too_many_links(first: Id)
+  | unread(Id)
+
+// `passed` has the folders and links that the path depends on.
+pub data Route { end: End, passed: List<Id> }
+
+// Resolves a path as Linux would if the tree were the root. A link in the last name is followed
+// only with `follow`, or if the path ends in a slash.
+pub fn Tree.resolve(self, path: Str, follow: Bool = false) -> Route {
+  var pending = path.split('/').list().reversed()
+  var at = root, passed = List<Id>(), links = List<Id>()
+  while pending.pop() is some(name) {
+    here = @entries[at]
+    if here.shape is :unknown { return Route { end: :unread(at), passed } }
+    if here.shape is not :folder { return Route { end: :not_folder(at), passed } }
+    if name == "" or name == "." { continue }
+
+    passed.push(at)
+    if name == ".." {
+      at = here.parent
+      continue
+    }
+
+    next = @child(at, name) else return Route {
+      end: if here.gap is none { :absent(at, name) } else { :unread(at) },
+      passed,
+    }
+
+    if @entries[next].shape is :link(target) and (follow or not pending.is_empty()) {
+      passed.push(next)
+      links.push(next)
+      if links.size > max_links { return Route { end: :too_many_links(links[0]), passed } }
+      if target.starts_with("/") { at = root }
+      pending.extend(target.split('/').list().reversed())
+    } else {
+      at = next
+    }
+  }
+
+  Route { end: :found(at), passed }
+}
