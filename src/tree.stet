@@ -14,7 +14,7 @@ const max_links = 40
 pub type Shape = folder | file | link(target: Text) | special | unknown
 
 // Why an entry wasn't fully read. A folder with a gap may hold more than the tree shows.
-pub type Gap = failed(system.FsError) | mount_point
+pub type Gap = failed(system.FsError) | unfinished | mount_point
 
 pub data Entry {
   name: Text,

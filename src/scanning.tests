@@ -1,0 +1,54 @@
+import system { FakeDisk }
+
+with Fs, Disk, FileInfo, FileControl = FakeDisk.new()
+
+fn add_files(paths: [Str]) {
+  for path in paths { Fs.files["t/{path}"] = copy "text".bytes }
+}
+
+fn scanned(crosses_mounts: Bool = false) -> Tree {
+  scan(io.Folder.open_to_read("t"), crosses_mounts)
+}
+
+fn outline(tree: Tree) -> List<Text> {
+  List.filled_by(tree.entries.size, id => {
+    entry = tree.entries[id]
+    "{tree.path_of(id)} {entry.shape}{if entry.gap is some(gap) { " {gap}" } else { "" }}"
+  })
+}
+
+test "each entry is recorded, and no link is followed" {
+  add_files(["a/b", "c"])
+  file_details.make_symlink("/tmp", "t/out")
+  file_details.make_pipe("t/pipe", 0o600)
+  expect outline(scanned())
+    == ["/ folder", "/a folder", "/a/b file", "/c file", `/out link("/tmp")`, "/pipe special"]
+}
+
+test "a folder that can't be listed or searched leaves a gap" {
+  add_files(["closed/a", "no-search/b", "z"])
+  file_details.chmod("t/closed", 0)
+  file_details.chmod("t/no-search", 0o444)
+  expect outline(scanned()) == [
+    "/ folder",
+    "/closed folder failed(access is denied)",
+    "/no-search folder",
+    "/no-search/b unknown failed(access is denied)",
+    "/z file",
+  ]
+}
+
+test "another file system is only entered on request" {
+  add_files(["proc/1"])
+  Fs.mount("t/proc")
+  expect outline(scanned()) == ["/ folder", "/proc folder mount_point"]
+  expect outline(scanned(crosses_mounts: true)) == ["/ folder", "/proc folder", "/proc/1 file"]
+}
+
+test "whichever call fails, no file goes absent" {
+  paths = ["a/b/c", "a/d", "e/f", "g"]
+  add_files(paths)
+  Fs.failing_calls = [each(0..40)]
+  tree = scanned() catch _ { return }
+  for path in paths { expect tree.resolve(path).end is :found(_) | :unread(_) }
+}
