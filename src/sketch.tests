@@ -1,4 +1,5 @@
-// Builds trees in memory for the tests.
+// Builds trees and packages in memory for the tests.
+import ./packages { Listing, Package }
 import ./tree { Entry, Id, Shape, Tree, root }
 
 // Each line is a file "/a/b", a folder "/a/", a folder that couldn't be read "/a/?", or a link
@@ -24,4 +25,12 @@ pub fn tree_of(lines: [Str]) -> Tree {
 
 fn find_or_add(edit tree: Tree, parent: Id, name: Str, shape: Shape) -> Id {
   tree.child(parent, name) else tree.add(Entry { name, parent, shape })
+}
+
+pub fn installed(name: Str, paths: [Str]) -> Package {
+  Package { name, is_installed: true, listings: paths.map(path => Listing { path }) }
+}
+
+pub fn former(name: Str, paths: [Str]) -> Package {
+  Package { ..installed(name, paths), is_installed: false }
 }

@@ -74,9 +74,13 @@ pub data Route { end: End, passed: List<Id> }
 // Resolves a path as Linux would if the tree were the root. A link in the last name is followed
 // only with `follow`, or if the path ends in a slash.
 pub fn Tree.resolve(self, path: Str, follow: Bool = false) -> Route {
+  claim terminates
+
   var pending = path.split('/').list().reversed()
   var at = root, passed = List<Id>(), links = List<Id>()
   while pending.pop() is some(name) {
+    decreases (max_links - links.size, pending.size)
+
     here = @entries[at]
     if here.shape is :unknown { return Route { end: :unread(at), passed } }
     if here.shape is not :folder { return Route { end: :not_folder(at), passed } }
