@@ -1,0 +1,73 @@
+// What a survey finds, and how it's printed.
+import system
+
+// The outcomes are in order: a survey has the last one that any of its findings has.
+pub table Outcome | exit_code: u8 {
+  clean           | 0
+  untidy          | 1
+  incomplete      | 3
+}
+
+pub table Kind | outcome: Outcome {
+  leftover     | :untidy
+  unowned      | :untidy
+  uncertain    | :incomplete
+  unread       | :incomplete
+  skipped      | :clean
+}
+
+// `path` passes through no link.
+pub data Finding { kind: Kind, path: Text, is_folder: Bool = false, detail: Text = "" }
+
+pub fn outcome_of(findings: [Finding]) -> Outcome {
+  findings.map(finding => finding.kind.outcome).max_by(outcome => Int(outcome)) else :clean
+}
+
+pub fn as_text(findings: [Finding]) -> Text {
+  var text = ""
+  for finding in findings {
+    slash = if finding.is_folder and finding.path != "/" { "/" } else { "" }
+    text.add("{finding.kind.name.pad_end(9)} {printable(finding.path)}{slash}")
+    if not finding.detail.is_empty() { text.add("  ({printable(finding.detail)})") }
+    text.add("\n")
+  }
+
+  text
+}
+
+pub fn summary(findings: [Finding], entry_count: Size) -> Text {
+  var parts = List<Text>()
+  for kind in Kind.all {
+    count = findings.count(finding => finding.kind == kind)
+    if count > 0 { parts.push("{count.with_commas()} {kind.name}") }
+  }
+
+  found = if parts.is_empty() { "nothing to report" } else { parts.join(", ") }
+  "surveyed {entry_count.with_noun("entry", "entries")}: {found}"
+}
+
+// Writes a backslash as \\, and each byte that isn't safe to show as \xNN. So a name can't forge a
+// line of the report, and no two names look the same.
+pub fn printable(text: Str) -> Text {
+  if text.bytes.all(byte => byte is ' '..='~' and byte != '\\') { return text }
+
+  var shown = ""
+  for char in text.chars {
+    bytes = system.raw_name_bytes("{char}")
+    if char == '\\' {
+      shown.add(`\\`)
+    } else if char is '\t' | '\n' or char.is_unsafe_to_print() or bytes.utf8() is none {
+      for byte in bytes { shown.add("\\x{byte.hex(2)}") }
+    } else {
+      shown.push_char(char)
+    }
+  }
+
+  shown
+}
+
+test "odd names are escaped, and ordinary ones aren't" {
+  expect printable("/é b") == "/é b"
+  expect printable("a\nb\t\r\\x0a") == `a\x0ab\x09\x0d\\x0a`
+  expect printable(system.decode_file_name([0x1b, 0xff])) == `\x1b\xff`
+}
