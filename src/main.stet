@@ -14,6 +14,7 @@ data Options {
   tree: cli.File,
   installed: List<cli.File>,  // an installed package's list, or a folder of NAME.list files
   former: List<cli.File>,     // the same, for packages that have been removed
+  expand: Bool,               // report each entry of a branch separately
   cross_mounts: Bool,         // read other file systems that are mounted in the tree
 }
 
@@ -37,7 +38,7 @@ fn read_packages(options: Options) -> List<Package> {
 fn run(options: Options) -> Outcome {
   top = io.Folder.open_to_read(options.tree.path())
   tree = scanning.scan(top, options.cross_mounts)
-  found = survey.survey(tree, read_packages(options))
+  found = survey.survey(tree, read_packages(options), survey.Settings { expands: options.expand })
   io.with_stdout(add => add(findings.as_text(found)))
   io.print_error(findings.summary(found, tree.entries.size))
   findings.outcome_of(found)

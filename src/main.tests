@@ -64,3 +64,14 @@ test "a survey doesn't start without its tree and its lists" with scenarios {
     expect_trouble("t", "name the installed packages' lists with --installed")
   })
 }
+
+test "a branch is one finding, unless it's expanded" with scenarios {
+  with_files([("t/var/a/b", "12"), ("t/var/a/c", "345"), ("base.list", "/var")], () => {
+    expect_report("t --installed base.list", 1, ["unowned   /var/a/  (holds 2 entries, 5 bytes)"])
+    expect_report("t --installed base.list --expand", 1, [
+      "unowned   /var/a/  (only the folder itself)",
+      "unowned   /var/a/b",
+      "unowned   /var/a/c",
+    ])
+  })
+}

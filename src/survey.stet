@@ -1,25 +1,47 @@
 // Compares a tree with its package lists.
+import ./branches { Branch }
 import ./findings { Finding, Kind }
 import ./ownership { Standing }
 import ./packages { Package }
 import ./tree { Id, Tree }
 
-// Returns the findings in the report's order: by kind, and then by path.
-pub fn survey(tree: Tree, packages: [Package]) -> List<Finding> {
-  var found = gaps(tree)
-  for id, standing in ownership.standings_of(tree, packages) {
-    kind: Kind = match standing {
-      :owned => continue
-      :unowned => :unowned
-      :leftover => :leftover
-      :uncertain => :uncertain
-    }
+// With `expands`, each entry has a finding of its own.
+pub data Settings { expands: Bool = false }
 
-    found.push(finding_at(tree, id, kind, ""))
+// Returns the findings in the report's order: by kind, and then by path.
+pub fn survey(tree: Tree, packages: [Package], settings: Settings) -> List<Finding> {
+  standings = ownership.standings_of(tree, packages)
+  var found = gaps(tree)
+  for top, branch in branches.group(tree, standings, settings.expands) {
+    found.push(stray(tree, top, branch, standings[top]))
   }
 
   found.sort_by(finding => (Int(finding.kind), finding.path[..]))
   found
+}
+
+fn stray(tree: Tree, top: Id, branch: Branch, standing: Standing) -> Finding {
+  kind: Kind = match standing {
+    :unowned => :unowned
+    :leftover => :leftover
+    :uncertain => :uncertain
+    :owned => panic("an owned entry is in no branch")
+  }
+
+  detail = if kind is :uncertain {
+    "it may be listed by way of a folder that wasn't read"
+  } else if tree.entries[top].shape is not :folder {
+    ""
+  } else if not branch.is_whole {
+    "only the folder itself"
+  } else if branch.members.size == 1 {
+    "empty"
+  } else {
+    bytes = branch.members.sum(id => i128(tree.entries[id].size))
+    "holds {(branch.members.size - 1).with_noun("entry", "entries")}, {bytes} bytes"
+  }
+
+  finding_at(tree, top, kind, detail)
 }
 
 fn gaps(tree: Tree) -> List<Finding> {

@@ -48,6 +48,13 @@ pub fn Tree.set_gap(edit self, id: Id, gap: Gap?) { @entries[id].gap = gap }
 
 pub fn Tree.child(self, folder: Id, name: Str) -> Id? { @children.get((folder, name)) }
 
+// Whether the entry is `top`, or is somewhere below it.
+pub spec fn Tree.is_within(self, id: Int, top: Int) -> Bool {
+  decreases max(id, 0)
+
+  id == top or (0 < id < @entries.size and @is_within(@entries[id].parent, top))
+}
+
 // Returns the one spelling of the entry's path that passes through no link.
 pub fn Tree.path_of(self, id: Id) -> Text {
   var names = List<Str>(), at = id

@@ -1,0 +1,95 @@
+// Groups the entries that no installed package owns into branches.
+import ./ownership { Standing }
+import ./tree { Entry, Id, Tree }
+
+// The entries that one finding speaks for. A whole branch is its top and everything below that.
+// Any other is the top alone.
+pub data Branch { is_whole: Bool, members: List<Id> = [] }
+
+// Returns the branches by their tops. With `expands`, none is whole.
+pub fn group(tree: Tree, standings: [Standing], expands: Bool) -> Map<Id, Branch> {
+  require standings.size == tree.entries.size
+
+  // Everything in a whole branch was read, and no installed package owns it, or even may.
+  claim every top, branch in result {
+    every id in 0..standings.size {
+      if branch.is_whole and tree.is_within(id, top) {
+        tree.entries[id].gap is none and standings[id] is :unowned | :leftover
+      }
+    }
+  }
+
+  // No entry is overlooked.
+  claim every id in 0..standings.size {
+    standings[id] == :owned or any _, branch in result { branch.members.has(id) }
+  }
+
+  is_clear = if expands { List.filled(standings.size, false) } else { find_clear(tree, standings) }
+  var tops = List<Id>(), branches = Map<Id, Branch>()
+  for id, entry in tree.entries {
+    invariant tops.size == id and every top in tops { top < id }
+    invariant every top, branch in branches { top < id and branch.is_whole == is_clear[top] }
+    invariant every done in 0..id {
+      standings[done] == :owned
+        or (branches.get(tops[done]) is some(branch) and branch.members.has(done))
+    }
+
+    top = if entry.parent < id and is_clear[entry.parent] { tops[entry.parent] } else { id }
+    tops.push(top)
+    if standings[id] != :owned {
+      branches.get_or_insert(top, Branch { is_whole: is_clear[top] }).members.push(id)
+    }
+  }
+
+  branches
+}
+
+// An entry is clear if it could be in a whole branch, and so could everything below it.
+fn find_clear(tree: Tree, standings: [Standing]) -> List<Bool> {
+  require standings.size == tree.entries.size
+  claim result.size == standings.size
+  claim every top in 0..result.size {
+    every id in 0..result.size {
+      if result[top] and tree.is_within(id, top) { may_collapse(tree.entries[id], standings[id]) }
+    }
+  }
+
+  var is_clear = List.filled_by(standings.size, id => may_collapse(tree.entries[id], standings[id]))
+  for id in reverse 0..is_clear.size {
+    invariant is_clear.size == standings.size
+    invariant every at in 0..is_clear.size {
+      if is_clear[at] { may_collapse(tree.entries[at], standings[at]) }
+    }
+
+    invariant every at in id..is_clear.size {
+      is_clear[at] or not is_clear[tree.entries[at].parent]
+    }
+
+    if not is_clear[id] { is_clear[tree.entries[id].parent] = false }
+  }
+
+  prove every top in 0..is_clear.size {
+    every id in 0..is_clear.size {
+      if is_clear[top] and tree.is_within(id, top) { is_clear[id] }
+    }
+  } by {
+    clear_all_the_way_down(tree, is_clear, top, id)
+  }
+
+  is_clear
+}
+
+fn may_collapse(entry: Entry, standing: Standing) -> Bool {
+  entry.gap is none and standing is :unowned | :leftover
+}
+
+proof fn clear_all_the_way_down(tree: Tree, is_clear: [Bool], top: Int, id: Int) {
+  require is_clear.size == tree.entries.size, 0 <= top < is_clear.size, 0 <= id < is_clear.size
+  require every at in 0..is_clear.size { is_clear[at] or not is_clear[tree.entries[at].parent] }
+  claim if is_clear[top] and tree.is_within(id, top) { is_clear[id] }
+  decreases id
+
+  if id > 0 {
+    clear_all_the_way_down(tree, is_clear, top, tree.entries[id].parent)
+  }
+}
