@@ -9,15 +9,30 @@ pub table Outcome | exit_code: u8 {
 }
 
 pub table Kind | outcome: Outcome {
+  missing      | :untidy
+  altered      | :untidy
   leftover     | :untidy
   unowned      | :untidy
   uncertain    | :incomplete
+  unchecked    | :incomplete
   unread       | :incomplete
   skipped      | :clean
 }
 
-// `path` passes through no link.
-pub data Finding { kind: Kind, path: Text, is_folder: Bool = false, detail: Text = "" }
+pub data Finding {
+  kind: Kind,
+  path: Text,  // It passes through no link.
+  is_folder: Bool = false,
+  detail: Text = "",
+  packages: List<Text> = [],  // the installed packages that a fault affects
+}
+
+// Joins the first few names, and counts the rest.
+pub fn some_of(names: [Text]) -> Text {
+  shown = names.first_items(3)
+  rest = names.size - shown.size
+  if rest == 0 { shown.join(", ") } else { "{shown.join(", ")} and {rest} more" }
+}
 
 pub fn outcome_of(findings: [Finding]) -> Outcome {
   findings.map(finding => finding.kind.outcome).max_by(outcome => Int(outcome)) else :clean

@@ -1,5 +1,6 @@
 // Compares a tree with its package lists.
 import ./branches { Branch }
+import ./faults
 import ./findings { Finding, Kind }
 import ./ownership { Standing }
 import ./packages { Package }
@@ -11,7 +12,7 @@ pub data Settings { expands: Bool = false }
 // Returns the findings in the report's order: by kind, and then by path.
 pub fn survey(tree: Tree, packages: [Package], settings: Settings) -> List<Finding> {
   standings = ownership.standings_of(tree, packages)
-  var found = gaps(tree)
+  var found = faults.find(tree, packages) + gaps(tree)
   for top, branch in branches.group(tree, standings, settings.expands) {
     found.push(stray(tree, top, branch, standings[top]))
   }

@@ -67,6 +67,10 @@ pub fn Tree.path_of(self, id: Id) -> Text {
   "/{names.join("/")}"
 }
 
+pub fn Tree.path_in(self, folder: Id, name: Str) -> Text {
+  if folder == root { "/{name}" } else { "{@path_of(folder)}/{name}" }
+}
+
 // Where a path ends, or why it goes no further.
 pub type End =
   | found(Id)
@@ -82,6 +86,11 @@ pub data Route { end: End, passed: List<Id> }
 // only with `follow`, or if the path ends in a slash.
 pub fn Tree.resolve(self, path: Str, follow: Bool = false) -> Route {
   claim terminates
+
+  // A name is only called absent from a folder that was fully read.
+  claim if result.end is :absent(folder, name) {
+    folder < @entries.size and @entries[folder].gap is none and @child(folder, name) is none
+  }
 
   var pending = path.split('/').list().reversed()
   var at = root, passed = List<Id>(), links = List<Id>()

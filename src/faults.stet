@@ -1,0 +1,54 @@
+// Finds where the tree falls short of what the installed packages list.
+import ./findings { Finding, Kind }
+import ./packages { Listing, Package }
+import ./tree { Id, Tree }
+
+table Problem    | kind: Kind | text: Str {
+  absent         | :missing   | ""
+  not_folder     | :altered   | "it should be a folder"
+  too_many_links | :altered   | "its links loop"
+  hidden         | :unchecked | ""
+}
+
+// The path is the first place where the listed one goes wrong, so that all the files of a missing
+// folder share one fault.
+data Fault { problem: Problem, path: Text }
+
+data Witnesses { packages: Set<Text> = Set(), spellings: Set<Text> = Set() }
+
+pub fn find(tree: Tree, packages: [Package]) -> List<Finding> {
+  var faults = Map<Fault, Witnesses>()
+  for package in packages {
+    if not package.is_installed { continue }
+    for listing in package.listings {
+      edit witnesses = faults.get_or_insert(fault_of(tree, listing) else continue, Witnesses {})
+      witnesses.packages.add(package.name)
+      witnesses.spellings.add(listing.path)
+    }
+  }
+
+  faults.map((fault, witnesses) => describe(fault, witnesses))
+}
+
+fn fault_of(tree: Tree, listing: Listing) -> Fault? {
+  match tree.resolve(listing.path).end {
+    :found(_) => none
+    :absent(folder, name) => Fault { problem: :absent, path: tree.path_in(folder, name) }
+    :not_folder(id) => Fault { problem: :not_folder, path: tree.path_of(id) }
+    :too_many_links(id) => Fault { problem: :too_many_links, path: tree.path_of(id) }
+    :unread(id) => Fault { problem: :hidden, path: tree.path_of(id) }
+  }
+}
+
+fn describe(fault: Fault, witnesses: Witnesses) -> Finding {
+  names = witnesses.packages.keys().sorted()
+  by = findings.some_of(names)
+  listed = match witnesses.spellings.keys() {
+    [only] if only == fault.path => "listed by {by}"
+    [only] => "{by} {if names.size == 1 { "lists" } else { "list" }} {only}"
+    else => "{witnesses.spellings.size.with_commas()} paths listed by {by}"
+  }
+
+  detail = if fault.problem.text.is_empty() { listed } else { "{fault.problem.text}; {listed}" }
+  Finding { kind: fault.problem.kind, path: fault.path, detail, packages: names }
+}
