@@ -1,12 +1,14 @@
 // Finds where the tree falls short of what the installed packages list.
 import ./findings { Finding, Kind }
 import ./packages { Listing, Package }
-import ./tree { Id, Tree }
+import ./tree { Entry, Tree }
 
 table Problem    | kind: Kind | text: Str {
   absent         | :missing   | ""
   not_folder     | :altered   | "it should be a folder"
   too_many_links | :altered   | "its links loop"
+  not_file       | :altered   | "it should be a regular file"
+  contents       | :altered   | "its contents differ"
   hidden         | :unchecked | ""
 }
 
@@ -32,11 +34,23 @@ pub fn find(tree: Tree, packages: [Package]) -> List<Finding> {
 
 fn fault_of(tree: Tree, listing: Listing) -> Fault? {
   match tree.resolve(listing.path).end {
-    :found(_) => none
+    :found(id) => Fault {
+      problem: try change_in(tree.entries[id], listing),
+      path: tree.path_of(id),
+    }
     :absent(folder, name) => Fault { problem: :absent, path: tree.path_in(folder, name) }
     :not_folder(id) => Fault { problem: :not_folder, path: tree.path_of(id) }
     :too_many_links(id) => Fault { problem: :too_many_links, path: tree.path_of(id) }
     :unread(id) => Fault { problem: :hidden, path: tree.path_of(id) }
+  }
+}
+
+fn change_in(entry: Entry, listing: Listing) -> Problem? {
+  expected = try listing.md5
+  match entry.shape {
+    :file => if (try entry.md5) != expected { :contents } else { none }
+    :folder | :link(_) | :special => :not_file
+    :unknown => none  // It's reported as unread.
   }
 }
 

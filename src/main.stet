@@ -3,6 +3,7 @@
 // Reads the tree and the lists, passes them to the survey, and prints what it finds.
 import cli
 import io
+import ./checksums
 import ./findings { Outcome }
 import ./packages { Package }
 import ./scanning
@@ -15,6 +16,7 @@ data Options {
   installed: List<cli.File>,  // an installed package's list, or a folder of NAME.list files
   former: List<cli.File>,     // the same, for packages that have been removed
   expand: Bool,               // report each entry of a branch separately
+  no_checksums: Bool,         // don't read files to compare their contents
   cross_mounts: Bool,         // read other file systems that are mounted in the tree
 }
 
@@ -37,8 +39,11 @@ fn read_packages(options: Options) -> List<Package> {
 
 fn run(options: Options) -> Outcome {
   top = io.Folder.open_to_read(options.tree.path())
-  tree = scanning.scan(top, options.cross_mounts)
-  found = survey.survey(tree, read_packages(options), survey.Settings { expands: options.expand })
+  var tree = scanning.scan(top, options.cross_mounts)
+  packages = read_packages(options)
+  if not options.no_checksums { checksums.measure(top, edit tree, packages) }
+
+  found = survey.survey(tree, packages, survey.Settings { expands: options.expand })
   io.with_stdout(add => add(findings.as_text(found)))
   io.print_error(findings.summary(found, tree.entries.size))
   findings.outcome_of(found)

@@ -75,3 +75,25 @@ test "a branch is one finding, unless it's expanded" with scenarios {
     ])
   })
 }
+
+const md5_of_abc = "900150983cd24fb0d6963f7d28e17f72"
+
+test "files are compared with their checksums, under any spelling" with scenarios {
+  names = ["same", "edited", "linked", "closed"]
+  with_files([("lists/p.list", "/usr/bin/edited")], () => {
+    write_file("lists/p.md5sums", names.map(name => "{md5_of_abc}  bin/{name}\n").join(""))
+    for name in ["same", "closed"] { write_file("t/usr/bin/{name}", "abc") }
+    write_file("t/usr/bin/edited", "abd")
+    add_link("t/bin", "usr/bin")
+    add_link("t/usr/bin/linked", "same")
+    close_off("t/usr/bin/closed")
+
+    linked = "altered   /usr/bin/linked  (it should be a regular file; p lists /bin/linked)"
+    expect_report("t --installed lists", 3, [
+      "altered   /usr/bin/edited  (its contents differ; p lists /bin/edited)",
+      linked,
+      "unread    /usr/bin/closed  (access is denied)",
+    ])
+    expect_report("t --installed lists --no-checksums", 1, [linked])
+  })
+}

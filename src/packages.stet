@@ -1,8 +1,10 @@
 // What the package lists say, whichever source they came from.
+import codec
 import system
+import ./tree { Md5 }
 
 // A path as a package spells it. One that ends in a slash is known to be a folder.
-pub data Listing { path: Text }
+pub data Listing { path: Text, md5: Md5? = none }
 
 pub data Package { name: Text, is_installed: Bool, listings: List<Listing> = [] }
 
@@ -19,13 +21,54 @@ pub fn parse_list(contents: [u8]) -> List<Listing> {
   var listings = List<Listing>()
   for index, path in lines_of(contents) {
     if path.has(0) { fail BadLine { number: index + 1, expected: "a path" } }
-    if not path.is_empty() { listings.push(Listing { path }) }
+    if not path.is_empty() { listings.push(Listing { path: from_root(path) }) }
   }
 
   listings
 }
 
-test "a list keeps its paths exactly, and skips empty lines" {
-  expect parse_list("/a b \n\n./c\r\n/d").map(listing => listing.path) == ["/a b ", "./c\r", "/d"]
+pub fn parse_md5(hex: Str) -> Md5? {
+  if hex.size == 32 { codec.from_hex(hex) } else { none }
+}
+
+// Reads what md5sum prints, and returns the checksums by their paths from the root.
+pub fn parse_md5sums(contents: [u8]) -> Map<Text, Md5> {
+  var sums = Map<Text, Md5>()
+  for index, line in lines_of(contents) {
+    if line.is_empty() { continue }
+    (path, md5) = parse_md5_line(line)
+      else fail BadLine { number: index + 1, expected: "an MD5 checksum, two spaces and a path" }
+
+    sums[from_root(path)] = md5
+  }
+
+  sums
+}
+
+fn parse_md5_line(line: Str) -> (Text, Md5)? {
+  (hex, some(rest)) = line.trim_prefix("\\").cut(' ') else return none
+  path = try (rest.strip_prefix(" ") else rest.strip_prefix("*"))
+  if path.is_empty() { return none }
+
+  // md5sum begins a line with a backslash if it has escaped the path.
+  (if line.starts_with("\\") { unescape(path) } else { path }, try parse_md5(hex))
+}
+
+fn unescape(path: Str) -> Text {
+  path.split_text(`\\`).map(part => part.replace(`\n`, "\n").replace(`\r`, "\r")).join("\\")
+}
+
+// Spells a/b, ./a/b and /a/b the same way.
+pub fn from_root(path: Str) -> Text { "/{path.trim_prefix("./").trim_prefix("/")}" }
+
+test "checksums are read as md5sum writes them" {
+  hex = "d41d8cd98f00b204e9800998ecf8427e"
+  sums = parse_md5sums("{hex}  a b\n{hex} *./c\n{hex}  /d\\n\n\\{hex}  e\\\\n\\n\n")
+  expect sums.keys() == ["/a b", "/c", `/d\n`, "/e\\n\n"]
+  expect parse_md5sums(each("{hex}", "{hex}  ", "{hex} a", "12  a")) fails BadLine { number: 1, .. }
+}
+
+test "a list keeps its names exactly, and skips empty lines" {
+  expect parse_list("/a b \n\n./c\r\n/d").map(listing => listing.path) == ["/a b ", "/c\r", "/d"]
   expect parse_list("/a\n/b\0/c") fails BadLine { number: 2, .. }
 }

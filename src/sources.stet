@@ -1,6 +1,6 @@
 // Reads package lists from the disk.
 import io
-import ./packages { Package }
+import ./packages { Listing, Package }
 
 // A source that's unreadable or damaged. The survey stops, since it would otherwise call that
 // package's files unowned.
@@ -13,14 +13,32 @@ pub fn parsed<T: Owned>(file: Str, parse: fn() -> T fails packages.BadLine) -> T
   }
 }
 
-// Reads one list, or each NAME.list in a folder. A package is named after its list.
+// Reads one list, or each NAME.list in a folder, with any NAME.md5sums that's beside it. A package
+// is named after its list.
 pub fn read_lists(path: Path, is_installed: Bool) -> List<Package> {
   if io.stat(path)?.kind is not some(:folder) {
     return [read_package(path, "{path}".cut_last('/').1 else "{path}", is_installed)]
   }
 
-  files = io.list_names(path).filter(file => file.ends_with(".list"))
-  files.map(file => read_package("{path}/{file}", file, is_installed))
+  var found = List<Package>()
+  for file in io.list_names(path) {
+    name = file.strip_suffix(".list") else continue
+    var package = read_package("{path}/{file}", file, is_installed)
+    if is_installed {
+      package.listings.append(read_checksums(path, "{name}.md5sums"))
+    }
+
+    found.push(package)
+  }
+
+  found
+}
+
+// Each checksum is a listing of its own, so it needn't spell its path as the list does.
+fn read_checksums(folder: Path, file: Str) -> List<Listing> {
+  contents = io.read("{folder}/{file}") catch io.Error { reason: :missing, .. } { return [] }
+  sums = parsed("{folder}/{file}", () => packages.parse_md5sums(contents))
+  sums.map((path, md5) => Listing { path, md5 })
 }
 
 fn read_package(path: Path, file: Str, is_installed: Bool) -> Package {

@@ -16,6 +16,8 @@ pub type Shape = folder | file | link(target: Text) | special | unknown
 // Why an entry wasn't fully read. A folder with a gap may hold more than the tree shows.
 pub type Gap = failed(system.FsError) | unfinished | mount_point
 
+pub type Md5 = List<u8>
+
 pub data Entry {
   name: Text,
   parent: Id,
@@ -23,6 +25,7 @@ pub data Entry {
   size: Int = 0,
   modified: Moment = Moment.epoch(),
   gap: Gap? = none,
+  md5: Md5? = none,  // It's only measured if a package gives one to compare it with.
 }
 
 pub type Tree { pub readonly entries: List<Entry>, children: Map<(Id, Text), Id> }
@@ -45,6 +48,8 @@ pub fn Tree.add(edit self, take entry: Entry) -> Id {
 }
 
 pub fn Tree.set_gap(edit self, id: Id, gap: Gap?) { @entries[id].gap = gap }
+
+pub fn Tree.set_md5(edit self, id: Id, md5: Md5) { @entries[id].md5 = md5 }
 
 pub fn Tree.child(self, folder: Id, name: Str) -> Id? { @children.get((folder, name)) }
 
