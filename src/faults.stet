@@ -9,6 +9,7 @@ table Problem    | kind: Kind | text: Str {
   too_many_links | :altered   | "its links loop"
   not_file       | :altered   | "it should be a regular file"
   contents       | :altered   | "its contents differ"
+  edited         | :altered   | "this configuration file was edited"
   hidden         | :unchecked | ""
 }
 
@@ -33,6 +34,7 @@ pub fn find(tree: Tree, packages: [Package]) -> List<Finding> {
 }
 
 fn fault_of(tree: Tree, listing: Listing) -> Fault? {
+  if not listing.is_expected { return none }
   match tree.resolve(listing.path).end {
     :found(id) => Fault {
       problem: try change_in(tree.entries[id], listing),
@@ -48,7 +50,8 @@ fn fault_of(tree: Tree, listing: Listing) -> Fault? {
 fn change_in(entry: Entry, listing: Listing) -> Problem? {
   expected = try listing.md5
   match entry.shape {
-    :file => if (try entry.md5) != expected { :contents } else { none }
+    :file if (try entry.md5) == expected => none
+    :file => if listing.is_config { :edited } else { :contents }
     :folder | :link(_) | :special => :not_file
     :unknown => none  // It's reported as unread.
   }

@@ -4,7 +4,12 @@ import system
 import ./tree { Md5 }
 
 // A path as a package spells it. One that ends in a slash is known to be a folder.
-pub data Listing { path: Text, md5: Md5? = none }
+pub data Listing {
+  path: Text,
+  md5: Md5? = none,
+  is_config: Bool = false,
+  is_expected: Bool = true,  // If not, the package owns whatever is there, but needs nothing to be.
+}
 
 pub data Package { name: Text, is_installed: Bool, listings: List<Listing> = [] }
 

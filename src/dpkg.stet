@@ -1,0 +1,110 @@
+// Parses the files of dpkg's database.
+import ./packages { BadLine, Listing, lines_of }
+import ./tree { Md5 }
+
+// `config_files` is a package that was removed but not purged. In `half_installed`, dpkg was
+// interrupted, perhaps before it had written a list.
+pub type State = not_installed | config_files | half_installed | installed
+
+// A package's paragraph in the status file. A configuration file that's new has no checksum yet.
+pub data Record { name: Text, architecture: Text, state: State, conffiles: Map<Text, Md5?> }
+
+// dpkg puts a diverted path's file at `to`, unless it comes from the package `by`.
+pub data Diversion { to: Text, by: Text }
+
+data Field { value: Text, line_number: Int, more_lines: List<Text> = [] }
+
+pub fn parse_status(contents: [u8]) -> List<Record> {
+  var records = List<Record>(), fields = Map<Text, Field>(), latest = ""
+  for index, line in lines_of(contents) + [""] {
+    number = index + 1
+    if line.is_empty() {
+      if not fields.is_empty() { records.push(record_of(fields)) }
+      fields.clear()
+    } else if line[0] is ' ' | '\t' {
+      edit field = fields.get(latest) else fail BadLine { number, expected: "a field" }
+      field.more_lines.push(line.trim())
+    } else {
+      (name, some(value)) = line.cut(':') else fail BadLine { number, expected: "a field" }
+      latest = name.lower_ascii()
+      fields[latest] = Field { value: value.trim(), line_number: number }
+    }
+  }
+
+  records
+}
+
+fn record_of(fields: Map<Text, Field>) -> Record {
+  number = fields.values()[0].line_number
+  name = fields.get("package") else fail BadLine { number, expected: "a Package field" }
+  status = fields.get("status") else fail BadLine { number, expected: "a Status field" }
+
+  var conffiles = Map<Text, Md5?>()
+  if fields.get("conffiles") is some(field) {
+    for at, line in field.more_lines {
+      entry = line.trim_suffix(" remove-on-upgrade").trim_suffix(" obsolete")
+      (path, some(hash)) = entry.cut_last(' ')
+        else fail BadLine { number: field.line_number + at + 1, expected: "a path and a checksum" }
+
+      conffiles[path] = packages.parse_md5(hash)
+    }
+  }
+
+  architecture = fields.get("architecture")?.value else ""
+  Record { name: name.value, architecture, state: state_of(status), conffiles }
+}
+
+fn state_of(status: Field) -> State {
+  match status.value.words().get(2) else "" {
+    "not-installed" => :not_installed
+    "config-files" => :config_files
+    "half-installed" => :half_installed
+    "unpacked" | "half-configured" | "triggers-awaited" | "triggers-pending" => :installed
+    "installed" => :installed
+    else => fail BadLine { number: status.line_number, expected: "a package's state" }
+  }
+}
+
+// Returns the diversions by the paths that they divert.
+pub fn parse_diversions(contents: [u8]) -> Map<Text, Diversion> {
+  var lines = lines_of(contents), diversions = Map<Text, Diversion>()
+  if lines.last() == "" { _ = lines.pop() }
+  for three in lines.chunks(3) {
+    [from, to, by] = three
+      else fail BadLine { number: lines.size + 1, expected: "the rest of a diversion" }
+
+    diversions[from] = Diversion { to, by }
+  }
+
+  diversions
+}
+
+// Returns where the package's files should be, and what they should hold. Paths are matched by
+// their spelling here, because that's how dpkg decided where to put them.
+pub fn Record.listings(
+  self,
+  list: [Listing],
+  md5sums: Map<Text, Md5>,
+  diversions: Map<Text, Diversion>,
+) -> List<Listing> {
+  var listings = List<Listing>()
+  for listed in list {
+    // A checksum with no listing is unused: another package has taken that file over.
+    var listing = Listing { path: listed.path, md5: md5sums.get(listed.path) }
+    if @conffiles.get(listed.path) is some(md5) {
+      listing = Listing { ..listing, md5, is_config: true }
+    }
+
+    if diversions.get(listed.path) is some(diversion) and diversion.by != @name {
+      listings.push(Listing { path: listed.path, is_expected: false })
+      listing.path = diversion.to
+    }
+
+    listings.push(listing)
+  }
+
+  // The status file can name configuration files that have left the list.
+  for path, _ in @conffiles { listings.push(Listing { path, is_expected: false }) }
+
+  listings
+}
