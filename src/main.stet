@@ -4,17 +4,20 @@
 import cli
 import io
 import ./checksums
+import ./database
 import ./findings { Outcome }
 import ./packages { Package }
 import ./scanning
 import ./sources { BadSource }
 import ./survey
+import ./tree { Tree }
 
 // Surveys a system tree against its package lists.
 data Options {
   tree: cli.File,
   installed: List<cli.File>,  // an installed package's list, or a folder of NAME.list files
   former: List<cli.File>,     // the same, for packages that have been removed
+  no_dpkg: Bool,              // don't read the tree's dpkg database
   expand: Bool,               // report each entry of a branch separately
   no_checksums: Bool,         // don't read files to compare their contents
   cross_mounts: Bool,         // read other file systems that are mounted in the tree
@@ -26,12 +29,13 @@ Options is cli.Cli {
 
 const trouble_code: u8 = 2
 
-fn read_packages(options: Options) -> List<Package> {
-  if options.installed.is_empty() {
-    fail BadSource { message: "name the installed packages' lists with --installed" }
+fn read_packages(options: Options, top: io.Folder, tree: Tree) -> List<Package> {
+  from_dpkg = if options.no_dpkg { none } else { database.read_packages(top, tree) }
+  if from_dpkg is none and options.installed.is_empty() {
+    fail BadSource { message: "without a dpkg database, name the lists with --installed" }
   }
 
-  var all = List<Package>()
+  var all = from_dpkg else List<Package>()
   for lists in options.installed { all.append(sources.read_lists(lists.path(), true)) }
   for lists in options.former { all.append(sources.read_lists(lists.path(), false)) }
   all
@@ -40,7 +44,7 @@ fn read_packages(options: Options) -> List<Package> {
 fn run(options: Options) -> Outcome {
   top = io.Folder.open_to_read(options.tree.path())
   var tree = scanning.scan(top, options.cross_mounts)
-  packages = read_packages(options)
+  packages = read_packages(options, top, tree)
   if not options.no_checksums { checksums.measure(top, edit tree, packages) }
 
   found = survey.survey(tree, packages, survey.Settings { expands: options.expand })

@@ -61,7 +61,7 @@ test "a survey doesn't start without its tree and its lists" with scenarios {
     expect_trouble("none --installed a.list", "none: no such file or folder")
     expect_trouble("t --installed a.list --former none", "none: no such file or folder")
     expect_trouble("t --installed bad.list", "bad.list: line 1: expected a path")
-    expect_trouble("t", "name the installed packages' lists with --installed")
+    expect_trouble("t", "without a dpkg database, name the lists with --installed")
   })
 }
 
@@ -95,5 +95,60 @@ test "files are compared with their checksums, under any spelling" with scenario
       "unread    /usr/bin/closed  (access is denied)",
     ])
     expect_report("t --installed lists --no-checksums", 1, [linked])
+  })
+}
+
+// The database is behind an absolute link, which has to be resolved inside the tree.
+fn with_dpkg(scene: fn()) {
+  status = """
+    Package: lib
+    Status: install ok installed
+    Architecture: amd64
+    Conffiles:
+     /etc/lib.conf {md5_of_abc}
+
+    Package: old
+    Status: deinstall ok config-files
+    """
+  files = [
+    ("t/db/status", status[..]),
+    ("t/db/info/lib:amd64.list", "/.\n/etc\n/etc/lib.conf\n"),
+    ("t/db/info/old.list", "/etc\n/etc/old.conf\n"),
+    ("t/etc/lib.conf", "edited"),
+    ("t/etc/old.conf", ""),
+  ]
+
+  with_files(files, () => {
+    main_host().run_function(() => io.make_folders("t/var/lib"))
+    add_link("t/var/lib/dpkg", "/db")
+    scene()
+  })
+}
+
+test "the lists come from the tree's dpkg database" with scenarios {
+  with_dpkg(() => {
+    expect_report("t", 1, [
+      "altered   /etc/lib.conf  (this configuration file was edited; listed by lib)",
+      "leftover  /etc/old.conf",
+    ])
+    expect_trouble("t --no-dpkg", "without a dpkg database, name the lists with --installed")
+  })
+}
+
+test "dpkg's journal overrides its status file" with scenarios {
+  with_dpkg(() => {
+    write_file("t/db/updates/0000", "Package: old\nStatus: purge ok not-installed\n")
+    write_file("t/db/updates/0001", "Package: old\nStatus: install ok unpacked\n")
+    write_file("t/db/updates/tmp.i", "#padding")
+    expect_report("t --no-checksums", 0, [])
+  })
+}
+
+test "a list that's missing or unreadable stops the survey" with scenarios {
+  with_dpkg(() => {
+    scenarios.remove_file("t/db/info/lib:amd64.list")
+    expect_trouble("t", "/var/lib/dpkg/info/lib.list: this installed package's list is missing")
+    close_off("t/db/info")
+    expect_trouble("t", "/var/lib/dpkg/info/lib:amd64.list: it couldn't be read")
   })
 }

@@ -44,5 +44,6 @@ fn read_checksums(folder: Path, file: Str) -> List<Listing> {
 fn read_package(path: Path, file: Str, is_installed: Bool) -> Package {
   contents = io.read(path)
   listings = parsed("{path}", () => packages.parse_list(contents))
-  Package { name: file.trim_suffix(".list"), is_installed, listings }
+  (name, _architecture) = file.trim_suffix(".list").cut(':')
+  Package { name, is_installed, listings }
 }

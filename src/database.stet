@@ -1,0 +1,109 @@
+// Reads the dpkg database that's in the tree. Its paths are resolved in the tree like any others.
+import io
+import ./dpkg { Diversion, Record }
+import ./packages { Listing, Package }
+import ./sources { BadSource, parsed }
+import ./tree { Id, Tree }
+
+pub const home = "/var/lib/dpkg"
+
+// Returns none if the tree has no database.
+pub fn read_packages(top: io.Folder, tree: Tree) -> List<Package>? {
+  records = try read_records(top, tree)
+  file = "{home}/diversions"
+  contents = read_file(top, tree, file) else []
+  diversions = parsed(file, () => dpkg.parse_diversions(contents))
+
+  var found = List<Package>()
+  for record in records {
+    if record.state is not :not_installed {
+      found.push(read_package(top, tree, record, diversions))
+    }
+  }
+
+  found.push(Package { name: "dpkg", is_installed: true, listings: own_files(tree) })
+  found
+}
+
+// If dpkg was interrupted, the numbered files in updates/ are newer than the status file.
+fn read_records(top: io.Folder, tree: Tree) -> List<Record>? {
+  if find(tree, "{home}/status") is none { return none }
+
+  var files: List<Text> = ["{home}/status"]
+  if find(tree, "{home}/updates/") is some(updates) {
+    if tree.entries[updates].gap is not none { fail unreadable("{home}/updates") }
+    for entry in tree.entries {
+      if entry.parent == updates and entry.name.bytes.all(byte => byte.is_digit()) {
+        files.push("{home}/updates/{entry.name}")
+      }
+    }
+  }
+
+  var records = Map<(Text, Text), Record>()
+  for file in files {
+    contents = read_file(top, tree, file) else fail unreadable(file)
+    for record in parsed(file, () => dpkg.parse_status(contents)) {
+      records[(record.name, record.architecture)] = record
+    }
+  }
+
+  records.values()
+}
+
+fn read_package(
+  top: io.Folder,
+  tree: Tree,
+  record: Record,
+  diversions: Map<Text, Diversion>,
+) -> Package {
+  // The architecture is only in the names of packages that can be installed for several.
+  long_stem = "{home}/info/{record.name}:{record.architecture}"
+  stem = if find(tree, "{long_stem}.list") is none {
+    "{home}/info/{record.name}"
+  } else {
+    long_stem
+  }
+
+  list_contents = read_file(top, tree, "{stem}.list")
+  if list_contents is none and record.state is :installed {
+    fail BadSource { message: "{stem}.list: this installed package's list is missing" }
+  }
+
+  list = parsed("{stem}.list", () => packages.parse_list(list_contents else []))
+  sum_contents = read_file(top, tree, "{stem}.md5sums") else []
+  sums = parsed("{stem}.md5sums", () => packages.parse_md5sums(sum_contents))
+  Package {
+    name: record.name,
+    is_installed: record.state is not :config_files,
+    listings: record.listings(list, sums, diversions),
+  }
+}
+
+// No list has the database's files, but they aren't left over.
+fn own_files(tree: Tree) -> List<Listing> {
+  var inside = Set<Id>(), listings: List<Listing> = [Listing { path: home, is_expected: false }]
+  if find(tree, home) is some(folder) { inside.add(folder) }
+  for id, entry in tree.entries {
+    if inside.has(entry.parent) {
+      inside.add(id)
+      listings.push(Listing { path: tree.path_of(id), is_expected: false })
+    }
+  }
+
+  listings
+}
+
+// Returns none only if the file is known not to be there.
+fn read_file(top: io.Folder, tree: Tree, path: Str) -> List<u8>? {
+  top.open(tree.path_of(try find(tree, path))[1..]).read_all()
+}
+
+fn find(tree: Tree, path: Str) -> Id? {
+  match tree.resolve(path, follow: true).end {
+    :found(id) => id
+    :absent(..) | :not_folder(_) => none
+    :too_many_links(_) | :unread(_) => fail unreadable(path)
+  }
+}
+
+fn unreadable(path: Str) -> BadSource { BadSource { message: "{path}: it couldn't be read" } }
