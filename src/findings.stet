@@ -19,12 +19,18 @@ pub table Kind | outcome: Outcome {
   skipped      | :clean
 }
 
+// `listed` isn't a guess: the package's list names the entry, or something in it.
+pub type Confidence = listed | likely | possible
+
+pub data Maker { package: Text, confidence: Confidence, reasons: List<Text> }
+
 pub data Finding {
   kind: Kind,
   path: Text,  // It passes through no link.
   is_folder: Bool = false,
   detail: Text = "",
   packages: List<Text> = [],  // the installed packages that a fault affects
+  makers: List<Maker> = [],   // the packages that may have made a branch, best first
 }
 
 // Joins the first few names, and counts the rest.
@@ -45,6 +51,10 @@ pub fn as_text(findings: [Finding]) -> Text {
     text.add("{finding.kind.name.pad_end(9)} {printable(finding.path)}{slash}")
     if not finding.detail.is_empty() { text.add("  ({printable(finding.detail)})") }
     text.add("\n")
+    for maker in finding.makers {
+      line = "{maker.confidence}: {maker.package}  ({maker.reasons.join("; ")})"
+      text.add("            {printable(line)}\n")
+    }
   }
 
   text

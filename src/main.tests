@@ -130,6 +130,7 @@ test "the lists come from the tree's dpkg database" with scenarios {
     expect_report("t", 1, [
       "altered   /etc/lib.conf  (this configuration file was edited; listed by lib)",
       "leftover  /etc/old.conf",
+      "            likely: old  (old.conf is named after the package)",
     ])
     expect_trouble("t --no-dpkg", "without a dpkg database, name the lists with --installed")
   })

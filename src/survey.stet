@@ -1,7 +1,9 @@
 // Compares a tree with its package lists.
 import ./branches { Branch }
+import ./clues
 import ./faults
 import ./findings { Finding, Kind }
+import ./names { Names }
 import ./ownership { Standing }
 import ./packages { Package }
 import ./tree { Id, Tree }
@@ -12,9 +14,11 @@ pub data Settings { expands: Bool = false }
 // Returns the findings in the report's order: by kind, and then by path.
 pub fn survey(tree: Tree, packages: [Package], settings: Settings) -> List<Finding> {
   standings = ownership.standings_of(tree, packages)
+  names = Names.new(packages)
   var found = faults.find(tree, packages) + gaps(tree)
   for top, branch in branches.group(tree, standings, settings.expands) {
-    found.push(stray(tree, top, branch, standings[top]))
+    makers = clues.rank(names.clues(tree, top, branch.members))
+    found.push(Finding { ..stray(tree, top, branch, standings[top]), makers })
   }
 
   found.sort_by(finding => (Int(finding.kind), finding.path[..]))
