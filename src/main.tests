@@ -41,7 +41,11 @@ test "a tree with merged folders is clean" with scenarios {
 test "leftover and unowned files are told apart" with scenarios {
   files = [("t/a", ""), ("t/b", ""), ("t/c\n", ""), ("now.list", "/a"), ("gone/old.list", "/b")]
   with_files(files, () => {
-    expect_report("t --installed now.list --former gone", 1, ["leftover  /b", `unowned   /c\x0a`])
+    expect_report("t --installed now.list --former gone", 1, [
+      "leftover  /b",
+      "            listed: old  (in its former file list)",
+      `unowned   /c\x0a`,
+    ])
   })
 }
 
@@ -130,7 +134,7 @@ test "the lists come from the tree's dpkg database" with scenarios {
     expect_report("t", 1, [
       "altered   /etc/lib.conf  (this configuration file was edited; listed by lib)",
       "leftover  /etc/old.conf",
-      "            likely: old  (old.conf is named after the package)",
+      "            listed: old  (in its former file list; old.conf is named after the package)",
     ])
     expect_trouble("t --no-dpkg", "without a dpkg database, name the lists with --installed")
   })

@@ -116,7 +116,7 @@ fn raise(edit standings: List<Standing>, id: Id, standing: Standing) {
 }
 
 // Returns the entry that a listed path names, and the folders and links that it needs to get there.
-fn entries_behind(tree: Tree, path: Str) -> List<Id> {
+pub fn entries_behind(tree: Tree, path: Str) -> List<Id> {
   claim if tree.resolve(path).end is :found(id) { result.has(id) }
 
   route = tree.resolve(path)

@@ -4,6 +4,7 @@ import ./clues
 import ./faults
 import ./findings { Finding, Kind }
 import ./names { Names }
+import ./neighbors { Neighbors }
 import ./ownership { Standing }
 import ./packages { Package }
 import ./tree { Id, Tree }
@@ -15,9 +16,14 @@ pub data Settings { expands: Bool = false }
 pub fn survey(tree: Tree, packages: [Package], settings: Settings) -> List<Finding> {
   standings = ownership.standings_of(tree, packages)
   names = Names.new(packages)
+  neighbors = Neighbors.new(tree, packages)
   var found = faults.find(tree, packages) + gaps(tree)
   for top, branch in branches.group(tree, standings, settings.expands) {
-    makers = clues.rank(names.clues(tree, top, branch.members))
+    makers = clues.rank(
+      names.clues(tree, top, branch.members)
+        + neighbors.clues(tree, top, branch.members, standings[top])
+    )
+
     found.push(Finding { ..stray(tree, top, branch, standings[top]), makers })
   }
 

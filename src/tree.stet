@@ -8,7 +8,7 @@ pub type Id = Size
 pub const root: Id = 0
 
 // Linux gives up on a path after this many links.
-const max_links = 40
+pub const max_links = 40
 
 // `special` is a pipe, a socket or a device, and `unknown` an entry that couldn't be examined.
 pub type Shape = folder | file | link(target: Text) | special | unknown
