@@ -10,8 +10,10 @@ pub table Sign | weight: Int {
   sibling      | 40
   folder       | 40
   program_name | 30
+  during       | 30
   family_name  | 20
   nearby_name  | 20
+  soon_after   | 15
 }
 
 // `packages` has each package that the clue fits.

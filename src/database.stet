@@ -1,7 +1,7 @@
 // Reads the dpkg database that's in the tree. Its paths are resolved in the tree like any others.
 import io
 import ./dpkg { Diversion, Record }
-import ./packages { Listing, Package }
+import ./packages { Action, Listing, Package }
 import ./sources { BadSource, parsed }
 import ./tree { Id, Tree }
 
@@ -72,11 +72,19 @@ fn read_package(
   list = parsed("{stem}.list", () => packages.parse_list(list_contents else []))
   sum_contents = read_file(top, tree, "{stem}.md5sums") else []
   sums = parsed("{stem}.md5sums", () => packages.parse_md5sums(sum_contents))
-  Package {
+  is_installed = record.state is not :config_files
+  var package = Package {
     name: record.name,
-    is_installed: record.state is not :config_files,
+    is_installed,
     listings: record.listings(list, sums, diversions),
   }
+
+  if find(tree, "{stem}.list") is some(id) {
+    action: Action = if is_installed { :unpack } else { :remove }
+    package.periods.push(packages.period_of_list(action, tree.entries[id].modified))
+  }
+
+  package
 }
 
 // No list has the database's files, but they aren't left over.

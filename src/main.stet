@@ -19,6 +19,7 @@ data Options {
   former: List<cli.File>,     // the same, for packages that have been removed
   no_dpkg: Bool,              // don't read the tree's dpkg database
   expand: Bool,               // report each entry of a branch separately
+  window: Duration = 10m,     // how long after its installation a package may have been run
   no_checksums: Bool,         // don't read files to compare their contents
   cross_mounts: Bool,         // read other file systems that are mounted in the tree
 }
@@ -47,7 +48,11 @@ fn run(options: Options) -> Outcome {
   packages = read_packages(options, top, tree)
   if not options.no_checksums { checksums.measure(top, edit tree, packages) }
 
-  found = survey.survey(tree, packages, survey.Settings { expands: options.expand })
+  found = survey.survey(tree, packages, survey.Settings {
+    expands: options.expand,
+    window: options.window,
+  })
+
   io.with_stdout(add => add(findings.as_text(found)))
   io.print_error(findings.summary(found, tree.entries.size))
   findings.outcome_of(found)

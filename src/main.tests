@@ -3,9 +3,16 @@ import file_details
 import system
 import server/scenarios { CommandResult, main_host, run_command, start_command, write_file }
 
+// This is long before the simulated machine's date, which every other file has.
+const installed_at = 1_000_000_000
+
 fn with_files(files: [(Str, Str)], scene: fn()) {
   scenarios.run(main, autostart: false, () => {
-    for (path, contents) in files { write_file(path, contents) }
+    for (path, contents) in files {
+      write_file(path, contents)
+      if path.ends_with(".list") { set_time(path, installed_at) }
+    }
+
     scene()
   })
 }
@@ -18,6 +25,11 @@ fn add_link(path: Str, target: Str) {
 
 fn close_off(path: Str) {
   main_host().run_function(() => file_details.chmod(system.any_path(path), 0))
+}
+
+fn set_time(path: Str, seconds: Int) {
+  time = system.FileTime.from_seconds(seconds)
+  main_host().run_function(() => file_details.set_times(system.any_path(path), time, time))
 }
 
 fn expect_report(arguments: Str, exit_code: Int, lines: [Str]) {
@@ -155,5 +167,16 @@ test "a list that's missing or unreadable stops the survey" with scenarios {
     expect_trouble("t", "/var/lib/dpkg/info/lib.list: this installed package's list is missing")
     close_off("t/db/info")
     expect_trouble("t", "/var/lib/dpkg/info/lib:amd64.list: it couldn't be read")
+  })
+}
+
+test "a list's time is taken as its package's installation" with scenarios {
+  with_files([("t/x", ""), ("p.list", "")], () => {
+    set_time("t/x", installed_at + 30)
+    expect_report("t --installed p.list", 1, [
+      "unowned   /x",
+      "            possible: p  (written 30s after it was installed)",
+    ])
+    expect_report("t --installed p.list --window 29s", 1, ["unowned   /x"])
   })
 }

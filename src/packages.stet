@@ -11,7 +11,27 @@ pub data Listing {
   is_expected: Bool = true,  // If not, the package owns whatever is there, but needs nothing to be.
 }
 
-pub data Package { name: Text, is_installed: Bool, listings: List<Listing> = [] }
+pub table Action | is_install: Bool {
+  unpack         | true
+  configure      | true
+  trigger        | false
+  remove         | false
+}
+
+// A time when a package's scripts may have been running. It's in whole seconds, and has both ends.
+pub data Period { action: Action, from: Moment, to: Moment }
+
+pub data Package {
+  name: Text,
+  is_installed: Bool,
+  listings: List<Listing> = [],
+  periods: List<Period> = [],
+}
+
+// A package manager writes a list as it unpacks the package, or as it removes it.
+pub fn period_of_list(action: Action, modified: Moment) -> Period {
+  Period { action, from: modified.round_down(1s), to: modified.round_down(1s) }
+}
 
 // A line of a list that makes no sense.
 pub data BadLine { number: Int, expected: Literal }

@@ -43,7 +43,8 @@ fn read_checksums(folder: Path, file: Str) -> List<Listing> {
 
 fn read_package(path: Path, file: Str, is_installed: Bool) -> Package {
   contents = io.read(path)
+  modified = io.stat(path)?.modified.moment() else fail io.error(path, :missing)
   listings = parsed("{path}", () => packages.parse_list(contents))
   (name, _architecture) = file.trim_suffix(".list").cut(':')
-  Package { name, is_installed, listings }
+  Package { name, is_installed, listings, periods: [packages.period_of_list(:unpack, modified)] }
 }

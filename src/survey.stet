@@ -7,21 +7,26 @@ import ./names { Names }
 import ./neighbors { Neighbors }
 import ./ownership { Standing }
 import ./packages { Package }
+import ./timeline { Timeline }
 import ./tree { Id, Tree }
 
-// With `expands`, each entry has a finding of its own.
-pub data Settings { expands: Bool = false }
+pub data Settings {
+  expands: Bool,     // Each entry has a finding of its own.
+  window: Duration,  // A package is suspected of what's written this long after its installation.
+}
 
 // Returns the findings in the report's order: by kind, and then by path.
 pub fn survey(tree: Tree, packages: [Package], settings: Settings) -> List<Finding> {
   standings = ownership.standings_of(tree, packages)
   names = Names.new(packages)
   neighbors = Neighbors.new(tree, packages)
+  timeline = Timeline.new(packages, settings.window)
   var found = faults.find(tree, packages) + gaps(tree)
   for top, branch in branches.group(tree, standings, settings.expands) {
     makers = clues.rank(
       names.clues(tree, top, branch.members)
         + neighbors.clues(tree, top, branch.members, standings[top])
+        + timeline.clues(branch.members.map(id => tree.entries[id].modified))
     )
 
     found.push(Finding { ..stray(tree, top, branch, standings[top]), makers })

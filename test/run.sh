@@ -25,6 +25,7 @@ expect_report 0 tree --installed lists < /dev/null
 touch "$(printf 'tree/usr/\377')" "$(printf 'tree/usr/\376')"
 printf '/usr/\377\n' >> lists/core.list
 mkfifo tree/usr/pipe
+touch -d 2001-01-01 lists/core.list
 expect_report 1 tree --installed lists <<'END'
 unowned   /usr/pipe
 unowned   /usr/\xfe
