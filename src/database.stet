@@ -25,6 +25,12 @@ pub fn read_packages(top: io.Folder, tree: Tree) -> List<Package>? {
   found
 }
 
+// Returns dpkg's log, after the one that it last replaced. A log that isn't there is empty.
+pub fn read_log(top: io.Folder, tree: Tree) -> List<u8> {
+  earlier = read_file(top, tree, "/var/log/dpkg.log.1") else []
+  concat([earlier, "\n", read_file(top, tree, "/var/log/dpkg.log") else []])
+}
+
 // If dpkg was interrupted, the numbered files in updates/ are newer than the status file.
 fn read_records(top: io.Folder, tree: Tree) -> List<Record>? {
   if find(tree, "{home}/status") is none { return none }

@@ -6,6 +6,7 @@ import io
 import ./checksums
 import ./database
 import ./findings { Outcome }
+import ./history
 import ./packages { Package }
 import ./scanning
 import ./sources { BadSource }
@@ -32,14 +33,27 @@ const trouble_code: u8 = 2
 
 fn read_packages(options: Options, top: io.Folder, tree: Tree) -> List<Package> {
   from_dpkg = if options.no_dpkg { none } else { database.read_packages(top, tree) }
-  if from_dpkg is none and options.installed.is_empty() {
+  has_dpkg = from_dpkg is not none
+  if not has_dpkg and options.installed.is_empty() {
     fail BadSource { message: "without a dpkg database, name the lists with --installed" }
   }
 
   var all = from_dpkg else List<Package>()
   for lists in options.installed { all.append(sources.read_lists(lists.path(), true)) }
   for lists in options.former { all.append(sources.read_lists(lists.path(), false)) }
+  if has_dpkg { add_history(top, tree, edit all) }
   all
+}
+
+// The log only improves the guesses, so the survey can do without it.
+fn add_history(top: io.Folder, tree: Tree, edit packages: List<Package>) {
+  log = database.read_log(top, tree) catch _ {
+    return io.print_error(
+      "leftovers: dpkg's log couldn't be read, so only the lists' times are used"
+    )
+  }
+
+  history.apply(log, edit packages)
 }
 
 fn run(options: Options) -> Outcome {

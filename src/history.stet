@@ -1,0 +1,78 @@
+// Reads dpkg's log. It tells when each package's scripts ran, which the lists' times don't, and it
+// remembers packages that have been purged.
+import time
+import ./packages { Action, Package, Period }
+
+// The log is only a source of hints, so a line that makes no sense is passed over.
+fn parse(log: [u8]) -> List<(Text, Period)> {
+  var events = List<(Text, Period)>(), is_open = false
+  for line in packages.lines_of(log) {
+    words = line.words().list()
+    [date, clock, verb, subject, ..] = words else continue
+    at = time.parse("{date}T{clock}Z") else continue
+    if action_of(verb) is some(action) {
+      events.push((subject.cut(':').0, Period { action, from: at, to: at }))
+      is_open = true
+    } else if verb == "startup" {
+      is_open = false
+    } else if is_open and verb == "status" and words.get(4) is some(package) {
+      edit latest = events[events.size - 1]
+      if package.cut(':').0 == latest.0 and subject != "triggers-pending" {
+        latest.1.to = max(latest.1.to, at)
+      }
+    }
+  }
+
+  events
+}
+
+table action_of(verb: Str) -> Action? {
+  "install" or "upgrade" => :unpack
+  "configure"            => :configure
+  "trigproc"             => :trigger
+  "remove" or "purge"    => :remove
+  else                   => none
+}
+
+// The log is in local time, and doesn't name its zone. But dpkg writes a list just before it logs
+// the end of an unpacking, so the latest such pair shows what to add to get UTC.
+fn correction(events: [(Text, Period)], known: [Package]) -> Duration {
+  for _, (name, logged) in reverse events {
+    if logged.action is not :unpack { continue }
+    package = known.first_where(package => package.name == name) else continue
+    list_time = (package.periods.first() else continue).to
+    seconds = (list_time - logged.to).seconds()
+    rounded = (seconds + zone_step / 2).floor_div(zone_step) * zone_step
+    if rounded.abs() <= max_zone and (seconds - rounded).abs() <= max_lag {
+      return Duration.from_seconds(rounded)
+    }
+  }
+
+  0s
+}
+
+// These are in seconds.
+const zone_step = 15 * 60
+const max_zone = 14 * 60 * 60
+const max_lag = 5
+
+// Gives each logged package the log's periods in place of its list's time. One that isn't known is
+// added as a former package with no list.
+pub fn apply(log: [u8], edit known: List<Package>) {
+  events = parse(log)
+  shift = correction(events, known)
+  var periods = Map<Text, List<Period>>()
+  for (name, logged) in events {
+    period = Period { ..logged, from: logged.from + shift, to: logged.to + shift }
+    periods.get_or_insert(name, []).push(period)
+  }
+
+  names = Set.of(known.map(package => package.name))
+  for name, _ in periods {
+    if not names.has(name) { known.push(Package { name, is_installed: false }) }
+  }
+
+  for edit package in known {
+    if periods.get(package.name) is some(logged) { package.periods = logged }
+  }
+}
