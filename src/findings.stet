@@ -60,12 +60,14 @@ pub fn as_text(findings: [Finding]) -> Text {
   text
 }
 
-pub fn summary(findings: [Finding], entry_count: Size) -> Text {
+pub fn summary(findings: [Finding], entry_count: Size, ignored: Size) -> Text {
   var parts = List<Text>()
   for kind in Kind.all {
     count = findings.count(finding => finding.kind == kind)
     if count > 0 { parts.push("{count.with_commas()} {kind.name}") }
   }
+
+  if ignored > 0 { parts.push("{ignored.with_commas()} ignored") }
 
   found = if parts.is_empty() { "nothing to report" } else { parts.join(", ") }
   "surveyed {entry_count.with_noun("entry", "entries")}: {found}"

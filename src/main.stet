@@ -7,6 +7,7 @@ import ./checksums
 import ./database
 import ./findings { Outcome }
 import ./history
+import ./ignoring { BadPattern, Ignored }
 import ./packages { Package }
 import ./scanning
 import ./sources { BadSource }
@@ -19,6 +20,7 @@ data Options {
   installed: List<cli.File>,  // an installed package's list, or a folder of NAME.list files
   former: List<cli.File>,     // the same, for packages that have been removed
   no_dpkg: Bool,              // don't read the tree's dpkg database
+  ignore: List<Text>,         // don't report what matches this pattern, or is below it
   expand: Bool,               // report each entry of a branch separately
   window: Duration = 10m,     // how long after its installation a package may have been run
   no_checksums: Bool,         // don't read files to compare their contents
@@ -26,7 +28,10 @@ data Options {
 }
 
 Options is cli.Cli {
-  tree as "TREE", installed as "--installed LISTS", former as "--former LISTS"
+  tree as "TREE",
+  installed as "--installed LISTS",
+  former as "--former LISTS",
+  ignore as "--ignore PATTERN"
 }
 
 const trouble_code: u8 = 2
@@ -59,16 +64,17 @@ fn add_history(top: io.Folder, tree: Tree, edit packages: List<Package>) {
 fn run(options: Options) -> Outcome {
   top = io.Folder.open_to_read(options.tree.path())
   var tree = scanning.scan(top, options.cross_mounts)
+  ignored = Ignored.new(tree, options.ignore)
   packages = read_packages(options, top, tree)
   if not options.no_checksums { checksums.measure(top, edit tree, packages) }
 
-  found = survey.survey(tree, packages, survey.Settings {
-    expands: options.expand,
-    window: options.window,
-  })
+  settings = survey.Settings { expands: options.expand, window: options.window }
+  var found = survey.survey(tree, packages, settings)
+  total = found.size
+  found.retain(finding => not ignored.has(finding.path))
 
   io.with_stdout(add => add(findings.as_text(found)))
-  io.print_error(findings.summary(found, tree.entries.size))
+  io.print_error(findings.summary(found, tree.entries.size, ignored: total - found.size))
   findings.outcome_of(found)
 }
 
@@ -78,6 +84,7 @@ fn main() -> u8 {
     message = match failure {
       io.Error(e) => e.unquoted()
       BadSource(e) => e.message
+      BadPattern(e) => e.message
     }
 
     io.print_error("leftovers: {findings.printable(message)}")

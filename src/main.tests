@@ -180,3 +180,10 @@ test "a list's time is taken as its package's installation" with scenarios {
     expect_report("t --installed p.list --window 29s", 1, ["unowned   /x"])
   })
 }
+
+test "ignored findings are counted, and don't affect the exit code" with scenarios {
+  with_files([("t/var/log/x", ""), ("p.list", "/var/log\n/doc/p")], () => {
+    expect run_command("t --installed p.list --ignore /var/log --ignore doc")
+      == CommandResult { stderr: "surveyed 4 entries: 2 ignored\n" }
+  })
+}

@@ -1,0 +1,49 @@
+// Leaves expected findings out of the report. This comes after the survey, so it never changes who
+// owns an entry, or whether a branch collapses.
+import glob
+import ./tree { Tree }
+
+pub data BadPattern { message: Text }
+
+pub type Ignored { patterns: List<glob.Pattern> }
+
+// A pattern that doesn't begin with a slash matches at any depth.
+pub fn Ignored.new(tree: Tree, patterns: [Text]) -> Ignored {
+  var parsed = List<glob.Pattern>()
+  for given in patterns {
+    pattern = given.trim_suffix("/")
+    if pattern.is_empty() {
+      fail BadPattern { message: "--ignore: the pattern names nothing" }
+    }
+
+    for spelling in spellings(tree, pattern) {
+      for text in [spelling, "{spelling}/**"] {
+        parsed.push(glob.Pattern.read(text, glob.Options {}) catch e {
+          fail BadPattern { message: "--ignore {given}: {e.kind.message}" }
+        })
+      }
+    }
+  }
+
+  Ignored { patterns: parsed }
+}
+
+// Whether the path, or a folder above it, matches a pattern.
+pub fn Ignored.has(self, path: Str) -> Bool { @patterns.any(pattern => pattern.matches(path)) }
+
+const wildcards = ascii_set(`*?[{\`)
+
+// Findings have paths that pass through no link, so a pattern's leading folders are resolved too.
+fn spellings(tree: Tree, pattern: Str) -> List<Text> {
+  relative = pattern.strip_prefix("/") else return ["**/{pattern}"]
+  var found: List<Text> = [relative]
+  for end in 1..=relative.size {
+    if end < relative.size and relative[end] != '/' { continue }
+    if relative[..end].find_in(wildcards) is not none { break }
+    :found(folder) = tree.resolve("{relative[..end]}/").end else break
+    spelling = "{glob.escape_path(tree.path_of(folder)[1..])}{relative[end..]}".trim_prefix("/")
+    if not spelling.is_empty() { found.push_unique(spelling) }
+  }
+
+  found
+}

@@ -1,0 +1,25 @@
+import ./sketch { tree_of }
+
+fn ignores(pattern: Str, path: Str) -> Bool {
+  Ignored.new(tree_of(["/run/", "/var/run -> /run", "/a[1]/", "/odd -> a[1]"]), [pattern]).has(path)
+}
+
+test "a pattern covers what it names, and everything below that" {
+  expect ignores(each("/var/log", "/var/log/", "/var/l*"), each("/var/log", "/var/log/.a/b"))
+  expect not ignores("/var/log", each("/var", "/var/logs", "/x/var/log"))
+}
+
+test "a relative pattern matches at any depth" {
+  expect ignores("*.pyc", each("/a.pyc", "/usr/.lib/a.pyc"))
+  expect not ignores("*.pyc", "/a.py")
+}
+
+test "a pattern can be spelled through a link" {
+  expect ignores(each("/var/run", "/var/run/*.pid", "/var/run/a.pid"), "/run/a.pid")
+  expect ignores("/odd/x", "/a[1]/x")
+  expect ignores("/a[", "/a[")  // As in a shell, an unclosed bracket is an ordinary character.
+}
+
+test "a bad pattern is refused" {
+  expect ignores(each("", "/", `/a{1..3}`), "/a") fails BadPattern { .. }
+}
