@@ -8,6 +8,7 @@ import ./database
 import ./findings { Outcome }
 import ./history
 import ./ignoring { BadPattern, Ignored }
+import ./json_report
 import ./packages { Package }
 import ./scanning
 import ./sources { BadSource }
@@ -24,6 +25,7 @@ data Options {
   expand: Bool,               // report each entry of a branch separately
   window: Duration = 10m,     // how long after its installation a package may have been run
   no_checksums: Bool,         // don't read files to compare their contents
+  json: Bool,                 // print each finding as a line of JSON
   cross_mounts: Bool,         // read other file systems that are mounted in the tree
 }
 
@@ -73,7 +75,8 @@ fn run(options: Options) -> Outcome {
   total = found.size
   found.retain(finding => not ignored.has(finding.path))
 
-  io.with_stdout(add => add(findings.as_text(found)))
+  report = if options.json { json_report.as_json(found) } else { findings.as_text(found) }
+  io.with_stdout(add => add(report))
   io.print_error(findings.summary(found, tree.entries.size, ignored: total - found.size))
   findings.outcome_of(found)
 }

@@ -187,3 +187,15 @@ test "ignored findings are counted, and don't affect the exit code" with scenari
       == CommandResult { stderr: "surveyed 4 entries: 2 ignored\n" }
   })
 }
+
+test "each finding can be a line of JSON" with scenarios {
+  with_files([("t/p.log\n", ""), ("p.list", "/a")], () => {
+    expect_report("t --installed p.list --json", 1, [
+      `{"kind":"missing","path":"/a","is_folder":false,"detail":"listed by p",`
+        + `"packages":["p"],"makers":[]}`,
+      `{"kind":"unowned","path":"/p.log\\x0a","is_folder":false,"detail":"","packages":[],`
+        + `"makers":[{"package":"p","confidence":"likely",`
+        + `"reasons":["p.log\\x0a is named after the package"]}]}`,
+    ])
+  })
+}
