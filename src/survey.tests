@@ -157,7 +157,21 @@ test "no finding wrongs a listed file, whatever the closed folders hide" (
   things: List<(Names3, Thing)>,
   lists: List<Listed>,
 ) {
-  world = world_of(things)
+  expect_no_harm(world_of(things), lists)
+}
+
+// Generated worlds seldom list a file through a hidden link, so this one always has such a link.
+test "no finding wrongs a file that's listed through a hidden link" (
+  things: List<(Names3, Thing)>,
+  is_installed: Bool,
+) {
+  target: Parts = [:name(:b)]
+  hidden: List<(Names3, Thing)> = [([:a], :closed_folder), ([:a, :a], :link(true, target))]
+  listed = Listed { parts: [:name(:a), :name(:a), :name(:c)], is_installed }
+  expect_no_harm(world_of(hidden + things + [([:b, :c], :file)]), [listed])
+}
+
+fn expect_no_harm(world: World, lists: [Listed]) {
   found = surveyed(world, lists)
   for finding in found {
     expect finding.kind is not :missing or not world.has(finding.path)

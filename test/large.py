@@ -1,0 +1,52 @@
+#!/usr/bin/env python3
+# Surveys a tree the size of a desktop system, and one that's deeper than any path can name.
+# An argument sets the number of packages, which have 100 files each.
+import hashlib, os, subprocess, sys
+
+count = int(sys.argv[1]) if len(sys.argv) > 1 else 1500
+md5 = hashlib.md5(b"").hexdigest()
+
+
+def expect_summary(arguments, summary):
+    run = subprocess.run([os.environ["PROGRAM"], *arguments], capture_output=True, text=True)
+    assert (run.returncode, run.stderr) == (1, summary + "\n"), run.stderr
+
+
+os.mkdir("lists")
+for number in range(count):
+    folder = f"lib/p{number}"
+    os.makedirs(f"wide/usr/{folder}/cache")
+    listed = [f"{folder}/{index}" for index in range(100)]
+    for path in listed[1:] + [f"{folder}/cache/{index}" for index in range(10)]:
+        open(f"wide/usr/{path}", "w").close()
+    with open(f"lists/p{number}.list", "w") as out:
+        out.writelines(f"/{path}\n" for path in listed)
+    with open(f"lists/p{number}.md5sums", "w") as out:
+        out.writelines(f"{md5}  {path}\n" for path in listed)
+os.symlink("/usr/lib", "wide/lib")
+expect_summary(
+    ["wide", "--installed", "lists"],
+    f"surveyed {count * 111 + 4:,} entries: {count:,} missing, {count:,} unowned",
+)
+
+depth = 3000
+os.mkdir("deep")
+os.mkdir("deep-lists")
+with open("deep-lists/p.list", "w"), open("deep-lists/p.md5sums", "w") as out:
+    out.write(f"{md5}  {'dd/' * depth}file\n")
+os.chdir("deep")
+for _ in range(depth):
+    os.mkdir("dd")
+    os.chdir("dd")
+with open("file", "w") as out:
+    out.write("changed")
+for _ in range(depth + 1):
+    os.chdir("..")
+try:
+    expect_summary(["deep", "--installed", "deep-lists"], "surveyed 3,002 entries: 1 altered")
+    expect_summary(
+        ["deep", "--installed", "deep-lists/p.list", "--expand"],
+        "surveyed 3,002 entries: 3,001 unowned",
+    )
+finally:
+    subprocess.run(["rm", "-r", "deep"], check=True)
