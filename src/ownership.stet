@@ -90,7 +90,7 @@ fn mark_uncertain(edit standings: List<Standing>, tree: Tree, names: Set<Text>) 
   claim never_lower(standings, old standings)
 
   for id, entry in tree.entries {
-    if standings[id] == :unowned and names.has(entry.name) { standings[id] = :uncertain }
+    if names.has(entry.name) { raise(edit standings, id, :uncertain) }
   }
 }
 

@@ -37,3 +37,8 @@ test "a file that a hidden link may lead to isn't called unowned" {
   expect strays(["/secret/?", "/data/db", "/data/log"], [installed("a", ["/secret/link/db"])])
     == ["uncertain /data", "uncertain /data/db", "unowned /data/log"]
 }
+
+test "nor is it called leftover, since an installed package may own it" {
+  packages = [installed("new", ["/secret/link/db"]), former("old", ["/db"])]
+  expect strays(["/secret/?", "/db"], packages) == ["uncertain /db"]
+}

@@ -107,7 +107,6 @@ fn word_for(world: World, lists: [Listed], path: Str) -> Text {
   hidden = lists.filter(it => (walk(world, it.parts).fault else "").starts_with("unchecked"))
   is_in_doubt = world.any((other, _) => {
     (other == path or is_below(other, path))
-      and not lists.any(it => needs(world, it, other))
       and hidden.any(it => other.ends_with("/{spell(it.parts.last_items(1))}"))
   })
 
@@ -164,11 +163,16 @@ test "no finding wrongs a listed file, whatever the closed folders hide" (
 test "no finding wrongs a file that's listed through a hidden link" (
   things: List<(Names3, Thing)>,
   is_installed: Bool,
+  was_listed_before: Bool,
 ) {
   target: Parts = [:name(:b)]
   hidden: List<(Names3, Thing)> = [([:a], :closed_folder), ([:a, :a], :link(true, target))]
-  listed = Listed { parts: [:name(:a), :name(:a), :name(:c)], is_installed }
-  expect_no_harm(world_of(hidden + things + [([:b, :c], :file)]), [listed])
+  var lists: List<Listed> = [Listed { parts: [:name(:a), :name(:a), :name(:c)], is_installed }]
+  if was_listed_before {
+    lists.push(Listed { parts: [:name(:b), :name(:c)], is_installed: false })
+  }
+
+  expect_no_harm(world_of(hidden + things + [([:b, :c], :file)]), lists)
 }
 
 fn expect_no_harm(world: World, lists: [Listed]) {
