@@ -19,6 +19,11 @@ pub fn group(tree: Tree, standings: [Standing], expands: Bool) -> Map<Id, Branch
     }
   }
 
+  // A branch speaks only for its own entries, and only a whole one has more than its top.
+  claim every top, branch in result {
+    every id in branch.members { id == top or (branch.is_whole and tree.is_within(id, top)) }
+  }
+
   // No entry is overlooked.
   claim every id in 0..standings.size {
     standings[id] == :owned or any _, branch in result { branch.members.has(id) }
@@ -29,6 +34,14 @@ pub fn group(tree: Tree, standings: [Standing], expands: Bool) -> Map<Id, Branch
   for id, entry in tree.entries {
     invariant tops.size == id and every top in tops { top < id }
     invariant every top, branch in branches { top < id and branch.is_whole == is_clear[top] }
+    invariant every done in 0..id {
+      tops[done] == done or (is_clear[tops[done]] and tree.is_within(done, tops[done]))
+    }
+
+    invariant every top, branch in branches {
+      every member in branch.members { member < id and tops[member] == top }
+    }
+
     invariant every done in 0..id {
       standings[done] == :owned
         or (branches.get(tops[done]) is some(branch) and branch.members.has(done))

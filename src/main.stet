@@ -36,6 +36,9 @@ Options is cli.Cli {
   ignore as "--ignore PATTERN"
 }
 
+// The survey only reads.
+claim never uses files except [files.read]
+
 const trouble_code: u8 = 2
 
 fn read_packages(options: Options, top: io.Folder, tree: Tree) -> List<Package> {
