@@ -14,7 +14,31 @@
 ## Rules that must always hold
 1. A file that a package lists, under any spelling of its path, is never called unowned.
 2. A branch is one finding only if all of it was read, and no installed package owns any of it.
-3. Nothing is overlooked: each entry that no installed package owns is in exactly one finding.
+3. Nothing is overlooked: each entry that no installed package owns is in exactly one leftover,
+   unowned or uncertain finding, unless the user asked to ignore it.
 4. Links are resolved inside the tree, as if it were the root. No link leads to the host's files.
 5. What couldn't be read is said to be unread. It's never called missing, and never passes as clean.
-6. The survey never changes the tree.
+6. The survey never writes to the tree. Reading it may update access times.
+
+## Other rules
+- The folders and links on the way to a listed path count as listed.
+- Only symbolic links make paths equivalent. A hard link or a bind mount is an entry of its own.
+- A path that needs more than 40 links is `altered`, since Linux takes that for a loop.
+- A file that stands where an installed package needs a folder is `altered`, and not unowned.
+- Lists give no modes, owners or link targets, so changes to those aren't found. Nor is any change
+  to a file that has no checksum.
+- All that's listed below a missing folder is one `missing` finding.
+- If a listed path enters an unread folder, each entry with the same last name is `uncertain`, and
+  so are the folders above it, unless they're owned. A folder that a hidden link reaches under
+  another name can't be recognized.
+- A path in a plain `NAME.md5sums` counts as listed. In dpkg's database it doesn't.
+- A list's name is its package's, up to any colon. Its paths may begin with `/`, `./` or neither.
+- A list that's damaged or unreadable stops the survey, and so does an installed package's missing
+  one. An unreadable log only earns a warning.
+- A package that dpkg removed but didn't purge is a former one. One that's partly installed counts
+  as installed. dpkg's journal and its diversions are applied, and its database is owned by dpkg.
+- The time zone of dpkg's log is worked out from the latest list that fits it, or else taken as UTC.
+- A branch gets at most three makers. A guess that fits more than three packages is dropped, and so
+  is one that rests on a folder that all software shares, such as /tmp.
+- `--ignore` drops whole findings. It doesn't split a branch, or keep anything from being read.
+- The survey isn't a snapshot, so nothing should be changing the tree while it runs.
