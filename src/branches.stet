@@ -34,13 +34,6 @@ pub fn group(tree: Tree, standings: [Standing], expands: Bool) -> Map<Id, Branch
   for id, entry in tree.entries {
     invariant tops.size == id and every top in tops { top < id }
     invariant every top, branch in branches { top < id and branch.is_whole == is_clear[top] }
-    invariant every done in 0..id {
-      tops[done] == done or (is_clear[tops[done]] and tree.is_within(done, tops[done]))
-    }
-
-    invariant every top, branch in branches {
-      every member in branch.members { member < id and tops[member] == top }
-    }
 
     invariant every done in 0..id {
       standings[done] == :owned
@@ -69,11 +62,11 @@ fn find_clear(tree: Tree, standings: [Standing]) -> List<Bool> {
 
   var is_clear = List.filled_by(standings.size, id => may_collapse(tree.entries[id], standings[id]))
   for id in reverse 0..is_clear.size {
-    invariant is_clear.size == standings.size
     invariant every at in 0..is_clear.size {
       if is_clear[at] { may_collapse(tree.entries[at], standings[at]) }
     }
 
+    // A folder comes before its entries, so one backward pass carries each obstacle to the root.
     invariant every at in id..is_clear.size {
       is_clear[at] or not is_clear[tree.entries[at].parent]
     }

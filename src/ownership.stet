@@ -33,15 +33,8 @@ pub fn standings_of(tree: Tree, packages: [Package]) -> List<Standing> {
 
   var standings = List.filled(tree.entries.size, Standing.unowned)
   standings[root] = :owned
-  for done, package in packages {
+  for package in packages {
     invariant standings.size == tree.entries.size and standings[root] == :owned
-    invariant every at in 0..done {
-      every listing in packages[at].listings {
-        if tree.resolve(listing.path) returns route {
-          is_at_least(standings, route.end, standing_given_by(packages[at]))
-        }
-      }
-    }
 
     mark_listed(edit standings, tree, package)
   }
@@ -67,14 +60,7 @@ fn mark_listed(edit standings: List<Standing>, tree: Tree, package: Package) {
     }
   }
 
-  for done, listing in package.listings {
-    invariant never_lower(standings, old standings)
-    invariant every at in 0..done {
-      if tree.resolve(package.listings[at].path) returns route {
-        is_at_least(standings, route.end, standing_given_by(package))
-      }
-    }
-
+  for listing in package.listings {
     raise_all(edit standings, entries_behind(tree, listing.path), standing_given_by(package))
   }
 }
@@ -102,11 +88,6 @@ fn pass_up_to_folders(edit standings: List<Standing>, tree: Tree) {
   }
 
   for id in reverse 0..standings.size {
-    invariant never_lower(standings, old standings)
-    invariant every done in id..standings.size {
-      standings[tree.entries[done].parent].rank >= standings[done].rank
-    }
-
     raise(edit standings, tree.entries[id].parent, standings[id])
   }
 }
