@@ -1,8 +1,8 @@
 // Reads the files whose checksums the installed packages give.
 import cores
-import hashes
 import io
 import system
+import ./md5 { Hasher }
 import ./packages { Package }
 import ./tree { Id, Md5, Tree }
 
@@ -39,7 +39,7 @@ fn files_to_read(tree: Tree, packages: [Package]) -> List<Id> {
 // `open` refuses a link, a pipe or a device, even one that has appeared since the scan.
 fn md5_of(top: io.Folder, path: Str) -> Md5 {
   file = top.open(path)
-  var hasher = hashes.Hasher.new(:md5)
+  var hasher = Hasher.new()
   file.fail_if_changed(() => file.read_with(chunk => hasher.add(chunk)))
-  hasher.digest()
+  hasher.finish()
 }

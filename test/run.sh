@@ -31,4 +31,15 @@ unowned   /usr/pipe
 unowned   /usr/\xfe
 END
 
+# Checksums agree with md5sum's at each size around a block's end, and on a file of many chunks.
+mkdir summed sums
+for size in $(seq 0 130) 3000001; do seq 1000000 | head -c "$size" > "summed/$size"; done
+touch sums/p.list "$(printf 'summed/\377\n\\')"
+(cd summed && md5sum -- *) > sums/p.md5sums
+expect_report 0 summed --installed sums < /dev/null
+echo >> summed/3000001
+expect_report 1 summed --installed sums <<'END'
+altered   /3000001  (its contents differ; listed by p)
+END
+
 expect_report 2 missing --installed lists < /dev/null
