@@ -31,7 +31,9 @@
 - If a listed path enters an unread folder, each entry with the same last name is `uncertain`, and
   so are the folders above it, unless they're owned. A folder that a hidden link reaches under
   another name can't be recognized.
-- A path in a plain `NAME.md5sums` counts as listed. In dpkg's database it doesn't.
+- A path in a plain `NAME.md5sums` counts as listed, and a former package's checksums aren't
+  compared. One with no `NAME.list` beside it stops the survey. In dpkg's database, only the list
+  says what's listed.
 - A list's name is its package's, up to any colon. Its paths may begin with `/`, `./` or neither.
 - A list that's damaged or unreadable stops the survey, and so does an installed package's missing
   one. An unreadable log only earns a warning.

@@ -114,6 +114,34 @@ test "files are compared with their checksums, under any spelling" with scenario
   })
 }
 
+test "a former package's checksums list paths, and aren't compared" with scenarios {
+  with_files([("t/etc/b", "edited"), ("now.list", "/etc"), ("gone/q.list", "")], () => {
+    write_file("gone/q.md5sums", "{md5_of_abc}  etc/b\n{md5_of_abc}  etc/removed\n")
+    expect_report("t --installed now.list --former gone", 1, [
+      "leftover  /etc/b",
+      "            listed: q  (in its former file list)",
+    ])
+  })
+}
+
+test "checksums that can't be used stop the survey" with scenarios {
+  with_files([("t/a", "abc"), ("now.list", ""), ("lists/q.md5sums", "{md5_of_abc}  a")], () => {
+    arguments = "t --installed now.list {each("--installed", "--former")} lists"
+    expect_trouble(arguments, "lists/q.list: no such file or folder")
+
+    write_file("lists/q.list", "")
+    write_file("lists/q.md5sums", "a")
+    expect_trouble(
+      arguments,
+      "lists/q.md5sums: line 1: expected an MD5 checksum, two spaces and a path",
+    )
+
+    scenarios.remove_file("lists/q.md5sums")
+    add_link("lists/q.md5sums", "moved")
+    expect_trouble(arguments, "lists/q.md5sums: no such file or folder")
+  })
+}
+
 // The database is behind an absolute link, which has to be resolved inside the tree.
 fn with_dpkg(scene: fn()) {
   status = """

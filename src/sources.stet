@@ -17,15 +17,22 @@ pub fn parsed<T: Owned>(file: Str, parse: fn() -> T fails packages.BadLine) -> T
 // is named after its list.
 pub fn read_lists(path: Path, is_installed: Bool) -> List<Package> {
   if io.stat(path)?.kind is not some(:folder) {
-    return [read_package(path, "{path}".cut_last('/').1 else "{path}", is_installed)]
+    file = "{path}".cut_last('/').1 else "{path}"
+    return [read_package(path, file.trim_suffix(".list"), is_installed)]
+  }
+
+  // Checksums with no list beside them are from a package whose list is missing.
+  var has_sums = Map<Text, Bool>()
+  for file in io.list_names(path) {
+    if file.strip_suffix(".list") is some(stem) { _ = has_sums.get_or_insert(stem, false) }
+    if file.strip_suffix(".md5sums") is some(stem) { has_sums[stem] = true }
   }
 
   var found = List<Package>()
-  for file in io.list_names(path) {
-    name = file.strip_suffix(".list") else continue
-    var package = read_package("{path}/{file}", file, is_installed)
-    if is_installed {
-      package.listings.append(read_checksums(path, "{name}.md5sums"))
+  for stem, has_them in has_sums {
+    var package = read_package("{path}/{stem}.list", stem, is_installed)
+    if has_them {
+      package.listings.append(read_checksums("{path}/{stem}.md5sums"))
     }
 
     found.push(package)
@@ -35,16 +42,16 @@ pub fn read_lists(path: Path, is_installed: Bool) -> List<Package> {
 }
 
 // Each checksum is a listing of its own, so it needn't spell its path as the list does.
-fn read_checksums(folder: Path, file: Str) -> List<Listing> {
-  contents = io.read("{folder}/{file}") catch io.Error { reason: :missing, .. } { return [] }
-  sums = parsed("{folder}/{file}", () => packages.parse_md5sums(contents))
-  sums.map((path, md5) => Listing { path, md5 })
+fn read_checksums(path: Path) -> List<Listing> {
+  contents = io.read(path)
+  sums = parsed("{path}", () => packages.parse_md5sums(contents))
+  sums.map((listed, md5) => Listing { path: listed, md5 })
 }
 
-fn read_package(path: Path, file: Str, is_installed: Bool) -> Package {
+fn read_package(path: Path, stem: Str, is_installed: Bool) -> Package {
   contents = io.read(path)
   modified = io.stat(path)?.modified.moment() else fail io.error(path, :missing)
   listings = parsed("{path}", () => packages.parse_list(contents))
-  (name, _architecture) = file.trim_suffix(".list").cut(':')
+  (name, _architecture) = stem.cut(':')
   Package { name, is_installed, listings, periods: [packages.period_of_list(:unpack, modified)] }
 }
