@@ -10,6 +10,9 @@
   `/var/run` was shipped as a link, or as a folder that has since been merged with `/run`. The
   survey takes the side that never accuses a listed place: the folder counts as listed, and what it
   holds doesn't. The cost is that an empty folder behind a shipped link isn't reported.
+- **May `--ignore` hide what wasn't read?** The spec has no such option, and rule 5 has no
+  exception. So `unread` and `unchecked` findings are always reported, and the exit code stays 3. The
+  cost is that a tree with a folder that the user can't read never surveys as clean.
 
 ## Rules that must always hold
 1. A file that a package lists, under any spelling of its path, is never called unowned.

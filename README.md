@@ -36,7 +36,7 @@ purge the package, and give that folder to `--former`.
 | `--installed LISTS` | Adds installed packages, from one list or a folder of `NAME.list` files. A list has one path on each line. In a folder, `NAME.md5sums` gives checksums as md5sum prints them. |
 | `--former LISTS` | Adds removed packages, or earlier versions, in the same way. |
 | `--no-dpkg` | Doesn't read the tree's dpkg database or log. |
-| `--ignore PATTERN` | Leaves out findings at or below a match, as in `/var/cache` or `'*.pyc'`. |
+| `--ignore PATTERN` | Leaves out findings at or below a match, as in `/var/cache` or `'*.pyc'`. It never leaves out `unread` or `unchecked`. |
 | `--expand` | Reports each entry of a branch separately. |
 | `--window 10m` | Suspects a package of what was written this long after its installation. |
 | `--no-checksums` | Doesn't compare contents. |

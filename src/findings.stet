@@ -8,15 +8,16 @@ pub table Outcome | exit_code: u8 {
   incomplete      | 3
 }
 
-pub table Kind | outcome: Outcome {
-  missing      | :untidy
-  altered      | :untidy
-  leftover     | :untidy
-  unowned      | :untidy
-  uncertain    | :incomplete
-  unchecked    | :incomplete
-  unread       | :incomplete
-  skipped      | :clean
+// What wasn't read can't be ignored, or a survey that never saw it could pass as clean.
+pub table Kind | outcome: Outcome | can_be_ignored: Bool {
+  missing      | :untidy          | true
+  altered      | :untidy          | true
+  leftover     | :untidy          | true
+  unowned      | :untidy          | true
+  uncertain    | :incomplete      | true
+  unchecked    | :incomplete      | false
+  unread       | :incomplete      | false
+  skipped      | :clean           | true
 }
 
 // `listed` isn't a guess: the package's list names the entry, or something in it.
@@ -41,6 +42,10 @@ pub fn some_of(names: [Text]) -> Text {
 }
 
 pub fn outcome_of(findings: [Finding]) -> Outcome {
+  claim (result.exit_code == 0) == findings.all(finding => finding.kind is :skipped)
+  claim (result.exit_code == 3)
+    == findings.any(finding => finding.kind is :uncertain | :unchecked | :unread)
+
   findings.map(finding => finding.kind.outcome).max_by(outcome => Int(outcome)) else :clean
 }
 

@@ -1,6 +1,7 @@
 // Leaves expected findings out of the report. This comes after the survey, so it never changes who
 // owns an entry, or whether a branch collapses.
 import glob
+import ./findings { Finding }
 import ./tree { Tree }
 
 pub data BadPattern { message: Text }
@@ -28,8 +29,19 @@ pub fn Ignored.new(tree: Tree, patterns: [Text]) -> Ignored {
   Ignored { patterns: parsed }
 }
 
+pub fn Ignored.drop_from(self, edit found: List<Finding>) {
+  claim every finding in found { (old found).has(finding) }
+
+  // Nothing is dropped unless a pattern matches it, and what wasn't read never is.
+  claim every finding in old found {
+    if finding.kind is :unread | :unchecked or not @has(finding.path) { found.has(finding) }
+  }
+
+  found.retain(finding => not (finding.kind.can_be_ignored and @has(finding.path)))
+}
+
 // Whether the path, or a folder above it, matches a pattern.
-pub fn Ignored.has(self, path: Str) -> Bool { @patterns.any(pattern => pattern.matches(path)) }
+fn Ignored.has(self, path: Str) -> Bool { @patterns.any(pattern => pattern.matches(path)) }
 
 const wildcards = ascii_set(`*?[{\`)
 

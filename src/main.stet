@@ -21,7 +21,7 @@ data Options {
   installed: List<cli.File>,  // an installed package's list, or a folder of NAME.list files
   former: List<cli.File>,     // the same, for packages that have been removed
   no_dpkg: Bool,              // don't read the tree's dpkg database
-  ignore: List<Text>,         // don't report what matches this pattern, or is below it
+  ignore: List<Text>,         // don't report what's at or below a match, unless it wasn't read
   expand: Bool,               // report each entry of a branch separately
   window: Duration = 10m,     // how long after its installation a package may have been run
   no_checksums: Bool,         // don't read files to compare their contents
@@ -76,7 +76,7 @@ fn run(options: Options) -> Outcome {
   settings = survey.Settings { expands: options.expand, window: options.window }
   var found = survey.survey(tree, packages, settings)
   total = found.size
-  found.retain(finding => not ignored.has(finding.path))
+  ignored.drop_from(edit found)
 
   report = if options.json { json_report.as_json(found) } else { findings.as_text(found) }
   io.with_stdout(add => add(report))

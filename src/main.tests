@@ -216,6 +216,25 @@ test "ignored findings are counted, and don't affect the exit code" with scenari
   })
 }
 
+test "what couldn't be read can't be ignored" with scenarios {
+  with_files([("t/etc/key/a", ""), ("t/etc/x", ""), ("p.list", "/etc/key/a")], () => {
+    close_off("t/etc/key")
+    expect_report("t --installed p.list --ignore /etc/x --ignore {each("/etc/key", "*")}", 3, [
+      "unchecked /etc/key  (p lists /etc/key/a)",
+      "unread    /etc/key/  (access is denied)",
+    ])
+  })
+}
+
+test "a skipped mount can be ignored, but not the listed files in it" with scenarios {
+  with_files([("t/boot/a", ""), ("t/proc/1", ""), ("p.list", "/boot/a")], () => {
+    for path in ["t/boot", "t/proc"] { main_host().edit_disk(disk => disk.mount(path)) }
+    expect_report("t --installed p.list --ignore /boot --ignore /proc", 3, [
+      "unchecked /boot  (p lists /boot/a)",
+    ])
+  })
+}
+
 test "each finding can be a line of JSON" with scenarios {
   with_files([("t/p.log\n", ""), ("p.list", "/a")], () => {
     expect_report("t --installed p.list --json", 1, [
