@@ -18,7 +18,8 @@ pub fn Ignored.new(tree: Tree, patterns: [Text]) -> Ignored {
     }
 
     for spelling in spellings(tree, pattern) {
-      for text in [spelling, "{spelling}/**"] {
+      // Without the dot, a glob that's a single name would match at any depth.
+      for text in ["./{spelling}", "./{spelling}/**"] {
         parsed.push(glob.Pattern.read(text, glob.Options {}) catch e {
           fail BadPattern { message: "--ignore {given}: {e.kind.message}" }
         })
@@ -47,13 +48,15 @@ const wildcards = ascii_set(`*?[{\`)
 
 // Findings have paths that pass through no link, so a pattern's leading folders are resolved too.
 fn spellings(tree: Tree, pattern: Str) -> List<Text> {
-  relative = pattern.strip_prefix("/") else return ["**/{pattern}"]
+  if not pattern.starts_with("/") { return ["**/{pattern}"] }
+
+  relative = pattern[pattern.skip(0, "/")..]
   var found: List<Text> = [relative]
   for end in 1..=relative.size {
     if end < relative.size and relative[end] != '/' { continue }
     if relative[..end].find_in(wildcards) is not none { break }
     :found(folder) = tree.resolve("{relative[..end]}/").end else break
-    spelling = "{glob.escape_path(tree.path_of(folder)[1..])}{relative[end..]}".trim_prefix("/")
+    spelling = "{glob.escape(tree.path_of(folder)[1..])}{relative[end..]}".trim_prefix("/")
     if not spelling.is_empty() { found.push_unique(spelling) }
   }
 

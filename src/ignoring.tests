@@ -1,12 +1,19 @@
 import ./sketch { tree_of }
 
 fn ignores(pattern: Str, path: Str) -> Bool {
-  Ignored.new(tree_of(["/run/", "/var/run -> /run", "/a[1]/", "/odd -> a[1]"]), [pattern]).has(path)
+  tree = tree_of(["/run/", "/var/run -> /run", "/a[1]/", "/odd -> a[1]", "/var/top -> .."])
+  Ignored.new(tree, [pattern]).has(path)
 }
 
 test "a pattern covers what it names, and everything below that" {
   expect ignores(each("/var/log", "/var/log/", "/var/l*"), each("/var/log", "/var/log/.a/b"))
   expect not ignores("/var/log", each("/var", "/var/logs", "/x/var/log"))
+}
+
+test "a single name after a slash only matches at the top" {
+  pattern = each("/run", "//run", "/r*", `/{run,tmp}`, "/var/run")
+  expect ignores(pattern, each("/run", "/run/a"))
+  expect not ignores(pattern, each("/opt/run", "/opt/run/a"))
 }
 
 test "a relative pattern matches at any depth" {
@@ -18,6 +25,11 @@ test "a pattern can be spelled through a link" {
   expect ignores(each("/var/run", "/var/run/*.pid", "/var/run/a.pid"), "/run/a.pid")
   expect ignores("/odd/x", "/a[1]/x")
   expect ignores("/a[", "/a[")  // As in a shell, an unclosed bracket is an ordinary character.
+}
+
+test "a link to the root is ignored by itself, and can be gone through" {
+  expect ignores("/var/top", "/var/top") and not ignores("/var/top", "/a")
+  expect ignores("/var/top/a", "/a")
 }
 
 test "a bad pattern is refused" {

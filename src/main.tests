@@ -2,6 +2,7 @@
 import file_details
 import system
 import server/scenarios { CommandResult, main_host, run_command, start_command, write_file }
+import ./model { Contents, Flags, Line, Listed, Names3, Thing, World, spell }
 
 // This is long before the simulated machine's date, which every other file has.
 const installed_at = 1_000_000_000
@@ -21,6 +22,10 @@ fn add_link(path: Str, target: Str) {
   main_host().run_function(() => {
     file_details.make_symlink(system.any_path(target), system.any_path(path))
   })
+}
+
+fn make_folder(path: Str) {
+  main_host().run_function(() => io.make_folders(system.any_path(path)))
 }
 
 fn close_off(path: Str) {
@@ -163,7 +168,7 @@ fn with_dpkg(scene: fn()) {
   ]
 
   with_files(files, () => {
-    main_host().run_function(() => io.make_folders("t/var/lib"))
+    make_folder("t/var/lib")
     add_link("t/var/lib/dpkg", "/db")
     scene()
   })
@@ -244,5 +249,76 @@ test "each finding can be a line of JSON" with scenarios {
         + `"makers":[{"package":"p","confidence":"likely",`
         + `"reasons":["p.log\\x0a is named after the package"]}]}`,
     ])
+  })
+}
+
+fn put_on_disk(world: World) {
+  for path, thing in world {
+    match thing {
+      :file(contents, _) => write_file("t{path}", if contents is :abc { "abc" } else { "" })
+      :folder | :closed_folder(_) => make_folder("t{path}")
+      :link(is_absolute, parts) =>
+        add_link("t{path}", "{if is_absolute { "/" } else { "" }}{spell(parts)}")
+    }
+  }
+
+  // A folder is closed after all that's in it.
+  for _, path in reverse world.keys() {
+    if world[path] is :closed_folder(:denied) | :file(_, true) { close_off("t{path}") }
+    if world[path] is :closed_folder(:mount) {
+      main_host().edit_disk(disk => disk.mount("t{path}"))
+    }
+  }
+}
+
+fn write_lists(lists: [Listed]) {
+  for folder in ["now", "gone"] { make_folder(folder) }
+  for number, listed in lists {
+    stem = "{if listed.is_installed { "now" } else { "gone" }}/p{number}"
+    if listed.md5_of is some(contents) {
+      md5 = if contents is :abc { md5_of_abc } else { "d41d8cd98f00b204e9800998ecf8427e" }
+      write_file("{stem}.md5sums", "{md5}  {spell(listed.parts)}\n")
+      write_file("{stem}.list", "")
+    } else {
+      write_file("{stem}.list", "/{spell(listed.parts)}\n")
+    }
+  }
+}
+
+fn arguments_for(flags: Flags) -> Text {
+  var arguments = "t --installed now --former gone"
+  if flags.expand { arguments.add(" --expand") }
+  if flags.no_checksums { arguments.add(" --no-checksums") }
+  if flags.cross_mounts { arguments.add(" --cross-mounts") }
+  for pattern in flags.ignore {
+    names = pattern.names.map(name => "{name}").join("/")
+    arguments.add(" --ignore {if pattern.is_absolute { "/" } else { "" }}{names}")
+  }
+
+  arguments
+}
+
+// Leaves out the makers, whose lines are indented.
+fn read_report(report: Str) -> List<Line> {
+  report.lines().filter(line => not line.starts_with(" ")).map(line => {
+    (head, detail) = line.cut_text("  (")
+    [kind, path] = head.words().list() else panic("a finding begins with its kind and its path")
+    model.line_of(kind, path, (detail else "").trim_suffix(")"))
+  })
+}
+
+test "the report and the exit code match the model" (
+  things: List<(Names3, Thing)>,
+  lists: List<Listed>,
+  flags: Flags,
+) with scenarios {
+  with_files([], () => {
+    world = model.world_of(things)
+    put_on_disk(world)
+    write_lists(lists)
+    result = run_command(arguments_for(flags))
+    expected = model.modeled(world, lists, flags)
+    expect read_report(result.stdout).sorted() == expected
+    expect result.exit_code == model.exit_code_for(expected)
   })
 }

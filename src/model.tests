@@ -5,8 +5,40 @@ pub type Name = a | b | c
 pub type Part = name(Name) | up
 pub type Names3 = List<Name> where 1 <= it.size <= 3
 pub type Parts = List<Part> where 1 <= it.size <= 3
-pub type Thing = file | folder | closed_folder | link(is_absolute: Bool, Parts)
-pub data Listed { parts: Parts, is_installed: Bool }
+pub type Contents = abc | empty
+pub type Barrier = denied | mount
+
+pub type Thing =
+  | file(Contents, is_locked: Bool)
+  | folder
+  | closed_folder(Barrier)
+  | link(is_absolute: Bool, Parts)
+
+pub data Listed { parts: Parts, is_installed: Bool, md5_of: Contents? = none }
+pub data Pattern { is_absolute: Bool, names: Names3 }
+pub type Patterns = List<Pattern> where it.size <= 2
+
+pub data Flags {
+  expand: Bool = false,
+  no_checksums: Bool = false,
+  cross_mounts: Bool = false,
+  ignore: Patterns = [],
+}
+
+// A finding. `why` is the first part of its detail, if it's altered or is a branch.
+pub data Line { kind: Text, path: Text, why: Text = "" }
+
+Line is Ordered
+
+pub fn line_of(kind: Str, path: Str, detail: Str) -> Line {
+  why = match kind {
+    "altered" => detail.cut(';').0
+    "leftover" | "unowned" => detail.cut(',').0
+    else => ""
+  }
+
+  Line { kind, path: path.trim_suffix("/"), why }
+}
 
 // All that's on the disk, including what closed folders hide. The root's path is "".
 pub type World = Map<Text, Thing>
@@ -19,7 +51,7 @@ fn parent_of(path: Str) -> Text { path.cut_last('/').0 }
 pub fn is_below(path: Str, top: Str) -> Bool { path.starts_with("{top}/") }
 
 pub fn is_folder(world: World, path: Str) -> Bool {
-  world.get(path) is some(:folder | :closed_folder)
+  world.get(path) is some(:folder | :closed_folder(_))
 }
 
 pub fn world_of(things: [(Names3, Thing)]) -> World {
@@ -38,10 +70,15 @@ pub fn world_of(things: [(Names3, Thing)]) -> World {
   world
 }
 
-pub fn visible_part(world: World) -> World {
-  var visible = copy world
+pub fn visible_part(world: World, flags: Flags) -> World {
+  opened = Map.of(world.keys(), path => {
+    is_crossed = flags.cross_mounts and world[path] is :closed_folder(:mount)
+    (path, if is_crossed { Thing.folder } else { world[path] })
+  })
+
+  var visible = copy opened
   visible.retain((path, _) => {
-    not world.any((top, thing) => thing is :closed_folder and is_below(path, top))
+    not opened.any((top, thing) => thing is :closed_folder(_) and is_below(path, top))
   })
 
   visible
@@ -52,20 +89,25 @@ pub data Walk {
   at: Text = "",
   touched: List<Text> = [],
   links: List<Text> = [],
-  fault: Text? = none,
+  fault: Line? = none,
 }
 
 fn Walk.go(edit self, world: World, parts: [Part], follows_last: Bool) {
   for index, part in parts {
     if @fault is not none { return }
     if not is_folder(world, @at) {
-      @fault = "altered {@at}"
+      @fault = Line { kind: "altered", path: @at, why: "it should be a folder" }
       return
     }
 
     next = if part is :name(name) { "{@at}/{name}" } else { parent_of(@at) }
     thing = world.get(next) else {
-      @fault = if world[@at] is :closed_folder { "unchecked {@at}" } else { "missing {next}" }
+      @fault = if world[@at] is :closed_folder(_) {
+        Line { kind: "unchecked", path: @at }
+      } else {
+        Line { kind: "missing", path: next }
+      }
+
       return
     }
 
@@ -73,7 +115,7 @@ fn Walk.go(edit self, world: World, parts: [Part], follows_last: Bool) {
     if thing is :link(is_absolute, target) and (follows_last or index < parts.size - 1) {
       @links.push(next)
       if @links.size > 40 {
-        @fault = "altered {@links[0]}"
+        @fault = Line { kind: "altered", path: @links[0], why: "its links loop" }
         return
       }
 
@@ -100,7 +142,7 @@ fn needs(world: World, listed: Listed, path: Str) -> Bool {
 fn word_for(world: World, lists: [Listed], path: Str) -> Text {
   if path == "" or lists.any(it => it.is_installed and needs(world, it, path)) { return "owned" }
 
-  hidden = lists.filter(it => (walk(world, it.parts).fault else "").starts_with("unchecked"))
+  hidden = lists.filter(it => walk(world, it.parts).fault?.kind == "unchecked")
   is_in_doubt = world.any((other, _) => {
     (other == path or is_below(other, path))
       and hidden.any(it => other.ends_with("/{spell(it.parts.last_items(1))}"))
@@ -110,24 +152,82 @@ fn word_for(world: World, lists: [Listed], path: Str) -> Text {
   if lists.any(it => needs(world, it, path)) { "leftover" } else { "unowned" }
 }
 
-pub fn modeled(world: World, lists: [Listed]) -> List<Text> {
-  var lines = Set<Text>()
+fn fault_of(world: World, listed: Listed, flags: Flags) -> Line? {
+  walked = walk(world, listed.parts)
+  if walked.fault is not none { return walked.fault }
+
+  (expected, path) = (try listed.md5_of, walked.at)
+  :file(contents, is_locked) = world[path]
+    else return Line { kind: "altered", path, why: "it should be a regular file" }
+
+  if flags.no_checksums { return none }
+  if is_locked { return Line { kind: "unread", path } }
+  if contents == expected {
+    none
+  } else {
+    Line { kind: "altered", path, why: "its contents differ" }
+  }
+}
+
+fn extent_of(world: World, top: Str, is_whole: Bool) -> Text {
+  if not is_folder(world, top) { return "" }
+  if not is_whole { return "only the folder itself" }
+  match world.count((path, _) => is_below(path, top)) {
+    0 => "empty"
+    1 => "holds 1 entry"
+    count => "holds {count} entries"
+  }
+}
+
+// An absolute pattern also stands for where each of its leading folders really is.
+fn matches(world: World, pattern: Pattern, path: Str) -> Bool {
+  parts = pattern.names.map(name => Part.name(name))
+  if not pattern.is_absolute { return "{path}/".contains("/{spell(parts)}/") }
+  for count in 0..=parts.size {
+    walked = walk(world, parts[..count], follows_last: true)
+    if walked.fault is not none or not is_folder(world, walked.at) { break }
+    place = "{walked.at}/{spell(parts[count..])}".trim_suffix("/")
+    if place != "" and (path == place or is_below(path, place)) { return true }
+  }
+
+  false
+}
+
+// Returns the findings in order.
+pub fn modeled(whole_world: World, lists: [Listed], flags: Flags) -> List<Line> {
+  world = visible_part(whole_world, flags)
+  var lines = Set<Line>()
   for listed in lists {
-    if listed.is_installed and walk(world, listed.parts).fault is some(fault) { lines.add(fault) }
+    if listed.is_installed and fault_of(world, listed, flags) is some(fault) { lines.add(fault) }
   }
 
   words = Map.of(world.keys(), path => (path, word_for(world, lists, path)))
-  collapsible = world.keys().filter(top => world.all((path, thing) => {
-    not (path == top or is_below(path, top))
-      or (thing is not :closed_folder and words[path] is "unowned" | "leftover")
-  }))
+  collapsible = world.keys().filter(
+    top => not flags.expand and world.all((path, thing) => {
+      not (path == top or is_below(path, top))
+        or (thing is not :closed_folder(_) and words[path] is "unowned" | "leftover")
+    })
+  )
 
   for path, thing in world {
-    if thing is :closed_folder { lines.add("unread {path}") }
+    if thing is :closed_folder(barrier) {
+      lines.add(Line { kind: if barrier is :mount { "skipped" } else { "unread" }, path })
+    }
+
     if words[path] != "owned" and not collapsible.has(parent_of(path)) {
-      lines.add("{words[path]} {path}")
+      lines.add(line_of(words[path], path, extent_of(world, path, collapsible.has(path))))
     }
   }
 
+  lines.retain(line => {
+    line.kind is "unread" | "unchecked"
+      or not flags.ignore.any(pattern => matches(world, pattern, line.path))
+  })
+
   lines.keys().sorted()
+}
+
+pub fn exit_code_for(lines: [Line]) -> Int {
+  if lines.any(line => line.kind is "uncertain" | "unchecked" | "unread") { return 3 }
+  if lines.all(line => line.kind == "skipped") { 0 } else { 1 }
 }

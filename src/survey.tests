@@ -1,34 +1,50 @@
 // Compares the survey with the slow model, in small generated worlds.
 import ./model {
-  Listed, Names3, Parts, Thing, World, is_below, is_folder, modeled, spell, visible_part, walk,
-  world_of,
+  Flags, Listed, Names3, Parts, Thing, World, is_below, is_folder, line_of, modeled, spell,
+  visible_part, walk, world_of,
 }
 import ./sketch { former, installed, tree_of }
 
 fn as_tree(world: World) -> Tree {
   lines = world.map((path, thing) => match thing {
-    :file => "{path}"
+    :file(..) => "{path}"
     :folder => "{path}/"
-    :closed_folder => "{path}/?"
+    :closed_folder(_) => "{path}/?"
     :link(is_absolute, parts) => "{path} -> {if is_absolute { "/" } else { "" }}{spell(parts)}"
   })
 
-  tree_of(lines.map(line => line[..]))
+  var tree = tree_of(lines.map(line => line[..]))
+  for path, thing in world {
+    if thing is :closed_folder(:mount) and tree.resolve(path).end is :found(id) {
+      tree.set_gap(id, :mount_point)
+    }
+  }
+
+  tree
 }
 
-fn surveyed(world: World, lists: [Listed]) -> List<Finding> {
+fn surveyed(world: World, lists: [Listed], expands: Bool = false) -> List<Finding> {
   packages = lists.map(listed => {
     path = "/{spell(listed.parts)}"
-    if listed.is_installed { installed("now", [path]) } else { former("gone", [path]) }
+    var package = if listed.is_installed {
+      installed("now", [path])
+    } else {
+      former("gone", [path])
+    }
+
+    if listed.md5_of is not none { package.listings[0].md5 = List.filled(16, u8(0)) }
+    package
   })
 
-  survey(as_tree(visible_part(world)), packages, Settings { expands: false, window: 0s })
+  survey(as_tree(visible_part(world, Flags {})), packages, Settings { expands, window: 0s })
 }
 
+// main.tests compares the whole program with the model, but can't try as many worlds.
 test "the findings match the model" (things: List<(Names3, Thing)>, lists: List<Listed>) {
-  world = world_of(things)
-  expect surveyed(world, lists).map(finding => "{finding.kind} {finding.path}").sorted()
-    == modeled(visible_part(world), lists)
+  (world, expand) = (world_of(things), each(false, true))
+  found = surveyed(world, lists, expand)
+  expect found.map(finding => line_of(finding.kind.name, finding.path, finding.detail)).sorted()
+    == modeled(world, lists, Flags { expand, no_checksums: true })
 }
 
 // This looks at the whole world, where the survey couldn't.
@@ -44,15 +60,16 @@ test "no finding wrongs a file that's listed through a hidden link" (
   things: List<(Names3, Thing)>,
   is_installed: Bool,
   was_listed_before: Bool,
+  barrier: model.Barrier,
 ) {
   target: Parts = [:name(:b)]
-  hidden: List<(Names3, Thing)> = [([:a], :closed_folder), ([:a, :a], :link(true, target))]
+  hidden: List<(Names3, Thing)> = [([:a], :closed_folder(barrier)), ([:a, :a], :link(true, target))]
   var lists: List<Listed> = [Listed { parts: [:name(:a), :name(:a), :name(:c)], is_installed }]
   if was_listed_before {
     lists.push(Listed { parts: [:name(:b), :name(:c)], is_installed: false })
   }
 
-  expect_no_harm(world_of(hidden + things + [([:b, :c], :file)]), lists)
+  expect_no_harm(world_of(hidden + things + [([:b, :c], :file(:abc, false))]), lists)
 }
 
 fn expect_no_harm(world: World, lists: [Listed]) {
