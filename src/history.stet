@@ -59,6 +59,16 @@ const max_lag = 5
 // Gives each logged package the log's periods in place of its list's time. One that isn't known is
 // added as a former package with no list.
 pub fn apply(log: [u8], edit known: List<Package>) {
+  // The log never changes what's listed, or by whom.
+  claim known.size >= (old known).size
+  claim every at, package in known {
+    if at < (old known).size {
+      package == Package { ..(old known)[at], periods: package.periods }
+    } else {
+      package.listings.is_empty()
+    }
+  }
+
   events = parse(log)
   shift = correction(events, known)
   var periods = Map<Text, List<Period>>()

@@ -38,11 +38,31 @@ pub data BadLine { number: Int, expected: Literal }
 
 // Only a line feed ends a line, since a file's name may hold anything else.
 pub fn lines_of(contents: [u8]) -> List<Text> {
+  claim result.size == contents.parts('\n').size
+  claim every at, line in contents.parts('\n') { result[at] == system.escaped_name(line) }
+
   contents.split('\n').map(line => system.decode_file_name(line))
 }
 
 // Reads a list with one path on each line.
 pub fn parse_list(contents: [u8]) -> List<Listing> {
+  claim fails == lines_of(contents).any(line => line.has(0))
+
+  // Each line that isn't empty becomes a listing, and nothing else does.
+  claim if succeeds {
+    every line in lines_of(contents) {
+      line.is_empty() or any listing in result { is_from_root(listing.path, line) }
+    }
+  }
+
+  claim if succeeds {
+    every listing in result {
+      listing.is_expected and any line in lines_of(contents) {
+        not line.is_empty() and is_from_root(listing.path, line)
+      }
+    }
+  }
+
   var listings = List<Listing>()
   for index, path in lines_of(contents) {
     if path.has(0) { fail BadLine { number: index + 1, expected: "a path" } }
@@ -58,6 +78,13 @@ pub fn parse_md5(hex: Str) -> Md5? {
 
 // Reads what md5sum prints, and returns the checksums by their paths from the root.
 pub fn parse_md5sums(contents: [u8]) -> Map<Text, Md5> {
+  // No line is passed over: each gives its path a checksum, or the file is refused.
+  claim if succeeds {
+    every line in lines_of(contents) {
+      line.is_empty() or (parse_md5_line(line) is some((path, _)) and result.has(from_root(path)))
+    }
+  }
+
   var sums = Map<Text, Md5>()
   for index, line in lines_of(contents) {
     if line.is_empty() { continue }
@@ -84,7 +111,17 @@ fn unescape(path: Str) -> Text {
 }
 
 // Spells a/b, ./a/b and /a/b the same way.
-pub fn from_root(path: Str) -> Text { "/{path.trim_prefix("./").trim_prefix("/")}" }
+pub fn from_root(path: Str) -> Text {
+  claim is_from_root(result, path)
+
+  "/{path.trim_prefix("./").trim_prefix("/")}"
+}
+
+// Whether the path is absolute, and differs from the line only by a slash or a dot at its start.
+spec fn is_from_root(path: [u8], line: [u8]) -> Bool {
+  path.starts_with("/")
+    and (line == path or ['/'] + line == path or line == ['.'] + path or line == ['.', '/'] + path)
+}
 
 test "checksums are read as md5sum writes them" {
   hex = "d41d8cd98f00b204e9800998ecf8427e"

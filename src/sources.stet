@@ -43,12 +43,28 @@ pub fn read_lists(path: Path, is_installed: Bool) -> List<Package> {
 
 // Each checksum is a listing of its own, so it needn't spell its path as the list does.
 fn read_checksums(path: Path) -> List<Listing> {
+  claim if succeeds {
+    any io.read(from, _) returned contents {
+      from == path
+        and packages.parse_md5sums(contents) returns sums
+        and every listed, md5 in sums { result.has(Listing { path: listed, md5 }) }
+    }
+  }
+
   contents = io.read(path)
   sums = parsed("{path}", () => packages.parse_md5sums(contents))
   sums.map((listed, md5) => Listing { path: listed, md5 })
 }
 
 fn read_package(path: Path, stem: Str, is_installed: Bool) -> Package {
+  claim if succeeds {
+    result.is_installed == is_installed and any io.read(from, _) returned contents {
+      from == path
+        and packages.parse_list(contents) returns listings
+        and result.listings == listings
+    }
+  }
+
   contents = io.read(path)
   modified = io.stat(path)?.modified.moment() else fail io.error(path, :missing)
   listings = parsed("{path}", () => packages.parse_list(contents))
