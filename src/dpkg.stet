@@ -87,6 +87,26 @@ pub fn Record.listings(
   md5sums: Map<Text, Md5>,
   diversions: Map<Text, Diversion>,
 ) -> List<Listing> {
+  // No path is dropped, whether the list or the status file names it, and nor is its diversion.
+  claim every listed in list { @has_both_places(result, listed.path, diversions) }
+  claim every path, _ in @conffiles { @has_both_places(result, path, diversions) }
+
+  // Each listed file is looked for where dpkg put it, with the checksum of its original path.
+  claim every listed in list {
+    any listing in result {
+      listing.is_expected
+        and listing.path == @place_of(listed.path, diversions)
+        and listing.md5
+          == if @conffiles.get(listed.path) is some(md5) { md5 } else { md5sums.get(listed.path) }
+    }
+  }
+
+  // Nothing else has to be there.
+  claim every listing in result {
+    not listing.is_expected
+      or any listed in list { listing.path == @place_of(listed.path, diversions) }
+  }
+
   var listings = List<Listing>()
   for listed in list {
     // A checksum with no listing is unused: another package has taken that file over.
@@ -95,16 +115,44 @@ pub fn Record.listings(
       listing = Listing { ..listing, md5, is_config: true }
     }
 
-    if diversions.get(listed.path) is some(diversion) and diversion.by != @name {
+    if @diverted(listed.path, diversions) is some(to) {
       listings.push(Listing { path: listed.path, is_expected: false })
-      listing.path = diversion.to
+      listing.path = to
     }
 
     listings.push(listing)
   }
 
   // The status file can name configuration files that have left the list.
-  for path, _ in @conffiles { listings.push(Listing { path, is_expected: false }) }
+  for path, _ in @conffiles {
+    listings.push(Listing { path, is_expected: false })
+    if @diverted(path, diversions) is some(to) {
+      listings.push(Listing { path: to, is_expected: false })
+    }
+  }
 
   listings
+}
+
+fn Record.diverted(self, path: Str, diversions: Map<Text, Diversion>) -> Text? {
+  if diversions.get(path) is some(diversion) and diversion.by != @name {
+    diversion.to
+  } else {
+    none
+  }
+}
+
+spec fn Record.place_of(self, path: Text, diversions: Map<Text, Diversion>) -> Text {
+  diversion = diversions.get(path) else return path
+  if diversion.by == @name { path } else { diversion.to }
+}
+
+spec fn Record.has_both_places(
+  self,
+  listings: [Listing],
+  path: Text,
+  diversions: Map<Text, Diversion>,
+) -> Bool {
+  listings.any(listing => listing.path == path)
+    and listings.any(listing => listing.path == @place_of(path, diversions))
 }

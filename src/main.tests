@@ -194,6 +194,23 @@ test "dpkg's journal overrides its status file" with scenarios {
   })
 }
 
+test "a diverted configuration file is owned, even after it has left its list" with scenarios {
+  with_dpkg(() => {
+    write_file("t/db/info/lib:amd64.list", each("/etc\n", "/etc/lib.conf\n"))
+    write_file("t/db/diversions", "/etc/lib.conf\n/etc/lib.conf.real\n:\n")
+    write_file("t/etc/lib.conf.real", "abc")
+    expect_report("t --ignore /etc/old.conf", 0, [])
+  })
+}
+
+test "a package that's half installed owns its files, and may have no list" with scenarios {
+  with_dpkg(() => {
+    stanzas = ["old", "new"].map(name => "Package: {name}\nStatus: install ok half-installed\n")
+    write_file("t/db/updates/0000", stanzas.join("\n"))
+    expect_report("t --no-checksums", 0, [])
+  })
+}
+
 test "a list that's missing or unreadable stops the survey" with scenarios {
   with_dpkg(() => {
     scenarios.remove_file("t/db/info/lib:amd64.list")
