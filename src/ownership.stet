@@ -14,6 +14,39 @@ fn standing_given_by(package: Package) -> Standing {
   if package.is_installed { :owned } else { :leftover }
 }
 
+spec fn needs(tree: Tree, package: Package, id: Int) -> Bool {
+  any listing in package.listings {
+    entries_behind(tree, listing.path) returns _
+      and any at in entries_behind(tree, listing.path) { at == id }
+  }
+}
+
+// Whether a package of this sort needs the entry, or anything inside it, for a path that it lists.
+pub spec fn is_listed(tree: Tree, packages: [Package], top: Int, is_installed: Bool) -> Bool {
+  any id in 0..tree.entries.size {
+    tree.is_within(id, top) and is_needed(tree, packages, id, is_installed)
+  }
+}
+
+spec fn is_needed(tree: Tree, packages: [Package], id: Int, is_installed: Bool) -> Bool {
+  any package in packages {
+    package.is_installed == is_installed and needs(tree, package, id)
+  }
+}
+
+pub spec fn is_owned(tree: Tree, packages: [Package], id: Int) -> Bool {
+  id == root or is_listed(tree, packages, id, true)
+}
+
+// Whether any listed path goes into something that wasn't read.
+pub spec fn has_hidden_path(tree: Tree, packages: [Package]) -> Bool {
+  any package in packages {
+    any listing in package.listings {
+      tree.resolve(listing.path) returns _ and tree.resolve(listing.path).end is :unread(_)
+    }
+  }
+}
+
 // Returns the standing of each entry, by its id.
 pub fn standings_of(tree: Tree, packages: [Package]) -> List<Standing> {
   claim result.size == tree.entries.size and result[root] == :owned
@@ -31,10 +64,43 @@ pub fn standings_of(tree: Tree, packages: [Package]) -> List<Standing> {
   // A folder stands at least as high as anything in it.
   claim every id in 0..result.size { result[tree.entries[id].parent].rank >= result[id].rank }
 
+  // Each standing is earned, so no stray passes for owned.
+  claim every id, standing in result { (standing is :owned) == is_owned(tree, packages, id) }
+  claim every id, standing in result {
+    match standing {
+      :unowned => not is_listed(tree, packages, id, false)
+      :leftover => is_listed(tree, packages, id, false)
+      :uncertain => has_hidden_path(tree, packages)
+      :owned => true
+    }
+  }
+
   var standings = List.filled(tree.entries.size, Standing.unowned)
   standings[root] = :owned
-  for package in packages {
+  for at, package in packages {
     invariant standings.size == tree.entries.size and standings[root] == :owned
+    invariant every id, standing in standings {
+      match standing {
+        :unowned => true
+        :leftover => is_needed(tree, packages, id, false)
+        :uncertain => false
+        :owned => id == root or is_needed(tree, packages, id, true)
+      }
+    }
+
+    invariant every done in packages[..at] {
+      every id, standing in standings {
+        if needs(tree, done, id) { standing.rank >= standing_given_by(done).rank }
+      }
+    }
+
+    invariant every done in packages[..at] {
+      every listing in done.listings {
+        if tree.resolve(listing.path) returns route {
+          is_at_least(standings, route.end, standing_given_by(done))
+        }
+      }
+    }
 
     mark_listed(edit standings, tree, package)
   }
@@ -46,6 +112,10 @@ pub fn standings_of(tree: Tree, packages: [Package]) -> List<Standing> {
 
 spec fn never_lower(after: [Standing], before: [Standing]) -> Bool {
   after.size == before.size and every id in 0..after.size { after[id].rank >= before[id].rank }
+}
+
+spec fn higher(a: Standing, b: Standing) -> Standing {
+  if a.rank >= b.rank { a } else { b }
 }
 
 spec fn is_at_least(standings: [Standing], end: End, standing: Standing) -> Bool {
@@ -60,6 +130,14 @@ fn mark_listed(edit standings: List<Standing>, tree: Tree, package: Package) {
     }
   }
 
+  claim every id, standing in standings {
+    if needs(tree, package, id) {
+      standing == higher((old standings)[id], standing_given_by(package))
+    } else {
+      standing == (old standings)[id]
+    }
+  }
+
   for listing in package.listings {
     raise_all(edit standings, entries_behind(tree, listing.path), standing_given_by(package))
   }
@@ -68,12 +146,18 @@ fn mark_listed(edit standings: List<Standing>, tree: Tree, package: Package) {
 fn raise_all(edit standings: List<Standing>, ids: [Id], standing: Standing) {
   claim never_lower(standings, old standings)
   claim every id in ids { id < standings.size and standings[id].rank >= standing.rank }
+  claim every id, now in standings {
+    now == (old standings)[id] or (now == standing and any at in ids { at == id })
+  }
 
   for id in ids { raise(edit standings, id, standing) }
 }
 
 fn mark_uncertain(edit standings: List<Standing>, tree: Tree, names: Set<Text>) {
   claim never_lower(standings, old standings)
+  claim every id, now in standings {
+    now == (old standings)[id] or (now is :uncertain and names.has(tree.entries[id].name))
+  }
 
   for id, entry in tree.entries {
     if names.has(entry.name) { raise(edit standings, id, :uncertain) }
@@ -87,8 +171,34 @@ fn pass_up_to_folders(edit standings: List<Standing>, tree: Tree) {
     standings[tree.entries[id].parent].rank >= standings[id].rank
   }
 
+  claim every top in 0..standings.size {
+    every id in 0..standings.size {
+      if tree.is_within(id, top) { standings[top].rank >= standings[id].rank }
+    }
+  }
+
+  claim every top, now in standings {
+    any id in 0..standings.size { tree.is_within(id, top) and now == (old standings)[id] }
+  }
+
+  spec var sources = range_list(0, standings.size)
   for id in reverse 0..standings.size {
-    raise(edit standings, tree.entries[id].parent, standings[id])
+    // Each standing has come up from an entry at or below the one that now has it.
+    invariant sources.size == standings.size and every top, source in sources {
+      0 <= source < standings.size
+        and tree.is_within(source, top)
+        and standings[top] == (old standings)[source]
+    }
+
+    parent = tree.entries[id].parent
+    proof tree.is_within_parent(sources[id], id)
+    spec sources = if standings[parent].rank < standings[id].rank {
+      sources.with_item_at(parent, sources[id])
+    } else {
+      sources
+    }
+
+    raise(edit standings, parent, standings[id])
   }
 }
 
@@ -119,6 +229,8 @@ pub fn entries_behind(tree: Tree, path: Str) -> List<Id> {
 // A folder that wasn't read may hide a link to any other. So a listed path that enters one could be
 // a spelling of any entry that has the same last name.
 fn names_in_doubt(tree: Tree, packages: [Package]) -> Set<Text> {
+  claim result.is_empty() or has_hidden_path(tree, packages)
+
   var names = Set<Text>()
   for package in packages {
     for listing in package.listings {

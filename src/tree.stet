@@ -60,6 +60,11 @@ pub spec fn Tree.is_within(self, id: Int, top: Int) -> Bool {
   id == top or (0 < id < @entries.size and @is_within(@entries[id].parent, top))
 }
 
+pub proof fn Tree.is_within_parent(self, id: Int, top: Int) {
+  require 0 <= top < @entries.size and @is_within(id, top)
+  claim @is_within(id, @entries[top].parent)
+}
+
 // Returns the one spelling of the entry's path that passes through no link.
 pub fn Tree.path_of(self, id: Id) -> Text {
   var names = List<Str>(), at = id
