@@ -209,6 +209,13 @@ fn raise(edit standings: List<Standing>, id: Id, standing: Standing) {
 // Returns the entry that a listed path names, and the folders and links that it needs to get there.
 pub fn entries_behind(tree: Tree, path: Str) -> List<Id> {
   claim if tree.resolve(path).end is :found(id) { result.has(id) }
+  claim every id in tree.resolve(path).passed { result.has(id) }
+
+  // A file is only needed by a path that ends at it.
+  claim every id in result {
+    tree.entries[id].shape is :folder | :link(_)
+      or (tree.resolve(path).end is :found(end) | :not_folder(end) | :unread(end) and end == id)
+  }
 
   route = tree.resolve(path)
   var entries = route.passed

@@ -33,6 +33,11 @@ pub type Tree { pub readonly entries: List<Entry>, children: Map<(Id, Text), Id>
   // A folder comes before everything in it.
   claim every id in 1..@entries.size { @entries[id].parent < id }
   claim every _, id in @children { id < @entries.size }
+  // The index has each entry's name, and no other.
+  claim every id in 1..@entries.size { @children.has((@entries[id].parent, @entries[id].name)) }
+  claim every (folder, name), id in @children {
+    @entries[id].parent == folder and @entries[id].name == name
+  }
 
 pub fn Tree.new() -> Tree {
   Tree { entries: [Entry { name: "", parent: root, shape: :folder }], children: Map() }
@@ -81,6 +86,14 @@ pub fn Tree.path_in(self, folder: Id, name: Str) -> Text {
   if folder == root { "/{name}" } else { "{@path_of(folder)}/{name}" }
 }
 
+// Whether the folder was fully read, and has no entry of that name.
+pub spec fn Tree.lacks(self, folder: Int, name: Text) -> Bool {
+  0 <= folder < @entries.size
+    and @entries[folder].shape is :folder
+    and @entries[folder].gap is none
+    and every id in 1..@entries.size { @entries[id].parent != folder or @entries[id].name != name }
+}
+
 // Where a path ends, or why it goes no further.
 pub type End =
   | found(Id)
@@ -99,13 +112,30 @@ pub fn Tree.resolve(self, path: Str, follow: Bool = false) -> Route {
 
   // A name is only called absent from a folder that was fully read.
   claim if result.end is :absent(folder, name) {
-    folder < @entries.size and @entries[folder].gap is none and @child(folder, name) is none
+    @lacks(folder, name) and @child(folder, name) is none
+  }
+
+  // A path only passes through folders and links, and one that ends in a slash only finds a folder.
+  claim every id in result.passed {
+    id < @entries.size and @entries[id].shape is :folder | :link(_)
+  }
+
+  claim if result.end is :found(id) {
+    id < @entries.size and (@entries[id].shape is :folder or not path.ends_with("/"))
+  }
+
+  // It's only called unread where something wasn't read.
+  claim if result.end is :unread(id) {
+    id < @entries.size and (@entries[id].gap is not none or @entries[id].shape is :unknown)
   }
 
   var pending = path.split('/').list().reversed()
   var at = root, passed = List<Id>(), links = List<Id>()
   while pending.pop() is some(name) {
     decreases (max_links - links.size, pending.size)
+    invariant if path.ends_with("/") {
+      if pending.is_empty() { @entries[at].shape is :folder } else { pending[0] == "" }
+    }
 
     here = @entries[at]
     if here.shape is :unknown { return Route { end: :unread(at), passed } }
