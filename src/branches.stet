@@ -6,6 +6,10 @@ import ./tree { Entry, Id, Tree }
 // Any other is the top alone.
 pub data Branch { is_whole: Bool, members: List<Id> = [] }
 
+pub spec fn covers(tree: Tree, top: Int, is_whole: Bool, id: Int) -> Bool {
+  id == top or (is_whole and tree.is_within(id, top))
+}
+
 // Returns the branches by their tops. With `expands`, none is whole.
 pub fn group(tree: Tree, standings: [Standing], expands: Bool) -> Map<Id, Branch> {
   require standings.size == tree.entries.size
@@ -29,6 +33,28 @@ pub fn group(tree: Tree, standings: [Standing], expands: Bool) -> Map<Id, Branch
     standings[id] == :owned or any _, branch in result { branch.members.has(id) }
   }
 
+  // Nor is one in two branches, and a branch's members are just the entries that it covers.
+  claim every top, branch in result {
+    top < standings.size and standings[top] != :owned and every id in 0..standings.size {
+      branch.members.count_of(id) == Int(covers(tree, top, branch.is_whole, id))
+    }
+  }
+
+  claim every top, branch in result {
+    every other_top, other in result {
+      every id in 0..standings.size {
+        if covers(tree, top, branch.is_whole, id) and covers(tree, other_top, other.is_whole, id) {
+          top == other_top
+        }
+      }
+    }
+  }
+
+  // A branch is only split on request, or by something in it.
+  claim every top, branch in result {
+    branch.is_whole == (not expands and not has_obstacle(tree, standings, top))
+  }
+
   is_clear = if expands { List.filled(standings.size, false) } else { find_clear(tree, standings) }
   var tops = List<Id>(), branches = Map<Id, Branch>()
   for id, entry in tree.entries {
@@ -38,6 +64,24 @@ pub fn group(tree: Tree, standings: [Standing], expands: Bool) -> Map<Id, Branch
     invariant every done in 0..id {
       standings[done] == :owned
         or (branches.get(tops[done]) is some(branch) and branch.members.has(done))
+    }
+
+    invariant every done in 0..id {
+      covers(tree, tops[done], is_clear[tops[done]], done)
+        and tops[tops[done]] == tops[done]
+        and tops[done] <= done
+    }
+
+    invariant every top in 0..id {
+      every done in 0..id {
+        if is_clear[top] and tree.is_within(done, top) { tops[done] == tops[top] }
+      }
+    }
+
+    invariant every top, branch in branches {
+      tops[top] == top and standings[top] != :owned and every at in 0..standings.size {
+        branch.members.count_of(at) == Int(at < id and tops[at] == top)
+      }
     }
 
     top = if entry.parent < id and is_clear[entry.parent] { tops[entry.parent] } else { id }
@@ -50,6 +94,13 @@ pub fn group(tree: Tree, standings: [Standing], expands: Bool) -> Map<Id, Branch
   branches
 }
 
+spec fn has_obstacle(tree: Tree, standings: [Standing], top: Int) -> Bool {
+  any id in 0..min(standings.size, tree.entries.size) {
+    tree.is_within(id, top)
+      and (tree.entries[id].gap is not none or standings[id] is :uncertain | :owned)
+  }
+}
+
 // An entry is clear if it could be in a whole branch, and so could everything below it.
 fn find_clear(tree: Tree, standings: [Standing]) -> List<Bool> {
   require standings.size == tree.entries.size
@@ -60,6 +111,9 @@ fn find_clear(tree: Tree, standings: [Standing]) -> List<Bool> {
     }
   }
 
+  claim every top in 0..result.size { result[top] or has_obstacle(tree, standings, top) }
+  claim every id in 0..result.size { result[id] or not result[tree.entries[id].parent] }
+
   var is_clear = List.filled_by(standings.size, id => may_collapse(tree.entries[id], standings[id]))
   for id in reverse 0..is_clear.size {
     invariant every at in 0..is_clear.size {
@@ -69,6 +123,14 @@ fn find_clear(tree: Tree, standings: [Standing]) -> List<Bool> {
     // A folder comes before its entries, so one backward pass carries each obstacle to the root.
     invariant every at in id..is_clear.size {
       is_clear[at] or not is_clear[tree.entries[at].parent]
+    }
+
+    invariant every at in 0..is_clear.size { is_clear[at] or has_obstacle(tree, standings, at) }
+
+    prove every at in 0..is_clear.size {
+      if tree.is_within(at, id) { tree.is_within(at, tree.entries[id].parent) }
+    } by {
+      tree.is_within_parent(at, id)
     }
 
     if not is_clear[id] { is_clear[tree.entries[id].parent] = false }
