@@ -1,7 +1,7 @@
 // Finds where the tree falls short of what the installed packages list.
 import ./findings { Finding, Kind }
 import ./packages { Listing, Package }
-import ./tree { Entry, Tree }
+import ./tree { Entry, Id, Tree }
 
 table Problem    | kind: Kind | text: Str {
   absent         | :missing   | ""
@@ -15,11 +15,15 @@ table Problem    | kind: Kind | text: Str {
 
 // The path is the first place where the listed one goes wrong, so that all the files of a missing
 // folder share one fault.
-data Fault { problem: Problem, path: Text }
+data Fault { problem: Problem, path: Text, entry: Id }
 
 data Witnesses { packages: Set<Text> = Set(), spellings: Set<Text> = Set() }
 
 pub fn find(tree: Tree, packages: [Package]) -> List<Finding> {
+  claim every finding in result {
+    finding.kind is :missing | :altered | :unchecked and not finding.is_whole
+  }
+
   var faults = Map<Fault, Witnesses>()
   for package in packages {
     if not package.is_installed { continue }
@@ -36,15 +40,20 @@ pub fn find(tree: Tree, packages: [Package]) -> List<Finding> {
 fn fault_of(tree: Tree, listing: Listing) -> Fault? {
   if not listing.is_expected { return none }
   match tree.resolve(listing.path).end {
-    :found(id) => Fault {
-      problem: try change_in(tree.entries[id], listing),
-      path: tree.path_of(id),
+    :found(id) => fault_at(tree, id, try change_in(tree.entries[id], listing))
+    :absent(folder, name) => Fault {
+      problem: :absent,
+      path: tree.path_in(folder, name),
+      entry: folder,
     }
-    :absent(folder, name) => Fault { problem: :absent, path: tree.path_in(folder, name) }
-    :not_folder(id) => Fault { problem: :not_folder, path: tree.path_of(id) }
-    :too_many_links(id) => Fault { problem: :too_many_links, path: tree.path_of(id) }
-    :unread(id) => Fault { problem: :hidden, path: tree.path_of(id) }
+    :not_folder(id) => fault_at(tree, id, :not_folder)
+    :too_many_links(id) => fault_at(tree, id, :too_many_links)
+    :unread(id) => fault_at(tree, id, :hidden)
   }
+}
+
+fn fault_at(tree: Tree, id: Id, problem: Problem) -> Fault {
+  Fault { problem, path: tree.path_of(id), entry: id }
 }
 
 fn change_in(entry: Entry, listing: Listing) -> Problem? {
@@ -67,5 +76,11 @@ fn describe(fault: Fault, witnesses: Witnesses) -> Finding {
   }
 
   detail = if fault.problem.text.is_empty() { listed } else { "{fault.problem.text}; {listed}" }
-  Finding { kind: fault.problem.kind, path: fault.path, detail, packages: names }
+  Finding {
+    kind: fault.problem.kind,
+    path: fault.path,
+    entry: fault.entry,
+    detail,
+    packages: names,
+  }
 }

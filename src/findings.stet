@@ -1,5 +1,6 @@
 // What a survey finds, and how it's printed.
 import system
+import ./tree { Id }
 
 // The outcomes are in order: a survey has the last one that any of its findings has.
 pub table Outcome | exit_code: u8 {
@@ -27,7 +28,9 @@ pub data Maker { package: Text, confidence: Confidence, reasons: List<Text> }
 
 pub data Finding {
   kind: Kind,
-  path: Text,  // It passes through no link.
+  path: Text,              // It passes through no link.
+  entry: Id,               // the entry at that path, or if it's missing, the folder that lacks it
+  is_whole: Bool = false,  // It speaks for everything below the entry too.
   is_folder: Bool = false,
   detail: Text = "",
   packages: List<Text> = [],  // the installed packages that a fault affects

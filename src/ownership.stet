@@ -63,6 +63,11 @@ pub fn standings_of(tree: Tree, packages: [Package]) -> List<Standing> {
 
   // A folder stands at least as high as anything in it.
   claim every id in 0..result.size { result[tree.entries[id].parent].rank >= result[id].rank }
+  claim every top in 0..result.size {
+    every id in 0..result.size {
+      if tree.is_within(id, top) { result[top].rank >= result[id].rank }
+    }
+  }
 
   // Each standing is earned, so no stray passes for owned.
   claim every id, standing in result { (standing is :owned) == is_owned(tree, packages, id) }
@@ -118,7 +123,7 @@ spec fn higher(a: Standing, b: Standing) -> Standing {
   if a.rank >= b.rank { a } else { b }
 }
 
-spec fn is_at_least(standings: [Standing], end: End, standing: Standing) -> Bool {
+pub spec fn is_at_least(standings: [Standing], end: End, standing: Standing) -> Bool {
   if end is :found(id) { id < standings.size and standings[id].rank >= standing.rank } else { true }
 }
 

@@ -15,14 +15,97 @@ pub data Settings {
   window: Duration,  // A package is suspected of what's written this long after its installation.
 }
 
+// Whether the finding calls the entry leftover, unowned or uncertain, by itself or in a branch.
+pub spec fn accuses(tree: Tree, finding: Finding, id: Int) -> Bool {
+  finding.kind is :leftover | :unowned | :uncertain
+    and branches.covers(tree, finding.entry, finding.is_whole, id)
+}
+
 // Returns the findings in the report's order: by kind, and then by path.
 pub fn survey(tree: Tree, packages: [Package], settings: Settings) -> List<Finding> {
+  // What a listed path leads to is never called unowned. If its package is installed, it isn't
+  // called leftover or uncertain either.
+  claim every package in packages {
+    every listing in package.listings {
+      if tree.resolve(listing.path) returns route {
+        every finding in result {
+          if route.end is :found(id) and accuses(tree, finding, id) {
+            finding.kind is not :unowned and not package.is_installed
+          }
+        }
+      }
+    }
+  }
+
+  // A branch is one finding only if all of it was read, and no installed package owns any of it.
+  claim every finding in result {
+    every id, entry in tree.entries {
+      if finding.is_whole and tree.is_within(id, finding.entry) {
+        entry.gap is none and not ownership.is_owned(tree, packages, id)
+      }
+    }
+  }
+
+  // Each entry that no installed package owns is in exactly one finding, and no other is in any.
+  claim every id in 0..tree.entries.size {
+    result.count(finding => accuses(tree, finding, id))
+      == Int(not ownership.is_owned(tree, packages, id))
+  }
+
+  // It's only called leftover or uncertain with a reason.
+  claim every finding in result {
+    match finding.kind {
+      :leftover => ownership.is_listed(tree, packages, finding.entry, false)
+      :uncertain => ownership.has_hidden_path(tree, packages)
+      else => true
+    }
+  }
+
   standings = ownership.standings_of(tree, packages)
+  var found = faults.find(tree, packages) + gaps(tree) + strays(tree, packages, standings, settings)
+  found.sort_by(finding => (Int(finding.kind), finding.path[..]))
+  found
+}
+
+spec fn is_called(kind: Kind, standing: Standing) -> Bool {
+  (standing, kind) is (:unowned, :unowned) | (:leftover, :leftover) | (:uncertain, :uncertain)
+}
+
+fn strays(
+  tree: Tree,
+  packages: [Package],
+  standings: [Standing],
+  settings: Settings,
+) -> List<Finding> {
+  require standings.size == tree.entries.size
+  claim every finding in result {
+    finding.entry < standings.size and is_called(finding.kind, standings[finding.entry])
+  }
+
+  claim every finding in result {
+    every id, entry in tree.entries {
+      if finding.is_whole and tree.is_within(id, finding.entry) {
+        entry.gap is none and standings[id] != :owned
+      }
+    }
+  }
+
+  claim every id in 0..standings.size {
+    result.count(finding => accuses(tree, finding, id)) == Int(standings[id] != :owned)
+  }
+
   names = Names.new(packages)
   neighbors = Neighbors.new(tree, packages)
   timeline = Timeline.new(packages, settings.window)
-  var found = faults.find(tree, packages) + gaps(tree)
-  for top, branch in branches.group(tree, standings, settings.expands) {
+  grouped = branches.group(tree, standings, settings.expands)
+  var found = List<Finding>()
+  for top, branch in grouped {
+    invariant every id in 0..standings.size {
+      found.count(finding => accuses(tree, finding, id)) == Int(any done, its in grouped {
+        not _rest.has(done) and branches.covers(tree, done, its.is_whole, id)
+      })
+    }
+
     makers = clues.rank(
       names.clues(tree, top, branch.members)
         + neighbors.clues(tree, top, branch.members, standings[top])
@@ -32,11 +115,14 @@ pub fn survey(tree: Tree, packages: [Package], settings: Settings) -> List<Findi
     found.push(Finding { ..stray(tree, top, branch, standings[top]), makers })
   }
 
-  found.sort_by(finding => (Int(finding.kind), finding.path[..]))
   found
 }
 
 fn stray(tree: Tree, top: Id, branch: Branch, standing: Standing) -> Finding {
+  claim result.entry == top
+    and result.is_whole == branch.is_whole
+    and is_called(result.kind, standing)
+
   kind: Kind = match standing {
     :unowned => :unowned
     :leftover => :leftover
@@ -57,10 +143,12 @@ fn stray(tree: Tree, top: Id, branch: Branch, standing: Standing) -> Finding {
     "holds {(branch.members.size - 1).with_noun("entry", "entries")}, {bytes} bytes"
   }
 
-  finding_at(tree, top, kind, detail)
+  Finding { ..finding_at(tree, top, kind, detail), is_whole: branch.is_whole }
 }
 
 fn gaps(tree: Tree) -> List<Finding> {
+  claim every finding in result { finding.kind is :unread | :skipped and not finding.is_whole }
+
   var found = List<Finding>()
   for id, entry in tree.entries {
     found.push(match entry.gap else continue {
@@ -74,5 +162,11 @@ fn gaps(tree: Tree) -> List<Finding> {
 }
 
 fn finding_at(tree: Tree, id: Id, kind: Kind, detail: Str) -> Finding {
-  Finding { kind, path: tree.path_of(id), is_folder: tree.entries[id].shape is :folder, detail }
+  Finding {
+    kind,
+    path: tree.path_of(id),
+    entry: id,
+    is_folder: tree.entries[id].shape is :folder,
+    detail,
+  }
 }
