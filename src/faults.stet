@@ -1,7 +1,7 @@
 // Finds where the tree falls short of what the installed packages list.
 import ./findings { Finding, Kind }
 import ./packages { Listing, Package }
-import ./tree { Entry, Id, Tree }
+import ./tree { End, Entry, Id, Tree }
 
 table Problem    | kind: Kind | text: Str {
   absent         | :missing   | ""
@@ -19,9 +19,93 @@ data Fault { problem: Problem, path: Text, entry: Id }
 
 data Witnesses { packages: Set<Text> = Set(), spellings: Set<Text> = Set() }
 
+// Whether the listed path leads to an entry, and nothing that's known of it denies its checksum.
+pub spec fn is_in_place(tree: Tree, listing: Listing, end: End) -> Bool {
+  :found(id) = end else return false
+  entry = tree.entries.get(id) else return false
+  listing.md5 is none
+    or entry.shape is :unknown
+    or (entry.shape is :file and (entry.md5 is none or entry.md5 == listing.md5))
+}
+
+// Whether it's the right report of a listed path that ends there, and isn't in place.
+pub spec fn is_about(tree: Tree, end: End, kind: Kind, entry: Id, path: Text) -> Bool {
+  match end {
+    :absent(folder, name) => kind is :missing
+      and entry == folder
+      and tree.lacks(folder, name)
+      and tree.path_in(folder, name) returns _
+      and path == tree.path_in(folder, name)
+    :unread(id) => kind is :unchecked and entry == id
+    :found(id) | :not_folder(id) | :too_many_links(id) => kind is :altered and entry == id
+  }
+}
+
+pub spec fn is_justified(
+  tree: Tree,
+  packages: [Package],
+  kind: Kind,
+  entry: Id,
+  path: Text,
+) -> Bool {
+  any package in packages {
+    package.is_installed and any listing in package.listings {
+      listing.is_expected
+        and tree.resolve(listing.path) returns _
+        and not is_in_place(tree, listing, tree.resolve(listing.path).end)
+        and is_about(tree, tree.resolve(listing.path).end, kind, entry, path)
+    }
+  }
+}
+
+// Whether each path that an installed package expects is in place, or has its finding.
+pub spec fn are_all_reported(tree: Tree, packages: [Package], found: [Finding]) -> Bool {
+  every package in packages {
+    every listing in package.listings {
+      if package.is_installed and listing.is_expected {
+        tree.resolve(listing.path) returns _
+          and is_answered(tree, listing, tree.resolve(listing.path).end, found)
+      }
+    }
+  }
+}
+
+spec fn is_answered(tree: Tree, listing: Listing, end: End, found: [Finding]) -> Bool {
+  is_in_place(tree, listing, end) or any finding in found {
+    is_about(tree, end, finding.kind, finding.entry, finding.path)
+  }
+}
+
 pub fn find(tree: Tree, packages: [Package]) -> List<Finding> {
   claim every finding in result {
     finding.kind is :missing | :altered | :unchecked and not finding.is_whole
+  }
+
+  claim are_all_reported(tree, packages, result)
+  claim every finding in result {
+    is_justified(tree, packages, finding.kind, finding.entry, finding.path)
+  }
+
+  claim every finding in result {
+    finding.kind is :missing or finding.path == tree.path_of(finding.entry)
+  }
+
+  gather(tree, packages).map((fault, witnesses) => describe(fault, witnesses))
+}
+
+fn gather(tree: Tree, packages: [Package]) -> Map<Fault, Witnesses> {
+  claim every package in packages {
+    every listing in package.listings {
+      if package.is_installed {
+        fault_of(tree, listing) returns _
+          and if fault_of(tree, listing) is some(fault) { result.has(fault) } else { true }
+      }
+    }
+  }
+
+  claim every fault, _ in result {
+    is_justified(tree, packages, fault.problem.kind, fault.entry, fault.path)
+      and (fault.problem is :absent or fault.path == tree.path_of(fault.entry))
   }
 
   var faults = Map<Fault, Witnesses>()
@@ -34,10 +118,16 @@ pub fn find(tree: Tree, packages: [Package]) -> List<Finding> {
     }
   }
 
-  faults.map((fault, witnesses) => describe(fault, witnesses))
+  faults
 }
 
 fn fault_of(tree: Tree, listing: Listing) -> Fault? {
+  claim (result is none)
+    == (not listing.is_expected or is_in_place(tree, listing, tree.resolve(listing.path).end))
+  claim if result is some(fault) {
+    is_about(tree, tree.resolve(listing.path).end, fault.problem.kind, fault.entry, fault.path)
+  }
+
   if not listing.is_expected { return none }
   match tree.resolve(listing.path).end {
     :found(id) => fault_at(tree, id, try change_in(tree.entries[id], listing))
@@ -67,6 +157,9 @@ fn change_in(entry: Entry, listing: Listing) -> Problem? {
 }
 
 fn describe(fault: Fault, witnesses: Witnesses) -> Finding {
+  claim result.kind == fault.problem.kind and result.path == fault.path
+  claim result.entry == fault.entry and not result.is_whole
+
   names = witnesses.packages.keys().sorted()
   by = findings.some_of(names)
   listed = match witnesses.spellings.keys() {

@@ -21,6 +21,17 @@ pub spec fn accuses(tree: Tree, finding: Finding, id: Int) -> Bool {
     and branches.covers(tree, finding.entry, finding.is_whole, id)
 }
 
+pub spec fn are_gaps_reported(tree: Tree, found: [Finding]) -> Bool {
+  every id, entry in tree.entries {
+    if entry.gap is some(gap) {
+      any finding in found {
+        finding.entry == id
+          and finding.kind == if gap is :mount_point { Kind.skipped } else { :unread }
+      }
+    }
+  }
+}
+
 // Returns the findings in the report's order: by kind, and then by path.
 pub fn survey(tree: Tree, packages: [Package], settings: Settings) -> List<Finding> {
   // What a listed path leads to is never called unowned. If its package is installed, it isn't
@@ -61,6 +72,21 @@ pub fn survey(tree: Tree, packages: [Package], settings: Settings) -> List<Findi
     }
   }
 
+  // Whatever wasn't read is said to be so, and so is each listed path that falls short.
+  claim are_gaps_reported(tree, result) and faults.are_all_reported(tree, packages, result)
+
+  // A fault needs a listed path that earns it. So what's missing is absent from a folder that was
+  // read.
+  claim every finding in result {
+    if finding.kind is :missing | :altered | :unchecked {
+      faults.is_justified(tree, packages, finding.kind, finding.entry, finding.path)
+    }
+  }
+
+  claim every finding in result {
+    finding.kind is :missing or finding.path == tree.path_of(finding.entry)
+  }
+
   standings = ownership.standings_of(tree, packages)
   var found = faults.find(tree, packages) + gaps(tree) + strays(tree, packages, standings, settings)
   found.sort_by(finding => (Int(finding.kind), finding.path[..]))
@@ -78,6 +104,7 @@ fn strays(
   settings: Settings,
 ) -> List<Finding> {
   require standings.size == tree.entries.size
+  claim every finding in result { finding.path == tree.path_of(finding.entry) }
   claim every finding in result {
     finding.entry < standings.size and is_called(finding.kind, standings[finding.entry])
   }
@@ -148,6 +175,8 @@ fn stray(tree: Tree, top: Id, branch: Branch, standing: Standing) -> Finding {
 
 fn gaps(tree: Tree) -> List<Finding> {
   claim every finding in result { finding.kind is :unread | :skipped and not finding.is_whole }
+  claim every finding in result { finding.path == tree.path_of(finding.entry) }
+  claim are_gaps_reported(tree, result)
 
   var found = List<Finding>()
   for id, entry in tree.entries {
