@@ -3,19 +3,50 @@ import cores
 import io
 import system
 import ./md5 { Hasher }
-import ./packages { Package }
+import ./packages { Listing, Package }
 import ./tree { Id, Md5, Tree }
 
 type Reading = done(Md5) | failed(system.FsError)
 
+// Whether the listing has a checksum, and leads to this regular file.
+spec fn is_for(tree: Tree, listing: Listing, id: Int) -> Bool {
+  listing.md5 is not none
+    and tree.resolve(listing.path) returns _
+    and tree.resolve(listing.path).end is :found(at)
+    and at == id
+    and tree.entries[at].shape is :file
+}
+
+spec fn has_checksum(tree: Tree, packages: [Package], id: Int) -> Bool {
+  any package in packages {
+    package.is_installed and any listing in package.listings { is_for(tree, listing, id) }
+  }
+}
+
 // Records each such file's checksum in the tree, or a gap if it can't be read.
 pub fn measure(top: io.Folder, edit tree: Tree, packages: [Package]) {
+  claim tree.entries.size == (old tree).entries.size
+
+  // No such file is passed over, and no gap is closed.
+  claim every id, entry in tree.entries {
+    if has_checksum(old tree, packages, id) { entry.md5 is not none or entry.gap is not none }
+  }
+
+  claim every id, entry in tree.entries {
+    entry.gap == (old tree).entries[id].gap or entry.gap is some(:failed(_))
+  }
+
   files = files_to_read(tree, packages)
   readings = cores.map(files, id => {
     Reading.done(md5_of(top, tree.path_of(id)[1..])) catch e { Reading.failed(e.reason) }
   })
 
   for at, reading in readings {
+    invariant every done in files[..at] {
+      done < tree.entries.size
+        and (tree.entries[done].md5 is not none or tree.entries[done].gap is not none)
+    }
+
     match reading {
       :done(md5) => tree.set_md5(files[at], md5)
       :failed(reason) => tree.set_gap(files[at], :failed(reason))
@@ -24,9 +55,29 @@ pub fn measure(top: io.Folder, edit tree: Tree, packages: [Package]) {
 }
 
 fn files_to_read(tree: Tree, packages: [Package]) -> List<Id> {
+  claim every id in 0..tree.entries.size {
+    if has_checksum(tree, packages, id) { result.has(id) }
+  }
+
   var files = Set<Id>()
-  for package in packages {
-    for listing in package.listings {
+  for done, package in packages {
+    invariant every earlier in packages[..done] {
+      every listing in earlier.listings {
+        every id in 0..tree.entries.size {
+          if earlier.is_installed and is_for(tree, listing, id) { files.has(id) }
+        }
+      }
+    }
+
+    spec before = files
+    for at, listing in package.listings {
+      invariant every id in before { files.has(id) }
+      invariant every earlier in package.listings[..at] {
+        every id in 0..tree.entries.size {
+          if package.is_installed and is_for(tree, earlier, id) { files.has(id) }
+        }
+      }
+
       if not package.is_installed or listing.md5 is none { continue }
       :found(id) = tree.resolve(listing.path).end else continue
       if tree.entries[id].shape is :file { files.add(id) }

@@ -66,7 +66,23 @@ fn add_history(top: io.Folder, tree: Tree, edit packages: List<Package>) {
   history.apply(log, edit packages)
 }
 
+spec fn has_unread(tree: Tree) -> Bool {
+  any entry in tree.entries { entry.gap is some(:failed(_) | :unfinished) }
+}
+
 fn run(options: Options) -> Outcome {
+  // Whatever the options, what couldn't be read never passes as clean.
+  claim if succeeds {
+    any scanning.scan returned scanned { result.exit_code == 3 or not has_unread(scanned) }
+  }
+
+  claim if succeeds {
+    any survey.survey(measured, _, _) returned all {
+      result.exit_code == 3
+        or not (has_unread(measured) or all.any(finding => finding.kind is :unchecked))
+    }
+  }
+
   top = io.Folder.open_to_read(options.tree.path())
   var tree = scanning.scan(top, options.cross_mounts)
   ignored = Ignored.new(tree, options.ignore)
