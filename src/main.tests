@@ -220,6 +220,38 @@ test "a list that's missing or unreadable stops the survey" with scenarios {
   })
 }
 
+const max_disk_calls = 200
+
+test "whichever disk call fails, nothing is wrongly accused or passed" with scenarios {
+  with_dpkg(() => {
+    write_file("t/db/info/old.list", "/etc\n")
+    write_file("t/db/diversions", "/etc/old.conf\n/etc/old.real\n:\n")
+    write_file("t/db/updates/0000", "Package: new\nStatus: install ok unpacked\n")
+    write_file("t/db/info/new.list", "/etc/old.conf\n")
+    write_file("t/etc/old.real", "abc")
+    write_file("t/opt/a", "abc")
+    write_file("lists/p.list", "")
+    write_file("lists/p.md5sums", "{md5_of_abc}  opt/a\n")
+
+    // The one fault is the edited file, so a survey either finds just that, or says that it failed.
+    call = each(0..max_disk_calls)
+    main_host().edit_disk(disk => { disk.failing_calls = [call] })
+    result = run_command("t --installed lists")
+    found = read_report(result.stdout).map(line => "{line.kind} {line.path}")
+    match result.exit_code {
+      2 => expect found.is_empty()
+      3 => expect found.any(line => line.starts_with("unread "))
+        and not found.any(line => line.starts_with("missing ") or line.starts_with("unowned "))
+      else => expect result.exit_code == 1 and found == ["altered /etc/lib.conf"]
+    }
+
+    // The last run shows that every call has had its turn.
+    if call == max_disk_calls - 1 {
+      main_host().edit_disk(disk => expect not disk.failing_calls.is_empty())
+    }
+  })
+}
+
 test "a list's time is taken as its package's installation" with scenarios {
   with_files([("t/x", ""), ("p.list", "")], () => {
     set_time("t/x", installed_at + 30)

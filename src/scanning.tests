@@ -52,3 +52,11 @@ test "whichever call fails, no file goes absent" {
   tree = scanned() catch _ { return }
   for path in paths { expect tree.resolve(path).end is :found(_) | :unread(_) }
 }
+
+test "a folder that the walk never finishes isn't taken as read" {
+  add_files(["a/b", "a/c"])
+  top = io.Folder.open_to_read("t")
+  var state = Scan { tree: Tree.new(), levels: [root], device: 0, crosses_mounts: true }
+  file_trees.walk_in(top, step => if step.name == "c".bytes { :stop } else { state.visit(step) })
+  expect outline(state.tree) == ["/ folder", "/a folder unfinished", "/a/b file"]
+}

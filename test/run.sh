@@ -21,6 +21,19 @@ ln -s usr/bin tree/bin
 printf '/bin/ls\n/data/inside\n' > lists/core.list
 expect_report 0 tree --installed lists < /dev/null
 
+# Contents come from the tree's side of such a link too, and so does dpkg's database.
+mkdir -p host/db/info "debian$PWD/host/db/info" debian/var/lib
+ln -s "$PWD/host/db" debian/var/lib/dpkg
+ln -s "$PWD/host" debian/data
+for side in host "debian$PWD/host"; do
+  echo "$side" > "$side/both"
+  printf 'Package: p\nStatus: install ok installed\n' > "$side/db/status"
+  echo /data/both > "$side/db/info/p.list"
+done
+echo "$(md5sum < "debian$PWD/host/both" | cut -c 1-32)  data/both" > "debian$PWD/host/db/info/p.md5sums"
+echo /data/outside >> host/db/info/p.list
+expect_report 0 debian < /dev/null
+
 # A name that isn't UTF-8 matches its listing byte for byte, and a pipe is never opened.
 touch "$(printf 'tree/usr/\377')" "$(printf 'tree/usr/\376')"
 printf '/usr/\377\n' >> lists/core.list
