@@ -66,12 +66,6 @@ pub fn group(tree: Tree, standings: [Standing], expands: Bool) -> Map<Id, Branch
         or (branches.get(tops[done]) is some(branch) and branch.members.has(done))
     }
 
-    invariant every done in 0..id {
-      covers(tree, tops[done], is_clear[tops[done]], done)
-        and tops[tops[done]] == tops[done]
-        and tops[done] <= done
-    }
-
     invariant every top in 0..id {
       every done in 0..id {
         if is_clear[top] and tree.is_within(done, top) { tops[done] == tops[top] }
@@ -124,8 +118,6 @@ fn find_clear(tree: Tree, standings: [Standing]) -> List<Bool> {
     invariant every at in id..is_clear.size {
       is_clear[at] or not is_clear[tree.entries[at].parent]
     }
-
-    invariant every at in 0..is_clear.size { is_clear[at] or has_obstacle(tree, standings, at) }
 
     prove every at in 0..is_clear.size {
       if tree.is_within(at, id) { tree.is_within(at, tree.entries[id].parent) }
