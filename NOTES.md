@@ -29,7 +29,7 @@
 - A path that needs more than 40 links is `altered`, since Linux takes that for a loop.
 - A file that stands where an installed package needs a folder is `altered`, and not unowned.
 - Lists give no modes, owners or link targets, so changes to those aren't found. Nor is any change
-  to a file that has no checksum.
+  to a file that has no checksum. Such a file isn't opened, so it's never `unread` for its mode.
 - All that's listed below a missing folder is one `missing` finding.
 - If a listed path enters an unread folder, each entry with the same last name is `uncertain`, and
   so are the folders above it, unless they're owned. A folder that a hidden link reaches under
@@ -46,4 +46,6 @@
 - A branch gets at most three makers. A guess that fits more than three packages is dropped, and so
   is one that rests on a folder that all software shares, such as /tmp.
 - `--ignore` drops whole findings. It doesn't split a branch, or keep anything from being read.
+  A pattern that begins with a slash matches from the root, also through links, and any other at
+  any depth.
 - The survey isn't a snapshot, so nothing should be changing the tree while it runs.

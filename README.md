@@ -71,18 +71,47 @@ contents.
 
 ## What's proved
 
-These hold for the tree and the lists as they were read:
-- Wherever a listed path resolves to, neither that entry nor a folder above it is classed as
-  unowned. If the package is installed, they're all classed as owned.
-- A branch collapses only if everything in it was read, and none of it is classed as owned or
-  uncertain.
-- Each entry that isn't classed as owned is in a branch, and a branch has nothing from outside it.
-- Resolving a path always ends, and calls a name absent only from a folder that was fully read.
+**The findings,** for the tree and the lists as they were read, and before `--ignore`. Here an entry
+is *owned* if it's the root, or if an installed package's path needs it or something inside it.
+- The entry that a listed path resolves to is never called unowned, by itself or in a branch. If the
+  package is installed, it isn't called leftover or uncertain either.
+- A branch is one finding only if all of it was read, and none of it is owned.
+- Each entry that isn't owned is in exactly one leftover, unowned or uncertain finding, and an owned
+  one is in none. `leftover` needs a former package that lists part of it, and `uncertain` needs a
+  listed path that goes into something unread.
+- Each entry that the scan couldn't read is reported as unread, and each mount that it left out as
+  skipped.
+- Each path that an installed package expects is reported, unless it's there and nothing that was
+  read contradicts its checksum. Nothing else is called missing, altered or unchecked.
+- A name is only called missing from a folder that was fully read and has no such entry.
+
+**The lists.**
+- Each line of a list that isn't empty becomes a listed path, and nothing else does. A list is
+  refused only for a NUL byte. No line of a plain `NAME.md5sums` is passed over.
+- Each path in a dpkg package's list or configuration files stays listed, and so does its diverted
+  place. The list's files are looked for where dpkg put them, with their own checksums.
+- dpkg's log changes nothing that's listed.
+
+**The rest of a run.**
+- Unless `--no-checksums` is given, each regular file that an installed package has a checksum for
+  is measured, or else marked as unread.
+- If the survey finishes, and an entry was marked as unread or a listed path is unchecked, the exit
+  code is 3, whatever the options.
+- `--ignore` only drops findings that a pattern matches, and never an unread or unchecked one.
+- Resolving a path always ends.
 
 The compiler checks that the program only reads files, and at run time it's confined to the paths on
-its command line.
+its command line. The proofs don't rule out a panic, such as for an index that's checked at run time.
 
-The rest is only tested: reading the tree and the lists, that paths resolve as they do in Linux
-(against the kernel, in random trees), that strays aren't classed as owned and that branches are as
-large as they can be (against a slow model), checksums, the guesses, and turning all that into the
-report. One test has the real dpkg install and purge packages.
+## What's only tested
+
+| Where the proofs stop | What tests it |
+|-|-|
+| That the scan records the tree as it is, and marks what it couldn't read | A slow model, a failure of each disk call in turn, and real modes 000, 111 and 444. Mounts are only simulated. |
+| That paths resolve as they do in Linux, and never to the host's files | The kernel, in random trees, and real links to the host |
+| Which folders and links a path needs, and which entries a hidden link makes uncertain | The model, and worlds whose closed folders hide links |
+| Finding the list files, passing them all to the survey, and parsing a checksum's line and dpkg's status and diversions | The model, examples, and the real dpkg installing and purging packages |
+| That a checksum is right | md5sum |
+| What a pattern matches | The model, and examples with wildcards |
+| Spelling an entry's path, reporting branches as large as they can be, printing, and the other exit codes | The model, against the whole program's text report, and examples of JSON |
+| The guesses at a maker | Examples |
