@@ -79,15 +79,15 @@ is *owned* if it's the root, or if an installed package's path needs it or somet
 - Each entry that isn't owned is in exactly one leftover, unowned or uncertain finding, and an owned
   one is in none. `leftover` needs a former package that lists part of it, and `uncertain` needs a
   listed path that goes into something unread.
-- Each entry that the scan couldn't read is reported as unread, and each mount that it left out as
-  skipped.
+- Each entry that was marked as unread is reported so, and each mount that was left out is reported
+  as skipped.
 - Each path that an installed package expects is reported, unless it's there and nothing that was
   read contradicts its checksum. Nothing else is called missing, altered or unchecked.
 - A name is only called missing from a folder that was fully read and has no such entry.
 
 **The lists.**
-- Each line of a list that isn't empty becomes a listed path, and nothing else does. A list is
-  refused only for a NUL byte. No line of a plain `NAME.md5sums` is passed over.
+- Each line of a list that isn't empty becomes a listed path, and nothing else does. Once it's
+  read, a list is refused only for a NUL byte. No line of a plain `NAME.md5sums` is passed over.
 - Each path in a dpkg package's list or configuration files stays listed, and so does its diverted
   place. The list's files are looked for where dpkg put them, with their own checksums.
 - dpkg's log changes nothing that's listed.
