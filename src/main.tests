@@ -203,6 +203,24 @@ test "a diverted configuration file is owned, even after it has left its list" w
   })
 }
 
+test "a configuration file that a package has dropped hides nothing in its way" with scenarios {
+  with_dpkg(() => {
+    write_file(
+      "t/db/updates/0000",
+      """
+        Package: old
+        Status: install ok installed
+        Conffiles:
+         /etc/old.conf newconffile
+         /etc/stray/a.conf newconffile remove-on-upgrade
+
+        """,
+    )
+    write_file("t/etc/stray", "")
+    expect_report("t --no-checksums", 1, ["unowned   /etc/stray"])
+  })
+}
+
 test "a package that's half installed owns its files, and may have no list" with scenarios {
   with_dpkg(() => {
     stanzas = ["old", "new"].map(name => "Package: {name}\nStatus: install ok half-installed\n")
