@@ -23,20 +23,19 @@ fn as_tree(world: World) -> Tree {
   tree
 }
 
-fn surveyed(world: World, lists: [Listed], expands: Bool = false) -> List<Finding> {
-  packages = lists.map(listed => {
-    path = "/{spell(listed.parts)}"
-    var package = if listed.is_installed {
-      installed("now", [path])
-    } else {
-      former("gone", [path])
-    }
+fn package_of(listed: Listed) -> Package {
+  path = "/{spell(listed.parts)}"
+  var package = if listed.is_installed { installed("now", [path]) } else { former("gone", [path]) }
+  if listed.md5_of is not none { package.listings[0].md5 = List.filled(16, u8(0)) }
+  package
+}
 
-    if listed.md5_of is not none { package.listings[0].md5 = List.filled(16, u8(0)) }
-    package
-  })
-
+fn surveyed_with(world: World, packages: [Package], expands: Bool = false) -> List<Finding> {
   survey(as_tree(visible_part(world, Flags {})), packages, Settings { expands, window: 0s })
+}
+
+fn surveyed(world: World, lists: [Listed], expands: Bool = false) -> List<Finding> {
+  surveyed_with(world, lists.map(listed => package_of(listed)), expands)
 }
 
 // main.tests compares the whole program with the model, but can't try as many worlds.
@@ -46,6 +45,24 @@ test "the findings match the model" (things: List<(Names3, Thing)>, lists: List<
   expect found.map(finding => line_of(finding.kind.name, finding.path, finding.detail)).sorted()
     == modeled(world, lists, Flags { expand, no_checksums: true })
 }
+
+test "a path that needn't be there, and isn't, changes no finding" (
+  things: List<(Names3, Thing)>,
+  lists: List<Listed>,
+  optional: Listed,
+) {
+  world = world_of(things)
+  fault = walk(visible_part(world, Flags {}), optional.parts).fault else return
+  if fault.kind == "unchecked" { return }
+
+  var extra = package_of(optional)
+  extra.listings[0].is_expected = false
+  packages = lists.map(listed => package_of(listed))
+  expect surveyed_with(world, packages + [extra]).map(finding => without_guesses(finding))
+    == surveyed_with(world, packages).map(finding => without_guesses(finding))
+}
+
+fn without_guesses(finding: Finding) -> Finding { Finding { ..finding, makers: [] } }
 
 // This looks at the whole world, where the survey couldn't.
 test "no finding wrongs a listed file, whatever the closed folders hide" (
