@@ -25,6 +25,8 @@
 
 ## Other rules
 - The folders and links on the way to a listed path count as listed.
+- A path that dpkg has diverted away, or a configuration file that has left its package's list, may
+  be absent. The package owns what's there, and if nothing is, it owns nothing on the way.
 - Only symbolic links make paths equivalent. A hard link or a bind mount is an entry of its own.
 - A path that needs more than 40 links is `altered`, since Linux takes that for a loop.
 - A file that stands where an installed package needs a folder is `altered`, and not unowned.

@@ -2,7 +2,7 @@
 import ./clues { Clue }
 import ./names
 import ./ownership { Standing }
-import ./packages { Package }
+import ./packages { Listing, Package }
 import ./places
 import ./tree { End, Id, Tree, max_links, root }
 
@@ -24,20 +24,20 @@ pub fn Neighbors.new(tree: Tree, packages: [Package]) -> Neighbors {
   var order = List.filled_by(packages.size, at => at)
   order.sort_by(at => packages[at].name[..])
   for at in order {
-    for listing in packages[at].listings { neighbors.add(tree, packages[at].name, listing.path) }
+    for listing in packages[at].listings { neighbors.add(tree, packages[at].name, listing) }
   }
 
   neighbors
 }
 
-fn Neighbors.add(edit self, tree: Tree, package: Str, path: Str) {
-  for id in ownership.entries_behind(tree, path) { add_name(edit @users[id], package) }
+fn Neighbors.add(edit self, tree: Tree, package: Str, listing: Listing) {
+  for id in ownership.entries_behind(tree, listing) { add_name(edit @users[id], package) }
 
-  match tree.resolve(path).end {
+  match tree.resolve(listing.path).end {
     :absent(folder, name) =>
       add_name(edit @absent.get_or_insert(Place { folder, name }, []), package)
     :found(id) => if tree.entries[id].shape is :link(_)
-        and tree.resolve(path, follow: true).end is :found(target) {
+        and tree.resolve(listing.path, follow: true).end is :found(target) {
       add_name(edit @linkers.get_or_insert(target, []), package)
     }
     :not_folder(_) | :too_many_links(_) | :unread(_) => {}

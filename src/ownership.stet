@@ -1,5 +1,5 @@
 // Decides who answers for each entry of the tree.
-import ./packages { Package }
+import ./packages { Listing, Package }
 import ./tree { End, Id, Tree, root }
 
 // An entry has the highest standing that any list gives it, or gives anything inside it.
@@ -16,8 +16,7 @@ fn standing_given_by(package: Package) -> Standing {
 
 spec fn needs(tree: Tree, package: Package, id: Int) -> Bool {
   any listing in package.listings {
-    entries_behind(tree, listing.path) returns _
-      and any at in entries_behind(tree, listing.path) { at == id }
+    entries_behind(tree, listing) returns _ and any at in entries_behind(tree, listing) { at == id }
   }
 }
 
@@ -144,7 +143,7 @@ fn mark_listed(edit standings: List<Standing>, tree: Tree, package: Package) {
   }
 
   for listing in package.listings {
-    raise_all(edit standings, entries_behind(tree, listing.path), standing_given_by(package))
+    raise_all(edit standings, entries_behind(tree, listing), standing_given_by(package))
   }
 }
 
@@ -212,17 +211,26 @@ fn raise(edit standings: List<Standing>, id: Id, standing: Standing) {
 }
 
 // Returns the entry that a listed path names, and the folders and links that it needs to get there.
-pub fn entries_behind(tree: Tree, path: Str) -> List<Id> {
-  claim if tree.resolve(path).end is :found(id) { result.has(id) }
-  claim every id in tree.resolve(path).passed { result.has(id) }
+pub fn entries_behind(tree: Tree, listing: Listing) -> List<Id> {
+  claim if tree.resolve(listing.path).end is :found(id) { result.has(id) }
+
+  // A path that may be absent, and is, needs nothing.
+  claim if listing.is_expected or tree.resolve(listing.path).end is :found(_) | :unread(_) {
+    every id in tree.resolve(listing.path).passed { result.has(id) }
+  } else {
+    result.is_empty()
+  }
 
   // A file is only needed by a path that ends at it.
   claim every id in result {
     tree.entries[id].shape is :folder | :link(_)
-      or (tree.resolve(path).end is :found(end) | :not_folder(end) | :unread(end) and end == id)
+      or (tree.resolve(listing.path).end is :found(end) | :not_folder(end) | :unread(end)
+        and end == id)
   }
 
-  route = tree.resolve(path)
+  route = tree.resolve(listing.path)
+  if not listing.is_expected and route.end is not :found(_) | :unread(_) { return [] }
+
   var entries = route.passed
   match route.end {
     :found(id) | :not_folder(id) | :unread(id) => entries.push(id)
@@ -231,7 +239,7 @@ pub fn entries_behind(tree: Tree, path: Str) -> List<Id> {
 
   // A listed folder may have become a link to another, which is then the same place.
   if route.end is :found(id) and tree.entries[id].shape is :link(_) {
-    onward = tree.resolve("{path}/")
+    onward = tree.resolve("{listing.path}/")
     if onward.end is :found(folder) { entries.append(onward.passed + [folder]) }
   }
 
