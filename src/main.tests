@@ -307,6 +307,16 @@ test "a skipped mount can be ignored, but not the listed files in it" with scena
   })
 }
 
+test "a former package's files on a skipped mount don't pass as gone" with scenarios {
+  with_files([("t/boot/a", ""), ("now.list", "/boot"), ("old.list", "/boot/a")], () => {
+    main_host().edit_disk(disk => disk.mount("t/boot"))
+    expect_report("t --installed now.list --former old.list", 3, [
+      "unchecked /boot  (old lists /boot/a)",
+      "skipped   /boot/  (another file system)",
+    ])
+  })
+}
+
 test "each finding can be a line of JSON" with scenarios {
   with_files([("t/p.log\n", ""), ("p.list", "/a")], () => {
     expect_report("t --installed p.list --json", 1, [
