@@ -75,6 +75,10 @@ pub fn survey(tree: Tree, packages: [Package], settings: Settings) -> List<Findi
   // Whatever wasn't read is said to be so, and so is each listed path that falls short.
   claim are_gaps_reported(tree, result) and faults.are_all_reported(tree, packages, result)
 
+  // No listed path is lost from sight without a word, whoever lists it.
+  claim ownership.has_hidden_path(tree, packages)
+    == result.any(finding => finding.kind is :unchecked)
+
   // A fault needs a listed path that earns it. So what's missing is absent from a folder that was
   // read.
   claim every finding in result {
