@@ -82,7 +82,8 @@ is *owned* if it's the root, or if an installed package's path needs it or somet
 - Each entry that was marked as unread is reported so, and each mount that was left out is reported
   as skipped.
 - Each path that an installed package expects is reported, unless it's there and nothing that was
-  read contradicts its checksum. Nothing else is called missing, altered or unchecked.
+  read contradicts its checksum. Nothing else is called missing or altered.
+- Any package's path that goes into something unread is reported as unchecked, and nothing else is.
 - A name is only called missing from a folder that was fully read and has no such entry.
 
 **The lists.**

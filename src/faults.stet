@@ -1,4 +1,5 @@
-// Finds where the tree falls short of what the installed packages list.
+// Finds where the tree falls short of what the installed packages list, and where any package's
+// path can't be followed.
 import ./findings { Finding, Kind }
 import ./packages { Listing, Package }
 import ./tree { End, Entry, Id, Tree }
@@ -20,12 +21,18 @@ data Fault { problem: Problem, path: Text, entry: Id }
 data Witnesses { packages: Set<Text> = Set(), spellings: Set<Text> = Set() }
 
 // Whether the listed path leads to an entry, and nothing that's known of it denies its checksum.
-pub spec fn is_in_place(tree: Tree, listing: Listing, end: End) -> Bool {
+spec fn is_in_place(tree: Tree, listing: Listing, end: End) -> Bool {
   :found(id) = end else return false
   entry = tree.entries.get(id) else return false
   listing.md5 is none
     or entry.shape is :unknown
     or (entry.shape is :file and (entry.md5 is none or entry.md5 == listing.md5))
+}
+
+// A path that needn't be there is only reported if nobody can tell whether it is.
+spec fn needs_report(tree: Tree, package: Package, listing: Listing, end: End) -> Bool {
+  end is :unread(_)
+    or (package.is_installed and listing.is_expected and not is_in_place(tree, listing, end))
 }
 
 // Whether it's the right report of a listed path that ends there, and isn't in place.
@@ -49,29 +56,32 @@ pub spec fn is_justified(
   path: Text,
 ) -> Bool {
   any package in packages {
-    package.is_installed and any listing in package.listings {
-      listing.is_expected
-        and tree.resolve(listing.path) returns _
-        and not is_in_place(tree, listing, tree.resolve(listing.path).end)
+    any listing in package.listings {
+      tree.resolve(listing.path) returns _
+        and needs_report(tree, package, listing, tree.resolve(listing.path).end)
         and is_about(tree, tree.resolve(listing.path).end, kind, entry, path)
     }
   }
 }
 
-// Whether each path that an installed package expects is in place, or has its finding.
+// Whether each listed path that needs a finding has one.
 pub spec fn are_all_reported(tree: Tree, packages: [Package], found: [Finding]) -> Bool {
   every package in packages {
     every listing in package.listings {
-      if package.is_installed and listing.is_expected {
-        tree.resolve(listing.path) returns _
-          and is_answered(tree, listing, tree.resolve(listing.path).end, found)
-      }
+      tree.resolve(listing.path) returns _
+        and is_answered(tree, package, listing, tree.resolve(listing.path).end, found)
     }
   }
 }
 
-spec fn is_answered(tree: Tree, listing: Listing, end: End, found: [Finding]) -> Bool {
-  is_in_place(tree, listing, end) or any finding in found {
+spec fn is_answered(
+  tree: Tree,
+  package: Package,
+  listing: Listing,
+  end: End,
+  found: [Finding],
+) -> Bool {
+  not needs_report(tree, package, listing, end) or any finding in found {
     is_about(tree, end, finding.kind, finding.entry, finding.path)
   }
 }
@@ -96,10 +106,8 @@ pub fn find(tree: Tree, packages: [Package]) -> List<Finding> {
 fn gather(tree: Tree, packages: [Package]) -> Map<Fault, Witnesses> {
   claim every package in packages {
     every listing in package.listings {
-      if package.is_installed {
-        fault_of(tree, listing) returns _
-          and if fault_of(tree, listing) is some(fault) { result.has(fault) } else { true }
-      }
+      fault_of(tree, package, listing) returns _
+        and if fault_of(tree, package, listing) is some(fault) { result.has(fault) } else { true }
     }
   }
 
@@ -110,9 +118,9 @@ fn gather(tree: Tree, packages: [Package]) -> Map<Fault, Witnesses> {
 
   var faults = Map<Fault, Witnesses>()
   for package in packages {
-    if not package.is_installed { continue }
     for listing in package.listings {
-      edit witnesses = faults.get_or_insert(fault_of(tree, listing) else continue, Witnesses {})
+      fault = fault_of(tree, package, listing) else continue
+      edit witnesses = faults.get_or_insert(fault, Witnesses {})
       witnesses.packages.add(package.name)
       witnesses.spellings.add(listing.path)
     }
@@ -121,15 +129,15 @@ fn gather(tree: Tree, packages: [Package]) -> Map<Fault, Witnesses> {
   faults
 }
 
-fn fault_of(tree: Tree, listing: Listing) -> Fault? {
-  claim (result is none)
-    == (not listing.is_expected or is_in_place(tree, listing, tree.resolve(listing.path).end))
+fn fault_of(tree: Tree, package: Package, listing: Listing) -> Fault? {
+  claim (result is not none) == needs_report(tree, package, listing, tree.resolve(listing.path).end)
   claim if result is some(fault) {
     is_about(tree, tree.resolve(listing.path).end, fault.problem.kind, fault.entry, fault.path)
   }
 
-  if not listing.is_expected { return none }
-  match tree.resolve(listing.path).end {
+  end = tree.resolve(listing.path).end
+  if end is not :unread(_) and not (package.is_installed and listing.is_expected) { return none }
+  match end {
     :found(id) => fault_at(tree, id, try change_in(tree.entries[id], listing))
     :absent(folder, name) => Fault {
       problem: :absent,

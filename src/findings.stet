@@ -33,7 +33,7 @@ pub data Finding {
   is_whole: Bool = false,  // It speaks for everything below the entry too.
   is_folder: Bool = false,
   detail: Text = "",
-  packages: List<Text> = [],  // the installed packages that a fault affects
+  packages: List<Text> = [],  // the packages that a fault affects
   makers: List<Maker> = [],   // the packages that may have made a branch, best first
 }
 

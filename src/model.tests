@@ -154,6 +154,7 @@ fn word_for(world: World, lists: [Listed], path: Str) -> Text {
 
 fn fault_of(world: World, listed: Listed, flags: Flags) -> Line? {
   walked = walk(world, listed.parts)
+  if not listed.is_installed and walked.fault?.kind != "unchecked" { return none }
   if walked.fault is not none { return walked.fault }
 
   (expected, path) = (try listed.md5_of, walked.at)
@@ -198,7 +199,7 @@ pub fn modeled(whole_world: World, lists: [Listed], flags: Flags) -> List<Line> 
   world = visible_part(whole_world, flags)
   var lines = Set<Line>()
   for listed in lists {
-    if listed.is_installed and fault_of(world, listed, flags) is some(fault) { lines.add(fault) }
+    if fault_of(world, listed, flags) is some(fault) { lines.add(fault) }
   }
 
   words = Map.of(world.keys(), path => (path, word_for(world, lists, path)))
