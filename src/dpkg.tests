@@ -30,6 +30,14 @@ test "a damaged database is refused" {
   expect parse_diversions("/a\n/b\n") fails BadLine { number: 3, .. }
 }
 
+test "a configuration file's damaged checksum is refused, and isn't taken for none" {
+  head = "Package: a\nStatus: install ok installed\nConffiles:\n /etc/a"
+  damaged = each(hex[1..], "{hex}0", "{hex} obso")
+  expect parse_status("{head} {damaged}\n") fails BadLine { number: 4, .. }
+  expect parse_status("{head} {each("newconffile", "nonexistent", "-")}\n")[0].conffiles
+    == Map.of_pairs([("/etc/a", none)])
+}
+
 test "damage never causes a panic" (position: u16, byte: u8) {
   var damaged = copy status.bytes
   damaged[Int(position) % damaged.size] = byte

@@ -158,6 +158,7 @@ fn with_dpkg(scene: fn()) {
 
     Package: old
     Status: deinstall ok config-files
+
     """
   files = [
     ("t/db/status", status[..]),
@@ -235,6 +236,16 @@ test "a list that's missing or unreadable stops the survey" with scenarios {
     expect_trouble("t", "/var/lib/dpkg/info/lib.list: this installed package's list is missing")
     close_off("t/db/info")
     expect_trouble("t", "/var/lib/dpkg/info/lib:amd64.list: it couldn't be read")
+  })
+}
+
+test "a file of dpkg's that's cut short stops the survey" with scenarios {
+  with_dpkg(() => {
+    write_file("t/db/info/lib:amd64.list", "/etc/lib.conf\n/etc/old.conf\n")
+    write_file("t/db/info/lib:amd64.md5sums", "{md5_of_abc}  etc/old.co")
+    expect_trouble("t", "/var/lib/dpkg/info/lib:amd64.md5sums: it ends in the middle of a line")
+    write_file("t/db/info/lib:amd64.list", "/etc/lib.co")
+    expect_trouble("t", "/var/lib/dpkg/info/lib:amd64.list: it ends in the middle of a line")
   })
 }
 
