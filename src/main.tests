@@ -249,6 +249,29 @@ test "a file of dpkg's that's cut short stops the survey" with scenarios {
   })
 }
 
+test "whichever of dpkg's files is cut inside a line, there's no survey" with scenarios {
+  files = [
+    ("status", "Package: p\nStatus: hold ok installed\nA: b\n"),
+    ("updates/0000", "Package: q\nStatus: hold ok unpacked\nA: b\n"),
+    ("diversions", "/a\n/c\nqq\n"),
+    ("info/p.list", "/a\n/b\n"),
+    ("info/p.md5sums", "{md5_of_abc}  abc\n"),
+    ("info/q.list", "/a\n"),
+  ]
+
+  with_files([], () => {
+    for (name, contents) in files { write_file("t/var/lib/dpkg/{name}", contents) }
+    expect run_command("t").exit_code == 1
+
+    (name, contents) = files[each(0..files.size)]
+    for size in 1..contents.size {
+      if contents[size - 1] == '\n' { continue }
+      write_file("t/var/lib/dpkg/{name}", contents[..size])
+      expect run_command("t").exit_code == 2
+    }
+  })
+}
+
 const max_disk_calls = 200
 
 test "whichever disk call fails, nothing is wrongly accused or passed" with scenarios {
