@@ -41,7 +41,8 @@
   says what's listed.
 - A list's name is its package's, up to any colon. Its paths may begin with `/`, `./` or neither.
 - A list that's damaged or unreadable stops the survey, and so does an installed package's missing
-  one. An unreadable log only earns a warning.
+  one. A file of dpkg's database that doesn't end its last line is damaged, but a plain list needn't
+  end it. An unreadable log only earns a warning.
 - A package that dpkg removed but didn't purge is a former one. One that's partly installed counts
   as installed. dpkg's journal and its diversions are applied, and its database is owned by dpkg.
 - The time zone of dpkg's log is worked out from the latest list that fits it, or else taken as UTC.

@@ -11,7 +11,7 @@ pub const home = "/var/lib/dpkg"
 pub fn read_packages(top: io.Folder, tree: Tree) -> List<Package>? {
   records = try read_records(top, tree)
   file = "{home}/diversions"
-  contents = read_file(top, tree, file) else []
+  contents = read_whole_lines(top, tree, file) else []
   diversions = parsed(file, () => dpkg.parse_diversions(contents))
 
   var found = List<Package>()
@@ -47,7 +47,7 @@ fn read_records(top: io.Folder, tree: Tree) -> List<Record>? {
 
   var records = Map<(Text, Text), Record>()
   for file in files {
-    contents = read_file(top, tree, file) else fail unreadable(file)
+    contents = read_whole_lines(top, tree, file) else fail unreadable(file)
     for record in parsed(file, () => dpkg.parse_status(contents)) {
       records[(record.name, record.architecture)] = record
     }
@@ -70,13 +70,13 @@ fn read_package(
     long_stem
   }
 
-  list_contents = read_file(top, tree, "{stem}.list")
+  list_contents = read_whole_lines(top, tree, "{stem}.list")
   if list_contents is none and record.state is :installed {
     fail BadSource { message: "{stem}.list: this installed package's list is missing" }
   }
 
   list = parsed("{stem}.list", () => packages.parse_list(list_contents else []))
-  sum_contents = read_file(top, tree, "{stem}.md5sums") else []
+  sum_contents = read_whole_lines(top, tree, "{stem}.md5sums") else []
   sums = parsed("{stem}.md5sums", () => packages.parse_md5sums(sum_contents))
   is_installed = record.state is not :config_files
   var package = Package {
@@ -105,6 +105,16 @@ fn own_files(tree: Tree) -> List<Listing> {
   }
 
   listings
+}
+
+// dpkg ends each line that it writes, so a file that stops inside one has been cut short.
+fn read_whole_lines(top: io.Folder, tree: Tree, path: Str) -> List<u8>? {
+  contents = try read_file(top, tree, path)
+  if not contents.is_empty() and not contents.ends_with("\n") {
+    fail BadSource { message: "{path}: it ends in the middle of a line" }
+  }
+
+  contents
 }
 
 // Returns none only if the file is known not to be there.

@@ -42,16 +42,24 @@ fn record_of(fields: Map<Text, Field>) -> Record {
   var conffiles = Map<Text, Md5?>()
   if fields.get("conffiles") is some(field) {
     for at, line in field.more_lines {
-      entry = line.trim_suffix(" remove-on-upgrade").trim_suffix(" obsolete")
-      (path, some(hash)) = entry.cut_last(' ')
+      (path, md5) = parse_conffile(line)
         else fail BadLine { number: field.line_number + at + 1, expected: "a path and a checksum" }
 
-      conffiles[path] = packages.parse_md5(hash)
+      conffiles[path] = md5
     }
   }
 
   architecture = fields.get("architecture")?.value else ""
   Record { name: name.value, architecture, state: state_of(status), conffiles }
+}
+
+fn parse_conffile(line: Str) -> (Text, Md5?)? {
+  entry = line.trim_suffix(" remove-on-upgrade").trim_suffix(" obsolete")
+  (path, some(hash)) = entry.cut_last(' ') else return none
+
+  // These are dpkg's words for a file that it has no checksum for.
+  if hash is "newconffile" | "nonexistent" | "-" { return (path, none) }
+  (path, try packages.parse_md5(hash))
 }
 
 fn state_of(status: Field) -> State {
