@@ -195,6 +195,19 @@ test "dpkg's journal overrides its status file" with scenarios {
   })
 }
 
+test "a package that the journal moves to another architecture is still one package"
+    with scenarios {
+  with_dpkg(() => {
+    scenarios.remove_file("t/db/info/lib:amd64.list")
+    write_file("t/db/info/lib.list", "/etc/lib.conf\n")
+    write_file(
+      "t/db/updates/0000",
+      "Package: lib\nStatus: install ok unpacked\nArchitecture: all\n",
+    )
+    expect_report("t --ignore /etc/old.conf", 0, [])
+  })
+}
+
 test "a diverted configuration file is owned, even after it has left its list" with scenarios {
   with_dpkg(() => {
     write_file("t/db/info/lib:amd64.list", each("/etc\n", "/etc/lib.conf\n"))
