@@ -35,25 +35,23 @@ pub fn read_log(top: io.Folder, tree: Tree) -> List<u8> {
 fn read_records(top: io.Folder, tree: Tree) -> List<Record>? {
   if find(tree, "{home}/status") is none { return none }
 
-  var files: List<Text> = ["{home}/status"]
-  if find(tree, "{home}/updates/") is some(updates) {
-    if tree.entries[updates].gap is not none { fail unreadable("{home}/updates") }
-    for entry in tree.entries {
-      if entry.parent == updates and entry.name.bytes.all(byte => byte.is_digit()) {
-        files.push("{home}/updates/{entry.name}")
-      }
+  var records = read_status(top, tree, "{home}/status")
+  updates = find(tree, "{home}/updates/") else return records
+  if tree.entries[updates].gap is not none { fail unreadable("{home}/updates") }
+  for entry in tree.entries {
+    if entry.parent != updates or not entry.name.bytes.all(byte => byte.is_digit()) { continue }
+    for update in read_status(top, tree, "{home}/updates/{entry.name}") {
+      records.retain(record => not update.replaces(record))
+      records.push(update)
     }
   }
 
-  var records = Map<(Text, Text), Record>()
-  for file in files {
-    contents = read_whole_lines(top, tree, file) else fail unreadable(file)
-    for record in parsed(file, () => dpkg.parse_status(contents)) {
-      records[(record.name, record.architecture)] = record
-    }
-  }
+  records
+}
 
-  records.values()
+fn read_status(top: io.Folder, tree: Tree, file: Str) -> List<Record> {
+  contents = read_whole_lines(top, tree, file) else fail unreadable(file)
+  parsed(file, () => dpkg.parse_status(contents))
 }
 
 fn read_package(

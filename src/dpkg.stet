@@ -7,7 +7,13 @@ import ./tree { Md5 }
 pub type State = not_installed | config_files | half_installed | installed
 
 // A package's paragraph in the status file. A configuration file that's new has no checksum yet.
-pub data Record { name: Text, architecture: Text, state: State, conffiles: Map<Text, Md5?> }
+pub data Record {
+  name: Text,
+  architecture: Text,
+  state: State,
+  conffiles: Map<Text, Md5?>,
+  is_multi_arch: Bool = false,  // It can be installed for several architectures at once.
+}
 
 // dpkg puts a diverted path's file at `to`, unless it comes from the package `by`.
 pub data Diversion { to: Text, by: Text }
@@ -50,7 +56,8 @@ fn record_of(fields: Map<Text, Field>) -> Record {
   }
 
   architecture = fields.get("architecture")?.value else ""
-  Record { name: name.value, architecture, state: state_of(status), conffiles }
+  is_multi_arch = fields.get("multi-arch") is some(field) and field.value.lower_ascii() == "same"
+  Record { name: name.value, architecture, state: state_of(status), conffiles, is_multi_arch }
 }
 
 fn parse_conffile(line: Str) -> (Text, Md5?)? {
@@ -71,6 +78,14 @@ fn state_of(status: Field) -> State {
     "installed" => :installed
     else => fail BadLine { number: status.line_number, expected: "a package's state" }
   }
+}
+
+// Whether this record from the journal takes an earlier one's place. An upgrade can change a
+// package's architecture.
+pub fn Record.replaces(self, earlier: Record) -> Bool {
+  if @name != earlier.name { return false }
+  if @architecture == earlier.architecture { return true }
+  @state is not :not_installed and not (@is_multi_arch and earlier.is_multi_arch)
 }
 
 // Returns the diversions by the paths that they divert.
