@@ -119,6 +119,14 @@ test "files are compared with their checksums, under any spelling" with scenario
   })
 }
 
+test "a file with two checksums is compared with both" with scenarios {
+  lines = ["{md5_of_abc}  a\n", "d41d8cd98f00b204e9800998ecf8427e  ./a\n"]
+  with_files([("t/a", each("", "abc")), ("lists/p.list", "")], () => {
+    write_file("lists/p.md5sums", lines.join(""))
+    expect_report("t --installed lists", 1, ["altered   /a  (its contents differ; listed by p)"])
+  })
+}
+
 test "a former package's checksums list paths, and aren't compared" with scenarios {
   with_files([("t/etc/b", "edited"), ("now.list", "/etc"), ("gone/q.list", "")], () => {
     write_file("gone/q.md5sums", "{md5_of_abc}  etc/b\n{md5_of_abc}  etc/removed\n")
