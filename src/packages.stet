@@ -78,10 +78,11 @@ pub fn parse_md5(hex: Str) -> Md5? {
 
 // Reads what md5sum prints, and returns the checksums by their paths from the root.
 pub fn parse_md5sums(contents: [u8]) -> Map<Text, Md5> {
-  // No line is passed over: each gives its path a checksum, or the file is refused.
+  // No line is passed over: each gives its path its own checksum, or the file is refused.
   claim if succeeds {
     every line in lines_of(contents) {
-      line.is_empty() or (parse_md5_line(line) is some((path, _)) and result.has(from_root(path)))
+      line.is_empty()
+        or (parse_md5_line(line) is some((path, md5)) and result.get(from_root(path)) == md5)
     }
   }
 
