@@ -39,6 +39,8 @@
 - A path in a plain `NAME.md5sums` counts as listed, and a former package's checksums aren't
   compared. One with no `NAME.list` beside it stops the survey. In dpkg's database, only the list
   says what's listed.
+- A path with several checksums in a plain `NAME.md5sums` has to match them all. In dpkg's database,
+  the last one counts.
 - A list's name is its package's, up to any colon. Its paths may begin with `/`, `./` or neither.
 - A list that's damaged or unreadable stops the survey, and so does an installed package's missing
   one. A file of dpkg's database that doesn't end its last line is damaged, but a plain list needn't

@@ -75,7 +75,9 @@ fn read_package(
 
   list = parsed("{stem}.list", () => packages.parse_list(list_contents else []))
   sum_contents = read_whole_lines(top, tree, "{stem}.md5sums") else []
-  sums = parsed("{stem}.md5sums", () => packages.parse_md5sums(sum_contents))
+
+  // As in dpkg, a path's last checksum is the one that counts.
+  sums = Map.of_pairs(parsed("{stem}.md5sums", () => packages.parse_md5sums(sum_contents)))
   is_installed = record.state is not :config_files
   var package = Package {
     name: record.name,

@@ -46,7 +46,7 @@ test "damage never causes a panic" (position: u16, byte: u8) {
 
 test "a diversion moves every package's file but the diverter's" {
   diversions = parse_diversions("/bin/x\n/bin/x.real\nwrapper\n")
-  sums = packages.parse_md5sums("{hex}  bin/x\n{hex}  bin/replaced\n")
+  sums = Map.of_pairs(packages.parse_md5sums("{hex}  bin/x\n{hex}  bin/replaced\n"))
   list = [Listing { path: "/bin/x" }]
   md5 = packages.parse_md5(hex)
   record = Record { name: "x", architecture: "", state: :installed, conffiles: Map() }

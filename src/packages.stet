@@ -76,23 +76,23 @@ pub fn parse_md5(hex: Str) -> Md5? {
   if hex.size == 32 { codec.from_hex(hex) } else { none }
 }
 
-// Reads what md5sum prints, and returns the checksums by their paths from the root.
-pub fn parse_md5sums(contents: [u8]) -> Map<Text, Md5> {
+// Reads what md5sum prints, and returns each line's path from the root, with its checksum.
+pub fn parse_md5sums(contents: [u8]) -> List<(Text, Md5)> {
   // No line is passed over: each gives its path its own checksum, or the file is refused.
   claim if succeeds {
     every line in lines_of(contents) {
       line.is_empty()
-        or (parse_md5_line(line) is some((path, md5)) and result.get(from_root(path)) == md5)
+        or (parse_md5_line(line) is some((path, md5)) and result.has((from_root(path), md5)))
     }
   }
 
-  var sums = Map<Text, Md5>()
+  var sums = List<(Text, Md5)>()
   for index, line in lines_of(contents) {
     if line.is_empty() { continue }
     (path, md5) = parse_md5_line(line)
       else fail BadLine { number: index + 1, expected: "an MD5 checksum, two spaces and a path" }
 
-    sums[from_root(path)] = md5
+    sums.push((from_root(path), md5))
   }
 
   sums
@@ -127,7 +127,7 @@ spec fn is_from_root(path: [u8], line: [u8]) -> Bool {
 test "checksums are read as md5sum writes them" {
   hex = "d41d8cd98f00b204e9800998ecf8427e"
   sums = parse_md5sums("{hex}  a b\n{hex} *./c\n{hex}  /d\\n\n\\{hex}  e\\\\n\\n\n")
-  expect sums.keys() == ["/a b", "/c", `/d\n`, "/e\\n\n"]
+  expect sums.map(sum => sum.0) == ["/a b", "/c", `/d\n`, "/e\\n\n"]
   expect parse_md5sums(each("{hex}", "{hex}  ", "{hex} a", "12  a")) fails BadLine { number: 1, .. }
 }
 

@@ -47,13 +47,13 @@ fn read_checksums(path: Path) -> List<Listing> {
     any io.read(from, _) returned contents {
       from == path
         and packages.parse_md5sums(contents) returns sums
-        and every listed, md5 in sums { result.has(Listing { path: listed, md5 }) }
+        and every (listed, md5) in sums { result.has(Listing { path: listed, md5 }) }
     }
   }
 
   contents = io.read(path)
   sums = parsed("{path}", () => packages.parse_md5sums(contents))
-  sums.map((listed, md5) => Listing { path: listed, md5 })
+  sums.map(((listed, md5)) => Listing { path: listed, md5 })
 }
 
 fn read_package(path: Path, stem: Str, is_installed: Bool) -> Package {
