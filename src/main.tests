@@ -384,6 +384,20 @@ test "each finding can be a line of JSON" with scenarios {
   })
 }
 
+test "a folder that's altered or unchecked is said to be a folder" with scenarios {
+  with_files([("t/b/c", ""), ("lists/p.list", "/b/c")], () => {
+    write_file("lists/p.md5sums", "{md5_of_abc}  a\n")
+    make_folder("t/a")
+    close_off("t/b")
+    lines = run_command("t --installed lists --json").stdout.lines().map(line => "{line}")
+    expect lines.map(line => line.cut_text(`,"detail"`).0) == [
+      `{"kind":"altered","path":"/a","is_folder":true`,
+      `{"kind":"unchecked","path":"/b","is_folder":true`,
+      `{"kind":"unread","path":"/b","is_folder":true`,
+    ]
+  })
+}
+
 fn put_on_disk(world: World) {
   for path, thing in world {
     match thing {
