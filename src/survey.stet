@@ -91,6 +91,10 @@ pub fn survey(tree: Tree, packages: [Package], settings: Settings) -> List<Findi
     finding.kind is :missing or finding.path == tree.path_of(finding.entry)
   }
 
+  claim every finding in result {
+    finding.is_folder == (finding.kind is not :missing and tree.is_folder(finding.entry))
+  }
+
   standings = ownership.standings_of(tree, packages)
   var found = faults.find(tree, packages) + gaps(tree) + strays(tree, packages, standings, settings)
   found.sort_by(finding => (Int(finding.kind), finding.path[..]))

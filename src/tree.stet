@@ -58,6 +58,8 @@ pub fn Tree.set_md5(edit self, id: Id, md5: Md5) { @entries[id].md5 = md5 }
 
 pub fn Tree.child(self, folder: Id, name: Str) -> Id? { @children.get((folder, name)) }
 
+pub fn Tree.is_folder(self, id: Id) -> Bool { @entries.get(id)?.shape is some(:folder) }
+
 // Whether the entry is `top`, or is somewhere below it.
 pub spec fn Tree.is_within(self, id: Int, top: Int) -> Bool {
   decreases max(id, 0)
