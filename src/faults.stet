@@ -100,7 +100,11 @@ pub fn find(tree: Tree, packages: [Package]) -> List<Finding> {
     finding.kind is :missing or finding.path == tree.path_of(finding.entry)
   }
 
-  gather(tree, packages).map((fault, witnesses) => describe(fault, witnesses))
+  claim every finding in result {
+    finding.is_folder == (finding.kind is not :missing and tree.is_folder(finding.entry))
+  }
+
+  gather(tree, packages).map((fault, witnesses) => describe(tree, fault, witnesses))
 }
 
 fn gather(tree: Tree, packages: [Package]) -> Map<Fault, Witnesses> {
@@ -164,9 +168,10 @@ fn change_in(entry: Entry, listing: Listing) -> Problem? {
   }
 }
 
-fn describe(fault: Fault, witnesses: Witnesses) -> Finding {
+fn describe(tree: Tree, fault: Fault, witnesses: Witnesses) -> Finding {
   claim result.kind == fault.problem.kind and result.path == fault.path
   claim result.entry == fault.entry and not result.is_whole
+  claim result.is_folder == (result.kind is not :missing and tree.is_folder(result.entry))
 
   names = witnesses.packages.keys().sorted()
   by = findings.some_of(names)
@@ -181,6 +186,7 @@ fn describe(fault: Fault, witnesses: Witnesses) -> Finding {
     kind: fault.problem.kind,
     path: fault.path,
     entry: fault.entry,
+    is_folder: fault.problem is not :absent and tree.is_folder(fault.entry),
     detail,
     packages: names,
   }

@@ -29,7 +29,7 @@ test "a file or a loop in place of a folder is altered" {
 }
 
 test "a file in an unread folder isn't called missing" {
-  expect report(tree_of(["/a/?"]), [installed("p", ["/a/x"])]) == ["unchecked /a  (p lists /a/x)"]
+  expect report(tree_of(["/a/?"]), [installed("p", ["/a/x"])]) == ["unchecked /a/  (p lists /a/x)"]
 }
 
 test "a former package's files are meant to be gone" {

@@ -347,7 +347,7 @@ test "what couldn't be read can't be ignored" with scenarios {
   with_files([("t/etc/key/a", ""), ("t/etc/x", ""), ("p.list", "/etc/key/a")], () => {
     close_off("t/etc/key")
     expect_report("t --installed p.list --ignore /etc/x --ignore {each("/etc/key", "*")}", 3, [
-      "unchecked /etc/key  (p lists /etc/key/a)",
+      "unchecked /etc/key/  (p lists /etc/key/a)",
       "unread    /etc/key/  (access is denied)",
     ])
   })
@@ -357,7 +357,7 @@ test "a skipped mount can be ignored, but not the listed files in it" with scena
   with_files([("t/boot/a", ""), ("t/proc/1", ""), ("p.list", "/boot/a")], () => {
     for path in ["t/boot", "t/proc"] { main_host().edit_disk(disk => disk.mount(path)) }
     expect_report("t --installed p.list --ignore /boot --ignore /proc", 3, [
-      "unchecked /boot  (p lists /boot/a)",
+      "unchecked /boot/  (p lists /boot/a)",
     ])
   })
 }
@@ -366,7 +366,7 @@ test "a former package's files on a skipped mount don't pass as gone" with scena
   with_files([("t/boot/a", ""), ("now.list", "/boot"), ("old.list", "/boot/a")], () => {
     main_host().edit_disk(disk => disk.mount("t/boot"))
     expect_report("t --installed now.list --former old.list", 3, [
-      "unchecked /boot  (old lists /boot/a)",
+      "unchecked /boot/  (old lists /boot/a)",
       "skipped   /boot/  (another file system)",
     ])
   })

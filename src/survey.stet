@@ -113,6 +113,7 @@ fn strays(
 ) -> List<Finding> {
   require standings.size == tree.entries.size
   claim every finding in result { finding.path == tree.path_of(finding.entry) }
+  claim every finding in result { finding.is_folder == tree.is_folder(finding.entry) }
   claim every finding in result {
     finding.entry < standings.size and is_called(finding.kind, standings[finding.entry])
   }
@@ -184,6 +185,7 @@ fn stray(tree: Tree, top: Id, branch: Branch, standing: Standing) -> Finding {
 fn gaps(tree: Tree) -> List<Finding> {
   claim every finding in result { finding.kind is :unread | :skipped and not finding.is_whole }
   claim every finding in result { finding.path == tree.path_of(finding.entry) }
+  claim every finding in result { finding.is_folder == tree.is_folder(finding.entry) }
   claim are_gaps_reported(tree, result)
 
   var found = List<Finding>()
@@ -199,11 +201,5 @@ fn gaps(tree: Tree) -> List<Finding> {
 }
 
 fn finding_at(tree: Tree, id: Id, kind: Kind, detail: Str) -> Finding {
-  Finding {
-    kind,
-    path: tree.path_of(id),
-    entry: id,
-    is_folder: tree.entries[id].shape is :folder,
-    detail,
-  }
+  Finding { kind, path: tree.path_of(id), entry: id, is_folder: tree.is_folder(id), detail }
 }

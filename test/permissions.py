@@ -57,7 +57,7 @@ for bits in (0o000, 0o111):
         for arguments in (quiet, f"{quiet} --ignore /key"):
             expect(
                 arguments, 3,
-                "unchecked /key  (2 paths listed by p)",
+                "unchecked /key/  (2 paths listed by p)",
                 "unread    /key/  (access is denied)",
             )
 
