@@ -336,6 +336,23 @@ test "a list's time is taken as its package's installation" with scenarios {
   })
 }
 
+test "a list's time still counts if the log only has the package's removal" with scenarios {
+  files = [
+    ("t/var/lib/dpkg/status", ""),
+    ("t/var/log/dpkg.log", "2020-01-01 00:00:00 purge p:all 1 <none>\n"),
+    ("t/x", ""),
+    ("p.list", ""),
+  ]
+
+  with_files(files, () => {
+    set_time("t/x", installed_at)
+    expect_report("t --former p.list --ignore /var/log", 1, [
+      "unowned   /x",
+      "            possible: p  (written while it was being set up or removed)",
+    ])
+  })
+}
+
 test "ignored findings are counted, and don't affect the exit code" with scenarios {
   with_files([("t/var/log/x", ""), ("p.list", "/var/log\n/doc/p")], () => {
     expect run_command("t --installed p.list --ignore /var/log --ignore doc")
