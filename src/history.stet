@@ -69,6 +69,11 @@ pub fn apply(log: [u8], edit known: List<Package>) {
     }
   }
 
+  // A time is only replaced by the log's time for the same action.
+  claim every at, package in old known {
+    every period in package.periods { known[at].periods.any(kept => kept.action == period.action) }
+  }
+
   events = parse(log)
   shift = correction(events, known)
   var periods = Map<Text, List<Period>>()
