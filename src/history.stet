@@ -56,8 +56,8 @@ const zone_step = 15 * 60
 const max_zone = 14 * 60 * 60
 const max_lag = 5
 
-// Gives each logged package the log's periods in place of its list's time. One that isn't known is
-// added as a former package with no list.
+// Gives each logged package the log's periods. One that isn't known is added as a former package
+// with no list.
 pub fn apply(log: [u8], edit known: List<Package>) {
   // The log never changes what's listed, or by whom.
   claim known.size >= (old known).size
@@ -88,6 +88,15 @@ pub fn apply(log: [u8], edit known: List<Package>) {
   }
 
   for edit package in known {
-    if periods.get(package.name) is some(logged) { package.periods = logged }
+    if periods.get(package.name) is some(logged) {
+      package.periods = merged(package.periods, logged)
+    }
   }
+}
+
+// The log may have been rotated since a list was written, and then the list's time still counts.
+fn merged(from_list: [Period], logged: [Period]) -> List<Period> {
+  claim every period in from_list { result.any(kept => kept.action == period.action) }
+
+  from_list.filter(period => not logged.any(other => other.action == period.action)) + logged
 }
