@@ -28,3 +28,28 @@ test "the log is taken as UTC if no list's time fits it" {
   expect applied(each(100, 1_000_000_803))
     == ["a unpack 7201 7203", "a configure 7204 7209", "gone remove 7801 7801"]
 }
+
+// base is unpacked at 1s and a at 10s, and a is removed later, but not purged. Returns when the
+// log is taken to say that base was unpacked.
+fn unpacking_time(zone: Duration, removed_after: Duration) -> Moment {
+  at = Moment.from_seconds(10)
+  lines = [
+    (Moment.from_seconds(1), "install base"),
+    (at, "install a"),
+    (at + removed_after, "remove a"),
+  ]
+  text = lines.map(((when, what)) => "{time.format(when + zone)[..19].replace("T", " ")} {what}")
+  base = packages.period_of_list(:unpack, Moment.from_seconds(1))
+  removed = packages.period_of_list(:remove, at + removed_after)
+  var known: List<Package> = [
+    Package { name: "base", is_installed: true, periods: [base] },
+    Package { name: "a", is_installed: false, periods: [removed] },
+  ]
+
+  apply(text.join("\n"), edit known)
+  known[0].periods[0].from
+}
+
+test "a package that's removed after a quarter of an hour isn't taken for a zone" {
+  expect unpacking_time(zone: 0s, removed_after: 15m) == Moment.from_seconds(1)
+}
