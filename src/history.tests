@@ -53,3 +53,10 @@ fn unpacking_time(zone: Duration, removed_after: Duration) -> Moment {
 test "a package that's removed after a quarter of an hour isn't taken for a zone" {
   expect unpacking_time(zone: 0s, removed_after: 15m) == Moment.from_seconds(1)
 }
+
+test "the zone is found whenever a package was removed" {
+  zone = Duration.from_seconds(each(-8 * 3600, 0, 5 * 3600 + 1800))
+  for seconds in 0..=3600 by 5 {
+    expect unpacking_time(zone, Duration.from_seconds(seconds)) == Moment.from_seconds(1)
+  }
+}
