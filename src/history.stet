@@ -37,10 +37,17 @@ table action_of(verb: Str) -> Action? {
 // The log is in local time, and doesn't name its zone. But dpkg writes a list just before it logs
 // the end of an unpacking, so the latest such pair shows what to add to get UTC.
 fn correction(events: [(Text, Period)], known: [Package]) -> Duration {
+  // A removed package's list has the time of its removal, which is no use here.
+  var list_times = Map<Text, Moment>()
+  for package in known {
+    for period in package.periods {
+      if period.action is :unpack { _ = list_times.get_or_insert(package.name, period.to) }
+    }
+  }
+
   for _, (name, logged) in reverse events {
     if logged.action is not :unpack { continue }
-    package = known.first_where(package => package.name == name) else continue
-    list_time = (package.periods.first() else continue).to
+    list_time = list_times.get(name) else continue
     seconds = (list_time - logged.to).seconds()
     rounded = (seconds + zone_step / 2).floor_div(zone_step) * zone_step
     if rounded.abs() <= max_zone and (seconds - rounded).abs() <= max_lag {
