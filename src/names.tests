@@ -34,3 +34,10 @@ test "names above and inside a branch are weaker clues" {
 test "a common folder isn't named after anything" {
   expect guesses(["/usr/share/man/x"]).is_empty()
 }
+
+test "a name that fits a large family doesn't carry all of its packages" {
+  names = Names.new(List.filled_by(2000, number => installed("go-{number}", [])))
+  clue = names.clue_in(tree_of(["/go-x"]), 1) else panic("the name is the family's")
+  expect clue.packages.size == clues.max_sharers + 1
+  expect clues.rank([clue]).is_empty()
+}
