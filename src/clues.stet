@@ -22,6 +22,9 @@ pub data Clue { sign: Sign, packages: List<Text>, reason: Text }
 // A clue that fits more packages than this says nothing, unless it's that they list the branch.
 pub const max_sharers = 3
 
+// So one more is enough to show that, and what's looked up for each entry has to stay this small.
+pub type Sharers = List<Text> where it.size <= max_sharers + 1
+
 const max_makers = 3
 const likely_score = 50
 

@@ -1,12 +1,12 @@
 // Finds the packages that a branch is named after.
-import ./clues { Clue, Sign }
+import ./clues { Clue, Sharers, Sign }
 import ./packages { Package }
 import ./places
 import ./tree { Id, Tree, root }
 
 // A name can be a package's, a program's that a package ships, or the first word of several
 // packages' names, as postgresql is.
-pub type Names { packages: Map<(Sign, Text), Set<Text>> }
+pub type Names { packages: Map<(Sign, Text), Sharers> }
 
 pub fn Names.new(packages: [Package]) -> Names {
   var names = Names { packages: Map() }
@@ -26,7 +26,7 @@ pub fn Names.new(packages: [Package]) -> Names {
 
 fn Names.add(edit self, sign: Sign, name: Str, package: Package) {
   if name.is_empty() { return }
-  @packages.get_or_insert((sign, name.lower_ascii()), Set()).add(package.name)
+  @packages.get_or_insert((sign, name.lower_ascii()), []).push_unique(package.name)
 }
 
 // Tries the top's own name. Failing that, it tries the folders above it and the entries in it.
@@ -66,7 +66,7 @@ fn Names.clue_in(self, tree: Tree, id: Id) -> Clue? {
       if places.is_common(tree, id) { return none }
 
       what = if sign is :program_name { "its program {stem}" } else { "the package" }
-      return Clue { sign, packages: packages.keys(), reason: "{name} is named after {what}" }
+      return Clue { sign, packages, reason: "{name} is named after {what}" }
     }
   }
 

@@ -1,5 +1,5 @@
 // Finds the packages that list a branch, or list something next to it.
-import ./clues { Clue }
+import ./clues { Clue, Sharers }
 import ./names
 import ./ownership { Standing }
 import ./packages { Listing, Package }
@@ -74,7 +74,7 @@ pub fn Neighbors.clues(self, tree: Tree, top: Id, members: [Id], standing: Stand
 
 // Follows a link only as far as the first listed place. So cc, which leads to gcc and then to
 // gcc-12, is gcc's.
-fn Neighbors.listers_along(self, tree: Tree, start: Id) -> List<Text> {
+fn Neighbors.listers_along(self, tree: Tree, start: Id) -> Sharers {
   var link = start
   for _ in 0..max_links {
     entry = tree.entries[link]
@@ -91,7 +91,7 @@ fn Neighbors.listers_along(self, tree: Tree, start: Id) -> List<Text> {
   []
 }
 
-fn Neighbors.listers_of(self, tree: Tree, end: End) -> List<Text> {
+fn Neighbors.listers_of(self, tree: Tree, end: End) -> Sharers {
   match end {
     :found(id) => if places.is_common(tree, id) { [] } else { @users[id] }
     :absent(folder, name) => @absent.get(Place { folder, name }) else []
