@@ -25,6 +25,8 @@ pub const max_sharers = 3
 // So one more is enough to show that, and what's looked up for each entry has to stay this small.
 pub type Sharers = List<Text> where it.size <= max_sharers + 1
 
+pub fn sharers_among(packages: [Text]) -> Sharers { copy packages.first_items(max_sharers + 1) }
+
 const max_makers = 3
 const likely_score = 50
 

@@ -26,7 +26,8 @@ pub fn Names.new(packages: [Package]) -> Names {
 
 fn Names.add(edit self, sign: Sign, name: Str, package: Package) {
   if name.is_empty() { return }
-  @packages.get_or_insert((sign, name.lower_ascii()), []).push_unique(package.name)
+  edit sharers = @packages.get_or_insert((sign, name.lower_ascii()), [])
+  if sharers.size <= clues.max_sharers { sharers.push_unique(package.name) }
 }
 
 // Tries the top's own name. Failing that, it tries the folders above it and the entries in it.

@@ -93,8 +93,8 @@ fn Neighbors.listers_along(self, tree: Tree, start: Id) -> Sharers {
 
 fn Neighbors.listers_of(self, tree: Tree, end: End) -> Sharers {
   match end {
-    :found(id) => if places.is_common(tree, id) { [] } else { @users[id] }
-    :absent(folder, name) => @absent.get(Place { folder, name }) else []
+    :found(id) => if places.is_common(tree, id) { [] } else { clues.sharers_among(@users[id]) }
+    :absent(folder, name) => clues.sharers_among(@absent.get(Place { folder, name }) else return [])
     :not_folder(_) | :too_many_links(_) | :unread(_) => []
   }
 }

@@ -41,3 +41,9 @@ test "the nearest listed folder counts, unless all software shares it" {
   expect guesses("/var/lib/a/b/c/d", ["/var/lib/a/b/c/d"], packages) == ["folder p"]
   expect guesses("/var/tmp/x", ["/var/tmp/x"], packages).is_empty()
 }
+
+test "a link to a place that many packages list doesn't carry them all" {
+  packages = List.filled_by(20, number => installed("p{number}", ["/go/src"]))
+  expect guesses("/link", ["/link -> /go/src", each("/go/", "/go/src/")], packages).size
+    == clues.max_sharers + 1
+}
