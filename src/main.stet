@@ -83,6 +83,11 @@ fn run(options: Options) -> Outcome {
     }
   }
 
+  // No survey goes without its checksums, unless it's asked to.
+  claim before survey.survey(_, surveyed, _) {
+    options.no_checksums or checksums.measure(packages: surveyed) returned _
+  }
+
   top = io.Folder.open_to_read(options.tree.path())
   var tree = scanning.scan(top, options.cross_mounts)
   ignored = Ignored.new(tree, options.ignore)
