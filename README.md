@@ -54,7 +54,7 @@ purge the package, and give that folder to `--former`.
 | `leftover` | Only former packages list it, or something in it. | 1 |
 | `unowned` | No package lists it, or anything in it. | 1 |
 | `uncertain` | A listed path may lead to it, through a folder that wasn't read. | 3 |
-| `unchecked` | Listed paths go into this folder, which wasn't read. | 3 |
+| `unchecked` | An installed or former package's paths go into this folder, which wasn't read. | 3 |
 | `unread` | It couldn't be read. | 3 |
 | `skipped` | It's another file system. | 0 |
 
@@ -91,7 +91,8 @@ is *owned* if it's the root, or if an installed package's path needs it or somet
   read, a list is refused only for a NUL byte. No line of a plain `NAME.md5sums` is passed over.
 - Each path in a dpkg package's list or configuration files stays listed, and so does its diverted
   place. The list's files are looked for where dpkg put them, with their own checksums.
-- dpkg's log changes nothing that's listed.
+- dpkg's log changes nothing that's listed, and only replaces a list's time with its own time for
+  the same action.
 
 **The rest of a run.**
 - Unless `--no-checksums` is given, each regular file that an installed package has a checksum for
@@ -111,7 +112,7 @@ its command line. The proofs don't rule out a panic, such as for an index that's
 | That the scan records the tree as it is, and marks what it couldn't read | A slow model, a failure of each disk call in turn, and real modes 000, 111 and 444. Mounts are only simulated. |
 | That paths resolve as they do in Linux, and never to the host's files | The kernel, in random trees, and real links to the host |
 | Which folders and links a path needs, and which entries a hidden link makes uncertain | The model, and worlds whose closed folders hide links |
-| Finding the list files, passing them all to the survey, and parsing a checksum's line and dpkg's status and diversions | The model, examples, and the real dpkg installing and purging packages |
+| Finding the list files, passing them all to the survey, and parsing a checksum's line and dpkg's status, journal and diversions | The model, examples, files cut inside each line, and the real dpkg installing and purging packages, or being killed as it does |
 | That a checksum is right | md5sum |
 | What a pattern matches | The model, and examples with wildcards |
 | Spelling an entry's path, reporting branches as large as they can be, printing, and the other exit codes | The model, against the whole program's text report, and examples of JSON |

@@ -22,7 +22,8 @@ pub data Clue { sign: Sign, packages: List<Text>, reason: Text }
 // A clue that fits more packages than this says nothing, unless it's that they list the branch.
 pub const max_sharers = 3
 
-// So one more is enough to show that, and what's looked up for each entry has to stay this small.
+// The packages that a name or a place points to. It's looked up for each entry, so it stops at one
+// too many.
 pub type Sharers = List<Text> where it.size <= max_sharers + 1
 
 pub fn sharers_among(packages: [Text]) -> Sharers { copy packages.first_items(max_sharers + 1) }
