@@ -69,6 +69,15 @@ A maker is `listed` if its former list has the branch. `likely` and `possible` a
 A million entries take about 13 seconds and 500 MB on four cores, plus the time to read the files'
 contents.
 
+## Limits
+
+- A folder that's listed only by way of a link inside an unread folder can be called unowned. The
+  exit code is then 3.
+- A list that was cut at a line's end can't be told from a whole one.
+- Nothing in dpkg's own folder, /var/lib/dpkg, is reported as unowned or leftover. Nor is a
+  configuration file that an installed package has dropped, while the status file names it.
+- Changed modes, owners and link targets aren't found, since lists don't record them.
+
 ## What's proved
 
 **The findings,** for the tree and the lists as they were read, and before `--ignore`. Here an entry
