@@ -251,6 +251,48 @@ test "a package that's half installed owns its files, and may have no list" with
   })
 }
 
+// The one installed package, base, lists everything that's here.
+fn with_base(files: [(Str, Str)], scene: fn()) {
+  base = [
+    ("t/var/lib/dpkg/status", "Package: base\nStatus: install ok installed\n"),
+    ("t/var/lib/dpkg/info/base.list", "/usr/bin/ls\n/var/log\n"),
+    ("t/usr/bin/ls", ""),
+  ]
+
+  with_files(base + files, () => {
+    make_folder("t/var/log")
+    scene()
+  })
+}
+
+fn warning_of(count: Str, first: Str) -> Text {
+  "leftovers: dpkg has {count} that its status file doesn't account for, starting with {first}; "
+    + "each counts as a former package's\n"
+}
+
+test "a list that dpkg has no record for is a former package's" with scenarios {
+  files = [
+    ("t/var/lib/dpkg/info/baker.list", "/usr/bin/ls\n/var/lib/flour\n/usr/bin/gone\n"),
+    ("t/var/lib/flour", ""),
+  ]
+
+  with_base(files, () => {
+    expect run_command("t") == CommandResult {
+      exit_code: 1,
+      stdout: "leftover  /var/lib/flour\n            listed: baker  (in its former file list)\n",
+      stderr: warning_of("1 list", "baker.list") + "surveyed 13 entries: 1 leftover\n",
+    }
+  })
+}
+
+test "such a list earns a warning, but leaves a clean tree clean" with scenarios {
+  with_base([("t/var/lib/dpkg/info/baker:amd64.list", "/usr/bin/ls\n/usr/bin/gone\n")], () => {
+    expect run_command("t") == CommandResult {
+      stderr: warning_of("1 list", "baker:amd64.list") + "surveyed 12 entries: nothing to report\n",
+    }
+  })
+}
+
 test "a list that's missing or unreadable stops the survey" with scenarios {
   with_dpkg(() => {
     scenarios.remove_file("t/db/info/lib:amd64.list")
