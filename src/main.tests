@@ -293,6 +293,52 @@ test "such a list earns a warning, but leaves a clean tree clean" with scenarios
   })
 }
 
+type Architecture = amd64 | i386
+type DpkgState = not_installed | config_files | half_installed | installed
+data Paragraph { name: model.Name, architecture: Architecture, state: DpkgState }
+data ListName { name: model.Name, architecture: Architecture? }
+
+fn ListName.file(self) -> Text {
+  if @architecture is some(architecture) { "{@name}:{architecture}.list" } else { "{@name}.list" }
+}
+
+// The status file, if there is one, and the lists are drawn apart, so they seldom agree. Each list
+// names one file of its own, which has the list's name.
+test "each list in dpkg's database counts, whatever the status file says" (
+  paragraphs: List<Paragraph>?,
+  names: List<ListName>,
+) with scenarios {
+  with_files([("t/x", ""), ("x.list", "/x\n")], () => {
+    var lists = Set.of(names.map(name => name.file())), status = ""
+    var recorded = Set<Text>(), owned = Set<Text>()
+    for Paragraph { name, architecture, state } in paragraphs else [] {
+      status.add("Package: {name}\nArchitecture: {architecture}\n")
+      status.add("Status: install ok {state.name.replace("_", "-")}\n\n")
+      long = ListName { name, architecture }.file()
+      own = if names.any(it => it.file() == long) { long } else { "{name}.list" }
+      if state is :installed { lists.add(own) }  // Without it, there's no survey.
+      if state is not :not_installed { recorded.add(own) }
+      if state is :installed | :half_installed { owned.add(own) }
+    }
+
+    if paragraphs is not none { write_file("t/var/lib/dpkg/status", status) }
+    for list in lists {
+      write_file("t/var/lib/dpkg/info/{list}", "/{list}\n")
+      write_file("t/{list}", "")
+    }
+
+    result = run_command("t --installed x.list --ignore /var")
+    former = lists.difference(owned).keys().sorted()
+    expect read_report(result.stdout) == former.map(it => Line { kind: "leftover", path: "/{it}" })
+
+    unrecorded = lists.difference(recorded).keys().sorted()
+    expect result.stderr.cut_text("surveyed").0 == match unrecorded {
+      [] => ""
+      [first, ..] => warning_of(unrecorded.size.with_noun("list", "lists"), first)
+    }
+  })
+}
+
 test "a list that's missing or unreadable stops the survey" with scenarios {
   with_dpkg(() => {
     scenarios.remove_file("t/db/info/lib:amd64.list")
