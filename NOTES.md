@@ -1,7 +1,8 @@
 # Notes
 
 ## Rules that must always hold
-1. A file that a package lists, under any spelling of its path, is never called unowned.
+1. A file that a package lists, under any spelling of its path, is never called unowned. That
+   goes for every list in dpkg's database, whatever the status file says.
 2. A branch is one finding only if all of it was read, and no installed package owns any of it.
 3. Nothing is overlooked: each entry that no installed package owns is in exactly one leftover,
    unowned or uncertain finding, unless the user asked to ignore it.
@@ -35,6 +36,10 @@
   end it. An empty list is valid. An unreadable log only earns a warning.
 - A package that dpkg removed but didn't purge is a former one. One that's partly installed counts
   as installed. dpkg's journal and its diversions are applied, and its database is owned by dpkg.
+- A list that the status file doesn't account for has its name and time taken as for `--former`.
+  dpkg's diversions apply to it. It counts even if there's no status file, though the survey then
+  needs `--installed`, and neither reads the log nor takes dpkg's folder as owned. An info folder
+  that can't be read in full stops the survey.
 - The time zone of dpkg's log is worked out from the latest list that fits it, or else taken as UTC.
   That one zone is used for the whole log, so times from before a change of clocks are off.
 - A branch gets at most three makers. A guess that fits more than three packages is dropped, and so

@@ -29,6 +29,9 @@ A tree that has a dpkg database needs no options. But dpkg forgets a purged pack
 the `.list` files from the tree's /var/lib/dpkg/info to a folder first, keeping their times. Then
 purge the package, and give that folder to `--former`.
 
+A list in /var/lib/dpkg/info that the status file doesn't account for counts as a former package's
+too. One warning counts such lists and names the first, and it doesn't change the exit code.
+
 ## Options
 
 | Option | What it does |

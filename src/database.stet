@@ -6,23 +6,39 @@ import ./sources { BadSource, parsed }
 import ./tree { Id, Tree }
 
 pub const home = "/var/lib/dpkg"
+const info = "{home}/info"
 
-// Returns none if the tree has no database.
-pub fn read_packages(top: io.Folder, tree: Tree) -> List<Package>? {
-  records = try read_records(top, tree)
+pub data Database {
+  has_status: Bool = false,
+  packages: List<Package> = [],
+  unrecorded: List<Text> = [],  // the lists that no record accounts for, by name
+}
+
+// Every list in info/ counts: one that isn't some record's is a former package's.
+pub fn read(top: io.Folder, tree: Tree) -> Database {
+  records = read_records(top, tree)
   file = "{home}/diversions"
   contents = read_whole_lines(top, tree, file) else []
   diversions = parsed(file, () => dpkg.parse_diversions(contents))
 
-  var found = List<Package>()
-  for record in records {
-    if record.state is not :not_installed {
-      found.push(read_package(top, tree, record, diversions))
-    }
+  var found = List<Package>(), recorded = Set<Text>()
+  for record in records else [] {
+    if record.state is :not_installed { continue }
+    stem = stem_of(tree, record)
+    found.push(read_package(top, tree, record, "{info}/{stem}", diversions))
+    recorded.add("{stem}.list")
   }
 
-  found.push(Package { name: "dpkg", is_installed: true, listings: own_files(tree) })
-  found
+  lists = names_in(tree, info).filter(name => name.ends_with(".list"))
+  unrecorded = lists.filter(name => not recorded.has(name))
+  for name in unrecorded { found.push(read_unrecorded(top, tree, name, diversions)) }
+
+  has_status = records is not none
+  if has_status {
+    found.push(Package { name: "dpkg", is_installed: true, listings: own_files(tree) })
+  }
+
+  Database { has_status, packages: found, unrecorded }
 }
 
 // Returns dpkg's log, after the one that it last replaced. A log that isn't there is empty.
@@ -36,11 +52,9 @@ fn read_records(top: io.Folder, tree: Tree) -> List<Record>? {
   if find(tree, "{home}/status") is none { return none }
 
   var records = read_status(top, tree, "{home}/status")
-  updates = find(tree, "{home}/updates/") else return records
-  if tree.entries[updates].gap is not none { fail unreadable("{home}/updates") }
-  for entry in tree.entries {
-    if entry.parent != updates or not entry.name.bytes.all(byte => byte.is_digit()) { continue }
-    for update in read_status(top, tree, "{home}/updates/{entry.name}") {
+  for name in names_in(tree, "{home}/updates") {
+    if not name.bytes.all(byte => byte.is_digit()) { continue }
+    for update in read_status(top, tree, "{home}/updates/{name}") {
       records.retain(record => not update.replaces(record))
       records.push(update)
     }
@@ -54,20 +68,19 @@ fn read_status(top: io.Folder, tree: Tree, file: Str) -> List<Record> {
   parsed(file, () => dpkg.parse_status(contents))
 }
 
+// The architecture is only in the names of packages that can be installed for several.
+fn stem_of(tree: Tree, record: Record) -> Text {
+  long_stem = "{record.name}:{record.architecture}"
+  if find(tree, "{info}/{long_stem}.list") is none { record.name } else { long_stem }
+}
+
 fn read_package(
   top: io.Folder,
   tree: Tree,
   record: Record,
+  stem: Str,
   diversions: Map<Text, Diversion>,
 ) -> Package {
-  // The architecture is only in the names of packages that can be installed for several.
-  long_stem = "{home}/info/{record.name}:{record.architecture}"
-  stem = if find(tree, "{long_stem}.list") is none {
-    "{home}/info/{record.name}"
-  } else {
-    long_stem
-  }
-
   list_contents = read_whole_lines(top, tree, "{stem}.list")
   if list_contents is none and record.state is :installed {
     fail BadSource { message: "{stem}.list: this installed package's list is missing" }
@@ -91,6 +104,27 @@ fn read_package(
   }
 
   package
+}
+
+// The name and the time are taken as for --former, but it was dpkg that placed the files.
+fn read_unrecorded(
+  top: io.Folder,
+  tree: Tree,
+  list_name: Str,
+  diversions: Map<Text, Diversion>,
+) -> Package {
+  file = "{info}/{list_name}"
+  id = find(tree, file) else fail unreadable(file)
+  contents = read_whole_lines(top, tree, file) else fail unreadable(file)
+  list = parsed(file, () => packages.parse_list(contents))
+  (name, _architecture) = list_name.trim_suffix(".list").cut(':')
+  record = Record { name, architecture: "", state: :config_files, conffiles: Map() }
+  Package {
+    name,
+    is_installed: false,
+    listings: record.listings(list, Map(), diversions),
+    periods: [packages.period_of_list(:unpack, tree.entries[id].modified)],
+  }
 }
 
 // No list has the database's files, but they aren't left over.
@@ -120,6 +154,13 @@ fn read_whole_lines(top: io.Folder, tree: Tree, path: Str) -> List<u8>? {
 // Returns none only if the file is known not to be there.
 fn read_file(top: io.Folder, tree: Tree, path: Str) -> List<u8>? {
   top.open(tree.path_of(try find(tree, path))[1..]).read_all()
+}
+
+// Returns the names in order. A folder that isn't there has none.
+fn names_in(tree: Tree, path: Str) -> List<Text> {
+  folder = find(tree, "{path}/") else return []
+  if tree.entries[folder].gap is not none { fail unreadable(path) }
+  tree.entries[1..].filter(entry => entry.parent == folder).map(entry => entry.name).sorted()
 }
 
 fn find(tree: Tree, path: Str) -> Id? {

@@ -4,7 +4,7 @@
 import cli
 import io
 import ./checksums
-import ./database
+import ./database { Database }
 import ./findings { Outcome }
 import ./history
 import ./ignoring { BadPattern, Ignored }
@@ -42,17 +42,25 @@ claim never uses files except [files.read]
 const trouble_code: u8 = 2
 
 fn read_packages(options: Options, top: io.Folder, tree: Tree) -> List<Package> {
-  from_dpkg = if options.no_dpkg { none } else { database.read_packages(top, tree) }
-  has_dpkg = from_dpkg is not none
-  if not has_dpkg and options.installed.is_empty() {
+  from_dpkg = if options.no_dpkg { Database {} } else { database.read(top, tree) }
+  if not from_dpkg.has_status and options.installed.is_empty() {
     fail BadSource { message: "without a dpkg database, name the lists with --installed" }
   }
 
-  var all = from_dpkg else List<Package>()
+  var all = take from_dpkg.packages
   for lists in options.installed { all.append(sources.read_lists(lists.path(), true)) }
   for lists in options.former { all.append(sources.read_lists(lists.path(), false)) }
-  if has_dpkg { add_history(top, tree, edit all) }
+  warn_of_unrecorded(from_dpkg.unrecorded)
+  if from_dpkg.has_status { add_history(top, tree, edit all) }
   all
+}
+
+fn warn_of_unrecorded(lists: [Text]) {
+  first = lists.first() else return
+  io.print_error(
+    "leftovers: dpkg has {lists.size.with_noun("list", "lists")} that its status file doesn't "
+      + "account for, starting with {findings.printable(first)}; each counts as a former package's"
+  )
 }
 
 // The log only improves the guesses, so the survey can do without it.

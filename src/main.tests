@@ -293,6 +293,48 @@ test "such a list earns a warning, but leaves a clean tree clean" with scenarios
   })
 }
 
+test "such a list has its name and time as for --former, and dpkg's diversions" with scenarios {
+  files = [
+    ("t/var/lib/dpkg/info/baker:amd64.list", "/usr/bin/ls\n"),
+    ("t/var/lib/dpkg/diversions", "/usr/bin/ls\n/usr/moved\nbase\n"),
+    ("t/usr/moved", ""),
+    ("t/x", ""),
+  ]
+
+  with_base(files, () => {
+    set_time("t/var/lib/dpkg/info/baker:amd64.list", installed_at + 3600)
+    set_time("t/x", installed_at + 3630)
+    expect_report("t", 1, [
+      "leftover  /usr/moved",
+      "            listed: baker  (in its former file list)",
+      "unowned   /x",
+      "            possible: baker  (written 30s after it was installed)",
+    ])
+  })
+}
+
+test "such a list stops the survey if it's damaged, unreadable or out of sight" with scenarios {
+  (info, list) = ("/var/lib/dpkg/info", "/var/lib/dpkg/info/baker.list")
+  with_files([("t/var/lib/dpkg/status", ""), ("t{list}", "/a\0\n")], () => {
+    expect_trouble("t", "{list}: line 1: expected a path")
+    write_file("t{list}", "/a")
+    expect_trouble("t", "{list}: it ends in the middle of a line")
+    close_off("t{list}")
+    expect_trouble("t", "t{list}: access is denied")
+    scenarios.remove_file("t{list}")
+    add_link("t{list}", "moved")
+    expect_trouble("t", "{list}: it couldn't be read")
+    close_off("t{info}")
+    expect_trouble("t", "{info}: it couldn't be read")
+  })
+}
+
+test "without a status file, dpkg's lists aren't enough for a survey" with scenarios {
+  with_files([("t/var/lib/dpkg/info/baker.list", "/a\n")], () => {
+    expect_trouble("t", "without a dpkg database, name the lists with --installed")
+  })
+}
+
 type Architecture = amd64 | i386
 type DpkgState = not_installed | config_files | half_installed | installed
 data Paragraph { name: model.Name, architecture: Architecture, state: DpkgState }
@@ -366,6 +408,7 @@ test "whichever of dpkg's files is cut inside a line, there's no survey" with sc
     ("info/p.list", "/a\n/b\n"),
     ("info/p.md5sums", "{md5_of_abc}  abc\n"),
     ("info/q.list", "/a\n"),
+    ("info/unrecorded.list", "/a\n"),
   ]
 
   with_files([], () => {
@@ -390,6 +433,7 @@ test "whichever disk call fails, nothing is wrongly accused or passed" with scen
     write_file("t/db/updates/0000", "Package: new\nStatus: install ok unpacked\n")
     write_file("t/db/info/new.list", "/etc/old.conf\n")
     write_file("t/etc/old.real", "abc")
+    write_file("t/db/info/unrecorded.list", "/gone\n")
     write_file("t/opt/a", "abc")
     write_file("lists/p.list", "")
     write_file("lists/p.md5sums", "{md5_of_abc}  opt/a\n")
