@@ -86,6 +86,19 @@ test "a survey doesn't start without its tree and its lists" with scenarios {
   })
 }
 
+test "a folder with no list directly in it stops the survey" with scenarios {
+  with_base([("saved/info/baker.list", "/var/lib/flour\n"), ("t/var/lib/flour", "")], () => {
+    option = each("--former", "--installed")
+    expect_trouble("t {option} saved", "saved: this folder has no NAME.list directly in it")
+    make_folder("empty")
+    expect_trouble("t {option} empty", "empty: this folder has no NAME.list directly in it")
+
+    // An empty list is still a list.
+    write_file("empty/p.list", "")
+    expect_report("t {option} empty", 1, ["unowned   /var/lib/flour"])
+  })
+}
+
 test "a branch is one finding, unless it's expanded" with scenarios {
   with_files([("t/var/a/b", "12"), ("t/var/a/c", "345"), ("base.list", "/var")], () => {
     expect_report("t --installed base.list", 1, ["unowned   /var/a/  (holds 2 entries, 5 bytes)"])
