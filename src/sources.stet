@@ -16,6 +16,9 @@ pub fn parsed<T: Owned>(file: Str, parse: fn() -> T fails packages.BadLine) -> T
 // Reads one list, or each NAME.list in a folder, with any NAME.md5sums that's beside it. A package
 // is named after its list.
 pub fn read_lists(path: Path, is_installed: Bool) -> List<Package> {
+  // A source that the user names never counts for nothing.
+  claim if succeeds { not result.is_empty() }
+
   if io.stat(path)?.kind is not some(:folder) {
     file = "{path}".cut_last('/').1 else "{path}"
     return [read_package(path, file.trim_suffix(".list"), is_installed)]
