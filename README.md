@@ -46,7 +46,8 @@ too. One warning counts such lists and names the first, and it doesn't change th
 | `--cross-mounts` | Reads other file systems that are mounted in the tree. |
 | `--json` | Prints one object for each finding, with `kind`, `path`, `is_folder`, `detail`, `packages` and `makers`. |
 
-`--installed`, `--former` and `--ignore` can be repeated.
+`--installed`, `--former` and `--ignore` can be repeated. A folder of lists that has no `NAME.list`
+directly in it stops the survey.
 
 ## The report
 
@@ -101,6 +102,7 @@ is *owned* if it's the root, or if an installed package's path needs it or somet
 **The lists.**
 - Each line of a list that isn't empty becomes a listed path, and nothing else does. Once it's
   read, a list is refused only for a NUL byte. No line of a plain `NAME.md5sums` is passed over.
+- Each `--installed` or `--former` gives at least one package, or else stops the survey.
 - Each path in a dpkg package's list or configuration files stays listed, and so does its diverted
   place. The list's files are looked for where dpkg put them, with their own checksums.
 - dpkg's log changes nothing that's listed, and only replaces a list's time with its own time for

@@ -580,7 +580,7 @@ fn put_on_disk(world: World) {
 }
 
 fn write_lists(lists: [Listed]) {
-  for folder in ["now", "gone"] { make_folder(folder) }
+  for folder in ["now", "gone"] { write_file("{folder}/empty.list", "") }
   for number, listed in lists {
     stem = "{if listed.is_installed { "now" } else { "gone" }}/p{number}"
     if listed.md5_of is some(contents) {

@@ -31,6 +31,10 @@ pub fn read_lists(path: Path, is_installed: Bool) -> List<Package> {
     if file.strip_suffix(".md5sums") is some(stem) { has_sums[stem] = true }
   }
 
+  if has_sums.is_empty() {
+    fail BadSource { message: "{path}: this folder has no NAME.list directly in it" }
+  }
+
   var found = List<Package>()
   for stem, has_them in has_sums {
     var package = read_package("{path}/{stem}.list", stem, is_installed)
