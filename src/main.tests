@@ -505,6 +505,41 @@ test "ignored findings are counted, and don't affect the exit code" with scenari
   })
 }
 
+const bytecode: List<(Str, Str)> = [
+  ("t/opt/x/__pycache__/a.pyc", "1"),
+  ("t/opt/x/sub/__pycache__/b.pyc", "22"),
+]
+
+test "a stray folder is ignored if all that it holds is" with scenarios {
+  with_base(bytecode, () => {
+    expect run_command("t --ignore *.pyc")
+      == CommandResult { stderr: "surveyed 18 entries: 1 ignored\n" }
+    expect run_command("t --ignore *.pyc --expand")
+      == CommandResult { stderr: "surveyed 18 entries: 7 ignored\n" }
+  })
+}
+
+test "any other entry keeps its branch in the report, whole" with scenarios {
+  with_base(bytecode + [("t/opt/x/notes", "333")], () => {
+    expect_report("t --ignore *.pyc", 1, ["unowned   /opt/  (holds 7 entries, 6 bytes)"])
+    expect_report("t --ignore *.pyc --expand", 1, [
+      "unowned   /opt/  (only the folder itself)",
+      "unowned   /opt/x/  (only the folder itself)",
+      "unowned   /opt/x/notes",
+    ])
+  })
+}
+
+test "so does an empty folder, or a mount that a pattern matches" with scenarios {
+  with_base([("t/opt/a.pyc", "")], () => {
+    make_folder("t/opt/b")
+    expect_report("t --ignore *.pyc", 1, ["unowned   /opt/  (holds 2 entries, 0 bytes)"])
+    expect_report("t --ignore *.pyc --ignore b", 0, [])
+    main_host().edit_disk(disk => disk.mount("t/opt/b"))
+    expect_report("t --ignore *.pyc --ignore b", 1, ["unowned   /opt/  (only the folder itself)"])
+  })
+}
+
 test "what couldn't be read can't be ignored" with scenarios {
   with_files([("t/etc/key/a", ""), ("t/etc/x", ""), ("p.list", "/etc/key/a")], () => {
     close_off("t/etc/key")
