@@ -2,7 +2,7 @@
 // owns an entry, or whether a branch collapses.
 import glob
 import ./findings { Finding }
-import ./tree { Tree }
+import ./tree { Id, Tree }
 
 pub data BadPattern { message: Text }
 
@@ -30,12 +30,38 @@ pub fn Ignored.new(tree: Tree, patterns: [Text]) -> Ignored {
   Ignored { patterns: parsed }
 }
 
-pub fn Ignored.drop_from(self, edit found: List<Finding>) {
+spec fn Ignored.covers(self, tree: Tree, id: Id) -> Bool {
+  tree.path_of(id) returns _ and @has(tree.path_of(id)) returns _ and @has(tree.path_of(id))
+}
+
+spec fn is_all_read(tree: Tree, top: Int) -> Bool {
+  every id, entry in tree.entries { entry.gap is none or not tree.is_within(id, top) }
+}
+
+// Whether it's a folder that was read in full, isn't empty, and holds only what's ignored.
+spec fn Ignored.fills(self, tree: Tree, folder: Int) -> Bool {
+  decreases max(tree.entries.size - folder, 0)
+
+  0 <= folder < tree.entries.size
+    and tree.entries[folder].shape is :folder
+    and is_all_read(tree, folder)
+    and (any id in folder + 1..tree.entries.size { tree.entries[id].parent == folder })
+    and every id in folder + 1..tree.entries.size {
+      tree.entries[id].parent != folder or @covers(tree, id) or @fills(tree, id)
+    }
+}
+
+pub fn Ignored.drop_from(self, tree: Tree, edit found: List<Finding>) {
   claim every finding in found { (old found).has(finding) }
 
-  // Nothing is dropped unless a pattern matches it, and what wasn't read never is.
+  // A finding is dropped just if a pattern covers it, or it's a stray folder that's filled with
+  // what's ignored. What wasn't read never is.
   claim every finding in old found {
-    if finding.kind is :unread | :unchecked or not @has(finding.path) { found.has(finding) }
+    found.has(finding) == match finding.kind {
+      :unread | :unchecked => true
+      :unowned | :leftover => not (@has(finding.path) or @fills(tree, finding.entry))
+      :missing | :altered | :uncertain | :skipped => not @has(finding.path)
+    }
   }
 
   found.retain(finding => not (finding.kind.can_be_ignored and @has(finding.path)))

@@ -105,7 +105,7 @@ fn run(options: Options) -> Outcome {
   settings = survey.Settings { expands: options.expand, window: options.window }
   var found = survey.survey(tree, packages, settings)
   total = found.size
-  ignored.drop_from(edit found)
+  ignored.drop_from(tree, edit found)
 
   report = if options.json { json_report.as_json(found) } else { findings.as_text(found) }
   io.with_stdout(add => add(report))

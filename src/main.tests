@@ -633,11 +633,7 @@ fn arguments_for(flags: Flags) -> Text {
   if flags.expand { arguments.add(" --expand") }
   if flags.no_checksums { arguments.add(" --no-checksums") }
   if flags.cross_mounts { arguments.add(" --cross-mounts") }
-  for pattern in flags.ignore {
-    names = pattern.names.map(name => "{name}").join("/")
-    arguments.add(" --ignore {if pattern.is_absolute { "/" } else { "" }}{names}")
-  }
-
+  for pattern in flags.ignore { arguments.add(" --ignore {pattern.text()}") }
   arguments
 }
 

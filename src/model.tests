@@ -47,6 +47,10 @@ pub fn spell(parts: [Part]) -> Text {
   parts.map(part => if part is :name(name) { "{name}" } else { ".." }).join("/")
 }
 
+pub fn Pattern.text(self) -> Text {
+  "{if @is_absolute { "/" } else { "" }}{@names.map(name => "{name}").join("/")}"
+}
+
 fn parent_of(path: Str) -> Text { path.cut_last('/').0 }
 pub fn is_below(path: Str, top: Str) -> Bool { path.starts_with("{top}/") }
 
@@ -194,6 +198,20 @@ fn matches(world: World, pattern: Pattern, path: Str) -> Bool {
   false
 }
 
+fn is_covered(world: World, flags: Flags, path: Str) -> Bool {
+  flags.ignore.any(pattern => matches(world, pattern, path))
+}
+
+fn holds_only_ignored(world: World, flags: Flags, top: Str) -> Bool {
+  below = world.keys().filter(path => is_below(path, top))
+  world[top] is :folder
+    and not below.is_empty()
+    and not below.any(path => world[path] is :closed_folder(_))
+    and below.filter(path => parent_of(path) == top).all(path => {
+      is_covered(world, flags, path) or holds_only_ignored(world, flags, path)
+    })
+}
+
 // Returns the findings in order.
 pub fn modeled(whole_world: World, lists: [Listed], flags: Flags) -> List<Line> {
   world = visible_part(whole_world, flags)
@@ -221,8 +239,11 @@ pub fn modeled(whole_world: World, lists: [Listed], flags: Flags) -> List<Line> 
   }
 
   lines.retain(line => {
-    line.kind is "unread" | "unchecked"
-      or not flags.ignore.any(pattern => matches(world, pattern, line.path))
+    is_stray = line.kind is "unowned" | "leftover"
+    is_ignored = is_covered(world, flags, line.path)
+      or (is_stray and holds_only_ignored(world, flags, line.path))
+
+    line.kind is "unread" | "unchecked" or not is_ignored
   })
 
   lines.keys().sorted()

@@ -1,4 +1,5 @@
 // Compares the survey with the slow model, in small generated worlds.
+import ./ignoring { Ignored }
 import ./model {
   Flags, Listed, Names3, Parts, Thing, World, is_below, is_folder, line_of, modeled, spell,
   visible_part, walk, world_of,
@@ -44,6 +45,35 @@ test "the findings match the model" (things: List<(Names3, Thing)>, lists: List<
   found = surveyed(world, lists, expand)
   expect found.map(finding => line_of(finding.kind.name, finding.path, finding.detail)).sorted()
     == modeled(world, lists, Flags { expand, no_checksums: true })
+}
+
+fn reported(world: World, lists: [Listed], patterns: [Text], expands: Bool) -> List<Finding> {
+  tree = as_tree(visible_part(world, Flags {}))
+  var found = surveyed(world, lists, expands)
+  Ignored.new(tree, patterns).drop_from(tree, edit found)
+  found
+}
+
+test "what's left after --ignore matches the model" (
+  things: List<(Names3, Thing)>,
+  lists: List<Listed>,
+  ignore: model.Patterns,
+) {
+  (world, expand) = (world_of(things), each(false, true))
+  found = reported(world, lists, ignore.map(pattern => pattern.text()), expand)
+  expect found.map(finding => line_of(finding.kind.name, finding.path, finding.detail)).sorted()
+    == modeled(world, lists, Flags { expand, no_checksums: true, ignore })
+}
+
+test "the outcome never depends on --expand, whatever is ignored" (
+  things: List<(Names3, Thing)>,
+  lists: List<Listed>,
+  ignore: model.Patterns,
+) {
+  wild = each("c", "[ab]", "/*", "/*/*", "/*/*/*", "/a/**", "*/b", `{a,b/c}`, "/**/c")
+  (world, patterns) = (world_of(things), ignore.map(pattern => pattern.text()) + [wild])
+  expect findings.outcome_of(reported(world, lists, patterns, expands: false))
+    == findings.outcome_of(reported(world, lists, patterns, expands: true))
 }
 
 test "a path that needn't be there, and isn't, changes no finding" (
