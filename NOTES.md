@@ -9,6 +9,9 @@
 4. Links are resolved inside the tree, as if it were the root. No link leads to the host's files.
 5. What couldn't be read is said to be unread. It's never called missing, and never passes as clean.
 6. The survey never writes to the tree. Reading it may update access times.
+7. A finding is only ignored if a pattern covers it, or it's a fully read folder of which every entry
+   is ignored.
+8. Whether a survey is clean never depends on `--expand`.
 
 ## Other rules
 - The folders and links on the way to a listed path count as listed.
@@ -45,6 +48,9 @@
 - A branch gets at most three makers. A guess that fits more than three packages is dropped, and so
   is one that rests on a folder that all software shares, such as /tmp.
 - `--ignore` drops whole findings. It doesn't split a branch, or keep anything from being read.
-  A pattern that begins with a slash matches from the root, also through links, and any other at
+  A branch that stays has the same counts and makers as without it, and the summary counts each
+  finding that's dropped. An empty folder that no pattern covers keeps the folders above it in the
+  report, and so does anything unread or a skipped mount, even if a pattern covers that.
+- A pattern that begins with a slash matches from the root, also through links, and any other at
   any depth. One that begins with `./` matches nothing.
 - The survey isn't a snapshot, so nothing should be changing the tree while it runs.

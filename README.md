@@ -39,7 +39,7 @@ too. One warning counts such lists and names the first, and it doesn't change th
 | `--installed LISTS` | Adds installed packages, from one list or a folder of `NAME.list` files. A list has one path on each line. In a folder, `NAME.md5sums` gives checksums as md5sum prints them. |
 | `--former LISTS` | Adds removed packages, or earlier versions, in the same way. |
 | `--no-dpkg` | Doesn't read the tree's dpkg database or log. |
-| `--ignore PATTERN` | Leaves out findings at or below a match, as in `/var/cache` or `'*.pyc'`. It never leaves out `unread` or `unchecked`. |
+| `--ignore PATTERN` | Leaves out findings at or below a match, as in `/var/cache` or `'*.pyc'`. It also leaves out an `unowned` or `leftover` folder that was fully read, isn't empty, and holds only what's ignored. It never leaves out `unread` or `unchecked`. |
 | `--expand` | Reports each entry of a branch separately. |
 | `--window 10m` | Suspects a package of what was written this long after its installation. |
 | `--no-checksums` | Doesn't compare contents. |
@@ -113,7 +113,9 @@ is *owned* if it's the root, or if an installed package's path needs it or somet
   is measured, or else marked as unread.
 - If the survey finishes, and an entry was marked as unread or a listed path is unchecked, the exit
   code is 3, whatever the options.
-- `--ignore` only drops findings that a pattern matches, and never an unread or unchecked one.
+- `--ignore` drops just the findings that a pattern covers, and the unowned or leftover folders that
+  were fully read, aren't empty, and hold only entries that are ignored in one of those two ways.
+  It never drops an unread or unchecked finding, and changes none that it keeps.
 - Resolving a path always ends.
 
 The compiler checks that the program only reads files, and at run time it's confined to the paths on
@@ -129,5 +131,6 @@ its command line. The proofs don't rule out a panic, such as for an index that's
 | Finding the list files, passing them all to the survey, and parsing a checksum's line and dpkg's status, journal and diversions | The model, examples, files cut inside each line, and the real dpkg installing and purging packages, or being killed as it does |
 | That a checksum is right | md5sum |
 | What a pattern matches | The model, and examples with wildcards |
+| That `--expand` never changes whether a survey is clean | Generated trees, lists and patterns |
 | Spelling an entry's path, reporting branches as large as they can be, printing, and the other exit codes | The model, against the whole program's text report, and examples of JSON |
 | The guesses at a maker | Examples |

@@ -2,7 +2,7 @@
 // owns an entry, or whether a branch collapses.
 import glob
 import ./findings { Finding }
-import ./tree { Id, Tree }
+import ./tree { Entry, Id, Tree }
 
 pub data BadPattern { message: Text }
 
@@ -64,7 +64,139 @@ pub fn Ignored.drop_from(self, tree: Tree, edit found: List<Finding>) {
     }
   }
 
+  if @patterns.is_empty() {
+    prove every id in 0..tree.entries.size { not @fills(tree, id) } by {
+      needs_patterns(self, tree, id)
+    }
+
+    return
+  }
+
   found.retain(finding => not (finding.kind.can_be_ignored and @has(finding.path)))
+
+  strays = found.filter(finding => finding.kind is :unowned | :leftover)
+  contents = @contents_of(tree, Set.of(strays.map(finding => finding.entry)))
+  found.retain(finding => {
+    not (finding.kind is :unowned | :leftover and contents[finding.entry] is :ignored)
+  })
+}
+
+// What a folder holds. A file or a link is `other`, if it was read.
+type Contents = not_asked | nothing | ignored | other | unread
+
+// Returns each entry's contents, by its id. To save matching every path in the tree, it only looks
+// at and below the tops.
+fn Ignored.contents_of(self, tree: Tree, tops: Set<Id>) -> List<Contents> {
+  claim result.size == tree.entries.size
+  claim every id, contents in result {
+    if tops.has(id) { (contents is :ignored) == @fills(tree, id) }
+  }
+
+  var contents = List<Contents>()
+  for id, entry in tree.entries {
+    invariant contents.size == id and every at, its in contents {
+      if tops.has(at) or contents[tree.entries[at].parent] is not :not_asked {
+        its == at_first(tree.entries[at])
+      } else {
+        its is :not_asked
+      }
+    }
+
+    is_asked = tops.has(id) or (entry.parent < id and contents[entry.parent] is not :not_asked)
+    contents.push(if is_asked { at_first(entry) } else { :not_asked })
+  }
+
+  // A folder comes before its entries, so a backward pass has settled each entry that it meets.
+  for id in reverse 1..contents.size {
+    invariant contents.size == tree.entries.size and every at, its in contents {
+      its is not :not_asked
+        or (not tops.has(at) and contents[tree.entries[at].parent] is :not_asked)
+    }
+
+    invariant every at, its in contents { @has_so_far(tree, at, id, its) }
+
+    folder = tree.entries[id].parent
+    proof settled(self, tree, id, id + 1, contents[id])
+    prove is_all_read(tree, id) or not is_all_read(tree, folder) by {
+      read_all_the_way_down(tree, id)
+    }
+
+    contents[folder] = match (contents[folder], contents[id]) {
+      (:not_asked, _) => :not_asked
+      (:unread, _) | (_, :unread) => :unread
+      (:other, _) => :other
+      (_, :ignored) => :ignored
+      else => if @has(tree.path_of(id)) { :ignored } else { :other }
+    }
+  }
+
+  prove every id, its in contents {
+    its is :not_asked or (its is :ignored) == @fills(tree, id)
+  } by {
+    settled(self, tree, id, 1, its)
+  }
+
+  contents
+}
+
+fn at_first(entry: Entry) -> Contents {
+  if entry.gap is not none { return :unread }
+  if entry.shape is :folder { :nothing } else { :other }
+}
+
+// Whether these are the folder's contents, going by its entries from this id on.
+spec fn Ignored.has_so_far(self, tree: Tree, folder: Id, from: Int, contents: Contents) -> Bool {
+  size = tree.entries.size
+  is_read = tree.entries[folder].gap is none
+    and every id in from..size { tree.entries[id].parent != folder or is_all_read(tree, id) }
+
+  match contents {
+    :not_asked => true
+    :unread => not is_all_read(tree, folder)
+    :other => is_read and not @fills(tree, folder)
+    :nothing | :ignored => is_read
+      and tree.entries[folder].shape is :folder
+      and (contents is :ignored) == (any id in from..size { tree.entries[id].parent == folder })
+      and every id in from..size {
+        tree.entries[id].parent != folder or @covers(tree, id) or @fills(tree, id)
+      }
+  }
+}
+
+proof fn settled(ignored: Ignored, tree: Tree, folder: Id, from: Int, contents: Contents) {
+  require folder < tree.entries.size, 1 <= from <= folder + 1
+  require ignored.has_so_far(tree, folder, from, contents)
+  claim contents is :not_asked or (contents is :unread) == not is_all_read(tree, folder)
+  claim contents is :not_asked or (contents is :ignored) == ignored.fills(tree, folder)
+
+  prove every id in 0..tree.entries.size {
+    if contents is :nothing | :ignored | :other and tree.is_within(id, folder) {
+      tree.entries[id].gap is none
+    }
+  } by {
+    tree.is_within_child(id, folder)
+  }
+}
+
+proof fn read_all_the_way_down(tree: Tree, id: Id) {
+  require id < tree.entries.size
+  claim is_all_read(tree, id) or not is_all_read(tree, tree.entries[id].parent)
+
+  prove every at in 0..tree.entries.size {
+    if tree.is_within(at, id) { tree.is_within(at, tree.entries[id].parent) }
+  } by {
+    tree.is_within_parent(at, id)
+  }
+}
+
+proof fn needs_patterns(ignored: Ignored, tree: Tree, folder: Int) {
+  require ignored.patterns.is_empty()
+  claim not ignored.fills(tree, folder)
+  decreases max(tree.entries.size - folder, 0)
+
+  prove every id in folder + 1..tree.entries.size { not ignored.fills(tree, id) } by {
+    needs_patterns(ignored, tree, id)
+  }
 }
 
 // Whether the path, or a folder above it, matches a pattern.

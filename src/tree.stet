@@ -72,6 +72,17 @@ pub proof fn Tree.is_within_parent(self, id: Int, top: Int) {
   claim @is_within(id, @entries[top].parent)
 }
 
+pub proof fn Tree.is_within_child(self, id: Int, top: Int) {
+  require 0 <= top and @is_within(id, top)
+  claim id == top or any child in top + 1..@entries.size {
+    @entries[child].parent == top and @is_within(id, child)
+  }
+
+  decreases max(id, 0)
+
+  if id != top { @is_within_child(@entries[id].parent, top) }
+}
+
 // Returns the one spelling of the entry's path that passes through no link.
 pub fn Tree.path_of(self, id: Id) -> Text {
   var names = List<Str>(), at = id
