@@ -15,7 +15,15 @@ pub type Thing =
   | link(is_absolute: Bool, Parts)
 
 pub data Listed { parts: Parts, is_installed: Bool, md5_of: Contents? = none }
-pub data Pattern { is_absolute: Bool, names: Names3 }
+
+// A pattern can begin in each way that a list's line can.
+pub table Start | text: Str {
+  bare          | ""
+  slash         | "/"
+  dot_slash     | "./"
+}
+
+pub data Pattern { start: Start, names: Names3 }
 pub type Patterns = List<Pattern> where it.size <= 2
 
 pub data Flags {
@@ -47,9 +55,7 @@ pub fn spell(parts: [Part]) -> Text {
   parts.map(part => if part is :name(name) { "{name}" } else { ".." }).join("/")
 }
 
-pub fn Pattern.text(self) -> Text {
-  "{if @is_absolute { "/" } else { "" }}{@names.map(name => "{name}").join("/")}"
-}
+pub fn Pattern.text(self) -> Text { "{@start.text}{@names.map(name => "{name}").join("/")}" }
 
 fn parent_of(path: Str) -> Text { path.cut_last('/').0 }
 pub fn is_below(path: Str, top: Str) -> Bool { path.starts_with("{top}/") }
@@ -184,10 +190,10 @@ fn extent_of(world: World, top: Str, is_whole: Bool) -> Text {
   }
 }
 
-// An absolute pattern also stands for where each of its leading folders really is.
+// A pattern from the root also stands for where each of its leading folders really is.
 fn matches(world: World, pattern: Pattern, path: Str) -> Bool {
   parts = pattern.names.map(name => Part.name(name))
-  if not pattern.is_absolute { return "{path}/".contains("/{spell(parts)}/") }
+  if pattern.start is :bare { return "{path}/".contains("/{spell(parts)}/") }
   for count in 0..=parts.size {
     walked = walk(world, parts[..count], follows_last: true)
     if walked.fault is not none or not is_folder(world, walked.at) { break }
