@@ -51,6 +51,6 @@
   A branch that stays has the same counts and makers as without it, and the summary counts each
   finding that's dropped. An empty folder that no pattern covers keeps the folders above it in the
   report, and so does anything unread or a skipped mount, even if a pattern covers that.
-- A pattern that begins with a slash matches from the root, also through links, and any other at
-  any depth. One that begins with `./` matches nothing.
+- A pattern that begins with `/` or `./` matches from the root, also through links, and any other at
+  any depth. `/` or `./` alone is refused.
 - The survey isn't a snapshot, so nothing should be changing the tree while it runs.

@@ -8,11 +8,11 @@ pub data BadPattern { message: Text }
 
 pub type Ignored { patterns: List<glob.Pattern> }
 
-// A pattern that doesn't begin with a slash matches at any depth.
+// A pattern that begins with / or ./ matches from the root, and any other at any depth.
 pub fn Ignored.new(tree: Tree, patterns: [Text]) -> Ignored {
   var parsed = List<glob.Pattern>()
   for given in patterns {
-    pattern = given.trim_suffix("/")
+    pattern = (if given.starts_with("./") { given[1..] } else { given[..] }).trim_suffix("/")
     if pattern.is_empty() {
       fail BadPattern { message: "--ignore: the pattern names nothing" }
     }

@@ -11,7 +11,7 @@ test "a pattern covers what it names, and everything below that" {
 }
 
 test "a single name after a slash only matches at the top" {
-  pattern = each("/run", "//run", "/r*", `/{run,tmp}`, "/var/run")
+  pattern = each("/run", "//run", "./run", ".//run", "././run/", "/r*", `/{run,tmp}`, "/var/run")
   expect ignores(pattern, each("/run", "/run/a"))
   expect not ignores(pattern, each("/opt/run", "/opt/run/a"))
 }
@@ -33,5 +33,5 @@ test "a link to the root is ignored by itself, and can be gone through" {
 }
 
 test "a bad pattern is refused" {
-  expect ignores(each("", "/", `/a{1..3}`), "/a") fails BadPattern { .. }
+  expect ignores(each("", "/", "./", ".//", `/a{1..3}`), "/a") fails BadPattern { .. }
 }
