@@ -168,6 +168,26 @@ test "checksums that can't be used stop the survey" with scenarios {
   })
 }
 
+test "a link that leaves its folder of lists is refused in one line" with scenarios {
+  with_files([("t/a", ""), ("lists/p.list", "/a"), ("lists/q.list", ""), ("other/q", "")], () => {
+    file = each("lists/q.list", "lists/q.md5sums")
+    scenarios.remove_file(file)
+    add_link(file, "../other/q")
+    expect_trouble(
+      "t --installed lists/p.list {each("--installed", "--former")} lists",
+      "{file}: it's a link that leaves the folder",
+    )
+  })
+}
+
+test "a link that stays in its folder of lists is followed" with scenarios {
+  with_files([("t/a", ""), ("lists/v1/p", "/a")], () => {
+    add_link("lists/latest", "v1/../v1")
+    add_link("lists/p.list", "latest/p")
+    expect_report("t --installed lists", 0, [])
+  })
+}
+
 // The database is behind an absolute link, which has to be resolved inside the tree.
 fn with_dpkg(scene: fn()) {
   status = """
