@@ -33,7 +33,11 @@
 - A path with several checksums in a plain `NAME.md5sums` has to match them all. In dpkg's database,
   the last one counts.
 - A list's name is its package's, up to any colon. Its paths may begin with `/`, `./` or neither.
-  A list in a folder can't be a link that leaves that folder.
+- In a folder of lists, a `NAME.list` or `NAME.md5sums` can't be a link that leaves the folder, even
+  to come back. That stops the survey, with one line that names the file. An absolute link stays
+  inside if it begins with the folder's real path, or with the absolute path that it was given by.
+  If the folder was given by a relative path through a link, one that begins with that path may be
+  followed too, or be refused in the runtime's words.
 - A list that's damaged or unreadable stops the survey, and so does an installed package's missing
   one. A file of dpkg's database that doesn't end its last line is damaged, but a plain list needn't
   end it. An empty list is valid. An unreadable log only earns a warning.

@@ -47,7 +47,7 @@ too. One warning counts such lists and names the first, and it doesn't change th
 | `--json` | Prints one object for each finding, with `kind`, `path`, `is_folder`, `detail`, `packages` and `makers`. |
 
 `--installed`, `--former` and `--ignore` can be repeated. A folder of lists that has no `NAME.list`
-directly in it stops the survey.
+directly in it stops the survey, and so does a list or a file of checksums that's a link out of it.
 
 ## The report
 
@@ -129,6 +129,8 @@ its command line. The proofs don't rule out a panic, such as for an index that's
 | That paths resolve as they do in Linux, and never to the host's files | The kernel, in random trees, and real links to the host |
 | Which folders and links a path needs, and which entries a hidden link makes uncertain | The model, and worlds whose closed folders hide links |
 | Finding the list files, passing them all to the survey, and parsing a checksum's line and dpkg's status, journal and diversions | The model, examples, files cut inside each line, and the real dpkg installing and purging packages, or being killed as it does |
+| That each list in dpkg's database counts, and the warning about those with no record | Generated status files and lists |
+| Which links leave a folder of lists | The kernel, in folders of random links |
 | That a checksum is right | md5sum |
 | What a pattern matches | The model, and examples with wildcards |
 | That `--expand` never changes whether a survey is clean | Generated trees, lists and patterns |

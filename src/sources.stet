@@ -1,6 +1,9 @@
 // Reads package lists from the disk.
+import file_details
 import io
+import system
 import ./packages { Listing, Package }
+import ./tree { max_links }
 
 // A source that's unreadable or damaged. The survey stops, since it would otherwise call that
 // package's files unowned.
@@ -37,9 +40,9 @@ pub fn read_lists(path: Path, is_installed: Bool) -> List<Package> {
 
   var found = List<Package>()
   for stem, has_them in has_sums {
-    var package = read_package("{path}/{stem}.list", stem, is_installed)
+    var package = read_package(file_in(path, "{stem}.list"), stem, is_installed)
     if has_them {
-      package.listings.append(read_checksums("{path}/{stem}.md5sums"))
+      package.listings.append(read_checksums(file_in(path, "{stem}.md5sums")))
     }
 
     found.push(package)
@@ -78,3 +81,64 @@ fn read_package(path: Path, stem: Str, is_installed: Bool) -> Package {
   (name, _architecture) = stem.cut(':')
   Package { name, is_installed, listings, periods: [packages.period_of_list(:unpack, modified)] }
 }
+
+// The runtime follows no link out of a folder, but its refusal comes with advice that's meant for a
+// programmer. So such a link is refused here first.
+fn file_in(folder: Path, name: Str) -> Path {
+  file: Path = "{folder}/{name}"
+  is_out = leads_out(folder, name) catch e { fail io.error(file, e.reason) }
+  if is_out {
+    fail BadSource { message: "{file}: it's a link that leaves the folder" }
+  }
+
+  file
+}
+
+// Follows links by their text, and looks at nothing outside the folder. A link to nothing, or a
+// loop, is left for the read to report.
+fn leads_out(folder: Path, file: Str) -> Bool {
+  var pending: List<Text> = [file], entered = List<Text>(), links = 0
+  while pending.pop() is some(name) {
+    if name == ".." {
+      if entered.pop() is none { return true }
+      continue
+    }
+
+    entered.push(name)
+    path = folder.inside(entered.join("/")) else fail io.error(folder, :invalid)
+    kind = io.stat_no_follow(path)?.kind
+    if kind is some(:folder) { continue }
+    if kind is not some(:link) or links == max_links { break }
+
+    links += 1
+    _ = entered.pop()
+    var target = system.decode_file_name(file_details.link_target(path))
+    if target.starts_with("/") {
+      target = after_folder(folder, target) else return true
+      entered.clear()
+    }
+
+    pending.append(names_of(target).reversed())
+  }
+
+  false
+}
+
+// Returns the rest of an absolute path that begins with the folder's, as it really is or as given.
+fn after_folder(folder: Path, target: Str) -> Text? {
+  (path, real, given) = (tidy(target), tidy(io.real_path(folder)), tidy("{folder}"))
+  if path.strip_prefix(real) is some(rest) { return rest }
+  if "{folder}".starts_with("/") { return try path.strip_prefix(given) }
+
+  // The working folder is off limits. So if the folder was given by way of a link, any start that
+  // ends as it was given may be that link, and the runtime has to decide.
+  is_linked = not real.ends_with(given) or io.stat_no_follow(folder)?.kind is some(:link)
+  if is_linked { try path.cut_text(given).1 } else { none }
+}
+
+fn names_of(path: Str) -> List<Text> {
+  path.split('/').filter(name => name != "" and name != ".").map(name => "{name}")
+}
+
+// Spells a//./b as /a/b/.
+fn tidy(path: Str) -> Text { "/{names_of(path).map(name => "{name}/").join("")}" }
