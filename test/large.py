@@ -7,9 +7,9 @@ count = int(sys.argv[1]) if len(sys.argv) > 1 else 1500
 md5 = hashlib.md5(b"").hexdigest()
 
 
-def expect_summary(arguments, summary):
+def expect_summary(arguments, summary, code=1):
     run = subprocess.run([os.environ["PROGRAM"], *arguments], capture_output=True, text=True)
-    assert (run.returncode, run.stderr) == (1, summary + "\n"), run.stderr
+    assert (run.returncode, run.stderr) == (code, summary + "\n"), run.stderr
 
 
 os.mkdir("lists")
@@ -27,6 +27,21 @@ os.symlink("/usr/lib", "wide/lib")
 expect_summary(
     ["wide", "--installed", "lists"],
     f"surveyed {count * 111 + 4:,} entries: {count:,} missing, {count:,} unowned",
+)
+expect_summary(
+    ["wide", "--installed", "lists", "--ignore", "cache/*"],
+    f"surveyed {count * 111 + 4:,} entries: {count:,} missing, {count:,} ignored",
+)
+
+# The same lists are now dpkg's, and its status file has been emptied.
+os.makedirs("wide/var/lib/dpkg")
+os.rename("lists", "wide/var/lib/dpkg/info")
+open("wide/var/lib/dpkg/status", "w").close()
+expect_summary(
+    ["wide"],
+    f"leftovers: dpkg has {count:,} lists that its status file doesn't account for, starting with "
+    "p0.list; each counts as a former package's\n"
+    f"surveyed {count * 113 + 9:,} entries: 2 leftover",
 )
 
 depth = 3000
@@ -47,6 +62,11 @@ try:
     expect_summary(
         ["deep", "--installed", "deep-lists/p.list", "--expand"],
         "surveyed 3,002 entries: 3,001 unowned",
+    )
+    expect_summary(
+        ["deep", "--installed", "deep-lists/p.list", "--expand", "--ignore", "file"],
+        "surveyed 3,002 entries: 3,001 ignored",
+        code=0,
     )
 finally:
     subprocess.run(["rm", "-r", "deep"], check=True)
