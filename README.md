@@ -132,7 +132,7 @@ its command line. The proofs don't rule out a panic, such as for an index that's
 | That each list in dpkg's database counts, and the warning about those with no record | Generated status files and lists |
 | Which links leave a folder of lists | The kernel, in folders of random links |
 | That a checksum is right | md5sum |
-| What a pattern matches | The model, and examples with wildcards |
+| What a pattern matches, and that a run applies its patterns | The model, and examples with wildcards |
 | That `--expand` never changes whether a survey is clean | Generated trees, lists and patterns |
 | Spelling an entry's path, reporting branches as large as they can be, printing, and the other exit codes | The model, against the whole program's text report, and examples of JSON |
 | The guesses at a maker | Examples |

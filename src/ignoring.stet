@@ -30,6 +30,7 @@ pub fn Ignored.new(tree: Tree, patterns: [Text]) -> Ignored {
   Ignored { patterns: parsed }
 }
 
+// Whether a pattern matches the entry, or a folder above it.
 spec fn Ignored.covers(self, tree: Tree, id: Id) -> Bool {
   tree.path_of(id) returns _ and @has(tree.path_of(id)) returns _ and @has(tree.path_of(id))
 }
@@ -117,8 +118,8 @@ fn Ignored.contents_of(self, tree: Tree, tops: Set<Id>) -> List<Contents> {
 
     folder = tree.entries[id].parent
     proof settled(self, tree, id, id + 1, contents[id])
-    prove is_all_read(tree, id) or not is_all_read(tree, folder) by {
-      read_all_the_way_down(tree, id)
+    prove every at in 0..contents.size {
+      if tree.is_within(at, id) { tree.is_within(at, folder) }
     }
 
     contents[folder] = match (contents[folder], contents[id]) {
@@ -144,61 +145,6 @@ fn at_first(entry: Entry) -> Contents {
   if entry.shape is :folder { :nothing } else { :other }
 }
 
-// Whether these are the folder's contents, going by its entries from this id on.
-spec fn Ignored.has_so_far(self, tree: Tree, folder: Id, from: Int, contents: Contents) -> Bool {
-  size = tree.entries.size
-  is_read = tree.entries[folder].gap is none
-    and every id in from..size { tree.entries[id].parent != folder or is_all_read(tree, id) }
-
-  match contents {
-    :not_asked => true
-    :unread => not is_all_read(tree, folder)
-    :other => is_read and not @fills(tree, folder)
-    :nothing | :ignored => is_read
-      and tree.entries[folder].shape is :folder
-      and (contents is :ignored) == (any id in from..size { tree.entries[id].parent == folder })
-      and every id in from..size {
-        tree.entries[id].parent != folder or @covers(tree, id) or @fills(tree, id)
-      }
-  }
-}
-
-proof fn settled(ignored: Ignored, tree: Tree, folder: Id, from: Int, contents: Contents) {
-  require folder < tree.entries.size, 1 <= from <= folder + 1
-  require ignored.has_so_far(tree, folder, from, contents)
-  claim contents is :not_asked or (contents is :unread) == not is_all_read(tree, folder)
-  claim contents is :not_asked or (contents is :ignored) == ignored.fills(tree, folder)
-
-  prove every id in 0..tree.entries.size {
-    if contents is :nothing | :ignored | :other and tree.is_within(id, folder) {
-      tree.entries[id].gap is none
-    }
-  } by {
-    tree.is_within_child(id, folder)
-  }
-}
-
-proof fn read_all_the_way_down(tree: Tree, id: Id) {
-  require id < tree.entries.size
-  claim is_all_read(tree, id) or not is_all_read(tree, tree.entries[id].parent)
-
-  prove every at in 0..tree.entries.size {
-    if tree.is_within(at, id) { tree.is_within(at, tree.entries[id].parent) }
-  } by {
-    tree.is_within_parent(at, id)
-  }
-}
-
-proof fn needs_patterns(ignored: Ignored, tree: Tree, folder: Int) {
-  require ignored.patterns.is_empty()
-  claim not ignored.fills(tree, folder)
-  decreases max(tree.entries.size - folder, 0)
-
-  prove every id in folder + 1..tree.entries.size { not ignored.fills(tree, id) } by {
-    needs_patterns(ignored, tree, id)
-  }
-}
-
 // Whether the path, or a folder above it, matches a pattern.
 fn Ignored.has(self, path: Str) -> Bool { @patterns.any(pattern => pattern.matches(path)) }
 
@@ -219,4 +165,49 @@ fn spellings(tree: Tree, pattern: Str) -> List<Text> {
   }
 
   found
+}
+
+// Whether these are the folder's contents, going by its entries from this id on.
+spec fn Ignored.has_so_far(self, tree: Tree, folder: Id, from: Int, contents: Contents) -> Bool {
+  size = tree.entries.size
+  is_read = tree.entries[folder].gap is none
+    and every id in from..size { tree.entries[id].parent != folder or is_all_read(tree, id) }
+
+  match contents {
+    :not_asked => true
+    :unread => not is_all_read(tree, folder)
+    :other => is_read and not @fills(tree, folder)
+    :nothing | :ignored => is_read
+      and tree.entries[folder].shape is :folder
+      and (contents is :ignored) == (any id in from..size { tree.entries[id].parent == folder })
+      and every id in from..size {
+        tree.entries[id].parent != folder or @covers(tree, id) or @fills(tree, id)
+      }
+  }
+}
+
+// Once all of a folder's entries have been met, its contents are final.
+proof fn settled(ignored: Ignored, tree: Tree, folder: Id, from: Int, contents: Contents) {
+  require folder < tree.entries.size, 1 <= from <= folder + 1
+  require ignored.has_so_far(tree, folder, from, contents)
+  claim contents is :not_asked or (contents is :unread) == not is_all_read(tree, folder)
+  claim contents is :not_asked or (contents is :ignored) == ignored.fills(tree, folder)
+
+  prove every id in 0..tree.entries.size {
+    if contents is :nothing | :ignored | :other and tree.is_within(id, folder) {
+      tree.entries[id].gap is none
+    }
+  } by {
+    tree.is_within_child(id, folder)
+  }
+}
+
+proof fn needs_patterns(ignored: Ignored, tree: Tree, folder: Int) {
+  require ignored.patterns.is_empty()
+  claim not ignored.fills(tree, folder)
+  decreases max(tree.entries.size - folder, 0)
+
+  prove every id in folder + 1..tree.entries.size { not ignored.fills(tree, id) } by {
+    needs_patterns(ignored, tree, id)
+  }
 }
