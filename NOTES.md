@@ -1,17 +1,30 @@
 # Notes
 
+## Open questions
+- Should `--since` report an entry that's gone, if an installed package still owns its place but
+  doesn't need it? That's a path that dpkg has diverted away, a configuration file that has left its
+  package's list, or the folder behind a listed link. It isn't `missing`, and the ticket keeps
+  `removed` for what no installed package owned, so today it isn't reported.
+
 ## Rules that must always hold
 1. A file that a package lists, under any spelling of its path, is never called unowned. That
    goes for every list in dpkg's database, whatever the status file says.
 2. A branch is one finding only if all of it was read, and no installed package owns any of it.
 3. Nothing is overlooked: each entry that no installed package owns is in exactly one leftover,
-   unowned or uncertain finding, unless the user asked to ignore it.
+   unowned or uncertain finding, unless the user asked to ignore it. With `--since`, an unowned or
+   leftover entry only counts if it's new, or if it or a folder above it has lost its installed
+   owner. `--save` reports none of the three.
 4. Links are resolved inside the tree, as if it were the root. No link leads to the host's files.
 5. What couldn't be read is said to be unread. It's never called missing, and never passes as clean.
-6. The survey never writes to the tree. Reading it may update access times.
-7. A finding is only ignored if a pattern covers it, or it's a fully read folder of which every entry
-   is ignored.
+6. Nothing is ever written in the tree, nor any file without `--save`. Reading the tree may update
+   access times.
+7. A finding is only ignored if a pattern covers it, or it's an unowned or leftover folder that was
+   fully read, and of which every entry is ignored.
 8. Whether a survey is clean never depends on `--expand`.
+9. A fully read tree that hasn't changed since its baseline is clean, given the same lists.
+10. Each difference from the baseline is reported, unless a rule in README.md or `--ignore` excuses
+    it. What wasn't read, then or now, never passes as unchanged, and is no evidence of a change.
+11. A baseline is replaced whole or not at all, and one that's damaged is never used.
 
 ## Other rules
 - The folders and links on the way to a listed path count as listed.
@@ -22,8 +35,9 @@
 - Only symbolic links make paths equivalent. A hard link or a bind mount is an entry of its own.
 - A path that needs more than 40 links is `altered`, since Linux takes that for a loop.
 - A file that stands where an installed package needs a folder is `altered`, and not unowned.
-- No change is found in a file that has no checksum. Such a file isn't opened, so it's never
-  `unread` for its mode.
+- A file is only opened if an installed package has a checksum for it, if `--save` is given, or if
+  it's a regular file in the baseline too. Any other, such as a new one, is never `unread` for its
+  mode, and no change is found in its contents.
 - All that's listed below a missing folder is one `missing` finding.
 - If a listed path enters an unread folder, each entry with the same last name is `uncertain`, and
   so are the folders above it, unless they're owned. No other entry is put in doubt.
@@ -56,5 +70,28 @@
   finding that's dropped. An empty folder that no pattern covers keeps the folders above it in the
   report, and so does anything unread or a skipped mount, even if a pattern covers that.
 - A pattern that begins with `/` or `./` matches from the root, also through links, and any other at
-  any depth. `/` or `./` alone is refused.
+  any depth. `/`, `./` or `.` alone is refused. Its links are the tree's as it is now, even for
+  what's `removed`.
 - The survey isn't a snapshot, so nothing should be changing the tree while it runs.
+
+## Other rules of baselines
+- `--save` refuses a FILE whose own name is in the tree, or that's a link into it, even one that
+  leads to nothing yet. The folders on the way are resolved by the kernel, as in any argument. A
+  folder that the scan saw counts as the tree's wherever else it's mounted.
+- If FILE is a link, the file that it leads to is replaced. A pipe or a device is refused, except
+  /dev/null. A new FILE has the usual mode, though it has the names and checksums of private files.
+- A baseline is saved even if part of the tree couldn't be read. It has no former packages.
+- The root's mode and owner are compared too, but not those of a mount that either run left out.
+- An entry that was seen but couldn't be opened is still `changed` by its type, mode or owner, or
+  `removed` if its folder now lacks it. It's `unread` as well.
+- What's found inside a folder that the baseline didn't read isn't new.
+- An `uncertain` entry hasn't lost its owner, and one that was `uncertain` then had none.
+- A place that neither run could read has one finding, with today's reason. If only the baseline
+  couldn't, the detail says so.
+- What a folder held is `removed` if the folder has become a file or a link.
+- All pipes, sockets and devices are `special`, so one that replaces another differs only by its
+  mode or owner. Extended attributes aren't recorded.
+- A checksum is new for a file if no package that was installed then gave it to that file.
+- Only a link that was a link before counts as repointed.
+- It's the `--since` run that has to read dpkg's database for its folder and log to be excused. A
+  link that leads to that folder isn't excused, and nor is a file that the log links to.
