@@ -13,7 +13,7 @@ pub fn Ignored.new(tree: Tree, patterns: [Text]) -> Ignored {
   var parsed = List<glob.Pattern>()
   for given in patterns {
     pattern = (if given.starts_with("./") { given[1..] } else { given[..] }).trim_suffix("/")
-    if pattern.is_empty() {
+    if pattern.is_empty() or given == "." {
       fail BadPattern { message: "--ignore: the pattern names nothing" }
     }
 

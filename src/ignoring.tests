@@ -33,5 +33,5 @@ test "a link to the root is ignored by itself, and can be gone through" {
 }
 
 test "a bad pattern is refused" {
-  expect ignores(each("", "/", "./", ".//", `/a{1..3}`), "/a") fails BadPattern { .. }
+  expect ignores(each("", "/", ".", "./", ".//", `/a{1..3}`), "/a") fails BadPattern { .. }
 }

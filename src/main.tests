@@ -528,7 +528,7 @@ test "ignored findings are counted, and don't affect the exit code" with scenari
 test "a pattern that begins with ./ matches from the tree's root" with scenarios {
   with_base([("t/var/cache/a", ""), ("t/opt/var/cache/b", "1")], () => {
     expect_report("t --ignore ./var/cache", 1, ["unowned   /opt/  (holds 3 entries, 1 bytes)"])
-    expect_trouble("t --ignore {each("/", "./")}", "--ignore: the pattern names nothing")
+    expect_trouble("t --ignore {each("/", "./", ".")}", "--ignore: the pattern names nothing")
   })
 }
 
