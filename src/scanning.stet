@@ -3,15 +3,17 @@ import file_details
 import file_trees { WalkAction, WalkEntry }
 import io
 import system
-import ./tree { Entry, Id, Shape, Tree, root }
+import unix { Metadata }
+import ./tree { Access, Entry, Id, Shape, Tree, root }
 
 // `levels` has the folders that the walk is inside, from the root down.
 type Scan { tree: Tree, levels: List<Id>, device: Int, crosses_mounts: Bool }
 
 // Whatever can't be read below the top is marked with a gap, and the walk goes on.
 pub fn scan(top: io.Folder, crosses_mounts: Bool) -> Tree {
-  device = file_details.metadata_of(top).device
-  var state = Scan { tree: Tree.new(), levels: [root], device, crosses_mounts }
+  metadata = file_details.metadata_of(top)
+  tree = Tree.new(entry_of("", root, :folder, metadata))
+  var state = Scan { tree, levels: [root], device: metadata.device, crosses_mounts }
   file_trees.walk_in(top, step => state.visit(step))
   state.tree
 }
@@ -41,14 +43,8 @@ fn Scan.add(edit self, step: WalkEntry) -> WalkAction {
     :pipe | :socket | :char_device | :block_device | :unknown => :special
   }
 
-  id = @tree.add(Entry {
-    name: system.decode_file_name(step.name),
-    parent: @levels[step.depth - 1],
-    shape,
-    size: if shape is :file { metadata.size } else { 0 },
-    modified: metadata.modified.moment(),
-  })
-
+  name = system.decode_file_name(step.name)
+  id = @tree.add(entry_of(name, @levels[step.depth - 1], shape, metadata))
   if shape is not :folder { return :skip }
   if metadata.device != @device and not @crosses_mounts {
     @tree.set_gap(id, :mount_point)
@@ -61,6 +57,22 @@ fn Scan.add(edit self, step: WalkEntry) -> WalkAction {
   @levels.truncate(step.depth)
   @levels.push(id)
   :enter
+}
+
+fn entry_of(take name: Text, parent: Id, shape: Shape, metadata: Metadata) -> Entry {
+  Entry {
+    name,
+    parent,
+    shape,
+    access: Access {
+      mode: u16(metadata.mode),
+      user: u32(metadata.user),
+      group: u32(metadata.group),
+    },
+    size: if shape is :file { metadata.size } else { 0 },
+    modified: metadata.modified.moment(),
+    status_changed: metadata.changed.moment(),
+  }
 }
 
 fn Scan.note_failure(edit self, step: WalkEntry, reason: system.FsError) {

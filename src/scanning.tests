@@ -25,6 +25,20 @@ test "each entry is recorded, and no link is followed" {
     == ["/ folder", "/a folder", "/a/b file", "/c file", `/out link("/tmp")`, "/pipe special"]
 }
 
+test "so are its mode, its owner and when they last changed, even for the root" {
+  add_files(["a"])
+  (path, id) = each(("t", root), ("t/a", 1))
+  written = system.FileTime.from_seconds(1)
+  file_details.set_times(system.any_path(path), written, written)
+  Fs.time = 5_000_000_000
+  file_details.chown(system.any_path(path), 4_000_000_000, 50)
+  file_details.chmod(system.any_path(path), 0o4751)
+  entry = scanned().entries[id]
+  expect entry.access == Access { mode: 0o4751, user: 4_000_000_000, group: 50 }
+  expect entry.status_changed.round_down(1s) == Moment.from_seconds(5)
+  expect entry.modified == written.moment()
+}
+
 test "a folder that can't be listed or searched leaves a gap" {
   add_files(["closed/a", "no-search/b", "z"])
   file_details.chmod("t/closed", 0)

@@ -18,12 +18,16 @@ pub type Gap = failed(system.FsError) | unfinished | mount_point
 
 pub type Md5 = List<u8>
 
+pub data Access { mode: u16 = 0, user: u32 = 0, group: u32 = 0 }
+
 pub data Entry {
   name: Text,
   parent: Id,
   shape: Shape,
+  access: Access = Access {},
   size: Int = 0,
   modified: Moment = Moment.epoch(),
+  status_changed: Moment = Moment.epoch(),
   gap: Gap? = none,
   md5: Md5? = none,  // It's only measured if a package gives one to compare it with.
 }
@@ -39,8 +43,10 @@ pub type Tree { pub readonly entries: List<Entry>, children: Map<(Id, Text), Id>
     @entries[id].parent == folder and @entries[id].name == name
   }
 
-pub fn Tree.new() -> Tree {
-  Tree { entries: [Entry { name: "", parent: root, shape: :folder }], children: Map() }
+pub fn Tree.new(take top: Entry = Entry { name: "", parent: root, shape: :folder }) -> Tree {
+  require top.parent == root
+
+  Tree { entries: [top], children: Map() }
 }
 
 pub fn Tree.add(edit self, take entry: Entry) -> Id {
