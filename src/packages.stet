@@ -1,4 +1,5 @@
 // What the package lists say, whichever source they came from.
+import bytes { Bytes }
 import codec
 import system
 import ./tree { Md5 }
@@ -27,6 +28,8 @@ pub data Package {
   listings: List<Listing> = [],
   periods: List<Period> = [],
 }
+
+pub Package is Bytes { is_saved = true }
 
 // A package manager writes a list as it unpacks the package, or as it removes it.
 pub fn period_of_list(action: Action, modified: Moment) -> Period {

@@ -1,5 +1,6 @@
 // A picture of the test tree in memory. Paths are resolved against this picture and never by the
 // kernel, so no link can lead to the host's files.
+import bytes { Bytes }
 import system
 
 // An entry's position in its tree.
@@ -15,6 +16,21 @@ pub type Shape = folder | file | link(target: Text) | special | unknown
 
 // Why an entry wasn't fully read. A folder with a gap may hold more than the tree shows.
 pub type Gap = failed(system.FsError) | unfinished | mount_point
+
+// It's saved by name, since the library gives its errors no format.
+pub Gap is StandIn {
+  fn stand_in(self) -> Text {
+    if self is :failed(reason) { reason.name } else { "{self}" }
+  }
+
+  fn from_stand_in(take name: Text) -> Gap? {
+    match name {
+      "unfinished" => :unfinished
+      "mount_point" => :mount_point
+      else => :failed(try system.FsError.from_name(name))
+    }
+  }
+}
 
 pub type Md5 = List<u8>
 
@@ -32,6 +48,14 @@ pub data Entry {
   md5: Md5? = none,  // It's only measured if a package gives one to compare it with.
 }
 
+// A baseline has only what's compared.
+pub Entry is Bytes {
+  is_saved = true
+  skip size
+  skip modified
+  skip status_changed
+}
+
 pub type Tree { pub readonly entries: List<Entry>, children: Map<(Id, Text), Id> }
   claim @entries.size > 0 and @entries[root].parent == root
   // A folder comes before everything in it.
@@ -47,6 +71,21 @@ pub fn Tree.new(take top: Entry = Entry { name: "", parent: root, shape: :folder
   require top.parent == root
 
   Tree { entries: [top], children: Map() }
+}
+
+// Returns none unless the entries begin with a root, and each other comes after its folder.
+pub fn Tree.of(take entries: List<Entry>) -> Tree? {
+  top = try entries.first()
+  if top.parent != root or top.shape is not :folder { return none }
+
+  var tree = Tree.new(top)
+  for id, entry in take entries {
+    if id == root { continue }
+    if not tree.is_folder(entry.parent) { return none }
+    _ = tree.add(entry)
+  }
+
+  tree
 }
 
 pub fn Tree.add(edit self, take entry: Entry) -> Id {

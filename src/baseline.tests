@@ -1,0 +1,75 @@
+import system
+import ./packages { Listing }
+import ./sketch { former, installed, tree_of }
+import ./tree { Access, root }
+
+// This has each sort of entry and of gap.
+fn sample_tree() -> Tree {
+  var tree = tree_of(["/a/?", "/b/link -> ../{system.decode_file_name([0xff])}\n"])
+  access = Access { mode: 0o4755, user: 4_000_000_000, group: 50 }
+  _ = tree.add(Entry { name: "f", parent: root, shape: :file, access, md5: List.filled(16, u8(7)) })
+  _ = tree.add(Entry { name: "mount", parent: root, shape: :folder, gap: :mount_point })
+  _ = tree.add(Entry { name: "moved", parent: root, shape: :folder, gap: :unfinished })
+  _ = tree.add(Entry { name: "what", parent: root, shape: :unknown, gap: :failed(:other) })
+  _ = tree.add(Entry { name: "pipe", parent: root, shape: :special })
+  tree
+}
+
+fn sample_package() -> Package {
+  var package = installed("p", ["/b/"])
+  package.listings.push(Listing { path: "/f", md5: List.filled(16, u8(8)), is_config: true })
+  package.listings.push(Listing { path: "/x", is_expected: false })
+  package.periods.push(packages.period_of_list(:unpack, Moment.from_seconds(1_000_000_000)))
+  package
+}
+
+fn sample() -> List<u8> {
+  encode(sample_tree(), [former("gone", ["/a"]), sample_package()])
+}
+
+test "the tree and the installed packages read back as they were" {
+  baseline = decode(sample()) else panic("it was just encoded")
+  expect baseline.tree.entries == sample_tree().entries
+  expect baseline.tree.resolve("/b/link").end == sample_tree().resolve("/b/link").end
+  expect baseline.packages == [sample_package()]
+}
+
+test "a baseline is refused wherever it's cut, or if it's added to" {
+  contents = sample()
+  for size in 0..contents.size { expect decode(contents[..size]) is none }
+  expect decode(contents + each([0], contents)) is none
+}
+
+test "a baseline is refused whichever of its bits is flipped" {
+  var contents = sample()
+  for at in 0..contents.size {
+    for bit in 0..8 {
+      contents[at] ^= u8(1) << bit
+      expect decode(contents) is none
+      contents[at] ^= u8(1) << bit
+    }
+  }
+}
+
+fn sealed(entries: List<Entry>) -> List<u8> {
+  var contents = concat([heading, bytes.encode(entries), bytes.encode(List<Package>())])
+  contents.put_le32(crc.crc32(0, contents))
+  contents
+}
+
+test "a good CRC doesn't excuse entries that no scan could give" {
+  top = Entry { name: "", parent: root, shape: :folder }
+  expect decode(sealed([top])) is not none
+  expect decode(
+    sealed(
+      each(
+        [],
+        [Entry { ..top, parent: 1 }],
+        [Entry { ..top, shape: :special }],
+        [top, Entry { name: "a", parent: 1, shape: :folder }],
+        [top, Entry { name: "a", parent: root, shape: :file }],
+        [top, Entry { name: "a", parent: root, shape: :unknown }],
+      )
+    )
+  ) is none
+}
