@@ -1,4 +1,4 @@
-// Reads the files whose checksums the installed packages give.
+// Reads the files whose checksums the installed packages give, or a baseline needs.
 import cores
 import io
 import system
@@ -23,8 +23,9 @@ spec fn has_checksum(tree: Tree, packages: [Package], id: Int) -> Bool {
   }
 }
 
-// Records each such file's checksum in the tree, or a gap if it can't be read.
-pub fn measure(top: io.Folder, edit tree: Tree, packages: [Package]) {
+// Records each such file's checksum in the tree, or a gap if it can't be read. It does the same for
+// the regular files in `others`.
+pub fn measure(top: io.Folder, edit tree: Tree, packages: [Package], others: [Id]) {
   claim tree.entries.size == (old tree).entries.size
 
   // No such file is passed over, and no gap is closed.
@@ -36,7 +37,7 @@ pub fn measure(top: io.Folder, edit tree: Tree, packages: [Package]) {
     entry.gap == (old tree).entries[id].gap or entry.gap is some(:failed(_))
   }
 
-  files = files_to_read(tree, packages)
+  files = files_to_read(tree, packages, others)
   readings = cores.map(files, id => {
     Reading.done(md5_of(top, tree.path_of(id)[1..])) catch e { Reading.failed(e.reason) }
   })
@@ -54,12 +55,12 @@ pub fn measure(top: io.Folder, edit tree: Tree, packages: [Package]) {
   }
 }
 
-fn files_to_read(tree: Tree, packages: [Package]) -> List<Id> {
+fn files_to_read(tree: Tree, packages: [Package], others: [Id]) -> List<Id> {
   claim every id in 0..tree.entries.size {
     if has_checksum(tree, packages, id) { result.has(id) }
   }
 
-  var files = Set<Id>()
+  var files = Set.of(others)
   for done, package in packages {
     invariant every earlier in packages[..done] {
       every listing in earlier.listings {

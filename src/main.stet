@@ -12,6 +12,7 @@ import ./json_report
 import ./packages { Package }
 import ./scanning
 import ./sources { BadSource }
+import ./storage
 import ./survey
 import ./tree { Tree }
 
@@ -27,21 +28,26 @@ data Options {
   no_checksums: Bool,         // don't read files to compare their contents
   json: Bool,                 // print each finding as a line of JSON
   cross_mounts: Bool,         // read other file systems that are mounted in the tree
+  save: cli.File?,            // record a baseline, and report only what couldn't be read
 }
 
 Options is cli.Cli {
   tree as "TREE",
   installed as "--installed LISTS",
   former as "--former LISTS",
-  ignore as "--ignore PATTERN"
+  ignore as "--ignore PATTERN",
+  save as "--save FILE"
 }
 
-// The survey only reads.
-claim never uses files except [files.read]
+// The survey only reads, apart from saving a baseline.
+claim never uses files except [files.read, io.save_with]
 
 const trouble_code: u8 = 2
 
-fn read_packages(options: Options, top: io.Folder, tree: Tree) -> List<Package> {
+// The warnings wait until nothing can stop the survey, so that a refusal is one line.
+data Lists { packages: List<Package>, warnings: List<Text> = [] }
+
+fn read_lists(options: Options, top: io.Folder, tree: Tree) -> Lists {
   from_dpkg = if options.no_dpkg { Database {} } else { database.read(top, tree) }
   if not from_dpkg.has_status and options.installed.is_empty() {
     fail BadSource { message: "without a dpkg database, name the lists with --installed" }
@@ -50,28 +56,34 @@ fn read_packages(options: Options, top: io.Folder, tree: Tree) -> List<Package> 
   var all = take from_dpkg.packages
   for lists in options.installed { all.append(sources.read_lists(lists.path(), true)) }
   for lists in options.former { all.append(sources.read_lists(lists.path(), false)) }
-  warn_of_unrecorded(from_dpkg.unrecorded)
-  if from_dpkg.has_status { add_history(top, tree, edit all) }
-  all
+
+  var lists = Lists { packages: all }
+  lists.warn_of_unrecorded(from_dpkg.unrecorded)
+  if from_dpkg.has_status { lists.add_history(top, tree) }
+  lists
 }
 
-fn warn_of_unrecorded(lists: [Text]) {
-  first = lists.first() else return
-  io.print_error(
-    "leftovers: dpkg has {lists.size.with_noun("list", "lists")} that its status file doesn't "
-      + "account for, starting with {findings.printable(first)}; each counts as a former package's"
+fn Lists.warn_of_unrecorded(edit self, names: [Text]) {
+  first = names.first() else return
+  @warnings.push(
+    "dpkg has {names.size.with_noun("list", "lists")} that its status file doesn't account for, "
+      + "starting with {findings.printable(first)}; each counts as a former package's"
   )
 }
 
 // The log only improves the guesses, so the survey can do without it.
-fn add_history(top: io.Folder, tree: Tree, edit packages: List<Package>) {
+fn Lists.add_history(edit self, top: io.Folder, tree: Tree) {
   log = database.read_log(top, tree) catch _ {
-    return io.print_error(
-      "leftovers: dpkg's log couldn't be read, so only the lists' times are used"
-    )
+    return @warnings.push("dpkg's log couldn't be read, so only the lists' times are used")
   }
 
-  history.apply(log, edit packages)
+  history.apply(log, edit @packages)
+}
+
+fn refuse_conflicts(options: Options) {
+  if options.save is not none and options.no_checksums {
+    fail BadSource { message: "--save can't be given with --no-checksums" }
+  }
 }
 
 spec fn has_unread(tree: Tree) -> Bool {
@@ -96,14 +108,26 @@ fn run(options: Options) -> Outcome {
     options.no_checksums or checksums.measure(packages: surveyed) returned _
   }
 
+  refuse_conflicts(options)
   top = io.Folder.open_to_read(options.tree.path())
   var tree = scanning.scan(top, options.cross_mounts)
   ignored = Ignored.new(tree, options.ignore)
-  packages = read_packages(options, top, tree)
-  if not options.no_checksums { checksums.measure(top, edit tree, packages) }
+  if options.save is some(file) {
+    storage.require_outside(file.path(), options.tree.path(), tree)
+  }
+
+  lists = read_lists(options, top, tree)
+  unlisted = if options.save is none { [] } else { tree.regular_files() }
+  if not options.no_checksums { checksums.measure(top, edit tree, lists.packages, unlisted) }
+  if options.save is some(file) { storage.save(file.path(), tree, lists.packages) }
+  for warning in lists.warnings { io.print_error("leftovers: {warning}") }
 
   settings = survey.Settings { expands: options.expand, window: options.window }
-  var found = survey.survey(tree, packages, settings)
+  var found = survey.survey(tree, lists.packages, settings)
+  if options.save is not none {
+    found.retain(finding => finding.kind is :unchecked | :unread | :skipped)
+  }
+
   total = found.size
   ignored.drop_from(tree, edit found)
 

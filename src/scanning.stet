@@ -69,6 +69,7 @@ fn entry_of(take name: Text, parent: Id, shape: Shape, metadata: Metadata) -> En
       user: u32(metadata.user),
       group: u32(metadata.group),
     },
+    inode: (metadata.device, metadata.inode),
     size: if shape is :file { metadata.size } else { 0 },
     modified: metadata.modified.moment(),
     status_changed: metadata.changed.moment(),

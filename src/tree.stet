@@ -41,16 +41,18 @@ pub data Entry {
   parent: Id,
   shape: Shape,
   access: Access = Access {},
+  inode: (Int, Int) = (0, 0),  // its device, and its number there
   size: Int = 0,
   modified: Moment = Moment.epoch(),
   status_changed: Moment = Moment.epoch(),
   gap: Gap? = none,
-  md5: Md5? = none,  // It's only measured if a package gives one to compare it with.
+  md5: Md5? = none,  // It's only measured if there's one to compare it with, or for a baseline.
 }
 
 // A baseline has only what's compared.
 pub Entry is Bytes {
   is_saved = true
+  skip inode
   skip size
   skip modified
   skip status_changed
@@ -104,6 +106,10 @@ pub fn Tree.set_md5(edit self, id: Id, md5: Md5) { @entries[id].md5 = md5 }
 pub fn Tree.child(self, folder: Id, name: Str) -> Id? { @children.get((folder, name)) }
 
 pub fn Tree.is_folder(self, id: Id) -> Bool { @entries.get(id)?.shape is some(:folder) }
+
+pub fn Tree.regular_files(self) -> List<Id> {
+  List.filled_by(@entries.size, id => Id(id)).filter(id => @entries[id].shape is :file)
+}
 
 // Whether the entry is `top`, or is somewhere below it.
 pub spec fn Tree.is_within(self, id: Int, top: Int) -> Bool {
