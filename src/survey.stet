@@ -1,13 +1,10 @@
 // Compares a tree with its package lists.
 import ./branches { Branch }
-import ./clues
 import ./faults
 import ./findings { Finding, Kind }
-import ./names { Names }
-import ./neighbors { Neighbors }
 import ./ownership { Standing }
 import ./packages { Package }
-import ./timeline { Timeline }
+import ./suspects { Suspects }
 import ./tree { Id, Tree }
 
 pub data Settings {
@@ -96,7 +93,9 @@ pub fn survey(tree: Tree, packages: [Package], settings: Settings) -> List<Findi
   }
 
   standings = ownership.standings_of(tree, packages)
-  var found = faults.find(tree, packages) + gaps(tree) + strays(tree, packages, standings, settings)
+  suspects = Suspects.new(tree, packages, settings.window)
+  var found =
+    faults.find(tree, packages) + gaps(tree) + strays(tree, standings, suspects, settings.expands)
   found.sort_by(finding => (Int(finding.kind), finding.path[..]))
   found
 }
@@ -105,12 +104,7 @@ spec fn is_called(kind: Kind, standing: Standing) -> Bool {
   (standing, kind) is (:unowned, :unowned) | (:leftover, :leftover) | (:uncertain, :uncertain)
 }
 
-fn strays(
-  tree: Tree,
-  packages: [Package],
-  standings: [Standing],
-  settings: Settings,
-) -> List<Finding> {
+fn strays(tree: Tree, standings: [Standing], suspects: Suspects, expands: Bool) -> List<Finding> {
   require standings.size == tree.entries.size
   claim every finding in result { finding.path == tree.path_of(finding.entry) }
   claim every finding in result { finding.is_folder == tree.is_folder(finding.entry) }
@@ -130,10 +124,7 @@ fn strays(
     result.count(finding => accuses(tree, finding, id)) == Int(standings[id] != :owned)
   }
 
-  names = Names.new(packages)
-  neighbors = Neighbors.new(tree, packages)
-  timeline = Timeline.new(packages, settings.window)
-  grouped = branches.group(tree, standings, settings.expands)
+  grouped = branches.group(tree, standings, expands)
   var found = List<Finding>()
   for top, branch in grouped {
     invariant every id in 0..standings.size {
@@ -142,12 +133,7 @@ fn strays(
       })
     }
 
-    makers = clues.rank(
-      names.clues(tree, top, branch.members)
-        + neighbors.clues(tree, top, branch.members, standings[top])
-        + timeline.clues(branch.members.map(id => tree.entries[id].modified))
-    )
-
+    makers = suspects.of_branch(tree, top, branch.members, standings[top])
     found.push(Finding { ..stray(tree, top, branch, standings[top]), makers })
   }
 

@@ -1,0 +1,33 @@
+// Gathers the clues to who made something, and names the likeliest packages.
+import ./clues
+import ./findings { Maker }
+import ./names { Names }
+import ./neighbors { Neighbors }
+import ./ownership { Standing }
+import ./packages { Package }
+import ./timeline { Timeline }
+import ./tree { Id, Tree }
+
+pub type Suspects { names: Names, neighbors: Neighbors, timeline: Timeline }
+
+pub fn Suspects.new(tree: Tree, packages: [Package], window: Duration) -> Suspects {
+  Suspects {
+    names: Names.new(packages),
+    neighbors: Neighbors.new(tree, packages),
+    timeline: Timeline.new(packages, window),
+  }
+}
+
+pub fn Suspects.of_branch(
+  self,
+  tree: Tree,
+  top: Id,
+  members: [Id],
+  standing: Standing,
+) -> List<Maker> {
+  clues.rank(
+    @names.clues(tree, top, members)
+      + @neighbors.clues(tree, top, members, standing)
+      + @timeline.clues(members.map(id => tree.entries[id].modified))
+  )
+}
