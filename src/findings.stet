@@ -26,6 +26,7 @@ pub type Confidence = listed | likely | possible
 
 pub data Maker { package: Text, confidence: Confidence, reasons: List<Text> }
 
+// A finding of what only the baseline has names an entry of the baseline's tree.
 pub data Finding {
   kind: Kind,
   path: Text,              // It passes through no link.
@@ -35,6 +36,11 @@ pub data Finding {
   detail: Text = "",
   packages: List<Text> = [],  // the packages that a fault affects
   makers: List<Maker> = [],   // the packages that may have made a branch, best first
+}
+
+// The report's order is by kind, and then by path.
+pub fn sort(edit found: List<Finding>) {
+  found.sort_by(finding => (Int(finding.kind), finding.path[..]))
 }
 
 // Joins the first few names, and counts the rest.

@@ -3,9 +3,11 @@
 // Reads the tree and the lists, passes them to the survey, and prints what it finds.
 import cli
 import io
+import ./baseline { Baseline }
 import ./checksums
+import ./comparison
 import ./database { Database }
-import ./findings { Outcome }
+import ./findings { Finding, Outcome }
 import ./history
 import ./ignoring { BadPattern, Ignored }
 import ./json_report
@@ -14,7 +16,7 @@ import ./scanning
 import ./sources { BadSource }
 import ./storage
 import ./survey
-import ./tree { Tree }
+import ./tree { Id, Tree }
 
 // Surveys a system tree against its package lists.
 data Options {
@@ -29,6 +31,7 @@ data Options {
   json: Bool,                 // print each finding as a line of JSON
   cross_mounts: Bool,         // read other file systems that are mounted in the tree
   save: cli.File?,            // record a baseline, and report only what couldn't be read
+  since: cli.File?,           // report only what has changed since this baseline was saved
 }
 
 Options is cli.Cli {
@@ -36,7 +39,8 @@ Options is cli.Cli {
   installed as "--installed LISTS",
   former as "--former LISTS",
   ignore as "--ignore PATTERN",
-  save as "--save FILE"
+  save as "--save FILE",
+  since as "--since FILE"
 }
 
 // The survey only reads, apart from saving a baseline.
@@ -47,7 +51,7 @@ const trouble_code: u8 = 2
 // The warnings wait until nothing can stop the survey, so that a refusal is one line.
 data Lists { packages: List<Package>, warnings: List<Text> = [] }
 
-fn read_lists(options: Options, top: io.Folder, tree: Tree) -> Lists {
+fn read_lists(options: Options, top: io.Folder, tree: Tree, baseline: Baseline?) -> Lists {
   from_dpkg = if options.no_dpkg { Database {} } else { database.read(top, tree) }
   if not from_dpkg.has_status and options.installed.is_empty() {
     fail BadSource { message: "without a dpkg database, name the lists with --installed" }
@@ -56,6 +60,9 @@ fn read_lists(options: Options, top: io.Folder, tree: Tree) -> Lists {
   var all = take from_dpkg.packages
   for lists in options.installed { all.append(sources.read_lists(lists.path(), true)) }
   for lists in options.former { all.append(sources.read_lists(lists.path(), false)) }
+  if baseline is some(then) {
+    all.append(then.packages.map(package => Package { ..package, is_installed: false }))
+  }
 
   var lists = Lists { packages: all }
   lists.warn_of_unrecorded(from_dpkg.unrecorded)
@@ -81,9 +88,34 @@ fn Lists.add_history(edit self, top: io.Folder, tree: Tree) {
 }
 
 fn refuse_conflicts(options: Options) {
-  if options.save is not none and options.no_checksums {
-    fail BadSource { message: "--save can't be given with --no-checksums" }
+  message = match (options.save, options.since, options.no_checksums) {
+    (some(_), some(_), _) => "--save can't be given with --since"
+    (some(_), none, true) => "--save can't be given with --no-checksums"
+    (none, some(_), true) => "--since can't be given with --no-checksums"
+    else => return
   }
+
+  fail BadSource { message }
+}
+
+// Returns the files that have to be read for a baseline's sake, whether or not they're listed.
+fn files_for_baseline(options: Options, tree: Tree, baseline: Baseline?) -> List<Id> {
+  if baseline is some(then) { return comparison.files_to_measure(tree, then) }
+  if options.save is none { [] } else { tree.regular_files() }
+}
+
+fn find(options: Options, tree: Tree, lists: Lists, baseline: Baseline?) -> List<Finding> {
+  settings = survey.Settings { expands: options.expand, window: options.window }
+  if baseline is some(then) {
+    return comparison.compare(tree, lists.packages, then, settings)
+  }
+
+  var found = survey.survey(tree, lists.packages, settings)
+  if options.save is not none {
+    found.retain(finding => finding.kind is :unchecked | :unread | :skipped)
+  }
+
+  found
 }
 
 spec fn has_unread(tree: Tree) -> Bool {
@@ -109,6 +141,7 @@ fn run(options: Options) -> Outcome {
   }
 
   refuse_conflicts(options)
+  baseline = if options.since is some(file) { storage.load(file.path()) } else { none }
   top = io.Folder.open_to_read(options.tree.path())
   var tree = scanning.scan(top, options.cross_mounts)
   ignored = Ignored.new(tree, options.ignore)
@@ -116,18 +149,13 @@ fn run(options: Options) -> Outcome {
     storage.require_outside(file.path(), options.tree.path(), tree)
   }
 
-  lists = read_lists(options, top, tree)
-  unlisted = if options.save is none { [] } else { tree.regular_files() }
-  if not options.no_checksums { checksums.measure(top, edit tree, lists.packages, unlisted) }
+  lists = read_lists(options, top, tree, baseline)
+  others = files_for_baseline(options, tree, baseline)
+  if not options.no_checksums { checksums.measure(top, edit tree, lists.packages, others) }
   if options.save is some(file) { storage.save(file.path(), tree, lists.packages) }
   for warning in lists.warnings { io.print_error("leftovers: {warning}") }
 
-  settings = survey.Settings { expands: options.expand, window: options.window }
-  var found = survey.survey(tree, lists.packages, settings)
-  if options.save is not none {
-    found.retain(finding => finding.kind is :unchecked | :unread | :skipped)
-  }
-
+  var found = find(options, tree, lists, baseline)
   total = found.size
   ignored.drop_from(tree, edit found)
 

@@ -706,6 +706,101 @@ test "a baseline is replaced whole or not at all" with scenarios {
   })
 }
 
+fn save_baseline(arguments: Str = "t") { expect run_command("{arguments} --save s").exit_code != 2 }
+
+test "old strays and faults aren't reported since a baseline, and new ones are" with scenarios {
+  with_files([("t/old/a", ""), ("t/b", "edited"), ("t/c", ""), ("lists/p.list", "/c\n/d")], () => {
+    write_file("lists/p.md5sums", "{md5_of_abc}  b\n")
+    save_baseline("t --installed lists")
+    expect_report("t --installed lists --since s", 0, [])
+
+    scenarios.remove_file("t/c")
+    for path in ["t/old/new", "t/old/branch/a"] { write_file(path, "") }
+    write_file("lists/p.md5sums", "{md5_of_abc}  b\n{md5_of_abc}  d\n")
+    make_folder("t/d")
+    set_time("lists/p.list", installed_at)
+    expect_report("t --installed lists --since s", 1, [
+      "missing   /c  (listed by p)",
+      "altered   /d/  (it should be a regular file; listed by p)",
+      "unowned   /old/branch/  (holds 1 entry, 0 bytes)",
+      "unowned   /old/new",
+    ])
+  })
+}
+
+test "a folder that has lost its owner is reported, with the old strays in it" with scenarios {
+  with_base([("t/opt/p/made/1", "123"), ("t/opt/other", ""), ("q.list", "/opt/p")], () => {
+    write_file("opt.list", "/opt")
+    set_time("opt.list", installed_at)
+    save_baseline("t --installed opt.list --installed q.list")
+    expect_report("t --installed opt.list --since s", 1, [
+      "leftover  /opt/p/  (holds 2 entries, 3 bytes)",
+      "            listed: q  (in its former file list)",
+    ])
+  })
+}
+
+test "the baseline keeps its packages' times" with scenarios {
+  with_base([("p.list", "")], () => {
+    set_time("p.list", installed_at + 3600)
+    save_baseline("t --installed p.list")
+    write_file("t/x", "")
+    set_time("t/x", installed_at + 3630)
+    expect_report("t --since s", 1, [
+      "unowned   /x",
+      "            possible: p  (written 30s after it was installed)",
+    ])
+  })
+}
+
+test "what either run didn't read is reported once, and nothing in it is new" with scenarios {
+  with_base([("t/then/a", ""), ("t/both/a", ""), ("t/proc/1", ""), ("t/file", "")], () => {
+    main_host().edit_disk(disk => disk.mount("t/proc"))
+    for path in ["t/then", "t/both", "t/file"] { close_off(path) }
+    save_baseline()
+    main_host().edit_disk(disk => { disk.ignores_modes = true })
+    expect_report("t --since s --cross-mounts --ignore /then", 3, [
+      "unread    /both/  (access is denied, when the baseline was saved)",
+      "unread    /file  (access is denied, when the baseline was saved)",
+      "unread    /then/  (access is denied, when the baseline was saved)",
+      "skipped   /proc/  (another file system, when the baseline was saved)",
+    ])
+
+    main_host().edit_disk(disk => { disk.ignores_modes = false })
+    expect_report("t --since s --ignore /proc", 3, [
+      "unread    /both/  (access is denied)",
+      "unread    /file  (access is denied)",
+      "unread    /then/  (access is denied)",
+    ])
+  })
+}
+
+test "a new file isn't opened, so its mode doesn't split a branch" with scenarios {
+  with_base([], () => {
+    save_baseline()
+    write_file("t/new/key", "1")
+    close_off("t/new/key")
+    expect_report("t --since s", 1, ["unowned   /new/  (holds 1 entry, 1 bytes)"])
+  })
+}
+
+test "a baseline that can't be used is refused in one line" with scenarios {
+  with_base([("t/var/lib/dpkg/info/unrecorded.list", ""), ("empty", "")], () => {
+    save_baseline()
+    expect_trouble("t --since none", "none: no such file or folder")
+    expect_trouble("t --since t", "t: it's a folder")
+    expect_trouble("t --since empty", "empty: it isn't a baseline")
+    expect_trouble("t --since s --no-checksums", "--since can't be given with --no-checksums")
+    expect_trouble("t --since s --save new", "--save can't be given with --since")
+
+    contents = scenarios.read_file_bytes("s") else panic("it was just saved")
+    write_file("s", contents[..contents.size - 1])
+    expect_trouble("t --since s", "s: this baseline is damaged or cut short")
+    close_off("s")
+    expect_trouble("t --since s", "s: access is denied")
+  })
+}
+
 fn put_on_disk(world: World) {
   for path, thing in world {
     match thing {

@@ -2,10 +2,22 @@
 import file_details
 import io
 import unix { FileInfo }
-import ./baseline
+import ./baseline { Baseline }
 import ./packages { Package }
 import ./sources { BadSource }
 import ./tree { Tree }
+
+pub fn load(file: Path) -> Baseline {
+  // The heading is checked first, since some other file could be of any size.
+  var reader = io.reader(file)
+  _ = reader.fill(baseline.heading.size)
+  if not reader.buffered().starts_with(baseline.heading) {
+    fail BadSource { message: "{file}: it isn't a baseline" }
+  }
+
+  baseline.decode(reader.read_all())
+    else fail BadSource { message: "{file}: this baseline is damaged or cut short" }
+}
 
 // Fails if the file's own name is in the tree, or if saving it would write there.
 pub fn require_outside(file: Path, top: Path, tree: Tree) {

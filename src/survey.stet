@@ -29,7 +29,7 @@ pub spec fn are_gaps_reported(tree: Tree, found: [Finding]) -> Bool {
   }
 }
 
-// Returns the findings in the report's order: by kind, and then by path.
+// Returns the findings in the report's order.
 pub fn survey(tree: Tree, packages: [Package], settings: Settings) -> List<Finding> {
   // What a listed path leads to is never called unowned. If its package is installed, it isn't
   // called leftover or uncertain either.
@@ -96,7 +96,7 @@ pub fn survey(tree: Tree, packages: [Package], settings: Settings) -> List<Findi
   suspects = Suspects.new(tree, packages, settings.window)
   var found =
     faults.find(tree, packages) + gaps(tree) + strays(tree, standings, suspects, settings.expands)
-  found.sort_by(finding => (Int(finding.kind), finding.path[..]))
+  findings.sort(edit found)
   found
 }
 
@@ -104,7 +104,12 @@ spec fn is_called(kind: Kind, standing: Standing) -> Bool {
   (standing, kind) is (:unowned, :unowned) | (:leftover, :leftover) | (:uncertain, :uncertain)
 }
 
-fn strays(tree: Tree, standings: [Standing], suspects: Suspects, expands: Bool) -> List<Finding> {
+pub fn strays(
+  tree: Tree,
+  standings: [Standing],
+  suspects: Suspects,
+  expands: Bool,
+) -> List<Finding> {
   require standings.size == tree.entries.size
   claim every finding in result { finding.path == tree.path_of(finding.entry) }
   claim every finding in result { finding.is_folder == tree.is_folder(finding.entry) }
@@ -168,7 +173,7 @@ fn stray(tree: Tree, top: Id, branch: Branch, standing: Standing) -> Finding {
   Finding { ..finding_at(tree, top, kind, detail), is_whole: branch.is_whole }
 }
 
-fn gaps(tree: Tree) -> List<Finding> {
+pub fn gaps(tree: Tree) -> List<Finding> {
   claim every finding in result { finding.kind is :unread | :skipped and not finding.is_whole }
   claim every finding in result { finding.path == tree.path_of(finding.entry) }
   claim every finding in result { finding.is_folder == tree.is_folder(finding.entry) }
