@@ -1,5 +1,7 @@
 // Surveys a tree against its baseline, and reports only what's happened since.
 import ./baseline { Baseline }
+import ./changes
+import ./database
 import ./faults
 import ./findings { Finding }
 import ./matching { Match }
@@ -22,6 +24,7 @@ pub fn compare(
   tree: Tree,
   packages: [Package],
   baseline: Baseline,
+  has_dpkg: Bool,
   settings: Settings,
 ) -> List<Finding> {
   matches = matching.matches_in(baseline.tree, tree)
@@ -34,8 +37,18 @@ pub fn compare(
     + gaps_in_either(tree, baseline)
     + survey.strays(tree, standings, suspects, settings.expands)
 
+  exempt = exempt_in(tree, has_dpkg)
+  for id, differences in changes.find(tree, packages, baseline, matches) {
+    if standings[id] is :unowned | :leftover or exempt.has(id) { continue }
+    found.push(changes.finding_for(tree, id, differences, suspects))
+  }
+
   findings.sort(edit found)
   found
+}
+
+fn exempt_in(tree: Tree, has_dpkg: Bool) -> Set<Id> {
+  if has_dpkg { database.working_entries(tree) } else { Set() }
 }
 
 // An old stray is given the standing `owned`, which keeps it out of every branch.

@@ -7,6 +7,7 @@ import ./tree { Id, Tree }
 
 pub const home = "/var/lib/dpkg"
 const info = "{home}/info"
+const log = "/var/log/dpkg.log"
 
 pub data Database {
   has_status: Bool = false,
@@ -43,8 +44,8 @@ pub fn read(top: io.Folder, tree: Tree) -> Database {
 
 // Returns dpkg's log, after the one that it last replaced. A log that isn't there is empty.
 pub fn read_log(top: io.Folder, tree: Tree) -> List<u8> {
-  earlier = read_file(top, tree, "/var/log/dpkg.log.1") else []
-  concat([earlier, "\n", read_file(top, tree, "/var/log/dpkg.log") else []])
+  earlier = read_file(top, tree, "{log}.1") else []
+  concat([earlier, "\n", read_file(top, tree, log) else []])
 }
 
 // If dpkg was interrupted, the numbered files in updates/ are newer than the status file.
@@ -129,16 +130,34 @@ fn read_unrecorded(
 
 // No list has the database's files, but they aren't left over.
 fn own_files(tree: Tree) -> List<Listing> {
-  var inside = Set<Id>(), listings: List<Listing> = [Listing { path: home, is_expected: false }]
-  if find(tree, home) is some(folder) { inside.add(folder) }
-  for id, entry in tree.entries {
-    if inside.has(entry.parent) {
-      inside.add(id)
-      listings.push(Listing { path: tree.path_of(id), is_expected: false })
-    }
+  var listings: List<Listing> = [Listing { path: home, is_expected: false }]
+  folder = find(tree, home) else return listings
+  for id in entries_below(tree, folder) {
+    listings.push(Listing { path: tree.path_of(id), is_expected: false })
   }
 
   listings
+}
+
+// Returns what dpkg rewrites whenever it runs: its folder, all that's in it, and its log.
+pub fn working_entries(tree: Tree) -> Set<Id> {
+  var entries = Set<Id>()
+  if tree.resolve("{home}/").end is :found(folder) {
+    entries = entries_below(tree, folder)
+    entries.add(folder)
+  }
+
+  if tree.resolve(log).end is :found(id) { entries.add(id) }
+  entries
+}
+
+fn entries_below(tree: Tree, folder: Id) -> Set<Id> {
+  var below = Set<Id>()
+  for id, entry in tree.entries {
+    if entry.parent == folder or below.has(entry.parent) { below.add(id) }
+  }
+
+  below
 }
 
 // dpkg ends each line that it writes, so a file that stops inside one has been cut short.

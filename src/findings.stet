@@ -1,6 +1,6 @@
 // What a survey finds, and how it's printed.
 import system
-import ./tree { Id }
+import ./tree { Id, Tree }
 
 // The outcomes are in order: a survey has the last one that any of its findings has.
 pub table Outcome | exit_code: u8 {
@@ -13,6 +13,7 @@ pub table Outcome | exit_code: u8 {
 pub table Kind | outcome: Outcome | can_be_ignored: Bool {
   missing      | :untidy          | true
   altered      | :untidy          | true
+  changed      | :untidy          | true
   leftover     | :untidy          | true
   unowned      | :untidy          | true
   uncertain    | :incomplete      | true
@@ -35,7 +36,11 @@ pub data Finding {
   is_folder: Bool = false,
   detail: Text = "",
   packages: List<Text> = [],  // the packages that a fault affects
-  makers: List<Maker> = [],   // the packages that may have made a branch, best first
+  makers: List<Maker> = [],   // the packages that may have made a branch or a change, best first
+}
+
+pub fn finding_at(tree: Tree, id: Id, kind: Kind, detail: Str) -> Finding {
+  Finding { kind, path: tree.path_of(id), entry: id, is_folder: tree.is_folder(id), detail }
 }
 
 // The report's order is by kind, and then by path.

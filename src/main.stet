@@ -49,7 +49,7 @@ claim never uses files except [files.read, io.save_with]
 const trouble_code: u8 = 2
 
 // The warnings wait until nothing can stop the survey, so that a refusal is one line.
-data Lists { packages: List<Package>, warnings: List<Text> = [] }
+data Lists { packages: List<Package>, has_dpkg: Bool, warnings: List<Text> = [] }
 
 fn read_lists(options: Options, top: io.Folder, tree: Tree, baseline: Baseline?) -> Lists {
   from_dpkg = if options.no_dpkg { Database {} } else { database.read(top, tree) }
@@ -64,7 +64,7 @@ fn read_lists(options: Options, top: io.Folder, tree: Tree, baseline: Baseline?)
     all.append(then.packages.map(package => Package { ..package, is_installed: false }))
   }
 
-  var lists = Lists { packages: all }
+  var lists = Lists { packages: all, has_dpkg: from_dpkg.has_status }
   lists.warn_of_unrecorded(from_dpkg.unrecorded)
   if from_dpkg.has_status { lists.add_history(top, tree) }
   lists
@@ -107,7 +107,7 @@ fn files_for_baseline(options: Options, tree: Tree, baseline: Baseline?) -> List
 fn find(options: Options, tree: Tree, lists: Lists, baseline: Baseline?) -> List<Finding> {
   settings = survey.Settings { expands: options.expand, window: options.window }
   if baseline is some(then) {
-    return comparison.compare(tree, lists.packages, then, settings)
+    return comparison.compare(tree, lists.packages, then, lists.has_dpkg, settings)
   }
 
   var found = survey.survey(tree, lists.packages, settings)

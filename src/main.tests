@@ -28,9 +28,15 @@ fn make_folder(path: Str) {
   main_host().run_function(() => io.make_folders(system.any_path(path)))
 }
 
-fn close_off(path: Str) {
-  main_host().run_function(() => file_details.chmod(system.any_path(path), 0))
+fn remove(path: Str) {
+  main_host().run_function(() => io.remove_tree(system.any_path(path)))
 }
+
+fn set_mode(path: Str, mode: Int) {
+  main_host().run_function(() => file_details.chmod(system.any_path(path), mode))
+}
+
+fn close_off(path: Str) { set_mode(path, 0) }
 
 fn set_time(path: Str, seconds: Int) {
   time = system.FileTime.from_seconds(seconds)
@@ -781,6 +787,88 @@ test "a new file isn't opened, so its mode doesn't split a branch" with scenario
     write_file("t/new/key", "1")
     close_off("t/new/key")
     expect_report("t --since s", 1, ["unowned   /new/  (holds 1 entry, 1 bytes)"])
+  })
+}
+
+test "an entry that differs is changed, whoever owns it, and may be altered too" with scenarios {
+  with_base([("t/old", "a")], () => {
+    write_file("t/var/lib/dpkg/info/base.md5sums", "{md5_of_abc}  usr/bin/ls\n")
+    write_file("t/usr/bin/ls", "abc")
+    save_baseline()
+    write_file("t/usr/bin/ls", "abd")
+    write_file("t/old", "b")
+    set_mode("t/usr/bin/ls", 0o4755)
+    set_mode("t", 0o777)
+    expect_report("t --since s", 1, [
+      "altered   /usr/bin/ls  (its contents differ; listed by base)",
+      "changed   /  (mode 0755 -> 0777)",
+      "changed   /old  (contents)",
+      "changed   /usr/bin/ls  (contents; mode 0644 -> 4755)",
+    ])
+  })
+}
+
+test "contents are only excused by a checksum that's new for that very file" with scenarios {
+  with_files([("lists/p.list", "/usr/bin/a\n/usr/bin/b\n/usr/bin/c")], () => {
+    for name in ["a", "b", "c"] { write_file("t/usr/bin/{name}", "old") }
+    add_link("t/bin", "usr/bin")
+    write_file("lists/p.md5sums", "{md5_of_abc}  bin/a\n")
+    save_baseline("t --installed lists")
+
+    for name in ["a", "b", "c"] { write_file("t/usr/bin/{name}", "abc") }
+    write_file("lists/p.md5sums", "{md5_of_abc}  usr/bin/a\n{md5_of_abc}  bin/b\n")
+    write_file("gone/q.md5sums", "{md5_of_abc}  usr/bin/c\n")
+    write_file("gone/q.list", "")
+    for path in ["lists/p.list", "gone/q.list"] { set_time(path, installed_at) }
+    expect_report("t --installed lists --former gone --since s", 1, [
+      "changed   /usr/bin/a  (contents)",
+      "changed   /usr/bin/c  (contents)",
+    ])
+  })
+}
+
+test "a change gets makers from its status-change time and a new target, and nothing else"
+    with scenarios {
+  with_base([("t/bash", ""), ("t/bash.conf", ""), ("bash.list", "/bash"), ("p.list", "")], () => {
+    add_link("t/sh", "dash")
+    save_baseline("t --installed bash.list")
+
+    remove("t/sh")
+    add_link("t/sh", "bash")
+    write_file("t/bash.conf", "edited")
+    set_time("t/bash.conf", installed_at)
+    expect_report("t --installed bash.list --since s", 1, [
+      "changed   /bash.conf  (contents)",
+      "changed   /sh  (target dash -> bash)",
+      "            likely: bash  (a link here leads to its files)",
+    ])
+
+    changed_at = main_host().run_function(() => {
+      file_details.metadata("t/bash.conf", false)?.changed.seconds else panic("it's there")
+    })
+
+    set_time("p.list", changed_at - 30)
+    expect_report("t --installed bash.list --former p.list --since s --ignore sh", 1, [
+      "changed   /bash.conf  (contents)",
+      "            possible: p  (written 30s after it was installed)",
+    ])
+  })
+}
+
+test "dpkg's folder and its log are only changed if its database isn't read" with scenarios {
+  with_dpkg(() => {
+    for path in ["t/db/lock", "t/var/log/dpkg.log"] { write_file(path, "") }
+    write_file("all.list", "/var/lib/dpkg/lock")
+    set_time("all.list", installed_at)
+    save_baseline("t --no-dpkg --installed all.list")
+    for path in ["t/db/lock", "t/var/log/dpkg.log"] { write_file(path, "\n") }
+    set_mode("t/db", 0o700)
+    expect_report("t --since s --ignore /etc", 0, [])
+    expect_report("t --since s --no-dpkg --installed all.list", 1, [
+      "changed   /db/  (mode 0755 -> 0700)",
+      "changed   /db/lock  (contents)",
+      "changed   /var/log/dpkg.log  (contents)",
+    ])
   })
 }
 

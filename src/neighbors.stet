@@ -54,22 +54,22 @@ pub fn Neighbors.clues(self, tree: Tree, top: Id, members: [Id], standing: Stand
     found.push(Clue { sign: :listed, packages: @users[top], reason: "in its former file list" })
   }
 
-  var targets = Set<Text>(), linkers = Set<Text>()
+  var linkers = Set<Text>()
   for id in members {
-    targets.extend(@listers_along(tree, id))
     if @linkers.get(id) is some(packages) { linkers.extend(packages) }
   }
 
-  found.push(Clue {
-    sign: :link,
-    packages: targets.keys(),
-    reason: "a link here leads to its files",
-  })
-
+  found.push(@target_clue(tree, members))
   found.push(Clue { sign: :link, packages: linkers.keys(), reason: "one of its links leads here" })
   if @sibling_clue(tree, top) is some(clue) { found.push(clue) }
   if @folder_clue(tree, top) is some(clue) { found.push(clue) }
   found
+}
+
+pub fn Neighbors.target_clue(self, tree: Tree, members: [Id]) -> Clue {
+  var targets = Set<Text>()
+  for id in members { targets.extend(@listers_along(tree, id)) }
+  Clue { sign: :link, packages: targets.keys(), reason: "a link here leads to its files" }
 }
 
 // Follows a link only as far as the first listed place. So cc, which leads to gcc and then to

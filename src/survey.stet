@@ -1,7 +1,7 @@
 // Compares a tree with its package lists.
 import ./branches { Branch }
 import ./faults
-import ./findings { Finding, Kind }
+import ./findings { Finding, Kind, finding_at }
 import ./ownership { Standing }
 import ./packages { Package }
 import ./suspects { Suspects }
@@ -189,8 +189,4 @@ pub fn gaps(tree: Tree) -> List<Finding> {
   }
 
   found
-}
-
-fn finding_at(tree: Tree, id: Id, kind: Kind, detail: Str) -> Finding {
-  Finding { kind, path: tree.path_of(id), entry: id, is_folder: tree.is_folder(id), detail }
 }

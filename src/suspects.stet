@@ -31,3 +31,10 @@ pub fn Suspects.of_branch(
       + @timeline.clues(members.map(id => tree.entries[id].modified))
   )
 }
+
+// A change of mode or owner leaves the modification time alone, and names only say who made a file.
+pub fn Suspects.of_change(self, tree: Tree, id: Id, is_repointed: Bool) -> List<Maker> {
+  var found = @timeline.clues([tree.entries[id].status_changed])
+  if is_repointed { found.push(@neighbors.target_clue(tree, [id])) }
+  clues.rank(found)
+}
