@@ -35,6 +35,7 @@ pub fn compare(
 
   var found = new_faults(tree, packages, baseline)
     + gaps_in_either(tree, baseline)
+    + removals(tree, baseline.tree, standings_then, exempt_in(baseline.tree, has_dpkg))
     + survey.strays(tree, standings, suspects, settings.expands)
 
   exempt = exempt_in(tree, has_dpkg)
@@ -71,6 +72,22 @@ fn excuse_old_strays(
   }
 
   excused
+}
+
+fn removals(tree: Tree, then: Tree, standings_then: [Standing], exempt: Set<Id>) -> List<Finding> {
+  matches = matching.matches_in(tree, then)
+  is_removed = List.filled_by(then.entries.size, id => {
+    matches[id] is :absent and standings_then[id] is not :owned and not exempt.has(id)
+  })
+
+  var found = List<Finding>()
+  for id, entry in then.entries {
+    if is_removed[id] and not is_removed[entry.parent] {
+      found.push(findings.finding_at(then, id, :removed, ""))
+    }
+  }
+
+  found
 }
 
 fn new_faults(tree: Tree, packages: [Package], baseline: Baseline) -> List<Finding> {

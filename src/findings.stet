@@ -14,6 +14,7 @@ pub table Kind | outcome: Outcome | can_be_ignored: Bool {
   missing      | :untidy          | true
   altered      | :untidy          | true
   changed      | :untidy          | true
+  removed      | :untidy          | true
   leftover     | :untidy          | true
   unowned      | :untidy          | true
   uncertain    | :incomplete      | true
@@ -32,7 +33,7 @@ pub data Finding {
   kind: Kind,
   path: Text,              // It passes through no link.
   entry: Id,               // the entry at that path, or if it's missing, the folder that lacks it
-  is_whole: Bool = false,  // It speaks for everything below the entry too.
+  is_whole: Bool = false,  // It's a branch, and speaks for everything below the entry too.
   is_folder: Bool = false,
   detail: Text = "",
   packages: List<Text> = [],  // the packages that a fault affects

@@ -61,7 +61,7 @@ pub fn Ignored.drop_from(self, tree: Tree, edit found: List<Finding>) {
     found.has(finding) == match finding.kind {
       :unread | :unchecked => true
       :unowned | :leftover => not (@has(finding.path) or @fills(tree, finding.entry))
-      :missing | :altered | :changed | :uncertain | :skipped => not @has(finding.path)
+      :missing | :altered | :changed | :removed | :uncertain | :skipped => not @has(finding.path)
     }
   }
 

@@ -872,6 +872,49 @@ test "dpkg's folder and its log are only changed if its database isn't read" wit
   })
 }
 
+test "what no installed package owned is removed, even from a folder that one did" with scenarios {
+  with_base([("t/opt/p/listed", ""), ("t/opt/p/made/a", ""), ("t/motd/news", "")], () => {
+    write_file("p.list", "/opt/p/listed")
+    set_time("p.list", installed_at)
+    save_baseline("t --installed p.list")
+    for path in ["t/opt", "t/motd"] { remove(path) }
+    add_link("t/motd", "usr")
+    expect_report("t --since s {each("", "--expand")}", 1, [
+      "changed   /motd  (folder -> link)",
+      "removed   /motd/news",
+      "removed   /opt/p/made/",
+    ])
+  })
+}
+
+test "nothing is removed from a place that isn't read now" with scenarios {
+  with_base([("t/key/a", ""), ("t/proc/1", ""), ("t/names/a/b", ""), ("t/names/c", "")], () => {
+    save_baseline()
+    remove("t/names/c")
+    set_mode("t/names", 0o444)
+    close_off("t/key")
+    set_mode("t/proc", 0o555)
+    main_host().edit_disk(disk => disk.mount("t/proc"))
+    expect_report("t --since s", 3, [
+      "changed   /key/  (mode 0755 -> 0000)",
+      "changed   /names/  (mode 0755 -> 0444)",
+      "removed   /names/c",
+      "unread    /key/  (access is denied)",
+      "unread    /names/a  (access is denied)",
+      "skipped   /proc/  (another file system)",
+    ])
+  })
+}
+
+test "dpkg's files and its log are never removed" with scenarios {
+  logs = [("t/var/log/dpkg.log", ""), ("t/var/log/dpkg.log.1", "")]
+  with_base(logs + [("t/var/lib/dpkg/lock", ""), ("all.list", "/var/log")], () => {
+    save_baseline(each("t", "t --no-dpkg --installed all.list"))
+    for path in ["log/dpkg.log", "log/dpkg.log.1", "lib/dpkg/lock"] { remove("t/var/{path}") }
+    expect_report("t --since s", 1, ["removed   /var/log/dpkg.log.1"])
+  })
+}
+
 test "a baseline that can't be used is refused in one line" with scenarios {
   with_base([("t/var/lib/dpkg/info/unrecorded.list", ""), ("empty", "")], () => {
     save_baseline()
