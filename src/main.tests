@@ -932,6 +932,153 @@ test "a baseline that can't be used is refused in one line" with scenarios {
   })
 }
 
+// Writes a tree that has the package base, with this checksum for ls, and one other package.
+fn write_system(top: Str, other: Str, list: Str, md5_of_ls: Str, files: [(Str, Str)]) {
+  names = ["base", other]
+  status = names.map(name => "Package: {name}\nStatus: install ok installed\n").join("\n")
+  sums = """
+    {md5_of_ls}  usr/bin/ls
+    8e54de56b0c5557e4637ba752068b8d6  usr/bin/cp
+    469d1f4fdb51ac97663996ac0c18b793  etc/profile
+
+    """
+  paths = "/usr/bin/ls\n/usr/bin/cat\n/usr/bin/cp\n/usr/bin/mv\n/etc/profile\n/var/log\n"
+  write_file("{top}/var/lib/dpkg/status", status)
+  write_file("{top}/var/lib/dpkg/info/base.list", paths)
+  write_file("{top}/var/lib/dpkg/info/base.md5sums", sums)
+  write_file("{top}/var/lib/dpkg/info/{other}.list", list)
+  for (path, contents) in files { write_file("{top}/{path}", contents) }
+}
+
+fn log_of(packages: [Str]) -> Text {
+  var log = ""
+  for at, name in packages {
+    log.add("2001-01-0{at + 1} 00:00:00 install {name}:all <none> 1\n")
+    log.add("2001-01-0{at + 1} 00:00:01 status installed {name}:all 1\n")
+  }
+
+  log
+}
+
+// Saves start.snap from the tree `before`. The trees `after` and `purged` are what it later became.
+fn with_three_trees(scene: fn()) {
+  (ls_1, ls_2) = ("7c20df588c21c2a3ec9e71c69c54ca5a", "eb34b4944d1e8de1d913fcb089c864da")
+  (log, baker) = (log_of(["base", "baker"]), "/usr/bin/oven\n/var/lib/bread\n")
+  always: List<(Str, Str)> = [("var/lib/bread/rolls/1", "123"), ("var/cache/app/a.pyc", "a")]
+  until_purged: List<(Str, Str)> = [
+    ("usr/bin/ls", "ls 1"),
+    ("usr/bin/oven", "oven"),
+    ("etc/profile", "edited"),
+  ]
+  untouched: List<(Str, Str)> = [
+    ("usr/bin/cp", "cp 1"),
+    ("usr/bin/mv", "mv 1"),
+    ("etc/shells", "/bin/dash\n"),
+    ("etc/motd", "hello\n"),
+    ("srv/site/index", "i"),
+    ("srv/site/img/logo", "l"),
+  ]
+
+  with_files([("notes.txt", "/usr/bin/ls\n")], () => {
+    write_system("before", "baker", baker, ls_1, always + until_purged + untouched)
+    write_file("before/var/log/dpkg.log", log)
+
+    write_system(
+      "after",
+      "baker",
+      baker,
+      ls_1,
+      always + until_purged + [
+        ("usr/bin/cp", "cp 2"),
+        ("etc/shells", "/bin/bash\n"),
+        ("etc/motd/10-news", "hello\n"),
+        ("var/cache/app/b.pyc", "b"),
+        ("var/cache/new/x", "xx"),
+      ],
+    )
+    write_file("after/var/log/dpkg.log", "{log}2001-01-03 00:00:00 startup packages configure\n")
+
+    write_system(
+      "purged",
+      "tools",
+      "/usr/bin/saw\n",
+      ls_2,
+      always
+        + untouched
+        + [("usr/bin/ls", "ls 2"), ("usr/bin/saw", "saw"), ("etc/profile", "as shipped")],
+    )
+    write_file("purged/var/log/dpkg.log", log_of(["base", "baker", "tools"]))
+
+    expect_report("before --save start.snap --ignore /srv", 0, [])
+    scene()
+  })
+}
+
+test "a system is clean against its own baseline" with scenarios {
+  with_three_trees(() => expect_report("before --since start.snap", 0, []))
+}
+
+test "a system that's kept elsewhere is compared, and the new kinds are counted" with scenarios {
+  with_three_trees(() => {
+    expect_report("after --since start.snap", 1, [
+      "missing   /usr/bin/mv  (listed by base)",
+      "altered   /usr/bin/cp  (its contents differ; listed by base)",
+      "changed   /etc/motd/  (file -> folder)",
+      "changed   /etc/shells  (contents)",
+      "changed   /usr/bin/cp  (contents)",
+      "removed   /srv/",
+      "unowned   /etc/motd/10-news",
+      "unowned   /var/cache/app/b.pyc",
+      "unowned   /var/cache/new/  (holds 1 entry, 2 bytes)",
+    ])
+    expect run_command("after --since start.snap").stderr
+      .ends_with(": 1 missing, 1 altered, 3 changed, 1 removed, 3 unowned\n")
+  })
+}
+
+test "the new kinds can be ignored, and a removed folder isn't expanded" with scenarios {
+  with_three_trees(() => {
+    expect_report(
+      "after --since start.snap --expand --ignore *.pyc --ignore /etc --ignore /usr",
+      1,
+      [
+        "removed   /srv/",
+        "unowned   /var/cache/new/  (only the folder itself)",
+        "unowned   /var/cache/new/x",
+      ],
+    )
+  })
+}
+
+test "a purge leaves leftovers, an upgrade changes nothing, and a restored file is changed"
+    with scenarios {
+  with_three_trees(() => {
+    expect_report("purged --since start.snap", 1, [
+      "changed   /etc/profile  (contents)",
+      "leftover  /var/lib/bread/  (holds 2 entries, 3 bytes)",
+      "            listed: baker  (in its former file list)",
+    ])
+  })
+}
+
+test "the new kinds have no packages in JSON" with scenarios {
+  with_three_trees(() => {
+    expect_report("after --since start.snap --json --ignore /var --ignore /usr --ignore motd", 1, [
+      `{"kind":"changed","path":"/etc/shells","is_folder":false,"detail":"contents",`
+        + `"packages":[],"makers":[]}`,
+      `{"kind":"removed","path":"/srv","is_folder":true,"detail":"","packages":[],"makers":[]}`,
+    ])
+  })
+}
+
+test "a refusal names the baseline" with scenarios {
+  with_three_trees(() => {
+    inside = "after/../before/var/inside.snap"
+    expect_trouble("before --save {inside}", "{inside}: a baseline can't be saved inside the tree")
+    expect_trouble("after --since notes.txt", "notes.txt: it isn't a baseline")
+  })
+}
+
 fn put_on_disk(world: World) {
   for path, thing in world {
     match thing {
