@@ -1079,29 +1079,28 @@ test "a refusal names the baseline" with scenarios {
   })
 }
 
-fn put_on_disk(world: World) {
+fn put_on_disk(world: World, top: Str) {
   for path, thing in world {
     match thing {
-      :file(contents, _) => write_file("t{path}", if contents is :abc { "abc" } else { "" })
-      :folder | :closed_folder(_) => make_folder("t{path}")
-      :link(is_absolute, parts) =>
-        add_link("t{path}", "{if is_absolute { "/" } else { "" }}{spell(parts)}")
+      :file(contents, _) => write_file("{top}{path}", if contents is :abc { "abc" } else { "" })
+      :folder | :closed_folder(_) => make_folder("{top}{path}")
+      :link(is_absolute, parts) => add_link("{top}{path}", model.target_of(is_absolute, parts))
     }
   }
 
   // A folder is closed after all that's in it.
   for _, path in reverse world.keys() {
-    if world[path] is :closed_folder(:denied) | :file(_, true) { close_off("t{path}") }
+    if world[path] is :closed_folder(:denied) | :file(_, true) { close_off("{top}{path}") }
     if world[path] is :closed_folder(:mount) {
-      main_host().edit_disk(disk => disk.mount("t{path}"))
+      main_host().edit_disk(disk => disk.mount("{top}{path}"))
     }
   }
 }
 
-fn write_lists(lists: [Listed]) {
-  for folder in ["now", "gone"] { write_file("{folder}/empty.list", "") }
+fn write_lists(lists: [Listed], top: Str) {
+  for folder in ["now", "gone"] { write_file("{top}-{folder}/empty.list", "") }
   for number, listed in lists {
-    stem = "{if listed.is_installed { "now" } else { "gone" }}/p{number}"
+    stem = "{top}-{if listed.is_installed { "now" } else { "gone" }}/p{number}"
     if listed.md5_of is some(contents) {
       md5 = if contents is :abc { md5_of_abc } else { "d41d8cd98f00b204e9800998ecf8427e" }
       write_file("{stem}.md5sums", "{md5}  {spell(listed.parts)}\n")
@@ -1112,8 +1111,8 @@ fn write_lists(lists: [Listed]) {
   }
 }
 
-fn arguments_for(flags: Flags) -> Text {
-  var arguments = "t --installed now --former gone"
+fn arguments_for(flags: Flags, top: Str) -> Text {
+  var arguments = "{top} --installed {top}-now --former {top}-gone"
   if flags.expand { arguments.add(" --expand") }
   if flags.no_checksums { arguments.add(" --no-checksums") }
   if flags.cross_mounts { arguments.add(" --cross-mounts") }
@@ -1137,10 +1136,29 @@ test "the report and the exit code match the model" (
 ) with scenarios {
   with_files([], () => {
     world = model.world_of(things)
-    put_on_disk(world)
-    write_lists(lists)
-    result = run_command(arguments_for(flags))
+    put_on_disk(world, "t")
+    write_lists(lists, "t")
+    result = run_command(arguments_for(flags, "t"))
     expected = model.modeled(world, lists, flags)
+    expect read_report(result.stdout).sorted() == expected
+    expect result.exit_code == model.exit_code_for(expected)
+  })
+}
+
+test "the report and the exit code of --since match the model" (
+  history: model.History,
+  drawn: Flags,
+) with scenarios {
+  with_files([], () => {
+    for (top, state) in [("then", history.then()), ("t", history.now())] {
+      put_on_disk(state.world, top)
+      write_lists(state.lists, top)
+    }
+
+    save_baseline(arguments_for(Flags { cross_mounts: history.crossed_mounts }, "then"))
+    flags = Flags { ..drawn, no_checksums: false }  // It's refused with --since.
+    result = run_command("{arguments_for(flags, "t")} --since s")
+    expected = model.modeled_since(history, flags)
     expect read_report(result.stdout).sorted() == expected
     expect result.exit_code == model.exit_code_for(expected)
   })

@@ -33,7 +33,8 @@ pub data Flags {
   ignore: Patterns = [],
 }
 
-// A finding. `why` is the first part of its detail, if it's altered or is a branch.
+// A finding. `why` is the first part of its detail, if it's altered or is a branch, and all of
+// it if it's changed.
 pub data Line { kind: Text, path: Text, why: Text = "" }
 
 Line is Ordered
@@ -41,6 +42,7 @@ Line is Ordered
 pub fn line_of(kind: Str, path: Str, detail: Str) -> Line {
   why = match kind {
     "altered" => detail.cut(';').0
+    "changed" => detail
     "leftover" | "unowned" => detail.cut(',').0
     else => ""
   }
@@ -208,51 +210,174 @@ fn is_covered(world: World, flags: Flags, path: Str) -> Bool {
   flags.ignore.any(pattern => matches(world, pattern, path))
 }
 
-fn holds_only_ignored(world: World, flags: Flags, top: Str) -> Bool {
+fn holds_only_ignored(world: World, gaps: [Line], flags: Flags, top: Str) -> Bool {
   below = world.keys().filter(path => is_below(path, top))
   world[top] is :folder
     and not below.is_empty()
-    and not below.any(path => world[path] is :closed_folder(_))
+    and not gaps.any(gap => is_below(gap.path, top))
     and below.filter(path => parent_of(path) == top).all(path => {
-      is_covered(world, flags, path) or holds_only_ignored(world, flags, path)
+      is_covered(world, flags, path) or holds_only_ignored(world, gaps, flags, path)
     })
+}
+
+// A locked file is only a gap if the run has to open it.
+fn gaps_in(world: World, opened: [Text]) -> List<Line> {
+  world.filter_map((path, thing) => match thing {
+    :closed_folder(:mount) => Line { kind: "skipped", path }
+    :closed_folder(:denied) => Line { kind: "unread", path }
+    :file(_, true) if opened.has(path) => Line { kind: "unread", path }
+    else => none
+  })
+}
+
+// `words` has the kind of each entry that's to be reported as a stray.
+fn branches(world: World, words: Map<Text, Text>, gaps: [Line], flags: Flags) -> List<Line> {
+  collapsible = world.keys().filter(
+    top => not flags.expand and world.all((path, _) => {
+      not (path == top or is_below(path, top))
+        or (not gaps.any(gap => gap.path == path)
+          and words.get(path) is some("unowned" | "leftover"))
+    })
+  )
+
+  words.keys()
+    .filter(path => not collapsible.has(parent_of(path)))
+    .map(path => line_of(words[path], path, extent_of(world, path, collapsible.has(path))))
+}
+
+fn reported(world: World, gaps: [Line], flags: Flags, lines: [Line]) -> List<Line> {
+  Set.of(lines).keys().sorted().filter(line => {
+    is_stray = line.kind is "unowned" | "leftover"
+    is_ignored = is_covered(world, flags, line.path)
+      or (is_stray and holds_only_ignored(world, gaps, flags, line.path))
+
+    line.kind is "unread" | "unchecked" or not is_ignored
+  })
 }
 
 // Returns the findings in order.
 pub fn modeled(whole_world: World, lists: [Listed], flags: Flags) -> List<Line> {
   world = visible_part(whole_world, flags)
-  var lines = Set<Line>()
-  for listed in lists {
-    if fault_of(world, listed, flags) is some(fault) { lines.add(fault) }
+  faults = lists.filter_map(listed => fault_of(world, listed, flags))
+  gaps = gaps_in(world, [])
+  var words = Map.of(world.keys(), path => (path, word_for(world, lists, path)))
+  words.retain((_, word) => word != "owned")
+  reported(world, gaps, flags, faults + gaps + branches(world, words, gaps, flags))
+}
+
+// A tree and its lists at one time.
+pub data System { world: World, lists: List<Listed> }
+
+pub data Layer { things: List<(Names3, Thing)>, lists: List<Listed> }
+
+// The two systems share a layer, so that they have entries and lists in common.
+pub data History { always: Layer, earlier: Layer, later: Layer, crossed_mounts: Bool }
+
+fn History.with_layer(self, layer: Layer) -> System {
+  System { world: world_of(layer.things + @always.things), lists: layer.lists + @always.lists }
+}
+
+pub fn History.then(self) -> System { @with_layer(@earlier) }
+pub fn History.now(self) -> System { @with_layer(@later) }
+
+fn is_known_absent(world: World, path: Str) -> Bool {
+  not world.has(path)
+    and not world.any((top, thing) => thing is :closed_folder(_) and is_below(path, top))
+}
+
+fn has_checksum(system: System, path: Str, contents: Contents) -> Bool {
+  system.lists.any(listed => {
+    walked = walk(system.world, listed.parts)
+    listed.is_installed and listed.md5_of == contents and walked.fault is none and walked.at == path
+  })
+}
+
+table type_of(thing: Thing) -> Str {
+  :file(..)                    => "file"
+  :folder or :closed_folder(_) => "folder"
+  :link(..)                    => "link"
+}
+
+pub table mode_of(thing: Thing) -> u16 {
+  :file(_, true) or :closed_folder(:denied) => 0
+  :file(_, false)                           => 0o644
+  :folder or :closed_folder(:mount)         => 0o755
+  :link(..)                                 => 0o777
+}
+
+pub fn target_of(is_absolute: Bool, parts: [Part]) -> Text {
+  "{if is_absolute { "/" } else { "" }}{spell(parts)}"
+}
+
+fn change_at(then: System, now: System, path: Str) -> Text? {
+  (before, after) = (try then.world.get(path), now.world[path])
+  if type_of(before) != type_of(after) { return "{type_of(before)} -> {type_of(after)}" }
+  if before is :closed_folder(:mount) or after is :closed_folder(:mount) { return none }
+  if mode_of(before) != mode_of(after) {
+    return "mode {Int(mode_of(before)).to_radix(8, 4)} -> {Int(mode_of(after)).to_radix(8, 4)}"
   }
 
-  words = Map.of(world.keys(), path => (path, word_for(world, lists, path)))
-  collapsible = world.keys().filter(
-    top => not flags.expand and world.all((path, thing) => {
-      not (path == top or is_below(path, top))
-        or (thing is not :closed_folder(_) and words[path] is "unowned" | "leftover")
-    })
+  match (before, after) {
+    (:link(a, b), :link(c, d)) if before != after => "target {target_of(a, b)} -> {target_of(c, d)}"
+    (:file(a, false), :file(b, false)) if a != b => if has_checksum(now, path, b)
+        and not has_checksum(then, path, b) {
+      none
+    } else {
+      "contents"
+    }
+    else => none
+  }
+}
+
+// Returns the findings of --since, in order.
+pub fn modeled_since(history: History, flags: Flags) -> List<Line> {
+  (saved, current) = (history.then(), history.now())
+  then = System {
+    world: visible_part(saved.world, Flags { cross_mounts: history.crossed_mounts }),
+    lists: saved.lists.filter(listed => listed.is_installed),
+  }
+
+  now = System {
+    world: visible_part(current.world, flags),
+    lists: current.lists + then.lists.map(listed => Listed { ..listed, is_installed: false }),
+  }
+
+  owned_then = then.world.keys().filter(path => word_for(then.world, then.lists, path) == "owned")
+  all_words = Map.of(now.world.keys(), path => (path, word_for(now.world, now.lists, path)))
+  lost = owned_then.filter(path => all_words.get(path) is some("unowned" | "leftover"))
+  var words = copy all_words
+  words.retain(
+    (path, word) => word == "uncertain"
+      or (word != "owned"
+        and (is_known_absent(then.world, path)
+          or lost.any(top => path == top or is_below(path, top))))
   )
 
-  for path, thing in world {
-    if thing is :closed_folder(barrier) {
-      lines.add(Line { kind: if barrier is :mount { "skipped" } else { "unread" }, path })
-    }
-
-    if words[path] != "owned" and not collapsible.has(parent_of(path)) {
-      lines.add(line_of(words[path], path, extent_of(world, path, collapsible.has(path))))
-    }
-  }
-
-  lines.retain(line => {
-    is_stray = line.kind is "unowned" | "leftover"
-    is_ignored = is_covered(world, flags, line.path)
-      or (is_stray and holds_only_ignored(world, flags, line.path))
-
-    line.kind is "unread" | "unchecked" or not is_ignored
+  faults_then = then.lists.filter_map(listed => fault_of(then.world, listed, flags))
+  var lines = now.lists.filter_map(listed => fault_of(now.world, listed, flags)).filter(fault => {
+    fault.kind is not "missing" | "altered"
+      or not faults_then.any(known => known.kind == fault.kind and known.path == fault.path)
   })
 
-  lines.keys().sorted()
+  for path, _ in now.world {
+    if words.get(path) is some("unowned" | "leftover") { continue }
+    if change_at(then, now, path) is some(why) { lines.push(Line { kind: "changed", path, why }) }
+  }
+
+  gone =
+    then.world.keys().filter(path => is_known_absent(now.world, path) and not owned_then.has(path))
+  for path in gone {
+    if not gone.any(top => is_below(path, top)) { lines.push(Line { kind: "removed", path }) }
+  }
+
+  gaps = gaps_in(now.world, then.world.keys().filter(path => then.world[path] is :file(..)))
+  gaps_then = gaps_in(then.world, then.world.keys())
+  reported(
+    now.world,
+    gaps,
+    flags,
+    lines + gaps + gaps_then + branches(now.world, words, gaps, flags),
+  )
 }
 
 pub fn exit_code_for(lines: [Line]) -> Int {

@@ -1,0 +1,121 @@
+// Compares --since with the slow model. main.tests does too, but can't try as many worlds.
+import ./ignoring { Ignored }
+import ./model { Contents, Flags, History, Listed, System, World, line_of, spell }
+import ./packages { Listing }
+import ./tree { Access, Entry, Md5, Shape, root }
+
+fn md5_of(contents: Contents) -> Md5 { copy contents.name.bytes }
+
+fn scanned(world: World) -> Tree {
+  top = Entry { name: "", parent: root, shape: :folder, access: Access { mode: 0o755 } }
+  var tree = Tree.new(top), ids = Map.of_pairs([(top.name, root)])
+  for path, thing in world {
+    (folder, some(name)) = path.cut_last('/') else continue
+    shape: Shape = match thing {
+      :file(..) => :file
+      :folder | :closed_folder(_) => :folder
+      :link(is_absolute, parts) => :link(model.target_of(is_absolute, parts))
+    }
+
+    access = Access { mode: model.mode_of(thing) }
+    id = tree.add(Entry { name, parent: ids[folder], shape, access })
+    ids[path] = id
+    if thing is :closed_folder(barrier) {
+      tree.set_gap(id, if barrier is :mount { :mount_point } else { :failed(:denied) })
+    }
+  }
+
+  tree
+}
+
+fn measure(edit tree: Tree, world: World, files: [Id]) {
+  for id in files {
+    :file(contents, is_locked) = world[tree.path_of(id).trim_suffix("/")] else continue
+    if is_locked { tree.set_gap(id, :failed(:denied)) } else { tree.set_md5(id, md5_of(contents)) }
+  }
+}
+
+fn package_of(listed: Listed) -> Package {
+  listing = Listing { path: "/{spell(listed.parts)}", md5: listed.md5_of.map(it => md5_of(it)) }
+  Package { name: "p", is_installed: listed.is_installed, listings: [listing] }
+}
+
+fn saved(system: System, cross_mounts: Bool) -> Baseline {
+  var tree = scanned(model.visible_part(system.world, Flags { cross_mounts }))
+  measure(edit tree, system.world, tree.regular_files())
+  contents = baseline.encode(tree, system.lists.map(listed => package_of(listed)))
+  baseline.decode(contents) else panic("it was just encoded")
+}
+
+fn compared(history: History, flags: Flags) -> List<Finding> {
+  (then, now) = (saved(history.then(), history.crossed_mounts), history.now())
+  var tree = scanned(model.visible_part(now.world, flags))
+  var files = files_to_measure(tree, then), packages = now.lists.map(listed => package_of(listed))
+  for listed in now.lists {
+    if not listed.is_installed or listed.md5_of is none { continue }
+    if tree.resolve(spell(listed.parts)).end is :found(id) { files.push(id) }
+  }
+
+  measure(edit tree, now.world, files)
+  packages.append(then.packages.map(package => Package { ..package, is_installed: false }))
+  var found = compare(tree, packages, then, false, Settings { expands: flags.expand, window: 0s })
+  Ignored.new(tree, flags.ignore.map(pattern => pattern.text())).drop_from(tree, edit found)
+  found
+}
+
+fn expect_as_modeled(history: History, flags: Flags) {
+  found = compared(history, flags)
+  expect found.map(finding => line_of(finding.kind.name, finding.path, finding.detail)).sorted()
+    == model.modeled_since(history, flags)
+}
+
+test "the findings match the model" (history: History, cross_mounts: Bool, ignore: model.Patterns) {
+  expect_as_modeled(history, Flags {
+    expand: each(false, true),
+    cross_mounts,
+    ignore: each([], ignore),
+  })
+}
+
+// Generated histories seldom rewrite a file that has a checksum, so this one always rewrites /a.
+test "so do those of a rewritten file" (drawn: History, sum_then: Contents?, sum_now: Contents?) {
+  var history = copy drawn
+  history.earlier.things.insert(0, ([:a], :file(:empty, false)))
+  history.later.things.insert(0, ([:a], :file(:abc, false)))
+  history.earlier.lists.push(Listed { parts: [:name(:a)], is_installed: true, md5_of: sum_then })
+  history.later.lists.push(Listed { parts: [:name(:a)], is_installed: true, md5_of: sum_now })
+  expect_as_modeled(history, Flags {})
+}
+
+test "the outcome never depends on --expand" (history: History, ignore: model.Patterns) {
+  expect findings.outcome_of(compared(history, Flags { ignore }))
+    == findings.outcome_of(compared(history, Flags { ignore, expand: true }))
+}
+
+test "a tree that hasn't changed has no finding, but for what wasn't read" (drawn: History) {
+  history = History { ..drawn, later: drawn.earlier, crossed_mounts: true }
+  found = compared(history, Flags { cross_mounts: true })
+  expect found.all(finding => finding.kind is :uncertain | :unchecked | :unread)
+  expect found.is_empty()
+    or history.now().world.any((_, thing) => thing is :closed_folder(:denied) | :file(_, true))
+}
+
+// This looks at the whole worlds, where the runs couldn't.
+test "with no lists, no difference passes in silence, and none is made up" (drawn: History) {
+  var history = copy drawn
+  history.always.lists.clear()
+  history.earlier.lists.clear()
+  history.later.lists.clear()
+  (then, now, found) = (history.then().world, history.now().world, compared(history, Flags {}))
+  for path in then.keys() + now.keys() {
+    expect then.get(path) == now.get(path)
+      or [then, now].any(world => world.get(path) is some(:closed_folder(:mount)))
+      or found.any(finding => finding.path == path or model.is_below(path, finding.path))
+  }
+
+  for finding in found {
+    expect finding.kind is not :changed or then[finding.path] != now[finding.path]
+    expect finding.kind is not :removed or not now.has(finding.path)
+    expect finding.kind is not :unowned or not then.has(finding.path)
+  }
+}
