@@ -3,6 +3,7 @@
 // Reads the tree and the lists, passes them to the survey, and prints what it finds.
 import cli
 import io
+import unix
 import ./baseline { Baseline }
 import ./checksums
 import ./comparison
@@ -44,7 +45,12 @@ Options is cli.Cli {
 }
 
 // The survey only reads, apart from saving a baseline.
-claim never uses files except [files.read, io.save_with]
+claim never uses files except [
+  files.read,
+  Disk.open_to_change,
+  unix.FileControl.check_write_access_in,
+  io.save_with,
+]
 
 const trouble_code: u8 = 2
 
@@ -147,6 +153,7 @@ fn run(options: Options) -> Outcome {
   ignored = Ignored.new(tree, options.ignore)
   if options.save is some(file) {
     storage.require_outside(file.path(), options.tree.path(), tree)
+    storage.require_writable(file.path())
   }
 
   lists = read_lists(options, top, tree, baseline)

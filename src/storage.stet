@@ -1,7 +1,7 @@
 // Keeps a baseline in a file.
 import file_details
 import io
-import unix { FileInfo }
+import unix { FileControl, FileInfo }
 import ./baseline { Baseline }
 import ./packages { Package }
 import ./sources { BadSource }
@@ -38,6 +38,19 @@ fn is_in_scanned_folder(file: Path, tree: Tree) -> Bool {
   }
 
   tree.entries.any(entry => entry.inode == (folder.device, folder.inode))
+}
+
+// When a save is denied, the runtime prints advice of its own. So the system is asked first, which
+// also spares reading every file for nothing.
+pub fn require_writable(file: Path) {
+  target = file_details.resolve_link(file)
+  name = target.name() else fail io.error(file, :is_folder)
+  answer = match Disk.open_to_change(:path(target)) {
+    :ok(folder) => FileControl.check_write_access_in(folder, name.bytes, true)
+    :failed(reason) => fail io.error(file, reason)
+  }
+
+  if answer is :failed(reason) { fail io.error(file, reason) }
 }
 
 // Unlike `io.save`, `save_with` refuses a device, which couldn't be replaced whole.

@@ -74,3 +74,34 @@ unowned   /var/log/oven.log
             possible: baker  (oven.log is named after its program oven)
 END
 [ "$code" = 1 ]
+
+# The whole job with a baseline: save, install, run, purge and compare. No list is copied.
+mkdir -p tree/etc/alternatives
+ln -s /usr/bin/ls tree/etc/alternatives/pager
+ln -s sh tree/usr/bin/shell
+install_package old true usr/bin/old var/lib/old/data
+touch tree/var/lib/old/made
+"$PROGRAM" tree --save start.snap
+"$PROGRAM" tree --since start.snap
+
+sleep 2
+install_package rogue \
+  'chmod u+s usr/bin/sh; ln -sf ls usr/bin/shell; rm etc/alternatives/pager; sleep 2' usr/bin/rogue
+echo ran > tree/var/log/rogue.log
+in_tree --purge rogue old
+touch -d 2001-01-01 tree/var/log/rogue.log tree/var/lib/old/made tree/var/lib/old
+
+code=0
+"$PROGRAM" tree --since start.snap > out || code=$?
+diff - out <<'END'
+changed   /usr/bin/sh  (mode 0644 -> 4644)
+            possible: rogue  (written while it was being set up or removed)
+changed   /usr/bin/shell  (target sh -> ls)
+            likely: base  (a link here leads to its files)
+removed   /etc/alternatives/pager
+leftover  /var/lib/old/  (holds 1 entry, 0 bytes)
+            listed: old  (in its former file list; old is named after the package)
+unowned   /var/log/rogue.log
+            likely: rogue  (rogue.log is named after the package)
+END
+[ "$code" = 1 ]

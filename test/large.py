@@ -33,6 +33,18 @@ expect_summary(
     f"surveyed {count * 111 + 4:,} entries: {count:,} missing, {count:,} ignored",
 )
 
+# Each package then has a file rewritten, one removed and one added.
+entries = f"surveyed {count * 111 + 4:,} entries"
+expect_summary(["wide", "--installed", "lists", "--save", "wide.snap"], f"{entries}: nothing to report", 0)
+since = ["wide", "--installed", "lists", "--since", "wide.snap"]
+expect_summary(since, f"{entries}: nothing to report", 0)
+for number in range(count):
+    cache = f"wide/usr/lib/p{number}/cache"
+    os.rename(f"{cache}/0", f"{cache}/new")
+    with open(f"{cache}/1", "w") as out:
+        out.write("changed")
+expect_summary(since, f"{entries}: {count:,} changed, {count:,} removed, {count:,} unowned")
+
 # The same lists are now dpkg's, and its status file has been emptied.
 os.makedirs("wide/var/lib/dpkg")
 os.rename("lists", "wide/var/lib/dpkg/info")
@@ -68,5 +80,10 @@ try:
         "surveyed 3,002 entries: 3,001 ignored",
         code=0,
     )
+    deep = ["deep", "--installed", "deep-lists/p.list"]
+    expect_summary([*deep, "--save", "deep.snap"], "surveyed 3,002 entries: nothing to report", 0)
+    expect_summary([*deep, "--since", "deep.snap"], "surveyed 3,002 entries: nothing to report", 0)
+    subprocess.run(["rm", "-r", "deep/dd"], check=True)
+    expect_summary([*deep, "--since", "deep.snap"], "surveyed 1 entry: 1 removed")
 finally:
     subprocess.run(["rm", "-r", "deep"], check=True)

@@ -28,6 +28,7 @@ def expect(arguments, code, *lines, error=None):
     run = subprocess.run(command, capture_output=True, text=True)
     assert (run.returncode, run.stdout.splitlines()) == (code, list(lines)), run
     assert error is None or run.stderr.splitlines()[0] == f"leftovers: {error}", run
+    assert code != 2 or len(run.stderr.splitlines()) == 1, run
 
 
 # Root only gets past a mode by these two capabilities, so the programs that this script starts do
@@ -115,3 +116,28 @@ for bits in (0o000, 0o111, 0o444):
             expect("debian", 2)
 with mode("debian/var/log/dpkg.log", 0o000):
     expect("debian", 0, error="dpkg's log couldn't be read, so only the lists' times are used")
+
+# A baseline reads every file, and what either run couldn't read never passes as unchanged.
+with mode("tree/plain", 0o000), mode("tree/opt/stray/deep", 0o111):
+    expect(
+        f"{survey} --save partial", 3,
+        "unread    /opt/stray/deep/  (access is denied)",
+        "unread    /plain  (access is denied)",
+    )
+expect(
+    f"{quiet} --since partial --ignore /plain", 3,
+    "unread    /opt/stray/deep/  (access is denied, when the baseline was saved)",
+    "unread    /plain  (access is denied, when the baseline was saved)",
+)
+
+# A baseline that can't be replaced is kept.
+write("locked/kept", "old")
+for bits in (0o000, 0o555):
+    with mode("locked", bits):
+        for file in ("locked/new", "locked/kept"):
+            expect(f"{survey} --save {file}", 2, error=f"{file}: access is denied")
+with mode("locked/kept", 0o444):
+    expect(f"{survey} --save locked/kept", 2, error="locked/kept: access is denied")
+assert open("locked/kept").read() == "old"
+with mode("partial", 0o000):
+    expect(f"{survey} --since partial", 2, error="partial: access is denied")
