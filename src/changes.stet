@@ -2,7 +2,7 @@
 import ./baseline { Baseline }
 import ./findings { Finding }
 import ./matching { Match }
-import ./packages { Package }
+import ./packages { Listing, Package }
 import ./suspects { Suspects }
 import ./tree { Access, Entry, Id, Md5, Shape, Tree }
 
@@ -13,6 +13,43 @@ pub type Difference =
   | mode(from: u16, to: u16)
   | owner(from: Access, to: Access)
 
+// Whether an installed package gives this entry this checksum.
+spec fn is_listed(tree: Tree, packages: [Package], id: Int, md5: Md5) -> Bool {
+  any package in packages {
+    package.is_installed and any listing in package.listings { gives(tree, listing, id, md5) }
+  }
+}
+
+spec fn gives(tree: Tree, listing: Listing, id: Int, md5: Md5) -> Bool {
+  listing.md5 == md5
+    and tree.resolve(listing.path) returns _
+    and tree.resolve(listing.path).end is :found(at)
+    and at == id
+}
+
+// Whether what both runs read of an entry differs. Its contents may be excused.
+spec fn differs(then: Entry, now: Entry, is_excused: Bool) -> Bool {
+  is_mount = then.gap is some(:mount_point) or now.gap is some(:mount_point)
+  has_both_sums = now.shape is :file and then.md5 is not none and now.md5 is not none
+  then.shape is not :unknown
+    and now.shape is not :unknown
+    and (then.shape != now.shape
+      or (then.access != now.access and not is_mount)
+      or (has_both_sums and then.md5 != now.md5 and not is_excused))
+}
+
+pub spec fn has_changed(tree: Tree, packages: [Package], baseline: Baseline, id: Int) -> Bool {
+  opaque
+
+  :same(was) = matching.match_in(baseline.tree, tree, id) else return false
+  now = tree.entries.get(id) else return false
+  has_new_checksum = now.md5 is some(md5)
+    and is_listed(tree, packages, id, md5)
+    and not is_listed(baseline.tree, baseline.packages, was, md5)
+
+  differs(baseline.tree.entries[was], now, has_new_checksum)
+}
+
 // Returns the differences of each entry that has any, by its id.
 pub fn find(
   tree: Tree,
@@ -20,10 +57,17 @@ pub fn find(
   baseline: Baseline,
   matches: [Match],
 ) -> Map<Id, List<Difference>> {
+  proved require matching.are_matches(matches, baseline.tree, tree)
+  claim every id: Id { result.has(id) == has_changed(tree, packages, baseline, id) }
+
   listed_now = listed_checksums(tree, packages)
   listed_then = listed_checksums(baseline.tree, baseline.packages)
   var found = Map<Id, List<Difference>>()
   for id, entry in tree.entries {
+    invariant every at: Id {
+      found.has(at) == (at < id and has_changed(tree, packages, baseline, at))
+    }
+
     :same(was) = matches[id] else continue
     is_upgraded =
       entry.md5 is some(md5) and listed_now.has((id, md5)) and not listed_then.has((was, md5))
@@ -35,6 +79,8 @@ pub fn find(
 }
 
 pub fn finding_for(tree: Tree, id: Id, its: [Difference], suspects: Suspects) -> Finding {
+  claim result.kind is :changed and result.entry == id and not result.is_whole
+
   detail = its.map(difference => describe(difference)).join("; ")
   makers = suspects.of_change(tree, id, its.any(difference => difference is :target(..)))
   Finding { ..findings.finding_at(tree, id, :changed, detail), makers }
@@ -42,10 +88,29 @@ pub fn finding_for(tree: Tree, id: Id, its: [Difference], suspects: Suspects) ->
 
 // Returns each checksum that an installed package gives, with the entry that it's for.
 fn listed_checksums(tree: Tree, packages: [Package]) -> Set<(Id, Md5)> {
+  claim every id: Id {
+    every md5: Md5 { result.has((id, md5)) == is_listed(tree, packages, id, md5) }
+  }
+
   var listed = Set<(Id, Md5)>()
-  for package in packages {
+  for done, package in packages {
+    invariant every id: Id {
+      every md5: Md5 {
+        listed.has((id, md5)) == is_listed(tree, packages[..done], id, md5)
+      }
+    }
+
     if not package.is_installed { continue }
-    for listing in package.listings {
+    spec before = listed
+    for at, listing in package.listings {
+      invariant every id: Id {
+        every md5: Md5 {
+          listed.has((id, md5))
+            == (before.has((id, md5))
+              or any earlier in package.listings[..at] { gives(tree, earlier, id, md5) })
+        }
+      }
+
       md5 = listing.md5 else continue
       if tree.resolve(listing.path).end is :found(id) { listed.add((id, md5)) }
     }
@@ -56,6 +121,8 @@ fn listed_checksums(tree: Tree, packages: [Package]) -> Set<(Id, Md5)> {
 
 // Returns the differences in the report's order. Only what both runs read is compared.
 fn differences(then: Entry, now: Entry, is_upgraded: Bool) -> List<Difference> {
+  claim result.is_empty() == not differs(then, now, is_upgraded)
+
   var found = List<Difference>()
   match (then.shape, now.shape) {
     (:unknown, _) | (_, :unknown) => return []

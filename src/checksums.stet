@@ -33,6 +33,11 @@ pub fn measure(top: io.Folder, edit tree: Tree, packages: [Package], others: [Id
     if has_checksum(old tree, packages, id) { entry.md5 is not none or entry.gap is not none }
   }
 
+  claim every id in others {
+    id < tree.entries.size
+      and (tree.entries[id].md5 is not none or tree.entries[id].gap is not none)
+  }
+
   claim every id, entry in tree.entries {
     entry.gap == (old tree).entries[id].gap or entry.gap is some(:failed(_))
   }
@@ -60,8 +65,11 @@ fn files_to_read(tree: Tree, packages: [Package], others: [Id]) -> List<Id> {
     if has_checksum(tree, packages, id) { result.has(id) }
   }
 
+  claim every id in others { result.has(id) }
+
   var files = Set.of(others)
   for done, package in packages {
+    invariant every id in others { files.has(id) }
     invariant every earlier in packages[..done] {
       every listing in earlier.listings {
         every id in 0..tree.entries.size {

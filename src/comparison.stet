@@ -1,22 +1,96 @@
 // Surveys a tree against its baseline, and reports only what's happened since.
 import ./baseline { Baseline }
-import ./changes
+import ./changes { Difference }
 import ./database
 import ./faults
-import ./findings { Finding }
+import ./findings { Finding, Kind }
 import ./matching { Match }
 import ./ownership { Standing }
 import ./packages { Package }
-import ./survey { Settings }
+import ./survey { Settings, accuses }
 import ./suspects { Suspects }
 import ./tree { Id, Tree }
 
 // Returns the entries that are regular files in both, whose checksums `compare` needs.
 pub fn files_to_measure(tree: Tree, baseline: Baseline) -> List<Id> {
+  claim every id, entry in tree.entries {
+    if entry.shape is :file
+        and matching.match_in(baseline.tree, tree, id) is :same(was)
+        and baseline.tree.entries[was].shape is :file {
+      result.has(id)
+    }
+  }
+
   matches = matching.matches_in(baseline.tree, tree)
   tree.regular_files().filter(id => {
     matches[id] is :same(was) and baseline.tree.entries[was].shape is :file
   })
+}
+
+// Whether no listed path leads to the entry, or only a former package's if it isn't called unowned.
+spec fn may_accuse(tree: Tree, packages: [Package], id: Int, is_unowned: Bool) -> Bool {
+  opaque
+
+  every package in packages {
+    every listing in package.listings {
+      if tree.resolve(listing.path) returns route {
+        if route.end is :found(at) and at == id { not is_unowned and not package.is_installed }
+      }
+    }
+  }
+}
+
+// Whether no installed package owns the entry, and it's new, or it or a folder above it was owned.
+spec fn is_new_stray(tree: Tree, packages: [Package], baseline: Baseline, id: Int) -> Bool {
+  opaque
+
+  decreases max(id, 0)
+
+  0 < id < tree.entries.size
+    and not ownership.is_owned(tree, packages, id)
+    and (is_new_or_was_owned(tree, baseline, id)
+      or is_new_stray(tree, packages, baseline, tree.entries[id].parent))
+}
+
+spec fn is_new_or_was_owned(tree: Tree, baseline: Baseline, id: Int) -> Bool {
+  opaque
+
+  match matching.match_in(baseline.tree, tree, id) {
+    :same(was) => ownership.is_owned(baseline.tree, baseline.packages, was)
+    :absent => true
+    :hidden => false
+  }
+}
+
+// Whether the baseline's entry is known to be gone, and no installed package owned it.
+spec fn is_removed(tree: Tree, baseline: Baseline, was: Int) -> Bool {
+  opaque
+
+  matching.match_in(tree, baseline.tree, was) is :absent
+    and not ownership.is_owned(baseline.tree, baseline.packages, was)
+}
+
+spec fn was_known(faults_then: [Finding], fault: Finding) -> Bool {
+  fault.kind is :missing | :altered
+    and any known in faults_then { known.kind == fault.kind and known.path == fault.path }
+}
+
+spec fn is_exempt(tree: Tree, has_dpkg: Bool, id: Id) -> Bool {
+  has_dpkg and database.working_entries(tree) returns _ and database.working_entries(tree).has(id)
+}
+
+// Whether the finding has the entry's path, and the right kind for its gap.
+spec fn names_gap(tree: Tree, id: Id, kind: Kind, path: Text) -> Bool {
+  gap = tree.entries.get(id)?.gap else return false
+  tree.path_of(id) returns _
+    and path == tree.path_of(id)
+    and kind == if gap is :mount_point { Kind.skipped } else { :unread }
+}
+
+spec fn are_gaps_named(tree: Tree, found: [Finding]) -> Bool {
+  every id, entry in tree.entries {
+    entry.gap is none or any finding in found { names_gap(tree, id, finding.kind, finding.path) }
+  }
 }
 
 // Returns the findings in the report's order. `packages` has the baseline's too, as former ones.
@@ -27,24 +101,124 @@ pub fn compare(
   has_dpkg: Bool,
   settings: Settings,
 ) -> List<Finding> {
-  matches = matching.matches_in(baseline.tree, tree)
-  standings_then = ownership.standings_of(baseline.tree, baseline.packages)
-  standings =
-    excuse_old_strays(tree, ownership.standings_of(tree, packages), matches, standings_then)
-  suspects = Suspects.new(tree, packages, settings.window)
-
-  var found = new_faults(tree, packages, baseline)
-    + gaps_in_either(tree, baseline)
-    + removals(tree, baseline.tree, standings_then, exempt_in(baseline.tree, has_dpkg))
-    + survey.strays(tree, standings, suspects, settings.expands)
-
-  exempt = exempt_in(tree, has_dpkg)
-  for id, differences in changes.find(tree, packages, baseline, matches) {
-    if standings[id] is :unowned | :leftover or exempt.has(id) { continue }
-    found.push(changes.finding_for(tree, id, differences, suspects))
+  // What a listed path leads to is never called unowned.
+  claim every finding in result {
+    every id in 0..tree.entries.size {
+      if accuses(tree, finding, id) { may_accuse(tree, packages, id, finding.kind is :unowned) }
+    }
   }
 
+  // A branch is one finding only if all of it was read, and no installed package owns any of it.
+  claim every finding in result {
+    every id, entry in tree.entries {
+      if finding.is_whole and tree.is_within(id, finding.entry) {
+        entry.gap is none and not ownership.is_owned(tree, packages, id)
+      }
+    }
+  }
+
+  // Each new stray is in exactly one finding, and no other entry is in any, unless a listed path
+  // couldn't be followed.
+  claim ownership.has_hidden_path(tree, packages) or every id in 0..tree.entries.size {
+    result.count(finding => accuses(tree, finding, id))
+      == Int(is_new_stray(tree, packages, baseline, id))
+  }
+
+  // Each entry that differs is reported, unless it's dpkg's, and no other is called changed.
+  claim every id in 0..tree.entries.size {
+    if changes.has_changed(tree, packages, baseline, id) and not is_exempt(tree, has_dpkg, id) {
+      any finding in result {
+        (finding.kind is :changed and finding.entry == id) or accuses(tree, finding, id)
+      }
+    }
+  }
+
+  claim every finding in result {
+    finding.kind is not :changed or changes.has_changed(tree, packages, baseline, finding.entry)
+  }
+
+  // The same goes for what's removed, which may be reported with a folder above it.
+  claim every was in 0..baseline.tree.entries.size {
+    if is_removed(tree, baseline, was) and not is_exempt(baseline.tree, has_dpkg, was) {
+      any finding in result {
+        finding.kind is :removed and baseline.tree.is_within(was, finding.entry)
+      }
+    }
+  }
+
+  claim every finding in result {
+    finding.kind is not :removed or is_removed(tree, baseline, finding.entry)
+  }
+
+  // A fault is only left out if the baseline had it, and none is added.
+  claim every fault in faults.find(tree, packages) {
+    result.has(fault) or was_known(faults.find(baseline.tree, baseline.packages), fault)
+  }
+
+  claim every finding in result {
+    finding.kind is not :missing | :altered | :unchecked or faults.find(tree, packages).has(finding)
+  }
+
+  // Whatever wasn't read, then or now, is said to be so.
+  claim are_gaps_named(tree, result) and are_gaps_named(baseline.tree, result)
+  claim if ownership.has_hidden_path(tree, packages) {
+    result.any(finding => finding.kind is :unchecked)
+  }
+
+  matches = matching.matches_in(baseline.tree, tree)
+  standings_then = ownership.standings_of(baseline.tree, baseline.packages)
+  standings = standings_of_news(tree, packages, baseline, matches, standings_then)
+  differences = changes.find(tree, packages, baseline, matches)
+  suspects = Suspects.new(tree, packages, settings.window)
+
+  strays = survey.strays(tree, standings, suspects, settings.expands)
+  prove every finding in strays {
+    every id in 0..tree.entries.size {
+      if accuses(tree, finding, id) { may_accuse(tree, packages, id, finding.kind is :unowned) }
+    }
+  }
+
+  prove every finding in strays { finding.kind is :leftover | :unowned | :uncertain }
+  prove every id, standing in standings {
+    standing is :owned or any finding in strays { accuses(tree, finding, id) }
+  }
+
+  changed_entries = changed(tree, differences, standings, exempt_in(tree, has_dpkg), suspects)
+  removed = removals(tree, baseline, standings_then, exempt_in(baseline.tree, has_dpkg))
+  faults_now = new_faults(tree, packages, baseline)
+  gaps = gaps_in_either(tree, baseline)
+  spec parts = (gaps, removed, changed_entries, faults_now)
+  others = faults_now + gaps + removed + changed_entries
+  spec rest = others
+  spec accused = strays
+  prove every finding in others {
+    finding.kind is not :leftover | :unowned | :uncertain and not finding.is_whole
+  }
+
+  prove every id in 0..tree.entries.size {
+    others.count(finding => accuses(tree, finding, id)) == 0
+  }
+
+  var found = others + strays
   findings.sort(edit found)
+  prove every id in 0..tree.entries.size {
+    found.count(finding => accuses(tree, finding, id)) == Int(standings[id] != :owned)
+  }
+
+  prove every finding in found { rest.has(finding) or accused.has(finding) }
+  prove every finding in accused { found.has(finding) }
+  prove every finding in parts.0 { found.has(finding) }
+  prove every finding in parts.1 { found.has(finding) }
+  prove every finding in parts.2 { found.has(finding) }
+  prove every finding in parts.3 { found.has(finding) }
+  prove every finding in found {
+    finding.kind is not :missing | :altered | :unchecked or parts.3.has(finding)
+  }
+
+  prove every finding in found {
+    finding.kind is not :changed or differences.has(finding.entry)
+  }
+
   found
 }
 
@@ -52,38 +226,125 @@ fn exempt_in(tree: Tree, has_dpkg: Bool) -> Set<Id> {
   if has_dpkg { database.working_entries(tree) } else { Set() }
 }
 
+spec fn are_owners(standings: [Standing], tree: Tree, packages: [Package]) -> Bool {
+  standings.size == tree.entries.size and every id, standing in standings {
+    (standing is :owned) == ownership.is_owned(tree, packages, id)
+  }
+}
+
 // An old stray is given the standing `owned`, which keeps it out of every branch.
-fn excuse_old_strays(
+fn standings_of_news(
   tree: Tree,
-  standings: [Standing],
+  packages: [Package],
+  baseline: Baseline,
   matches: [Match],
   standings_then: [Standing],
 ) -> List<Standing> {
-  var excused = List<Standing>()
+  proved require matching.are_matches(matches, baseline.tree, tree)
+  proved require are_owners(standings_then, baseline.tree, baseline.packages)
+  claim result.size == tree.entries.size and every id, standing in result {
+    standing is :owned or not ownership.is_owned(tree, packages, id)
+  }
+
+  claim every id in 0..result.size {
+    every top, standing in result {
+      if tree.is_within(id, top) and standing is not :owned {
+        may_accuse(tree, packages, id, standing is :unowned)
+      }
+    }
+  }
+
+  claim ownership.has_hidden_path(tree, packages) or every id, standing in result {
+    (standing is not :owned) == is_new_stray(tree, packages, baseline, id)
+  }
+
+  standings = ownership.standings_of(tree, packages)
+  var news = List<Standing>()
   for id, entry in tree.entries {
-    is_in_branch = entry.parent < id and excused[entry.parent] is :unowned | :leftover
-    is_news = is_in_branch or match matches[id] {
+    invariant news.size == id and every at, its in news { its is :owned or its == standings[at] }
+    invariant ownership.has_hidden_path(tree, packages) or every at, its in news {
+      (its is not :owned) == is_new_stray(tree, packages, baseline, at)
+    }
+
+    is_in_branch = entry.parent < id and news[entry.parent] is :unowned | :leftover
+    is_fresh = match matches[id] {
       :same(was) => standings_then[was] is :owned
       :absent => true
       :hidden => false
     }
 
-    excused.push(if is_news or standings[id] is :uncertain { standings[id] } else { :owned })
+    is_news = is_in_branch or is_fresh
+
+    prove matches[id] == matching.match_in(baseline.tree, tree, id)
+    prove (standings[id] is :owned) == ownership.is_owned(tree, packages, id)
+    prove is_fresh == is_new_or_was_owned(tree, baseline, id)
+    prove ownership.has_hidden_path(tree, packages) or standings[id] is not :uncertain
+    prove ownership.has_hidden_path(tree, packages)
+      or id == 0
+      or is_in_branch == is_new_stray(tree, packages, baseline, entry.parent)
+    proof new_stray_unfolds(tree, packages, baseline, id)
+    news.push(if is_news or standings[id] is :uncertain { standings[id] } else { :owned })
   }
 
-  excused
+  news
 }
 
-fn removals(tree: Tree, then: Tree, standings_then: [Standing], exempt: Set<Id>) -> List<Finding> {
-  matches = matching.matches_in(tree, then)
-  is_removed = List.filled_by(then.entries.size, id => {
-    matches[id] is :absent and standings_then[id] is not :owned and not exempt.has(id)
+fn changed(
+  tree: Tree,
+  differences: Map<Id, List<Difference>>,
+  standings: [Standing],
+  exempt: Set<Id>,
+  suspects: Suspects,
+) -> List<Finding> {
+  claim every finding in result {
+    finding.kind is :changed and not finding.is_whole and differences.has(finding.entry)
+  }
+
+  claim every id, _ in differences {
+    standings.get(id) is some(:unowned | :leftover)
+      or exempt.has(id)
+      or any finding in result { finding.entry == id }
+  }
+
+  var found = List<Finding>()
+  for id, its in differences {
+    if standings[id] is :unowned | :leftover or exempt.has(id) { continue }
+    found.push(changes.finding_for(tree, id, its, suspects))
+  }
+
+  found
+}
+
+fn removals(
+  tree: Tree,
+  baseline: Baseline,
+  standings_then: [Standing],
+  exempt: Set<Id>,
+) -> List<Finding> {
+  proved require are_owners(standings_then, baseline.tree, baseline.packages)
+  claim every finding in result {
+    finding.kind is :removed and not finding.is_whole and is_removed(tree, baseline, finding.entry)
+  }
+
+  claim every was in 0..baseline.tree.entries.size {
+    if is_removed(tree, baseline, was) and not exempt.has(was) {
+      any finding in result { baseline.tree.is_within(was, finding.entry) }
+    }
+  }
+
+  matches = matching.matches_in(tree, baseline.tree)
+  is_gone = List.filled_by(matches.size, was => {
+    matches[was] is :absent and standings_then[was] is not :owned and not exempt.has(was)
   })
 
   var found = List<Finding>()
-  for id, entry in then.entries {
-    if is_removed[id] and not is_removed[entry.parent] {
-      found.push(findings.finding_at(then, id, :removed, ""))
+  for was, entry in baseline.tree.entries {
+    invariant every done in 0..was {
+      not is_gone[done] or any finding in found { baseline.tree.is_within(done, finding.entry) }
+    }
+
+    if is_gone[was] and not is_gone[entry.parent] {
+      found.push(findings.finding_at(baseline.tree, was, :removed, ""))
     }
   }
 
@@ -91,20 +352,57 @@ fn removals(tree: Tree, then: Tree, standings_then: [Standing], exempt: Set<Id>)
 }
 
 fn new_faults(tree: Tree, packages: [Package], baseline: Baseline) -> List<Finding> {
-  known =
-    Set.of(faults.find(baseline.tree, baseline.packages).map(fault => (fault.kind, fault.path)))
+  claim every finding in result {
+    finding.kind is :missing | :altered | :unchecked and not finding.is_whole
+  }
+
+  claim if ownership.has_hidden_path(tree, packages) {
+    result.any(finding => finding.kind is :unchecked)
+  }
+
+  claim every fault in faults.find(tree, packages) {
+    result.has(fault) or was_known(faults.find(baseline.tree, baseline.packages), fault)
+  }
+
+  claim every finding in result {
+    finding.kind is not :missing | :altered | :unchecked or faults.find(tree, packages).has(finding)
+  }
+
+  faults_then = faults.find(baseline.tree, baseline.packages)
+  known = Set.of(faults_then.map(fault => (fault.kind, fault.path)))
   faults.find(tree, packages).filter(fault => {
     fault.kind is :unchecked or not known.has((fault.kind, fault.path))
   })
 }
 
 fn gaps_in_either(tree: Tree, baseline: Baseline) -> List<Finding> {
-  var found = survey.gaps(tree)
-  current = Set.of(found.map(gap => (gap.kind, gap.path)))
-  for gap in survey.gaps(baseline.tree) {
-    if current.has((gap.kind, gap.path)) { continue }
+  claim every finding in result { finding.kind is :unread | :skipped and not finding.is_whole }
+  claim are_gaps_named(tree, result) and are_gaps_named(baseline.tree, result)
+
+  now = survey.gaps(tree)
+  known = Set.of(now.map(gap => (gap.kind, gap.path)))
+  then = survey.gaps(baseline.tree)
+  prove are_gaps_named(tree, now)
+  prove are_gaps_named(baseline.tree, then)
+  var found = copy now
+  for at, gap in then {
+    invariant every finding in now { found.has(finding) }
+    invariant every done in then[..at] {
+      any finding in found { finding.kind == done.kind and finding.path == done.path }
+    }
+
+    if known.has((gap.kind, gap.path)) { continue }
     found.push(Finding { ..gap, detail: "{gap.detail}, when the baseline was saved" })
   }
 
   found
+}
+
+proof fn new_stray_unfolds(tree: Tree, packages: [Package], baseline: Baseline, id: Id) {
+  require id < tree.entries.size
+  claim is_new_stray(tree, packages, baseline, id)
+    == (id > 0
+      and not ownership.is_owned(tree, packages, id)
+      and (is_new_or_was_owned(tree, baseline, id)
+        or is_new_stray(tree, packages, baseline, tree.entries[id].parent)))
 }

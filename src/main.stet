@@ -12,6 +12,7 @@ import ./findings { Finding, Outcome }
 import ./history
 import ./ignoring { BadPattern, Ignored }
 import ./json_report
+import ./ownership
 import ./packages { Package }
 import ./scanning
 import ./sources { BadSource }
@@ -110,7 +111,19 @@ fn files_for_baseline(options: Options, tree: Tree, baseline: Baseline?) -> List
   if options.save is none { [] } else { tree.regular_files() }
 }
 
+spec fn has_unread(tree: Tree) -> Bool {
+  any entry in tree.entries { entry.gap is some(:failed(_) | :unfinished) }
+}
+
 fn find(options: Options, tree: Tree, lists: Lists, baseline: Baseline?) -> List<Finding> {
+  claim if has_unread(tree) or (baseline is some(then) and has_unread(then.tree)) {
+    result.any(finding => finding.kind is :unread)
+  }
+
+  claim if ownership.has_hidden_path(tree, lists.packages) {
+    result.any(finding => finding.kind is :unchecked)
+  }
+
   settings = survey.Settings { expands: options.expand, window: options.window }
   if baseline is some(then) {
     return comparison.compare(tree, lists.packages, then, lists.has_dpkg, settings)
@@ -124,10 +137,6 @@ fn find(options: Options, tree: Tree, lists: Lists, baseline: Baseline?) -> List
   found
 }
 
-spec fn has_unread(tree: Tree) -> Bool {
-  any entry in tree.entries { entry.gap is some(:failed(_) | :unfinished) }
-}
-
 fn run(options: Options) -> Outcome {
   // Whatever the options, what couldn't be read never passes as clean.
   claim if succeeds {
@@ -135,15 +144,37 @@ fn run(options: Options) -> Outcome {
   }
 
   claim if succeeds {
-    any survey.survey(measured, _, _) returned all {
+    any find(_, measured, surveyed, _) returned _ {
       result.exit_code == 3
-        or not (has_unread(measured) or all.any(finding => finding.kind is :unchecked))
+        or not (has_unread(measured) or ownership.has_hidden_path(measured, surveyed.packages))
     }
   }
 
-  // No survey goes without its checksums, unless it's asked to.
+  claim if succeeds and options.since is not none {
+    any storage.load returned then { result.exit_code == 3 or not has_unread(then.tree) }
+  }
+
+  // No survey goes without its checksums, unless it's asked to, and a comparison never does.
   claim before survey.survey(_, surveyed, _) {
     options.no_checksums or checksums.measure(packages: surveyed) returned _
+  }
+
+  claim before comparison.compare(_, surveyed, _, _, _) {
+    any comparison.files_to_measure returned files {
+      checksums.measure(packages: surveyed, others: files) returned _
+    }
+  }
+
+  // A baseline has a checksum for each regular file that could be read.
+  claim before storage.save(_, saved, _) {
+    every entry in saved.entries { entry.shape is not :file or baseline.is_accounted_for(entry) }
+  }
+
+  // Only the file that --save names is written, and only once it's known to be outside the tree.
+  claim before io.save_with(written, _, _) {
+    options.save is some(file)
+      and written == file.path()
+      and storage.require_outside(file: written, top: options.tree.path()) returned _
   }
 
   refuse_conflicts(options)

@@ -108,6 +108,8 @@ pub fn Tree.child(self, folder: Id, name: Str) -> Id? { @children.get((folder, n
 pub fn Tree.is_folder(self, id: Id) -> Bool { @entries.get(id)?.shape is some(:folder) }
 
 pub fn Tree.regular_files(self) -> List<Id> {
+  claim every id, entry in @entries { result.has(id) == (entry.shape is :file) }
+
   List.filled_by(@entries.size, id => Id(id)).filter(id => @entries[id].shape is :file)
 }
 
