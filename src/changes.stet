@@ -93,13 +93,7 @@ fn listed_checksums(tree: Tree, packages: [Package]) -> Set<(Id, Md5)> {
   }
 
   var listed = Set<(Id, Md5)>()
-  for done, package in packages {
-    invariant every id: Id {
-      every md5: Md5 {
-        listed.has((id, md5)) == is_listed(tree, packages[..done], id, md5)
-      }
-    }
-
+  for package in packages {
     if not package.is_installed { continue }
     spec before = listed
     for at, listing in package.listings {

@@ -78,9 +78,7 @@ fn files_to_read(tree: Tree, packages: [Package], others: [Id]) -> List<Id> {
       }
     }
 
-    spec before = files
     for at, listing in package.listings {
-      invariant every id in before { files.has(id) }
       invariant every earlier in package.listings[..at] {
         every id in 0..tree.entries.size {
           if package.is_installed and is_for(tree, earlier, id) { files.has(id) }

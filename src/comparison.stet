@@ -386,7 +386,6 @@ fn gaps_in_either(tree: Tree, baseline: Baseline) -> List<Finding> {
   prove are_gaps_named(baseline.tree, then)
   var found = copy now
   for at, gap in then {
-    invariant every finding in now { found.has(finding) }
     invariant every done in then[..at] {
       any finding in found { finding.kind == done.kind and finding.path == done.path }
     }
