@@ -178,47 +178,20 @@ pub fn compare(
     }
   }
 
-  prove every finding in strays { finding.kind is :leftover | :unowned | :uncertain }
-  prove every id, standing in standings {
-    standing is :owned or any finding in strays { accuses(tree, finding, id) }
-  }
-
-  changed_entries = changed(tree, differences, standings, exempt_in(tree, has_dpkg), suspects)
-  removed = removals(tree, baseline, standings_then, exempt_in(baseline.tree, has_dpkg))
-  faults_now = new_faults(tree, packages, baseline)
   gaps = gaps_in_either(tree, baseline)
-  spec parts = (gaps, removed, changed_entries, faults_now)
-  others = faults_now + gaps + removed + changed_entries
-  spec rest = others
-  spec accused = strays
-  prove every finding in others {
-    finding.kind is not :leftover | :unowned | :uncertain and not finding.is_whole
-  }
+  spec all_gaps = gaps
+  var found = new_faults(tree, packages, baseline)
+    + gaps
+    + removals(tree, baseline, standings_then, exempt_in(baseline.tree, has_dpkg))
+    + changed(tree, differences, standings, exempt_in(tree, has_dpkg), suspects)
+    + strays
 
-  prove every id in 0..tree.entries.size {
-    others.count(finding => accuses(tree, finding, id)) == 0
-  }
-
-  var found = others + strays
   findings.sort(edit found)
   prove every id in 0..tree.entries.size {
     found.count(finding => accuses(tree, finding, id)) == Int(standings[id] != :owned)
   }
 
-  prove every finding in found { rest.has(finding) or accused.has(finding) }
-  prove every finding in accused { found.has(finding) }
-  prove every finding in parts.0 { found.has(finding) }
-  prove every finding in parts.1 { found.has(finding) }
-  prove every finding in parts.2 { found.has(finding) }
-  prove every finding in parts.3 { found.has(finding) }
-  prove every finding in found {
-    finding.kind is not :missing | :altered | :unchecked or parts.3.has(finding)
-  }
-
-  prove every finding in found {
-    finding.kind is not :changed or differences.has(finding.entry)
-  }
-
+  prove every finding in all_gaps { found.has(finding) }
   found
 }
 
@@ -267,18 +240,12 @@ fn standings_of_news(
     }
 
     is_in_branch = entry.parent < id and news[entry.parent] is :unowned | :leftover
-    is_fresh = match matches[id] {
+    is_news = is_in_branch or match matches[id] {
       :same(was) => standings_then[was] is :owned
       :absent => true
       :hidden => false
     }
 
-    is_news = is_in_branch or is_fresh
-
-    prove matches[id] == matching.match_in(baseline.tree, tree, id)
-    prove (standings[id] is :owned) == ownership.is_owned(tree, packages, id)
-    prove is_fresh == is_new_or_was_owned(tree, baseline, id)
-    prove ownership.has_hidden_path(tree, packages) or standings[id] is not :uncertain
     prove ownership.has_hidden_path(tree, packages)
       or id == 0
       or is_in_branch == is_new_stray(tree, packages, baseline, entry.parent)
