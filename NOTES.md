@@ -79,7 +79,9 @@
   leads to nothing yet. The folders on the way are resolved by the kernel, as in any argument. A
   folder that the scan saw counts as the tree's wherever else it's mounted.
 - If FILE is a link, the file that it leads to is replaced. A pipe, a device or a read-only file is
-  refused. A new FILE has the usual mode, though it has the names and checksums of private files.
+  refused. If the system allows the write but the save is still denied, as when FILE's group can't
+  be kept, the runtime may add a line of its own. A new FILE has the usual mode, though it has the
+  names and checksums of private files.
 - A baseline is saved even if part of the tree couldn't be read. It has no former packages.
 - The root's mode and owner are compared too, but not those of a mount that either run left out.
 - An entry that was seen but couldn't be opened is still `changed` by its type, mode or owner, or

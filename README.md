@@ -25,12 +25,54 @@ That prints:
                 possible: baker  (oven.log is named after its program oven)
     surveyed 12 entries: 1 missing, 1 leftover, 1 unowned
 
-A tree that has a dpkg database needs no options. But dpkg forgets a purged package's files, so copy
-the `.list` files from the tree's /var/lib/dpkg/info to a folder first, keeping their times. Then
-purge the package, and give that folder to `--former`.
+A tree that has a dpkg database needs no options. But dpkg forgets a purged package's files. So
+before the purge, either save a baseline, as below, or copy the `.list` files from the tree's
+/var/lib/dpkg/info to a folder, keeping their times, and give that folder to `--former`.
 
 A list in /var/lib/dpkg/info that the status file doesn't account for counts as a former package's
 too. One warning counts such lists and names the first, and it doesn't change the exit code.
+
+## What did one package do?
+
+A real system has thousands of findings before you touch it. Save a baseline first, and the report
+has only what's happened since. As root, with a copy of Debian in `debian`:
+
+    leftovers debian --save start.snap             # save
+    dpkg --root=debian --install baker.deb         # install
+    chroot debian oven --bake                      # run
+    dpkg --root=debian --purge baker               # purge
+    leftovers debian --since start.snap            # compare
+
+That might print:
+
+    changed   /usr/bin/find  (mode 0755 -> 4755)
+                possible: baker  (written while it was being set up or removed)
+    changed   /usr/bin/sh  (target dash -> bash)
+                likely: bash  (a link here leads to its files)
+    removed   /etc/alternatives/pager
+    unowned   /var/log/baker.log
+                likely: baker  (baker.log is named after the package)
+
+A baseline has every entry's type, mode, owner and group, links' targets, regular files' checksums,
+and the installed packages with their lists and times. `--ignore` doesn't affect it. The tree can be
+moved or copied afterward, since entries are matched by their paths that pass through no link.
+
+With `--since`:
+- The baseline's packages count as former ones too. One that was installed after the baseline and
+  then purged isn't in it, so what that leaves is `unowned`, unless you give its list to `--former`.
+- An entry is only `unowned` or `leftover` if it's new, or if it or a folder above it has lost its
+  installed owner. So a new file in an old unowned folder is reported by itself.
+- A `missing` or `altered` finding is left out if the tree had that kind at that path then.
+- Any other entry that differs is `changed`, and may be `altered` too. The detail has each of
+  `contents`, `target`, `mode` and `owner` that differs, or else a change of type, between `file`,
+  `folder`, `link` and `special`. Times never count, nor does what a folder holds.
+- Contents don't count if they match an installed package's checksum that's new for that file, as
+  after an upgrade.
+- An entry that's gone is `removed` if no installed package owned it then. A removed folder is one
+  finding, even with `--expand`. A new entry that an installed package owns isn't reported.
+- Where dpkg's database is read, its folder and /var/log/dpkg.log are never `changed` or `removed`.
+- What either run couldn't read is `unread`, and a mount that either left out is `skipped`. Neither
+  is evidence of a change or a removal.
 
 ## Options
 
@@ -45,6 +87,10 @@ too. One warning counts such lists and names the first, and it doesn't change th
 | `--no-checksums` | Doesn't compare contents. |
 | `--cross-mounts` | Reads other file systems that are mounted in the tree. |
 | `--json` | Prints one object for each finding, with `kind`, `path`, `is_folder`, `detail`, `packages` and `makers`. |
+| `--save FILE` | Records a baseline, and reports only `unchecked`, `unread` and `skipped`. FILE has to be outside the tree, and is replaced whole or not at all. |
+| `--since FILE` | Reports only what has changed since that baseline. A damaged one is refused. |
+
+`--save` and `--since` can't be given together, or with `--no-checksums`.
 
 `--installed`, `--former` and `--ignore` can be repeated. A folder of lists that has no `NAME.list`
 directly in it stops the survey, and so does a list or a file of checksums that's a link out of it.
@@ -55,6 +101,8 @@ directly in it stops the survey, and so does a list or a file of checksums that'
 |-|-|-|
 | `missing` | An installed package lists it, and it isn't there. | 1 |
 | `altered` | Its checksum differs, or it isn't the regular file or folder that the lists need. | 1 |
+| `changed` | It differs from the baseline. | 1 |
+| `removed` | The baseline has it, no installed package owned it then, and it's gone. | 1 |
 | `leftover` | Only former packages list it, or something in it. | 1 |
 | `unowned` | No package lists it, or anything in it. | 1 |
 | `uncertain` | A listed path may lead to it, through a folder that wasn't read. | 3 |
@@ -70,8 +118,11 @@ A maker is `listed` if its former list has the branch. `likely` and `possible` a
 - **Neighbors:** who lists the folder around it, a file that it's named after, or a link's other end.
 - **Times:** when dpkg's log says that each package was set up, or else when its list was written.
 
-A million entries take about 13 seconds and 500 MB on four cores, plus the time to read the files'
-contents.
+A `changed` entry's makers come only from its status-change time, and from where a repointed link
+now leads. A `removed` one has none.
+
+A million entries take about 9 seconds and 530 MB on four cores, plus the time to read the files'
+contents. `--save` takes 700 MB and writes 85 MB, and `--since` takes 14 seconds and up to 1.5 GB.
 
 ## Limits
 
@@ -80,12 +131,17 @@ contents.
 - A list that was cut at a line's end can't be told from a whole one.
 - Nothing in dpkg's own folder, /var/lib/dpkg, is reported as unowned or leftover. Nor is a
   configuration file that an installed package has dropped, while the status file names it.
-- Changed modes, owners and link targets aren't found, since lists don't record them.
+- Changed modes, owners and link targets are only found with `--since`, since lists don't record
+  them.
+- Checksums are MD5, and a baseline is sealed with a CRC-32. They show accidents, but not forgeries.
+- `--save` can't tell that FILE's folder is in the tree if it's only there by a bind mount below a
+  folder that wasn't read, such as a skipped mount.
 
 ## What's proved
 
-**The findings,** for the tree and the lists as they were read, and before `--ignore`. Here an entry
-is *owned* if it's the root, or if an installed package's path needs it or something inside it.
+**The findings** of a plain survey, for the tree and the lists as they were read, and before
+`--ignore`. Here an entry is *owned* if it's the root, or if an installed package's path needs it or
+something inside it.
 - The entry that a listed path resolves to is never called unowned, by itself or in a branch. If the
   package is installed, it isn't called leftover or uncertain either.
 - A branch is one finding only if all of it was read, and none of it is owned.
@@ -99,6 +155,21 @@ is *owned* if it's the root, or if an installed package's path needs it or somet
 - Any package's path that goes into something unread is reported as unchecked, and nothing else is.
 - A name is only called missing from a folder that was fully read and has no such entry.
 
+**The findings of `--since`,** for the tree, the lists and the baseline as they were read, and before
+`--ignore`.
+- The first two rules above still hold.
+- If every listed path could be followed, an entry is in a leftover, unowned or uncertain finding
+  just if it isn't owned, and it's new or it or an unowned folder above it was owned then. It's in
+  only one.
+- An entry that's in both is only called changed if its type, target, mode, owner or checksum
+  differs. A mount's mode and owner don't count, nor does a checksum that's newly listed for that
+  file. Each such entry is reported as changed, leftover, unowned or uncertain, unless it's dpkg's.
+- An entry is only called removed if it wasn't owned then, and what was read shows that it's gone.
+  Each such entry is reported, by itself or with a folder above it, unless it's dpkg's.
+- Each missing, altered or unchecked finding of a plain survey is kept, unless it's one of the first
+  two and the baseline had that kind at that path. No other is added.
+- Whatever either run marked as unread or left out as a mount is reported so.
+
 **The lists.**
 - Each line of a list that isn't empty becomes a listed path, and nothing else does. Once it's
   read, a list is refused only for a NUL byte. No line of a plain `NAME.md5sums` is passed over.
@@ -111,15 +182,19 @@ is *owned* if it's the root, or if an installed package's path needs it or somet
 **The rest of a run.**
 - Unless `--no-checksums` is given, each regular file that an installed package has a checksum for
   is measured, or else marked as unread.
-- If the survey finishes, and an entry was marked as unread or a listed path is unchecked, the exit
-  code is 3, whatever the options.
+- Each regular file is measured, or else marked as unread, before a baseline is saved.
+- If the survey finishes, and an entry was marked as unread, now or in the baseline, or a listed
+  path is unchecked, the exit code is 3, whatever the options.
+- Only the file that `--save` names is written, and only after it has passed the check that it's
+  outside the tree. That check itself is only tested.
 - `--ignore` drops just the findings that a pattern covers, and the unowned or leftover folders that
   were fully read, aren't empty, and hold only entries that are ignored in one of those two ways.
   It never drops an unread or unchecked finding, and changes none that it keeps.
 - Resolving a path always ends.
 
-The compiler checks that the program only reads files, and at run time it's confined to the paths on
-its command line. The proofs don't rule out a panic, such as for an index that's checked at run time.
+The compiler checks that the program changes no file but by that one save, and at run time it's
+confined to the paths on its command line. The proofs don't rule out a panic, such as for an index
+that's checked at run time.
 
 ## What's only tested
 
@@ -135,4 +210,9 @@ its command line. The proofs don't rule out a panic, such as for an index that's
 | What a pattern matches, and that a run applies its patterns | The model, and examples with wildcards |
 | That `--expand` never changes whether a survey is clean | Generated trees, lists and patterns |
 | Spelling an entry's path, reporting branches as large as they can be, printing, and the other exit codes | The model, against the whole program's text report, and examples of JSON |
+| That a baseline reads back as it was saved, and that a damaged one is refused | A sample that's cut at each byte, and has each bit flipped |
+| That FILE is replaced whole or not at all | A kill, a power loss and a failing disk at each step |
+| That a FILE inside the tree is refused | Real links of each sort. A bind mount is only simulated. |
+| That an unchanged tree is clean, that the baseline's packages count as former ones, and that a removed folder is one finding | The model, generated trees, and the real dpkg |
+| The wording of a change, and which entries are dpkg's | Examples, and the model for types, targets and modes |
 | The guesses at a maker | Examples |
