@@ -35,13 +35,14 @@ too. One warning counts such lists and names the first, and it doesn't change th
 ## What did one package do?
 
 A real system has thousands of findings before you touch it. Save a baseline first, and the report
-has only what's happened since. As root, with a copy of Debian in `debian`:
+has only what's happened since. Here, as root, we save a copy of Debian, install a package in it, run
+that, purge it and compare:
 
-    leftovers debian --save start.snap             # save
-    dpkg --root=debian --install baker.deb         # install
-    chroot debian oven --bake                      # run
-    dpkg --root=debian --purge baker               # purge
-    leftovers debian --since start.snap            # compare
+    leftovers debian --save start.snap
+    chroot debian apt-get install baker
+    chroot debian oven --bake
+    chroot debian apt-get purge baker
+    leftovers debian --since start.snap
 
 That might print:
 
@@ -159,8 +160,8 @@ something inside it.
 `--ignore`.
 - The first two rules above still hold.
 - If every listed path could be followed, an entry is in a leftover, unowned or uncertain finding
-  just if it isn't owned, and it's new or it or an unowned folder above it was owned then. It's in
-  only one.
+  just if it isn't owned, and either it's new, or it or a folder above it has lost its owner. It's
+  in only one.
 - An entry that's in both is only called changed if its type, target, mode, owner or checksum
   differs. A mount's mode and owner don't count, nor does a checksum that's newly listed for that
   file. Each such entry is reported as changed, leftover, unowned or uncertain, unless it's dpkg's.
