@@ -1,19 +1,19 @@
 # Notes
 
 ## Open questions
-- Should `--since` report an entry that's gone, if an installed package still owns its place but
-  doesn't need it? That's a path that dpkg has diverted away, a configuration file that has left its
-  package's list, or the folder behind a listed link. It isn't `missing`, and the ticket keeps
-  `removed` for what no installed package owned, so today it isn't reported.
+- Should `--package` keep a branch if only a guess at an entry inside it names the package? With
+  `--expand` each entry has guesses of its own, so going by those alone could break rule 8. Today the
+  branch's own makers settle whether the survey is clean. So if /opt/ is put down to nobody,
+  /opt/x/baker.log doesn't fail `--package baker`, even with `--expand`.
 
 ## Rules that must always hold
 1. A file that a package lists, under any spelling of its path, is never called unowned. That
    goes for every list in dpkg's database, whatever the status file says.
 2. A branch is one finding only if all of it was read, and no installed package owns any of it.
 3. Nothing is overlooked: each entry that no installed package owns is in exactly one leftover,
-   unowned or uncertain finding, unless the user asked to ignore it. With `--since`, an unowned or
-   leftover entry only counts if it's new, or if it or a folder above it has lost its installed
-   owner. `--save` reports none of the three.
+   unowned or uncertain finding, unless the user asked to ignore it, or `--package` leaves it out.
+   With `--since`, an unowned or leftover entry only counts if it's new, or if it or a folder above
+   it has lost its installed owner. `--save` reports none of the three.
 4. Links are resolved inside the tree, as if it were the root. No link leads to the host's files.
 5. What couldn't be read is said to be unread. It's never called missing, and never passes as clean.
 6. Nothing is ever written in the tree, nor any file without `--save`. Reading the tree may update
@@ -22,9 +22,12 @@
    fully read, and of which every entry is ignored.
 8. Whether a survey is clean never depends on `--expand`.
 9. A fully read tree that hasn't changed since its baseline is clean, given the same lists.
-10. Each difference from the baseline is reported, unless a rule in README.md or `--ignore` excuses
-    it. What wasn't read, then or now, never passes as unchanged, and is no evidence of a change.
+10. Each difference from the baseline is reported, unless a rule in README.md, `--ignore` or
+    `--package` excuses it. What wasn't read, then or now, never passes as unchanged, and is no
+    evidence of a change.
 11. A baseline is replaced whole or not at all, and one that's damaged is never used.
+12. `--package` never adds a finding or rewords one.
+13. A name that no package has never passes as clean.
 
 ## Other rules
 - The folders and links on the way to a listed path count as listed.
@@ -97,3 +100,16 @@
 - Only a link that was a link before counts as repointed.
 - It's the `--since` run that has to read dpkg's database for its folder and log to be excused. A
   link that leads to that folder isn't excused, and nor is a file that the log links to.
+
+## Other rules of `--package`
+- It keeps each `uncertain`, `unchecked`, `unread` and `skipped` finding, whoever that names, since
+  what wasn't read may hide the package's mess.
+- With `--expand`, an entry is kept by its own makers. But if that would make the survey clean where
+  it isn't without `--expand`, or the other way around, the entries of the kept branches are kept
+  instead.
+- A name is compared as it's printed, with its escapes and without an architecture. If several are
+  unknown, the refusal gives the first.
+- A name in dpkg's log counts if any action or status line is about it, in dpkg.log or dpkg.log.1.
+  It doesn't count if the log isn't read, as with `--no-dpkg`.
+- The baseline's packages are known names, and so is `dpkg` wherever its status file is read. A
+  `not-installed` record in that file isn't enough.

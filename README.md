@@ -132,6 +132,9 @@ contents. `--save` takes 700 MB and writes 85 MB, and `--since` takes 14 seconds
 - A list that was cut at a line's end can't be told from a whole one.
 - Nothing in dpkg's own folder, /var/lib/dpkg, is reported as unowned or leftover. Nor is a
   configuration file that an installed package has dropped, while the status file names it.
+- `--since` doesn't report an entry that's gone if an installed package owned its place without
+  needing it. That's a path that dpkg has diverted away, a configuration file that has left its
+  package's list, or the folder behind a listed link.
 - Changed modes, owners and link targets are only found with `--since`, since lists don't record
   them.
 - Checksums are MD5, and a baseline is sealed with a CRC-32. They show accidents, but not forgeries.
