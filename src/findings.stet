@@ -80,7 +80,7 @@ pub fn as_text(findings: [Finding]) -> Text {
   text
 }
 
-pub fn summary(findings: [Finding], entry_count: Size, ignored: Size) -> Text {
+pub fn summary(findings: [Finding], entry_count: Size, ignored: Size, left_out: Size) -> Text {
   var parts = List<Text>()
   for kind in Kind.all {
     count = findings.count(finding => finding.kind == kind)
@@ -88,6 +88,7 @@ pub fn summary(findings: [Finding], entry_count: Size, ignored: Size) -> Text {
   }
 
   if ignored > 0 { parts.push("{ignored.with_commas()} ignored") }
+  if left_out > 0 { parts.push("{left_out.with_commas()} left out") }
 
   found = if parts.is_empty() { "nothing to report" } else { parts.join(", ") }
   "surveyed {entry_count.with_noun("entry", "entries")}: {found}"

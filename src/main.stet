@@ -12,6 +12,7 @@ import ./findings { Finding, Outcome }
 import ./history
 import ./ignoring { BadPattern, Ignored }
 import ./json_report
+import ./narrowing
 import ./ownership
 import ./packages { Package }
 import ./scanning
@@ -27,6 +28,7 @@ data Options {
   former: List<cli.File>,     // the same, for packages that have been removed
   no_dpkg: Bool,              // don't read the tree's dpkg database
   ignore: List<Text>,         // don't report what's at or below a match, unless it wasn't read
+  package: List<Text>,        // leave out the mess that isn't put down to this package
   expand: Bool,               // report each entry of a branch separately
   window: Duration = 10m,     // how long after its installation a package may have been run
   no_checksums: Bool,         // don't read files to compare their contents
@@ -41,6 +43,7 @@ Options is cli.Cli {
   installed as "--installed LISTS",
   former as "--former LISTS",
   ignore as "--ignore PATTERN",
+  package as "--package NAME",
   save as "--save FILE",
   since as "--since FILE"
 }
@@ -196,10 +199,19 @@ fn run(options: Options) -> Outcome {
   var found = find(options, tree, lists, baseline)
   total = found.size
   ignored.drop_from(tree, edit found)
+  unignored = found.size
+  if not options.package.is_empty() { narrowing.narrow(options.package, edit found) }
 
   report = if options.json { json_report.as_json(found) } else { findings.as_text(found) }
   io.with_stdout(add => add(report))
-  io.print_error(findings.summary(found, tree.entries.size, ignored: total - found.size))
+  io.print_error(
+    findings.summary(
+      found,
+      tree.entries.size,
+      ignored: total - unignored,
+      left_out: unignored - found.size,
+    )
+  )
   findings.outcome_of(found)
 }
 

@@ -1079,6 +1079,61 @@ test "a refusal names the baseline" with scenarios {
   })
 }
 
+test "--package keeps a fault that's any of its names', with all of its packages" with scenarios {
+  with_files([("t/stray", "")], () => {
+    for name in ["p", "q", "r", "s"] {
+      write_file("lists/{name}.list", "/shared\n/{name}")
+      set_time("lists/{name}.list", installed_at)
+    }
+
+    expect run_command("t --installed lists --package s --package q --ignore /p") == CommandResult {
+      exit_code: 1,
+      stdout: "missing   /q  (listed by q)\nmissing   /s  (listed by s)\n"
+        + "missing   /shared  (listed by p, q, r and 1 more)\n",
+      stderr: "surveyed 2 entries: 3 missing, 1 ignored, 2 left out\n",
+    }
+  })
+}
+
+test "--package keeps a branch for its weakest maker, and prints them all" with scenarios {
+  with_base([("t/opt/p/q.log", ""), ("p.list", "/opt/p"), ("q.list", "")], () => {
+    expect_report("t --installed p.list --former q.list --package {each("p", "q")}", 1, [
+      "unowned   /opt/p/q.log",
+      "            likely: q  (q.log is named after the package)",
+      "            possible: p  (in its folder /opt/p)",
+    ])
+    expect_report("t --installed p.list --former q.list --package base", 0, [])
+  })
+}
+
+test "--package keeps a changed entry for its maker, and not for its owner" with scenarios {
+  with_base([("t/bash", ""), ("bash.list", "/bash"), ("dash.list", "/sh")], () => {
+    arguments = "t --installed bash.list --installed dash.list"
+    add_link("t/sh", "dash")
+    save_baseline(arguments)
+    remove("t/sh")
+    add_link("t/sh", "bash")
+    expect_report("{arguments} --since s --package bash", 1, [
+      "changed   /sh  (target dash -> bash)",
+      "            likely: bash  (a link here leads to its files)",
+    ])
+    expect_report("{arguments} --since s --package dash", 0, [])
+  })
+}
+
+test "--package keeps what wasn't read, whoever it belongs to" with scenarios {
+  with_base([("t/key/a", ""), ("t/a", ""), ("t/proc/1", ""), ("p.list", "/key/a\n/proc")], () => {
+    main_host().edit_disk(disk => disk.mount("t/proc"))
+    close_off("t/key")
+    expect_report("t --installed p.list --package base", 3, [
+      "uncertain /a  (it may be listed by way of a folder that wasn't read)",
+      "unchecked /key/  (p lists /key/a)",
+      "unread    /key/  (access is denied)",
+      "skipped   /proc/  (another file system)",
+    ])
+  })
+}
+
 fn put_on_disk(world: World, top: Str) {
   for path, thing in world {
     match thing {
