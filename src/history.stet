@@ -26,6 +26,19 @@ fn parse(log: [u8]) -> List<(Text, Period)> {
   events
 }
 
+// Returns each package that a line is about, even if the log has no period for it.
+pub fn names_in(log: [u8]) -> List<Text> {
+  packages.lines_of(log).filter_map(line => {
+    subject = match line.words().list() {
+      [_, _, "status", _, package, ..] => package
+      [_, _, verb, package, ..] if verb == "disappear" or action_of(verb) is not none => package
+      else => return none
+    }
+
+    "{subject.cut(':').0}"
+  })
+}
+
 table action_of(verb: Str) -> Action? {
   "install" or "upgrade" => :unpack
   "configure"            => :configure

@@ -24,6 +24,11 @@ test "the log's zone is worked out from a list's time" {
   expect applied(each(2, 3)) == ["a unpack 1 3", "a configure 4 9", "gone remove 601 601"]
 }
 
+test "the log names the packages of its actions and states, and no other word" {
+  more = "1970-01-01 03:00:00 disappear c 1 <none>\n1970-01-01 03:00:00 conffile /etc/d keep"
+  expect Set.of(names_in("{log}\n{more}")).keys() == ["a", "b", "gone", "c"]
+}
+
 test "the log is taken as UTC if no list's time fits it" {
   expect applied(each(100, 1_000_000_803))
     == ["a unpack 7201 7203", "a configure 7204 7209", "gone remove 7801 7801"]

@@ -12,7 +12,7 @@ import ./findings { Finding, Outcome }
 import ./history
 import ./ignoring { BadPattern, Ignored }
 import ./json_report
-import ./narrowing
+import ./narrowing { UnknownPackage }
 import ./ownership
 import ./packages { Package }
 import ./scanning
@@ -59,7 +59,12 @@ claim never uses files except [
 const trouble_code: u8 = 2
 
 // The warnings wait until nothing can stop the survey, so that a refusal is one line.
-data Lists { packages: List<Package>, has_dpkg: Bool, warnings: List<Text> = [] }
+data Lists {
+  packages: List<Package>,
+  has_dpkg: Bool,
+  log: List<u8> = [],
+  warnings: List<Text> = [],
+}
 
 fn read_lists(options: Options, top: io.Folder, tree: Tree, baseline: Baseline?) -> Lists {
   from_dpkg = if options.no_dpkg { Database {} } else { database.read(top, tree) }
@@ -90,15 +95,16 @@ fn Lists.warn_of_unrecorded(edit self, names: [Text]) {
 
 // The log only improves the guesses, so the survey can do without it.
 fn Lists.add_history(edit self, top: io.Folder, tree: Tree) {
-  log = database.read_log(top, tree) catch _ {
+  @log = database.read_log(top, tree) catch _ {
     return @warnings.push("dpkg's log couldn't be read, so only the lists' times are used")
   }
 
-  history.apply(log, edit @packages)
+  history.apply(@log, edit @packages)
 }
 
 fn refuse_conflicts(options: Options) {
   message = match (options.save, options.since, options.no_checksums) {
+    (some(_), _, _) if not options.package.is_empty() => "--save can't be given with --package"
     (some(_), some(_), _) => "--save can't be given with --since"
     (some(_), none, true) => "--save can't be given with --no-checksums"
     (none, some(_), true) => "--since can't be given with --no-checksums"
@@ -191,6 +197,7 @@ fn run(options: Options) -> Outcome {
   }
 
   lists = read_lists(options, top, tree, baseline)
+  narrowing.require_known(options.package, lists.packages, lists.log)
   others = files_for_baseline(options, tree, baseline)
   if not options.no_checksums { checksums.measure(top, edit tree, lists.packages, others) }
   if options.save is some(file) { storage.save(file.path(), tree, lists.packages) }
@@ -222,6 +229,7 @@ fn main() -> u8 {
       io.Error(e) => e.unquoted()
       BadSource(e) => e.message
       BadPattern(e) => e.message
+      UnknownPackage(e) => "--package {e.name}: no package has this name"
     }
 
     io.print_error("leftovers: {findings.printable(message)}")

@@ -1134,6 +1134,50 @@ test "--package keeps what wasn't read, whoever it belongs to" with scenarios {
   })
 }
 
+fn expect_unknown(arguments: Str, name: Str) {
+  expect_trouble("{arguments} --package {name}", "--package {name}: no package has this name")
+}
+
+test "a name that's only close to a package's is refused in one line" with scenarios {
+  with_base([("t/var/lib/dpkg/info/baker:amd64.list", "/usr/bin/oven\n")], () => {
+    expect_report("t --package base --package baker --package dpkg", 0, [])
+    name = each("bak", "bakers", "Baker", "baker:amd64", "bak*", "base,baker", "oven")
+    expect_unknown(each("t", "t --package base"), name)
+  })
+}
+
+test "a name is known from any list, or from a baseline, but not from an empty record"
+    with scenarios {
+  with_base([("p.list", "")], () => {
+    write_file("t/var/lib/dpkg/updates/0000", "Package: p\nStatus: install ok not-installed\n")
+    expect_unknown("t", "p")
+    save_baseline("t --installed p.list")
+    source = each("--installed p.list", "--former p.list", "--since s")
+    expect_report("t {source} --package p", 0, [])
+  })
+}
+
+test "a name is known from dpkg's log, if that's read" with scenarios {
+  line = each("purge p:all 1 <none>", "status not-installed p:all <none>", "disappear p 1 <none>")
+  log = each("t/var/log/dpkg.log", "t/var/log/dpkg.log.1")
+  with_base([(log, "2001-01-01 00:00:00 {line}\n"), ("q.list", "")], () => {
+    expect_report("t --package p", 0, [])
+    expect_unknown("t --no-dpkg --installed q.list", "p")
+    close_off(log)
+    expect_unknown("t", "p")
+  })
+}
+
+test "--package can't be given with --save" with scenarios {
+  with_base([], () => {
+    expect_trouble(
+      "t --save s --package base {each("", "--since old", "--no-checksums")}",
+      "--save can't be given with --package",
+    )
+    expect scenarios.read_file_bytes("s") is none
+  })
+}
+
 fn put_on_disk(world: World, top: Str) {
   for path, thing in world {
     match thing {

@@ -44,6 +44,17 @@ unowned   /usr/pipe
 unowned   /usr/\xfe
 END
 
+# An odd package is named as the report prints it, and no other way.
+mkdir odd bare
+echo /gone > "$(printf 'odd/a\377\n\\.list')"
+expect_report 1 bare --installed odd --package 'a\xff\x0a\\' <<'END'
+missing   /gone  (listed by a\xff\x0a\\)
+END
+for name in "$(printf 'a\377\n\\')" "$(printf 'a\nb')" ''; do
+  expect_report 2 bare --installed odd --package "$name" < /dev/null
+  [ "$(wc -l < err)" = 1 ]
+done
+
 # Checksums agree with md5sum's at each size around a block's end, and on a file of many chunks.
 mkdir summed sums
 for size in $(seq 0 130) 3000001; do seq 1000000 | head -c "$size" > "summed/$size"; done
