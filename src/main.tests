@@ -1178,6 +1178,113 @@ test "--package can't be given with --save" with scenarios {
   })
 }
 
+// In the tree `after`, baker has been purged, and it and tools have been run since `before`.
+fn with_workshop(scene: fn()) {
+  always: List<(Str, Str)> = [
+    (
+      "var/lib/dpkg/info/base.list",
+      "/usr/bin/ls\n/usr/bin/cat\n/usr/bin/shared\n/etc/profile\n/var/log\n/srv\n",
+    ),
+    ("var/lib/dpkg/info/tools.list", "/usr/bin/hammer\n/usr/bin/shared\n"),
+    ("var/lib/dpkg/info/tools.md5sums", "475232960f853d7bbf568691efdcb6a0  usr/bin/hammer\n"),
+    ("var/lib/dpkg/info/tool.list", "/usr/bin/wrench\n"),
+    ("usr/bin/ls", "ls"),
+    ("usr/bin/wrench", "wrench"),
+    ("usr/bin/hammer", "hammer 2"),
+    ("var/lib/bread/rolls/1", "123"),
+    ("var/log/miller.log", "ground"),
+    ("srv/notes", "n"),
+  ]
+  records = ["base", "tools", "tool", "baker"].map(name => {
+    "Package: {name}\nStatus: install ok installed\n"
+  })
+
+  log = log_of(["base", "tools", "tool", "miller", "baker"])
+  purge = "2001-01-06 00:00:00 purge baker:all 1 <none>\n"
+    + "2001-01-06 00:00:01 status not-installed baker:all <none>\n"
+  files: List<(Str, Str)> = [
+    ("before/var/lib/dpkg/info/baker.list", "/usr/bin/oven\n/var/lib/bread\n"),
+    ("before/usr/bin/oven", "oven"),
+    ("before/etc/profile", "profile"),
+    ("before/etc/motd", "hello"),
+    ("after/etc/profile", "edited"),
+    ("after/var/log/oven.log", "hot"),
+    ("after/var/log/tools.log", "used"),
+  ]
+
+  with_files(files, () => {
+    for (path, contents) in always {
+      for top in ["before", "after"] { write_file("{top}/{path}", contents) }
+    }
+
+    write_file("before/var/lib/dpkg/status", records.join("\n"))
+    write_file("after/var/lib/dpkg/status", records[..3].join("\n"))
+    write_file("before/var/log/dpkg.log", log)
+    write_file("after/var/log/dpkg.log", log + purge)
+    scene()
+  })
+}
+
+fn expect_narrowed(arguments: Str, exit_code: Int, counts: Str, lines: [Str]) {
+  expect_report(arguments, exit_code, lines)
+  expect run_command(arguments).stderr == "surveyed 27 entries: {counts}\n"
+}
+
+test "one package's findings are shown, and none for a name that it begins with" with scenarios {
+  with_workshop(() => {
+    expect_narrowed("after --package tools", 1, "1 missing, 1 altered, 1 unowned, 6 left out", [
+      "missing   /usr/bin/shared  (listed by base, tools)",
+      "altered   /usr/bin/hammer  (its contents differ; listed by tools)",
+      "unowned   /var/log/tools.log",
+      "            likely: tools  (tools.log is named after the package)",
+    ])
+    expect_narrowed("after --package tool", 0, "9 left out", [])
+  })
+}
+
+test "two packages' findings are shown in JSON, less what's ignored" with scenarios {
+  with_workshop(() => {
+    expect_narrowed(
+      "after --package base --package miller --ignore /usr/bin/cat --ignore /srv --json",
+      1,
+      "1 missing, 1 unowned, 2 ignored, 5 left out",
+      [
+        `{"kind":"missing","path":"/usr/bin/shared","is_folder":false,`
+          + `"detail":"listed by base, tools","packages":["base","tools"],"makers":[]}`,
+        `{"kind":"unowned","path":"/var/log/miller.log","is_folder":false,"detail":"",`
+          + `"packages":[],"makers":[{"package":"miller","confidence":"likely",`
+          + `"reasons":["miller.log is named after the package"]}]}`,
+      ],
+    )
+  })
+}
+
+test "a slip in a name stops the survey, and so does saving for one package" with scenarios {
+  with_workshop(() => {
+    expect_unknown("after --package tools", "bakr")
+    expect_trouble(
+      "before --save start.snap --package baker",
+      "--save can't be given with --package",
+    )
+  })
+}
+
+test "what's removed since a baseline is shown for any package, unless it's ignored"
+    with scenarios {
+  with_workshop(() => {
+    expect_report("before --save start.snap", 0, [])
+    since = "after --since start.snap"
+    expect_narrowed("{since} --package baker", 1, "1 removed, 1 leftover, 1 unowned, 2 left out", [
+      "removed   /etc/motd",
+      "leftover  /var/lib/bread/  (holds 2 entries, 3 bytes)",
+      "            listed: baker  (in its former file list)",
+      "unowned   /var/log/oven.log",
+      "            possible: baker  (oven.log is named after its program oven)",
+    ])
+    expect_narrowed("{since} --package base --ignore /etc/motd", 0, "1 ignored, 4 left out", [])
+  })
+}
+
 fn put_on_disk(world: World, top: Str) {
   for path, thing in world {
     match thing {
