@@ -146,6 +146,21 @@ fn find(options: Options, tree: Tree, lists: Lists, baseline: Baseline?) -> List
   found
 }
 
+fn narrow(
+  options: Options,
+  tree: Tree,
+  lists: Lists,
+  baseline: Baseline?,
+  ignored: Ignored,
+  edit found: List<Finding>,
+) {
+  if not options.expand { return narrowing.narrow(options.package, edit found) }
+
+  var unexpanded = find(Options { ..options, expand: false }, tree, lists, baseline)
+  ignored.drop_from(tree, edit unexpanded)
+  narrowing.narrow_expanded(options.package, tree, unexpanded, edit found)
+}
+
 fn run(options: Options) -> Outcome {
   // Whatever the options, what couldn't be read never passes as clean.
   claim if succeeds {
@@ -207,7 +222,7 @@ fn run(options: Options) -> Outcome {
   total = found.size
   ignored.drop_from(tree, edit found)
   unignored = found.size
-  if not options.package.is_empty() { narrowing.narrow(options.package, edit found) }
+  if not options.package.is_empty() { narrow(options, tree, lists, baseline, ignored, edit found) }
 
   report = if options.json { json_report.as_json(found) } else { findings.as_text(found) }
   io.with_stdout(add => add(report))

@@ -1134,6 +1134,49 @@ test "--package keeps what wasn't read, whoever it belongs to" with scenarios {
   })
 }
 
+test "with --expand, --package keeps each entry for its own makers" with scenarios {
+  with_base([("t/opt/p.log", ""), ("t/opt/other", ""), ("p.list", "")], () => {
+    expect_report("t --former p.list --package p --expand", 1, [
+      "unowned   /opt/p.log",
+      "            likely: p  (p.log is named after the package)",
+    ])
+  })
+}
+
+test "--expand doesn't fail a package for a branch that isn't put down to it" with scenarios {
+  with_base([("p.list", "")], () => {
+    save_baseline()
+    write_file("t/opt/x/p.log", "")
+    arguments = "t --former p.list --package p {each("", "--since s")}"
+    expect_report("{arguments} {each("", "--expand")}", 0, [])
+
+    // Once the package fails anyway, nothing keeps the entry out.
+    write_file("t/p.pid", "")
+    expect_report("{arguments} --expand", 1, [
+      "unowned   /opt/x/p.log",
+      "            likely: p  (p.log is named after the package)",
+      "unowned   /p.pid",
+      "            likely: p  (p.pid is named after the package)",
+    ])
+  })
+}
+
+test "--expand doesn't clear a package of a branch that's put down to it" with scenarios {
+  with_base([("p.list", "")], () => {
+    save_baseline()
+    for path in ["t/opt/p.log", "t/opt/other", "t/stray"] { write_file(path, "") }
+    arguments = "t --former p.list --package p --ignore *.log {each("", "--since s")}"
+    expect_report(arguments, 1, [
+      "unowned   /opt/  (holds 2 entries, 0 bytes)",
+      "            possible: p  (a name inside it fits the package)",
+    ])
+    expect_report("{arguments} --expand", 1, [
+      "unowned   /opt/  (only the folder itself)",
+      "unowned   /opt/other",
+    ])
+  })
+}
+
 fn expect_unknown(arguments: Str, name: Str) {
   expect_trouble("{arguments} --package {name}", "--package {name}: no package has this name")
 }

@@ -4,6 +4,7 @@ import ./model {
   Flags, Listed, Names3, Parts, Thing, World, is_below, is_folder, line_of, modeled, spell,
   visible_part, walk, world_of,
 }
+import ./narrowing
 import ./sketch { former, installed, tree_of }
 
 fn as_tree(world: World) -> Tree {
@@ -74,6 +75,27 @@ test "the outcome never depends on --expand, whatever is ignored" (
   (world, patterns) = (world_of(things), ignore.map(pattern => pattern.text()) + [wild])
   expect findings.outcome_of(reported(world, lists, patterns, expands: false))
     == findings.outcome_of(reported(world, lists, patterns, expands: true))
+}
+
+// The packages have the entries' names, so a branch and its entries often have different makers.
+test "nor does it when the report is narrowed to a package" (
+  things: List<(Names3, Thing)>,
+  lists: List<(model.Name, Listed)>,
+  ignore: model.Patterns,
+) {
+  tree = as_tree(visible_part(world_of(things), Flags {}))
+  packages = model.Name.all.map(name => former(name.name, []))
+    + lists.map(((name, listed)) => Package { ..package_of(listed), name: name.name })
+  ignored = Ignored.new(tree, ignore.map(pattern => pattern.text()))
+  var whole = survey(tree, packages, Settings { expands: false, window: 0s })
+  var expanded = survey(tree, packages, Settings { expands: true, window: 0s })
+  ignored.drop_from(tree, edit whole)
+  ignored.drop_from(tree, edit expanded)
+
+  names: List<Text> = [each(model.Name.all).name]
+  narrowing.narrow_expanded(names, tree, whole, edit expanded)
+  narrowing.narrow(names, edit whole)
+  expect findings.outcome_of(expanded) == findings.outcome_of(whole)
 }
 
 test "a path that needn't be there, and isn't, changes no finding" (
