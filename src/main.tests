@@ -1,5 +1,6 @@
 // These tests run the real main on a simulated machine, where the test tree is the folder t.
 import file_details
+import json
 import system
 import server/scenarios { CommandResult, main_host, run_command, start_command, write_file }
 import ./model { Contents, Flags, Line, Listed, Names3, Thing, World, spell }
@@ -1410,5 +1411,44 @@ test "the report and the exit code of --since match the model" (
     expected = model.modeled_since(history, flags)
     expect read_report(result.stdout).sorted() == expected
     expect result.exit_code == model.exit_code_for(expected)
+  })
+}
+
+type Wanted = a | b | p0 | p1
+type SomeWanted = List<Wanted> where 1 <= it.size <= 2
+
+fn decoded(line: Str) -> model.Printed { json.decode<model.Printed>(line) }
+
+test "--package keeps the lines that the model does, word for word" (
+  history: model.History,
+  drawn: Flags,
+  wanted: SomeWanted,
+  is_since: Bool,
+) with scenarios {
+  with_files([], () => {
+    for (top, state) in [("then", history.then()), ("t", history.now())] {
+      put_on_disk(state.world, top)
+      write_lists(state.lists, top)
+    }
+
+    // Each name is then known, and some are the entries' names.
+    for name in Wanted.all { write_file("known/{name}.list", "") }
+    save_baseline(arguments_for(Flags { cross_mounts: history.crossed_mounts }, "then"))
+    var arguments = arguments_for(Flags { ..drawn, expand: false, no_checksums: false }, "t")
+    arguments.add(" --former known --json{if is_since { " --since s" } else { "" }}")
+    unexpanded = run_command(arguments).stdout.lines().map(line => decoded(line))
+
+    if drawn.expand { arguments.add(" --expand") }
+    lines = run_command(arguments).stdout.lines().map(line => "{line}")
+    names = wanted.map(name => "{name}")
+    kept = model.narrowed(lines.map(line => decoded(line)), unexpanded, names)
+
+    result = run_command("{arguments} --package {names.join(" --package ")}")
+    expect result.stdout.lines().map(line => "{line}")
+      == lines.filter(line => kept.has(decoded(line)))
+    expect result.exit_code
+      == model.exit_code_for(kept.map(it => Line { kind: it.kind, path: it.path }))
+    left_out = lines.size - kept.size
+    expect result.stderr.ends_with(" {left_out} left out\n") == (left_out > 0)
   })
 }

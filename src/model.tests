@@ -1,4 +1,5 @@
 // A slow model of the survey, which works on paths. It shares no code with the program.
+import json { Json }
 
 // With so few names, links and listings often meet.
 pub type Name = a | b | c
@@ -378,6 +379,41 @@ pub fn modeled_since(history: History, flags: Flags) -> List<Line> {
     flags,
     lines + gaps + gaps_then + branches(now.world, words, gaps, flags),
   )
+}
+
+// The model doesn't guess at makers, so it narrows the JSON report of a run without --package.
+pub data Printed is Json { kind: Text, path: Text, packages: List<Text>, makers: List<Guess> }
+pub data Guess { package: Text }
+
+fn Printed.is_stray(self) -> Bool { @kind is "unowned" | "leftover" }
+
+fn Printed.concerns(self, names: [Text]) -> Bool {
+  if @kind is "missing" | "altered" { return names.any(name => @packages.has(name)) }
+  if @is_stray() or @kind == "changed" {
+    return names.any(name => @makers.has(Guess { package: name }))
+  }
+
+  true
+}
+
+// Returns the lines that --package keeps. `unexpanded` is the report without --expand.
+pub fn narrowed(report: [Printed], unexpanded: [Printed], names: [Text]) -> List<Printed> {
+  kept = report.filter(line => line.concerns(names))
+  branches = unexpanded.filter(line => line.concerns(names))
+  if kept.all(line => line.kind == "skipped") == branches.all(line => line.kind == "skipped") {
+    return kept
+  }
+
+  report.filter(line => {
+    if not line.is_stray() { return line.concerns(names) }
+
+    // An entry's branch is the nearest one at or above it, and is kept or left out whole.
+    above = unexpanded.filter(top => {
+      top.is_stray() and (top.path == line.path or is_below(line.path, top.path))
+    })
+
+    above.max_by(top => top.path.size) is some(top) and top.concerns(names)
+  })
 }
 
 pub fn exit_code_for(lines: [Line]) -> Int {
