@@ -154,6 +154,8 @@ fn narrow(
   ignored: Ignored,
   edit found: List<Finding>,
 ) {
+  claim narrowing.is_harmless(old found, found)
+
   if not options.expand { return narrowing.narrow(options.package, edit found) }
 
   var unexpanded = find(Options { ..options, expand: false }, tree, lists, baseline)
@@ -176,6 +178,28 @@ fn run(options: Options) -> Outcome {
 
   claim if succeeds and options.since is not none {
     any storage.load returned then { result.exit_code == 3 or not has_unread(then.tree) }
+  }
+
+  // A name that no package has never passes as clean, and no baseline is saved for one package.
+  claim if succeeds {
+    any read_lists returned lists {
+      narrowing.require_known(options.package, lists.packages, lists.log) returned _
+    }
+  }
+
+  claim options.package.is_empty() or storage.save never called
+
+  // Nothing is printed but what the survey found, whatever is ignored or left out.
+  claim before findings.as_text(shown) {
+    any find(asked, _, _, _) returned all {
+      asked.expand == options.expand and every finding in shown { all.has(finding) }
+    }
+  }
+
+  claim before json_report.as_json(shown) {
+    any find(asked, _, _, _) returned all {
+      asked.expand == options.expand and every finding in shown { all.has(finding) }
+    }
   }
 
   // No survey goes without its checksums, unless it's asked to, and a comparison never does.

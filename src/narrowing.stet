@@ -9,6 +9,11 @@ pub data UnknownPackage { name: Text }
 
 // Here and below, the names are spelled as the report prints them.
 pub fn require_known(names: [Text], packages: [Package], log: [u8]) {
+  claim succeeds == every name in names {
+    (any package in packages { printable(package.name) == name })
+      or any logged in history.names_in(log) { printable(logged) == name }
+  }
+
   if names.is_empty() { return }
 
   known = packages.map(package => package.name) + history.names_in(log)
@@ -18,12 +23,52 @@ pub fn require_known(names: [Text], packages: [Package], log: [u8]) {
   }
 }
 
+// Whether it's mess that's put down only to other packages, or to none.
+spec fn is_others(names: [Text], finding: Finding) -> Bool {
+  (finding.kind is :missing | :altered
+      and every package in finding.packages { not is_named(names, package) })
+    or (finding.kind is :unowned | :leftover | :changed
+      and every maker in finding.makers { not is_named(names, maker.package) })
+}
+
+spec fn is_named(names: [Text], package: Text) -> Bool {
+  printable(package) returns _ and names.has(printable(package))
+}
+
+// Whether nothing was added or reworded, and all that tells of something unread is still there.
+pub spec fn is_harmless(given: [Finding], kept: [Finding]) -> Bool {
+  (every finding in kept { given.has(finding) }) and every finding in given {
+    finding.kind is not :uncertain | :unchecked | :unread | :skipped or kept.has(finding)
+  }
+}
+
+spec fn is_clean_for(names: [Text], found: [Finding]) -> Bool {
+  every finding in found { finding.kind is :skipped or is_others(names, finding) }
+}
+
 pub fn narrow(names: [Text], edit found: List<Finding>) {
+  claim every finding in old found { found.has(finding) == not is_others(names, finding) }
+  claim is_harmless(old found, found)
+
   found.retain(finding => is_kept(names, finding))
 }
 
+// Whether the two differ only in their branches, and each branch's top is still reported.
+spec fn is_expansion(found: [Finding], unexpanded: [Finding]) -> Bool {
+  (every finding in found {
+    finding.kind is :leftover | :unowned or unexpanded.has(finding)
+  })
+    and every finding in unexpanded {
+      if finding.kind is :leftover | :unowned {
+        any top in found { top.kind == finding.kind and top.entry == finding.entry }
+      } else {
+        found.has(finding)
+      }
+    }
+}
+
 // Each entry of an expanded branch has makers of its own, but whether a survey is clean mustn't
-// depend on --expand. So if they'd change the outcome, an entry goes with its branch instead.
+// depend on --expand. So if they'd change that, an entry goes with its branch instead.
 // `unexpanded` is what the same survey finds without --expand.
 pub fn narrow_expanded(
   names: [Text],
@@ -31,14 +76,30 @@ pub fn narrow_expanded(
   unexpanded: [Finding],
   edit found: List<Finding>,
 ) {
+  claim is_harmless(old found, found)
+
+  // Only an entry of a branch is treated otherwise than by `narrow`, and only if it has to be.
+  claim every finding in old found {
+    if finding.kind is not :leftover | :unowned
+        or is_clean_for(names, old found) == is_clean_for(names, unexpanded) {
+      found.has(finding) == not is_others(names, finding)
+    }
+  }
+
+  // What's left is clean just if the unexpanded survey's would be.
+  claim if is_expansion(old found, unexpanded) {
+    found.all(finding => finding.kind is :skipped) == is_clean_for(names, unexpanded)
+  }
+
   kept = unexpanded.filter(finding => is_kept(names, finding))
   by_entry = found.filter(finding => is_kept(names, finding))
-  if findings.outcome_of(by_entry) == findings.outcome_of(kept) {
+  if (findings.outcome_of(by_entry) is :clean) == (findings.outcome_of(kept) is :clean) {
     found = by_entry
     return
   }
 
   members = entries_in(tree, kept.filter(finding => is_branch(finding)))
+  prove members.is_empty() or not is_clean_for(names, unexpanded)
   found.retain(finding => {
     if is_branch(finding) { members.has(finding.entry) } else { is_kept(names, finding) }
   })
@@ -47,6 +108,9 @@ pub fn narrow_expanded(
 fn is_branch(finding: Finding) -> Bool { finding.kind is :leftover | :unowned }
 
 fn entries_in(tree: Tree, branches: [Finding]) -> Set<Id> {
+  claim every branch in branches { result.has(branch.entry) }
+  claim result.is_empty() == branches.is_empty()
+
   var entries = Set.of(branches.filter(branch => branch.is_whole).map(branch => branch.entry))
   for id, entry in tree.entries {
     if entries.has(entry.parent) { entries.add(id) }
@@ -58,6 +122,8 @@ fn entries_in(tree: Tree, branches: [Finding]) -> Set<Id> {
 
 // What wasn't read may hide any package's mess, so it's kept, as is what never has a maker.
 fn is_kept(names: [Text], finding: Finding) -> Bool {
+  claim result == not is_others(names, finding)
+
   match finding.kind {
     :missing | :altered => finding.packages.any(package => names.has(printable(package)))
     :changed | :leftover | :unowned =>
