@@ -105,3 +105,16 @@ unowned   /var/log/rogue.log
             likely: rogue  (rogue.log is named after the package)
 END
 [ "$code" = 1 ]
+
+# Only the log still has rogue's name.
+code=0
+"$PROGRAM" tree --since start.snap --package rogue > out || code=$?
+diff - out <<'END'
+changed   /usr/bin/sh  (mode 0644 -> 4644)
+            possible: rogue  (written while it was being set up or removed)
+removed   /etc/alternatives/pager
+unowned   /var/log/rogue.log
+            likely: rogue  (rogue.log is named after the package)
+END
+[ "$code" = 1 ]
+"$PROGRAM" tree --since start.snap --package keeper --ignore /etc/alternatives

@@ -32,6 +32,15 @@ expect_summary(
     ["wide", "--installed", "lists", "--ignore", "cache/*"],
     f"surveyed {count * 111 + 4:,} entries: {count:,} missing, {count:,} ignored",
 )
+one = ["wide", "--installed", "lists", "--package", "p1"]
+expect_summary(
+    one,
+    f"surveyed {count * 111 + 4:,} entries: 1 missing, 1 unowned, {count * 2 - 2:,} left out",
+)
+expect_summary(
+    [*one, "--expand"],
+    f"surveyed {count * 111 + 4:,} entries: 1 missing, 11 unowned, {count * 12 - 12:,} left out",
+)
 
 # Each package then has a file rewritten, one removed and one added.
 entries = f"surveyed {count * 111 + 4:,} entries"
@@ -80,6 +89,14 @@ try:
         "surveyed 3,002 entries: 3,001 ignored",
         code=0,
     )
+
+    # The folders were made just after p's list was, and long after q's.
+    open("q.list", "w").close()
+    os.utime("q.list", (0, 0))
+    both = ["deep", "--installed", "deep-lists/p.list", "--former", "q.list", "--expand"]
+    expect_summary([*both, "--package", "p"], "surveyed 3,002 entries: 3,001 unowned")
+    expect_summary([*both, "--package", "q"], "surveyed 3,002 entries: 3,001 left out", 0)
+
     deep = ["deep", "--installed", "deep-lists/p.list"]
     expect_summary([*deep, "--save", "deep.snap"], "surveyed 3,002 entries: nothing to report", 0)
     expect_summary([*deep, "--since", "deep.snap"], "surveyed 3,002 entries: nothing to report", 0)
