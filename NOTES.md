@@ -2,8 +2,8 @@
 
 ## Open questions
 - Should `--package` keep a branch if only a guess at an entry inside it names the package? With
-  `--expand` each entry has guesses of its own, so going by those alone could break rule 8. Today the
-  branch's own makers settle whether the survey is clean. So if /opt/ is put down to nobody,
+  `--expand` each entry has guesses of its own, so going by those alone could break rule 8. Today
+  the branch's own makers settle whether the survey is clean. So if /opt/ is put down to nobody,
   /opt/x/baker.log doesn't fail `--package baker`, even with `--expand`.
 
 ## Rules that must always hold

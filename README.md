@@ -75,6 +75,26 @@ With `--since`:
 - What either run couldn't read is `unread`, and a mount that either left out is `skipped`. Neither
   is evidence of a change or a removal.
 
+## Only one package's findings
+
+`--package NAME` leaves out the mess that's put down only to other packages, or to none, so that it
+doesn't affect the exit code. In the first example, adding `--package base` prints:
+
+    missing   /usr/bin/cat  (base lists /bin/cat)
+    surveyed 12 entries: 1 missing, 2 left out
+
+- A `missing` or `altered` finding is kept if NAME is one of its packages.
+- An `unowned` or `leftover` branch, or a `changed` entry, is kept if NAME is one of its makers,
+  however weak the guess.
+- A `removed` finding has no maker, so it's always kept. So is all that tells of something that
+  wasn't read: `uncertain`, `unchecked`, `unread` and `skipped`.
+- `--ignore` comes first, so the summary only counts as left out what wasn't ignored.
+- With `--expand`, each entry is kept by its own makers, unless that would change whether the survey
+  is clean. Then the entries of the kept branches are shown instead.
+
+NAME has to be spelled as the report prints it. The survey stops with exit code 2 unless it's an
+installed or former package, or one that's in dpkg's log.
+
 ## Options
 
 | Option | What it does |
@@ -83,6 +103,7 @@ With `--since`:
 | `--former LISTS` | Adds removed packages, or earlier versions, in the same way. |
 | `--no-dpkg` | Doesn't read the tree's dpkg database or log. |
 | `--ignore PATTERN` | Leaves out findings at or below a match, as in `/var/cache` or `'*.pyc'`. It also leaves out an `unowned` or `leftover` folder that was fully read, isn't empty, and holds only what's ignored. It never leaves out `unread` or `unchecked`. |
+| `--package NAME` | Reports only that package's mess, what's `removed`, and what wasn't read. With several names, a finding needs only one. |
 | `--expand` | Reports each entry of a branch separately. |
 | `--window 10m` | Suspects a package of what was written this long after its installation. |
 | `--no-checksums` | Doesn't compare contents. |
@@ -91,10 +112,12 @@ With `--since`:
 | `--save FILE` | Records a baseline, and reports only `unchecked`, `unread` and `skipped`. FILE has to be outside the tree, and is replaced whole or not at all. |
 | `--since FILE` | Reports only what has changed since that baseline. A damaged one is refused. |
 
-`--save` and `--since` can't be given together, or with `--no-checksums`.
+`--save` and `--since` can't be given together, or with `--no-checksums`. Nor can `--save` be given
+with `--package`.
 
-`--installed`, `--former` and `--ignore` can be repeated. A folder of lists that has no `NAME.list`
-directly in it stops the survey, and so does a list or a file of checksums that's a link out of it.
+`--installed`, `--former`, `--ignore` and `--package` can be repeated. A folder of lists that has no
+`NAME.list` directly in it stops the survey, and so does a list or a file of checksums that's a link
+out of it.
 
 ## The report
 
@@ -124,6 +147,7 @@ now leads. A `removed` one has none.
 
 A million entries take about 9 seconds and 530 MB on four cores, plus the time to read the files'
 contents. `--save` takes 700 MB and writes 85 MB, and `--since` takes 14 seconds and up to 1.5 GB.
+`--package` with `--expand` takes up to half as long again, since it also finds the whole branches.
 
 ## Limits
 
@@ -135,6 +159,9 @@ contents. `--save` takes 700 MB and writes 85 MB, and `--since` takes 14 seconds
 - `--since` doesn't report an entry that's gone if an installed package owned its place without
   needing it. That's a path that dpkg has diverted away, a configuration file that has left its
   package's list, or the folder behind a listed link.
+- `--package` is only as good as the guesses. A package's own mess is left out if it isn't among the
+  makers, of which there are at most three, or if it's deep in a branch that isn't put down to it.
+  Owning a `changed` entry doesn't make a package its maker.
 - Changed modes, owners and link targets are only found with `--since`, since lists don't record
   them.
 - Checksums are MD5, and a baseline is sealed with a CRC-32. They show accidents, but not forgeries.
@@ -144,8 +171,8 @@ contents. `--save` takes 700 MB and writes 85 MB, and `--since` takes 14 seconds
 ## What's proved
 
 **The findings** of a plain survey, for the tree and the lists as they were read, and before
-`--ignore`. Here an entry is *owned* if it's the root, or if an installed package's path needs it or
-something inside it.
+`--ignore` and `--package`. Here an entry is *owned* if it's the root, or if an installed package's
+path needs it or something inside it.
 - The entry that a listed path resolves to is never called unowned, by itself or in a branch. If the
   package is installed, it isn't called leftover or uncertain either.
 - A branch is one finding only if all of it was read, and none of it is owned.
@@ -160,7 +187,7 @@ something inside it.
 - A name is only called missing from a folder that was fully read and has no such entry.
 
 **The findings of `--since`,** for the tree, the lists and the baseline as they were read, and before
-`--ignore`.
+`--ignore` and `--package`.
 - The first two rules above still hold.
 - If every listed path could be followed, an entry is in a leftover, unowned or uncertain finding
   just if it isn't owned, and either it's new, or it or a folder above it has lost its owner. It's
@@ -173,6 +200,17 @@ something inside it.
 - Each missing, altered or unchecked finding of a plain survey is kept, unless it's one of the first
   two and the baseline had that kind at that path. No other is added.
 - Whatever either run marked as unread or left out as a mount is reported so.
+
+**`--package`,** for the packages and makers that each finding was given.
+- The findings that a run prints are all ones that its survey made, unchanged.
+- A run only finishes if each NAME is a package that was read, or a name that was found in dpkg's
+  log, and the check refuses no other. With `--package`, no baseline is saved.
+- Narrowing leaves out just the missing and altered findings that have no NAME among their packages,
+  and the unowned, leftover and changed ones that have none among their makers.
+- With `--expand` that holds too, except for unowned and leftover entries where it would change
+  whether the survey is clean. The narrowed survey is clean just if the unexpanded one is, provided
+  that the two had the same findings apart from their branches, and each branch's top is in both.
+  That they do is only tested.
 
 **The lists.**
 - Each line of a list that isn't empty becomes a listed path, and nothing else does. Once it's
@@ -212,7 +250,9 @@ that's checked at run time.
 | Which links leave a folder of lists | The kernel, in folders of random links |
 | That a checksum is right | md5sum |
 | What a pattern matches, and that a run applies its patterns | The model, and examples with wildcards |
-| That `--expand` never changes whether a survey is clean | Generated trees, lists and patterns |
+| That `--expand` never changes whether a survey is clean | Generated trees, lists and patterns, with and without `--package` |
+| That a run narrows by its names, which entries it shows if `--expand` would change its outcome, and the count of what's left out | The model, against the whole program's JSON report, and examples |
+| Which packages a fault names, finding the names in dpkg's log, and how a name is printed | Examples, and the real dpkg |
 | Spelling an entry's path, reporting branches as large as they can be, printing, and the other exit codes | The model, against the whole program's text report, and examples of JSON |
 | That a baseline reads back as it was saved, and that a damaged one is refused | A sample that's cut at each byte, and has each bit flipped |
 | That FILE is replaced whole or not at all | A kill, a power loss and a failing disk at each step |
