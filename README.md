@@ -170,6 +170,9 @@ contents. `--save` takes 700 MB and writes 85 MB, and `--since` takes 14 seconds
 
 ## What's proved
 
+Most of these rules are proved of one step of a run. That a run hands each step the right tree,
+lists, patterns and names is only tested, as is all that's in the next section.
+
 **The findings** of a plain survey, for the tree and the lists as they were read, and before
 `--ignore` and `--package`. Here an entry is *owned* if it's the root, or if an installed package's
 path needs it or something inside it.
@@ -201,30 +204,32 @@ path needs it or something inside it.
   two and the baseline had that kind at that path. No other is added.
 - Whatever either run marked as unread or left out as a mount is reported so.
 
-**`--package`,** for the packages and makers that each finding was given.
-- The findings that a run prints are all ones that its survey made, unchanged.
-- A run only finishes if each NAME is a package that was read, or a name that was found in dpkg's
-  log, and the check refuses no other. With `--package`, no baseline is saved.
-- Narrowing leaves out just the missing and altered findings that have no NAME among their packages,
-  and the unowned, leftover and changed ones that have none among their makers.
-- With `--expand` that holds too, except for unowned and leftover entries where it would change
-  whether the survey is clean. The narrowed survey is clean just if the unexpanded one is, provided
-  that the two had the same findings apart from their branches, and each branch's top is in both.
-  That they do is only tested.
+**`--package`.** These rules take each finding's packages and makers as given. So they don't prove
+that a package with a clean report left no mess.
+- It never adds a finding or rewords one.
+- A NAME is refused just if it's neither a package that was read nor a name that was found in dpkg's
+  log. The run then stops.
+- No baseline is saved.
+- It leaves out just the missing and altered findings that have no NAME among their packages, and
+  the unowned, leftover and changed ones that have none among their makers.
+- With `--expand`, it only departs from that rule for unowned and leftover entries, and only if the
+  rule would change whether the report is clean.
+- Its report is clean with `--expand` just if it's clean without. The proof assumes that `--expand`
+  does nothing but split branches into their entries, which is only tested.
 
 **The lists.**
-- Each line of a list that isn't empty becomes a listed path, and nothing else does. Once it's
-  read, a list is refused only for a NUL byte. No line of a plain `NAME.md5sums` is passed over.
+- Each line of a list, unless it's empty, becomes a listed path, and no path is made up. A line is
+  only refused for a NUL byte. Refusing a dpkg list that ends inside a line is only tested.
+- No line of a plain `NAME.md5sums` is passed over.
 - Each `--installed` or `--former` gives at least one package, or else stops the survey.
 - Each path in a dpkg package's list or configuration files stays listed, and so does its diverted
   place. The list's files are looked for where dpkg put them, with their own checksums.
-- dpkg's log changes nothing that's listed, and only replaces a list's time with its own time for
-  the same action.
+- dpkg's log changes nothing that's listed. The times that are taken from it are only tested.
 
 **The rest of a run.**
 - Unless `--no-checksums` is given, each regular file that an installed package has a checksum for
-  is measured, or else marked as unread.
-- Each regular file is measured, or else marked as unread, before a baseline is saved.
+  is checksummed, or else marked as unread.
+- Each regular file is checksummed, or else marked as unread, before a baseline is saved.
 - If the survey finishes, and an entry was marked as unread, now or in the baseline, or a listed
   path is unchecked, the exit code is 3, whatever the options.
 - Only the file that `--save` names is written, and only after it has passed the check that it's
@@ -259,4 +264,4 @@ that's checked at run time.
 | That a FILE inside the tree is refused | Real links of each sort. A bind mount is only simulated. |
 | That an unchanged tree is clean, that the baseline's packages count as former ones, and that a removed folder is one finding | The model, generated trees, and the real dpkg |
 | The wording of a change, and which entries are dpkg's | Examples, and the model for types, targets and modes |
-| The guesses at a maker | Examples |
+| The guesses at a maker, and the times and time zone of dpkg's log | Examples |
