@@ -59,3 +59,66 @@ leave out mess that a user would want to hear of, with no warning.
    /usr/lib/jvm, `--ignore /etc/alternatives/jre` also hides a `missing` file in /usr/lib/jvm.
 7. **An old missing folder hides a new package's missing files.** If /usr/share/doc was missing at
    the baseline, `--since s --package baker` is clean though baker's files there are missing too.
+
+## 2027-01-09, a second review, at 4d29566
+One more bug, in the times from dpkg's log. The code is the same as above, so those two still stand.
+
+Tried on the built program, where the first review didn't look:
+- The real dpkg, with two architectures, a change of architecture, upgrades, a package that
+  disappears or conflicts, a failing postinst, odd file names, and a folder that becomes a link.
+- 22,518 random damages to the status file, journal, diversions, list, checksums and log, with dates
+  from year 0 to 9999. None made it panic, and each refusal was one line.
+- 20,000 packages with 400,000 logged actions and 100,000 strays, in 1 to 3 seconds. It took 78 once
+  the log also had a clock jump of years inside one action. That isn't counted, as no real log is so
+  long.
+- Saves that race each other and `--since`, are killed, or hit a size limit. A file that grows while
+  it's read, a tree that's swapped during a save, a tree inside a tree, and few file descriptors.
+- Lists from pipes, the report fed back as a list, and full or closed outputs.
+- The real mounts in /dev, which were skipped, and refused by `--save`, as README.md says.
+
+`--cross-mounts` and bind mounts weren't tried.
+
+### Bugs
+1. **An upgrade can be taken for a time zone, and then `--package` passes that package's mess.**
+   With the real dpkg, all in UTC: install baker 1 and `--save s`. 15 minutes after the install,
+   upgrade to baker 2, whose postinst runs `chmod u+s /usr/bin/sh` and makes /etc/mystery. Purge
+   baker, and run `--since s --package baker`.
+
+   It should report both and exit with 1, since the log shows that baker, and nothing else, was being
+   set up in that second. It prints `2 left out`, and exits with 0, with no warning. Without
+   `--package`, neither finding has a maker. Without `--since`, /etc/mystery is rightly baker's.
+
+   The earlier version's list does the same by `--former`, which needs no waiting:
+
+       mkdir -p t/etc t/var/log t/var/lib/dpkg; touch t/var/lib/dpkg/status
+       echo /etc > base.list; echo /usr/bin/oven > baker.list
+       printf '2027-01-08 %s baker:all 1 2\n' '12:00:00 install' '12:15:00 upgrade' \
+         > t/var/log/dpkg.log
+       touch -d '2027-01-08 12:00Z' baker.list; touch -d '2027-01-08 12:15Z' t/etc/mystery
+       leftovers t --installed base.list --former baker.list --ignore /var/log --package baker
+
+   That exits with 0. It does so too with the upgrade and the file at 12:14:55, 12:15:05, 13:00:00 or
+   23:30:03, but is right at 12:14:54 and 12:15:06. So about one such test in 80 would pass by
+   chance, and one that's run on the hour could pass every time.
+
+### For the owner to decide
+None of these breaks a stated rule, but each was seen. The first five pass as clean with no warning.
+
+1. **`--package` passes a package that deletes another's file.** Rogue's postinst removes base's
+   /usr/bin/cat. That's `missing`, with only base among its packages, so `--since s --package rogue`
+   is clean, as the ticket says. Deleting a file that nobody owns does fail it.
+2. **`--window` only suspects the last package to be installed.** Install baker, install another two
+   seconds later, and then write /var/lib/crumbs, as running baker would. Only the other is named,
+   and `--package baker` is clean. A test asks for this, but README.md suspects any package within
+   the window.
+3. **A folder's change of mode goes to whoever last wrote in it.** Rogue's `chmod 777 /etc` fails
+   `--since s --package rogue`. Once another package installs a file in /etc, that one is named
+   instead, and rogue passes.
+4. **A new file that keeps an old time has no maker.** Rogue's postinst runs `cp -p /usr/bin/cat
+   /usr/bin/extra`. It's `unowned`, but `--since s --package rogue` is clean.
+5. **A diversion that outlives its package isn't reported,** if it moved no file. `--since` is clean
+   after the purge, since dpkg's folder is excused.
+6. **A sparse file is read in full for a baseline.** An empty 20 GB /var/log/lastlog took `--save` 48
+   seconds and `--since` 33. That file's size goes by the highest user id, so it can be far larger.
+7. **One hand-made package can stop every survey.** dpkg installs a package whose md5sums doesn't end
+   its last line. The survey then exits with 2, even with `--no-checksums`.
