@@ -1329,6 +1329,80 @@ test "what's removed since a baseline is shown for any package, unless it's igno
   })
 }
 
+const md5_of_cat = "d077f244def8a70e5ea758bd8352fcd8"
+
+// The tree t has base and tools, just as they were installed, and s is its baseline.
+fn with_toolshed(scene: fn()) {
+  records = ["base", "tools"].map(name => "Package: {name}\nStatus: install ok installed\n")
+  (status, log) = (records.join("\n"), log_of(["base", "tools"]))
+  base_sums = "44ba5ca65651b4f36f1927576dd35436  usr/bin/ls\n{md5_of_cat}  usr/bin/cat\n"
+  tools_sums = "475232960f853d7bbf568691efdcb6a0  usr/bin/hammer\n"
+    + "323e689c59c69d1c0b59297efd4149df  usr/bin/chisel\n"
+  files: List<(Str, Str)> = [
+    ("t/var/lib/dpkg/status", status),
+    (
+      "t/var/lib/dpkg/info/base.list",
+      "/usr/bin/ls\n/usr/bin/cat\n/etc/profile\n/var/log/dpkg.log\n",
+    ),
+    ("t/var/lib/dpkg/info/base.md5sums", base_sums),
+    ("t/var/lib/dpkg/info/tools.list", "/usr/bin/hammer\n/usr/bin/chisel\n"),
+    ("t/var/lib/dpkg/info/tools.md5sums", tools_sums),
+    ("t/var/log/dpkg.log", log),
+    ("t/usr/bin/ls", "ls"),
+    ("t/usr/bin/cat", "cat"),
+    ("t/usr/bin/hammer", "hammer 1"),
+    ("t/usr/bin/chisel", "chisel"),
+    ("t/etc/profile", "profile"),
+  ]
+
+  with_files(files, () => {
+    expect_report("t --save s", 0, [])
+    scene()
+  })
+}
+
+fn add_to(path: Str, text: Str) {
+  before = scenarios.read_file(path) else panic("it's there")
+  write_file(path, "{before}{text}")
+}
+
+fn log_install_and_purge(name: Str) {
+  add_to(
+    "t/var/log/dpkg.log",
+    """
+      2001-01-03 00:00:00 install {name}:all <none> 1
+      2001-01-03 00:00:01 status installed {name}:all 1
+      2001-01-04 00:00:00 purge {name}:all 1 <none>
+      2001-01-04 00:00:01 status not-installed {name}:all <none>
+
+      """,
+  )
+}
+
+fn expect_counted(arguments: Str, exit_code: Int, counts: Str, lines: [Str]) {
+  expect_report(arguments, exit_code, lines)
+  expect run_command(arguments).stderr.cut_text(" entries: ").1 == "{counts}\n"
+}
+
+test "since a baseline, --package keeps all damage, and the strays that have no maker"
+    with scenarios {
+  with_toolshed(() => {
+    log_install_and_purge("rogue")
+    remove("t/usr/bin/cat")
+    write_file("t/usr/bin/ls", "spoilt")
+    write_file("t/etc/mystery", "?")
+    write_file("t/var/log/tools.log", "used")
+    counts = "1 missing, 1 altered, 1 changed, 1 unowned, 1 left out"
+    expect_counted("t --since s --package rogue {each("", "--expand")}", 1, counts, [
+      "missing   /usr/bin/cat  (listed by base)",
+      "altered   /usr/bin/ls  (its contents differ; listed by base)",
+      "changed   /usr/bin/ls  (contents)",
+      "unowned   /etc/mystery",
+    ])
+    expect_counted("t --package rogue", 0, "4 left out", [])
+  })
+}
+
 fn put_on_disk(world: World, top: Str) {
   for path, thing in world {
     match thing {
