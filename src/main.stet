@@ -156,6 +156,11 @@ fn narrow(
 ) {
   claim narrowing.is_harmless(old found, found)
 
+  // Damage since a baseline is never left out, whoever is suspected of it.
+  claim baseline is none or every finding in old found {
+    finding.kind is not :missing | :altered | :changed | :removed or found.has(finding)
+  }
+
   if not options.expand { return narrowing.narrow(options.package, edit found) }
 
   var unexpanded = find(Options { ..options, expand: false }, tree, lists, baseline)

@@ -1515,7 +1515,8 @@ test "--package keeps the lines that the model does, word for word" (
     if drawn.expand { arguments.add(" --expand") }
     lines = run_command(arguments).stdout.lines().map(line => "{line}")
     names = wanted.map(name => "{name}")
-    kept = model.narrowed(lines.map(line => decoded(line)), unexpanded, names)
+    asked = model.Asked { names, is_since }
+    kept = model.narrowed(lines.map(line => decoded(line)), unexpanded, asked)
 
     result = run_command("{arguments} --package {names.join(" --package ")}")
     expect result.stdout.lines().map(line => "{line}")

@@ -387,32 +387,34 @@ pub data Guess { package: Text }
 
 fn Printed.is_stray(self) -> Bool { @kind is "unowned" | "leftover" }
 
-fn Printed.concerns(self, names: [Text]) -> Bool {
-  if @kind is "missing" | "altered" { return names.any(name => @packages.has(name)) }
-  if @is_stray() or @kind == "changed" {
-    return names.any(name => @makers.has(Guess { package: name }))
+pub data Asked { names: List<Text>, is_since: Bool }
+
+fn Printed.concerns(self, asked: Asked) -> Bool {
+  if @is_stray() {
+    return asked.names.any(name => @makers.has(Guess { package: name }))
+      or (asked.is_since and @makers.is_empty())
   }
 
-  true
+  asked.is_since or @kind is not "missing" | "altered" or asked.names.any(it => @packages.has(it))
 }
 
 // Returns the lines that --package keeps. `unexpanded` is the report without --expand.
-pub fn narrowed(report: [Printed], unexpanded: [Printed], names: [Text]) -> List<Printed> {
-  kept = report.filter(line => line.concerns(names))
-  branches = unexpanded.filter(line => line.concerns(names))
+pub fn narrowed(report: [Printed], unexpanded: [Printed], asked: Asked) -> List<Printed> {
+  kept = report.filter(line => line.concerns(asked))
+  branches = unexpanded.filter(line => line.concerns(asked))
   if kept.all(line => line.kind == "skipped") == branches.all(line => line.kind == "skipped") {
     return kept
   }
 
   report.filter(line => {
-    if not line.is_stray() { return line.concerns(names) }
+    if not line.is_stray() { return line.concerns(asked) }
 
     // An entry's branch is the nearest one at or above it, and is kept or left out whole.
     above = unexpanded.filter(top => {
       top.is_stray() and (top.path == line.path or is_below(line.path, top.path))
     })
 
-    above.max_by(top => top.path.size) is some(top) and top.concerns(names)
+    above.max_by(top => top.path.size) is some(top) and top.concerns(asked)
   })
 }
 
