@@ -28,6 +28,7 @@
 11. A baseline is replaced whole or not at all, and one that's damaged is never used.
 12. `--package` never adds a finding or rewords one.
 13. A name that no package has never passes as clean.
+14. With `--since`, `--package` never leaves out what's `missing`, `altered`, `changed` or `removed`.
 
 ## Other rules
 - The folders and links on the way to a listed path count as listed.

@@ -77,17 +77,18 @@ With `--since`:
 
 ## Only one package's findings
 
-`--package NAME` leaves out the mess that's put down only to other packages, or to none, so that it
-doesn't affect the exit code. In the first example, adding `--package base` prints:
+`--package NAME` leaves out the mess that isn't put down to that package, so that it doesn't affect
+the exit code. In the first example, adding `--package base` prints:
 
     missing   /usr/bin/cat  (base lists /bin/cat)
     surveyed 12 entries: 1 missing, 2 left out
 
 - A `missing` or `altered` finding is kept if NAME is one of its packages.
-- An `unowned` or `leftover` branch, or a `changed` entry, is kept if NAME is one of its makers,
-  however weak the guess.
-- A `removed` finding has no maker, so it's always kept. So is all that tells of something that
-  wasn't read: `uncertain`, `unchecked`, `unread` and `skipped`.
+- An `unowned` or `leftover` branch is kept if NAME is one of its makers, however weak the guess.
+- With `--since`, every `missing`, `altered`, `changed` and `removed` finding is kept, whoever it
+  names, and so is every `unowned` or `leftover` one that has no maker.
+- All that tells of something that wasn't read is always kept: `uncertain`, `unchecked`, `unread`
+  and `skipped`.
 - `--ignore` comes first, so the summary only counts as left out what wasn't ignored.
 - With `--expand`, each entry is kept by its own makers, unless that would change whether the survey
   is clean. Then the entries of the kept branches are shown instead.
@@ -103,7 +104,7 @@ installed or former package, or one that's in dpkg's log.
 | `--former LISTS` | Adds removed packages, or earlier versions, in the same way. |
 | `--no-dpkg` | Doesn't read the tree's dpkg database or log. |
 | `--ignore PATTERN` | Leaves out findings at or below a match, as in `/var/cache` or `'*.pyc'`. It also leaves out an `unowned` or `leftover` folder that was fully read, isn't empty, and holds only what's ignored. It never leaves out `unread` or `unchecked`. |
-| `--package NAME` | Reports only that package's mess, what's `removed`, and what wasn't read. With several names, a finding needs only one. |
+| `--package NAME` | Reports only that package's mess and what wasn't read, and with `--since`, all damage and the strays that have no maker. With several names, a finding needs only one. |
 | `--expand` | Reports each entry of a branch separately. |
 | `--window 10m` | Suspects a package of what was written this long after its installation. |
 | `--no-checksums` | Doesn't compare contents. |
@@ -161,7 +162,6 @@ contents. `--save` takes 700 MB and writes 85 MB, and `--since` takes 14 seconds
   package's list, or the folder behind a listed link.
 - `--package` is only as good as the guesses. A package's own mess is left out if it isn't among the
   makers, of which there are at most three, or if it's deep in a branch that isn't put down to it.
-  Owning a `changed` entry doesn't make a package its maker.
 - Changed modes, owners and link targets are only found with `--since`, since lists don't record
   them.
 - Checksums are MD5, and a baseline is sealed with a CRC-32. They show accidents, but not forgeries.

@@ -161,11 +161,12 @@ fn narrow(
     finding.kind is not :missing | :altered | :changed | :removed or found.has(finding)
   }
 
-  if not options.expand { return narrowing.narrow(options.package, edit found) }
+  scope = narrowing.Scope { names: options.package, is_since: baseline is not none }
+  if not options.expand { return narrowing.narrow(scope, edit found) }
 
   var unexpanded = find(Options { ..options, expand: false }, tree, lists, baseline)
   ignored.drop_from(tree, edit unexpanded)
-  narrowing.narrow_expanded(options.package, tree, unexpanded, edit found)
+  narrowing.narrow_expanded(scope, tree, unexpanded, edit found)
 }
 
 fn run(options: Options) -> Outcome {

@@ -1107,18 +1107,17 @@ test "--package keeps a branch for its weakest maker, and prints them all" with 
   })
 }
 
-test "--package keeps a changed entry for its maker, and not for its owner" with scenarios {
+test "--package keeps a changed entry, whoever its makers are" with scenarios {
   with_base([("t/bash", ""), ("bash.list", "/bash"), ("dash.list", "/sh")], () => {
     arguments = "t --installed bash.list --installed dash.list"
     add_link("t/sh", "dash")
     save_baseline(arguments)
     remove("t/sh")
     add_link("t/sh", "bash")
-    expect_report("{arguments} --since s --package bash", 1, [
+    expect_report("{arguments} --since s --package {each("bash", "dash", "base")}", 1, [
       "changed   /sh  (target dash -> bash)",
       "            likely: bash  (a link here leads to its files)",
     ])
-    expect_report("{arguments} --since s --package dash", 0, [])
   })
 }
 
@@ -1146,9 +1145,8 @@ test "with --expand, --package keeps each entry for its own makers" with scenari
 
 test "--expand doesn't fail a package for a branch that isn't put down to it" with scenarios {
   with_base([("p.list", "")], () => {
-    save_baseline()
     write_file("t/opt/x/p.log", "")
-    arguments = "t --former p.list --package p {each("", "--since s")}"
+    arguments = "t --former p.list --package p"
     expect_report("{arguments} {each("", "--expand")}", 0, [])
 
     // Once the package fails anyway, nothing keeps the entry out.
@@ -1162,11 +1160,28 @@ test "--expand doesn't fail a package for a branch that isn't put down to it" wi
   })
 }
 
+test "since a baseline, it doesn't fail one for an entry with no maker in another's branch"
+    with scenarios {
+  with_base([("p.list", "")], () => {
+    save_baseline()
+    write_file("t/opt/base.log", "")
+    arguments = "t --former p.list --package p --since s"
+    expect_report("{arguments} {each("", "--expand")}", 0, [])
+
+    write_file("t/stray", "")
+    expect_report("{arguments} --expand", 1, [
+      "unowned   /opt/  (only the folder itself)",
+      "unowned   /stray",
+    ])
+  })
+}
+
 test "--expand doesn't clear a package of a branch that's put down to it" with scenarios {
   with_base([("p.list", "")], () => {
     save_baseline()
     for path in ["t/opt/p.log", "t/opt/other", "t/stray"] { write_file(path, "") }
-    arguments = "t --former p.list --package p --ignore *.log {each("", "--since s")}"
+    arguments =
+      "t --former p.list --package p --ignore *.log {each("", "--since s --ignore stray")}"
     expect_report(arguments, 1, [
       "unowned   /opt/  (holds 2 entries, 0 bytes)",
       "            possible: p  (a name inside it fits the package)",
@@ -1313,19 +1328,26 @@ test "a slip in a name stops the survey, and so does saving for one package" wit
   })
 }
 
-test "what's removed since a baseline is shown for any package, unless it's ignored"
+test "what's changed or removed since a baseline is shown for any package, unless it's ignored"
     with scenarios {
   with_workshop(() => {
     expect_report("before --save start.snap", 0, [])
     since = "after --since start.snap"
-    expect_narrowed("{since} --package baker", 1, "1 removed, 1 leftover, 1 unowned, 2 left out", [
+    counts = "1 changed, 1 removed, 1 leftover, 1 unowned, 1 left out"
+    expect_narrowed("{since} --package baker", 1, counts, [
+      "changed   /etc/profile  (contents)",
       "removed   /etc/motd",
       "leftover  /var/lib/bread/  (holds 2 entries, 3 bytes)",
       "            listed: baker  (in its former file list)",
       "unowned   /var/log/oven.log",
       "            possible: baker  (oven.log is named after its program oven)",
     ])
-    expect_narrowed("{since} --package base --ignore /etc/motd", 0, "1 ignored, 4 left out", [])
+    expect_narrowed(
+      "{since} --package base --ignore /etc/motd",
+      1,
+      "1 changed, 1 ignored, 3 left out",
+      ["changed   /etc/profile  (contents)"],
+    )
   })
 }
 

@@ -23,12 +23,18 @@ pub fn require_known(names: [Text], packages: [Package], log: [u8]) {
   }
 }
 
-// Whether it's mess that's put down only to other packages, or to none.
-spec fn is_others(names: [Text], finding: Finding) -> Bool {
+// What the user asked to see.
+pub data Scope { names: List<Text>, is_since: Bool }
+
+// Whether it's mess that's put down only to other packages, or to none. Since a baseline, that only
+// goes for the strays that have a maker.
+spec fn is_others(scope: Scope, finding: Finding) -> Bool {
   (finding.kind is :missing | :altered
-      and every package in finding.packages { not is_named(names, package) })
-    or (finding.kind is :unowned | :leftover | :changed
-      and every maker in finding.makers { not is_named(names, maker.package) })
+      and not scope.is_since
+      and every package in finding.packages { not is_named(scope.names, package) })
+    or (finding.kind is :unowned | :leftover
+      and not (scope.is_since and finding.makers.is_empty())
+      and every maker in finding.makers { not is_named(scope.names, maker.package) })
 }
 
 spec fn is_named(names: [Text], package: Text) -> Bool {
@@ -42,15 +48,15 @@ pub spec fn is_harmless(given: [Finding], kept: [Finding]) -> Bool {
   }
 }
 
-spec fn is_clean_for(names: [Text], found: [Finding]) -> Bool {
-  every finding in found { finding.kind is :skipped or is_others(names, finding) }
+spec fn is_clean_for(scope: Scope, found: [Finding]) -> Bool {
+  every finding in found { finding.kind is :skipped or is_others(scope, finding) }
 }
 
-pub fn narrow(names: [Text], edit found: List<Finding>) {
-  claim every finding in old found { found.has(finding) == not is_others(names, finding) }
+pub fn narrow(scope: Scope, edit found: List<Finding>) {
+  claim every finding in old found { found.has(finding) == not is_others(scope, finding) }
   claim is_harmless(old found, found)
 
-  found.retain(finding => is_kept(names, finding))
+  found.retain(finding => is_kept(scope, finding))
 }
 
 // Whether the two differ only in their branches, and each branch's top is still reported.
@@ -70,38 +76,33 @@ spec fn is_expansion(found: [Finding], unexpanded: [Finding]) -> Bool {
 // Each entry of an expanded branch has makers of its own, but whether a survey is clean mustn't
 // depend on --expand. So if they'd change that, an entry goes with its branch instead.
 // `unexpanded` is what the same survey finds without --expand.
-pub fn narrow_expanded(
-  names: [Text],
-  tree: Tree,
-  unexpanded: [Finding],
-  edit found: List<Finding>,
-) {
+pub fn narrow_expanded(scope: Scope, tree: Tree, unexpanded: [Finding], edit found: List<Finding>) {
   claim is_harmless(old found, found)
 
   // Only an entry of a branch is treated otherwise than by `narrow`, and only if it has to be.
   claim every finding in old found {
     if finding.kind is not :leftover | :unowned
-        or is_clean_for(names, old found) == is_clean_for(names, unexpanded) {
-      found.has(finding) == not is_others(names, finding)
+        or is_clean_for(scope, old found) == is_clean_for(scope, unexpanded) {
+      found.has(finding) == not is_others(scope, finding)
     }
   }
 
   // What's left is clean just if the unexpanded survey's would be.
   claim if is_expansion(old found, unexpanded) {
-    found.all(finding => finding.kind is :skipped) == is_clean_for(names, unexpanded)
+    found.all(finding => finding.kind is :skipped) == is_clean_for(scope, unexpanded)
   }
 
-  kept = unexpanded.filter(finding => is_kept(names, finding))
-  by_entry = found.filter(finding => is_kept(names, finding))
+  kept = unexpanded.filter(finding => is_kept(scope, finding))
+  by_entry = found.filter(finding => is_kept(scope, finding))
   if (findings.outcome_of(by_entry) is :clean) == (findings.outcome_of(kept) is :clean) {
     found = by_entry
     return
   }
 
   members = entries_in(tree, kept.filter(finding => is_branch(finding)))
-  prove members.is_empty() or not is_clean_for(names, unexpanded)
+  prove members.is_empty() or not is_clean_for(scope, unexpanded)
   found.retain(finding => {
-    if is_branch(finding) { members.has(finding.entry) } else { is_kept(names, finding) }
+    if is_branch(finding) { members.has(finding.entry) } else { is_kept(scope, finding) }
   })
 }
 
@@ -120,14 +121,17 @@ fn entries_in(tree: Tree, branches: [Finding]) -> Set<Id> {
   entries
 }
 
-// What wasn't read may hide any package's mess, so it's kept, as is what never has a maker.
-fn is_kept(names: [Text], finding: Finding) -> Bool {
-  claim result == not is_others(names, finding)
+// What wasn't read may hide any package's mess. So may damage since a baseline, as no guess can
+// clear a package of it.
+fn is_kept(scope: Scope, finding: Finding) -> Bool {
+  claim result == not is_others(scope, finding)
 
   match finding.kind {
-    :missing | :altered => finding.packages.any(package => names.has(printable(package)))
-    :changed | :leftover | :unowned =>
-      finding.makers.any(maker => names.has(printable(maker.package)))
-    :removed | :uncertain | :unchecked | :unread | :skipped => true
+    :missing | :altered => scope.is_since or finding.packages.any(package => scope.has(package))
+    :leftover | :unowned => (scope.is_since and finding.makers.is_empty())
+      or finding.makers.any(maker => scope.has(maker.package))
+    :changed | :removed | :uncertain | :unchecked | :unread | :skipped => true
   }
 }
+
+fn Scope.has(self, package: Str) -> Bool { @names.has(printable(package)) }

@@ -93,8 +93,9 @@ test "nor does it when the report is narrowed to a package" (
   ignored.drop_from(tree, edit expanded)
 
   names: List<Text> = [each(model.Name.all).name]
-  narrowing.narrow_expanded(names, tree, whole, edit expanded)
-  narrowing.narrow(names, edit whole)
+  scope = narrowing.Scope { names, is_since: each(false, true) }
+  narrowing.narrow_expanded(scope, tree, whole, edit expanded)
+  narrowing.narrow(scope, edit whole)
   expect findings.outcome_of(expanded) == findings.outcome_of(whole)
 }
 

@@ -112,9 +112,11 @@ code=0
 diff - out <<'END'
 changed   /usr/bin/sh  (mode 0644 -> 4644)
             possible: rogue  (written while it was being set up or removed)
+changed   /usr/bin/shell  (target sh -> ls)
+            likely: base  (a link here leads to its files)
 removed   /etc/alternatives/pager
 unowned   /var/log/rogue.log
             likely: rogue  (rogue.log is named after the package)
 END
 [ "$code" = 1 ]
-"$PROGRAM" tree --since start.snap --package keeper --ignore /etc/alternatives
+"$PROGRAM" tree --since start.snap --package keeper --ignore /etc/alternatives --ignore '/usr/bin/sh*'
