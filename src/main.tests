@@ -1425,6 +1425,54 @@ test "since a baseline, --package keeps all damage, and the strays that have no 
   })
 }
 
+test "--package keeps a branch that its former list has, though three others are named first"
+    with scenarios {
+  with_toolshed(() => {
+    for name in ["p1", "p2", "p3", "p4"] {
+      add_to("t/var/lib/dpkg/status", "\nPackage: {name}\nStatus: deinstall ok config-files\n")
+      write_file("t/var/lib/dpkg/info/{name}.list", "/etc\n/etc/vendor\n/etc/vendor/{name}.conf\n")
+      write_file("t/etc/vendor/{name}.conf", "x")
+    }
+
+    makers: List<Str> = [
+      "            listed: p1  (in its former file list)",
+      "            listed: p2  (in its former file list)",
+      "            listed: p3  (in its former file list)",
+    ]
+    branch: List<Str> = ["leftover  /etc/vendor/  (holds 4 entries, 4 bytes)"]
+    expect_counted(
+      "t --package p4 {each("", "--ignore p4.conf")}",
+      1,
+      "1 leftover",
+      branch + makers,
+    )
+
+    folder: List<Str> = ["leftover  /etc/vendor/  (only the folder itself)"]
+    file: List<Str> = [
+      "leftover  /etc/vendor/p4.conf",
+      "            listed: p4  (in its former file list; p4.conf is named after the package)",
+    ]
+    expect_counted("t --package p4 --expand", 1, "2 leftover, 3 left out", folder + makers + file)
+  })
+}
+
+test "--package keeps a branch for any entry in it that isn't ignored" with scenarios {
+  with_toolshed(() => {
+    log_install_and_purge("baker")
+    write_file("t/opt/x/baker.log", "hot")
+    write_file("t/srv/y/baker.pyc", "1")
+    write_file("t/srv/y/notes", "22")
+    arguments = "t --package baker --ignore *.pyc"
+    expect_counted(arguments, 1, "1 unowned, 1 left out", [
+      "unowned   /opt/  (holds 2 entries, 3 bytes)",
+    ])
+    expect_counted("{arguments} --expand", 1, "1 unowned, 1 ignored, 5 left out", [
+      "unowned   /opt/x/baker.log",
+      "            likely: baker  (baker.log is named after the package)",
+    ])
+  })
+}
+
 fn put_on_disk(world: World, top: Str) {
   for path, thing in world {
     match thing {
