@@ -161,6 +161,14 @@ fn narrow(
     finding.kind is not :missing | :altered | :changed | :removed or found.has(finding)
   }
 
+  // Nor is a leftover that the package's own former list has.
+  claim options.expand or every finding in old found {
+    if finding.kind is :leftover
+        and narrowing.has_listed(options.package, tree, lists.packages, finding.entry) {
+      found.has(finding)
+    }
+  }
+
   scope = narrowing.Scope { names: options.package, is_since: baseline is not none }
   if not options.expand { return narrowing.narrow(scope, edit found) }
 

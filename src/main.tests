@@ -1563,12 +1563,13 @@ type SomeWanted = List<Wanted> where 1 <= it.size <= 2
 
 fn decoded(line: Str) -> model.Printed { json.decode<model.Printed>(line) }
 
-test "--package keeps the lines that the model does, word for word" (
+fn expect_narrowed_as_modeled(
   history: model.History,
   drawn: Flags,
-  wanted: SomeWanted,
+  wanted: [Wanted],
   is_since: Bool,
-) with scenarios {
+  is_crowded: Bool,
+) {
   with_files([], () => {
     for (top, state) in [("then", history.then()), ("t", history.now())] {
       put_on_disk(state.world, top)
@@ -1577,17 +1578,27 @@ test "--package keeps the lines that the model does, word for word" (
 
     // Each name is then known, and some are the entries' names.
     for name in Wanted.all { write_file("known/{name}.list", "") }
+
+    // Three other packages, whose names come first, may have listed all the same paths.
+    if is_crowded {
+      paths = (history.then().lists + history.now().lists).map(listed => spell(listed.parts))
+      for name in 1..=3 { write_file("known/{name}.list", paths.join("\n")) }
+    }
+
     save_baseline(arguments_for(Flags { cross_mounts: history.crossed_mounts }, "then"))
     var arguments = arguments_for(Flags { ..drawn, expand: false, no_checksums: false }, "t")
     arguments.add(" --former known --json{if is_since { " --since s" } else { "" }}")
-    unexpanded = run_command(arguments).stdout.lines().map(line => decoded(line))
+    unexpanded = run_command(arguments).stdout.lines().map(line => "{line}")
+    expanded = run_command("{arguments} --expand").stdout.lines().map(line => "{line}")
+    names = wanted.map(name => "{name}")
+    (branches, entries) = model.narrowed(
+      unexpanded.map(line => decoded(line)),
+      expanded.map(line => decoded(line)),
+      model.asked_of(history, drawn, names, is_since),
+    )
 
     if drawn.expand { arguments.add(" --expand") }
-    lines = run_command(arguments).stdout.lines().map(line => "{line}")
-    names = wanted.map(name => "{name}")
-    asked = model.Asked { names, is_since }
-    kept = model.narrowed(lines.map(line => decoded(line)), unexpanded, asked)
-
+    (lines, kept) = if drawn.expand { (expanded, entries) } else { (unexpanded, branches) }
     result = run_command("{arguments} --package {names.join(" --package ")}")
     expect result.stdout.lines().map(line => "{line}")
       == lines.filter(line => kept.has(decoded(line)))
@@ -1596,4 +1607,31 @@ test "--package keeps the lines that the model does, word for word" (
     left_out = lines.size - kept.size
     expect result.stderr.ends_with(" {left_out} left out\n") == (left_out > 0)
   })
+}
+
+test "--package keeps the lines that the model does, word for word" (
+  history: model.History,
+  flags: Flags,
+  wanted: SomeWanted,
+  is_since: Bool,
+  is_crowded: Bool,
+) with scenarios {
+  expect_narrowed_as_modeled(history, flags, wanted, is_since, is_crowded)
+}
+
+// Generated histories seldom bury a package's file in a branch, so these always do. It's either
+// named after the package b, or it's in the former list of p0.
+test "so it does of a file that's deep in a branch" (
+  drawn: model.History,
+  flags: Flags,
+  is_since: Bool,
+) with scenarios {
+  is_listed = each(false, true)
+  var history = copy drawn
+  history.later.things.insert(0, ([:c, :c, :b], :file(:abc, false)))
+  if is_listed {
+    history.later.lists.insert(0, Listed { parts: [:name(:c), :name(:c)], is_installed: false })
+  }
+
+  expect_narrowed_as_modeled(history, flags, [if is_listed { :p0 } else { :b }], is_since, true)
 }

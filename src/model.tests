@@ -387,35 +387,71 @@ pub data Guess { package: Text }
 
 fn Printed.is_stray(self) -> Bool { @kind is "unowned" | "leftover" }
 
-pub data Asked { names: List<Text>, is_since: Bool }
+// `listed` has the paths that the named packages' former lists have.
+pub data Asked { names: List<Text>, is_since: Bool, listed: List<Text> }
+
+// Each list is the package p0, p1 and so on, by its position.
+pub fn asked_of(history: History, flags: Flags, names: [Text], is_since: Bool) -> Asked {
+  var own = List<Listed>()
+  for number, listed in history.now().lists {
+    if names.has("p{number}") and not listed.is_installed { own.push(listed) }
+  }
+
+  for number, listed in history.then().lists {
+    if names.has("p{number}") and listed.is_installed and is_since { own.push(listed) }
+  }
+
+  world = visible_part(history.now().world, flags)
+  listed = world.keys().filter(path => own.any(it => needs(world, it, path)))
+  Asked { names, is_since, listed }
+}
+
+fn Printed.is_made_by(self, names: [Text]) -> Bool {
+  names.any(name => @makers.has(Guess { package: name }))
+}
 
 fn Printed.concerns(self, asked: Asked) -> Bool {
   if @is_stray() {
-    return asked.names.any(name => @makers.has(Guess { package: name }))
+    return @is_made_by(asked.names)
+      or asked.listed.has(@path)
       or (asked.is_since and @makers.is_empty())
   }
 
   asked.is_since or @kind is not "missing" | "altered" or asked.names.any(it => @packages.has(it))
 }
 
-// Returns the lines that --package keeps. `unexpanded` is the report without --expand.
-pub fn narrowed(report: [Printed], unexpanded: [Printed], asked: Asked) -> List<Printed> {
-  kept = report.filter(line => line.concerns(asked))
-  branches = unexpanded.filter(line => line.concerns(asked))
-  if kept.all(line => line.kind == "skipped") == branches.all(line => line.kind == "skipped") {
-    return kept
+// An entry's branch is the nearest one at or above it.
+fn Printed.is_in(self, branch: Printed, unexpanded: [Printed]) -> Bool {
+  above =
+    unexpanded.filter(top => top.is_stray() and (top.path == @path or is_below(@path, top.path)))
+  @is_stray() and above.max_by(top => top.path.size) == branch
+}
+
+// Returns the lines that --package keeps, without --expand and with it.
+pub fn narrowed(
+  unexpanded: [Printed],
+  expanded: [Printed],
+  asked: Asked,
+) -> (List<Printed>, List<Printed>) {
+  branches = unexpanded.filter(line => {
+    line.concerns(asked)
+      or expanded.any(entry => entry.is_in(line, unexpanded) and entry.is_made_by(asked.names))
+  })
+
+  entries = expanded.filter(line => line.concerns(asked))
+  if entries.all(line => line.kind == "skipped") == branches.all(line => line.kind == "skipped") {
+    return (branches, entries)
   }
 
-  report.filter(line => {
-    if not line.is_stray() { return line.concerns(asked) }
-
-    // An entry's branch is the nearest one at or above it, and is kept or left out whole.
-    above = unexpanded.filter(top => {
-      top.is_stray() and (top.path == line.path or is_below(line.path, top.path))
-    })
-
-    above.max_by(top => top.path.size) is some(top) and top.concerns(asked)
+  by_branch = expanded.filter(line => {
+    if line.is_stray() {
+      branches.any(top => line.is_in(top, unexpanded))
+    } else {
+      line.concerns(asked)
+    }
   })
+
+  (branches, by_branch)
 }
 
 pub fn exit_code_for(lines: [Line]) -> Int {

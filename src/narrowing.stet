@@ -2,6 +2,7 @@
 // never changes who owns an entry, or a guess at its maker.
 import ./findings { Finding, printable }
 import ./history
+import ./ownership
 import ./packages { Package }
 import ./tree { Id, Tree }
 
@@ -39,6 +40,15 @@ spec fn is_others(scope: Scope, finding: Finding) -> Bool {
 
 spec fn is_named(names: [Text], package: Text) -> Bool {
   printable(package) returns _ and names.has(printable(package))
+}
+
+// Whether a named package's former list has the entry, or a path that passes through it.
+pub spec fn has_listed(names: [Text], tree: Tree, packages: [Package], id: Int) -> Bool {
+  any package in packages {
+    not package.is_installed
+      and is_named(names, package.name)
+      and ownership.needs(tree, package, id)
+  }
 }
 
 // Whether nothing was added or reworded, and all that tells of something unread is still there.

@@ -14,7 +14,7 @@ fn standing_given_by(package: Package) -> Standing {
   if package.is_installed { :owned } else { :leftover }
 }
 
-spec fn needs(tree: Tree, package: Package, id: Int) -> Bool {
+pub spec fn needs(tree: Tree, package: Package, id: Int) -> Bool {
   any listing in package.listings {
     entries_behind(tree, listing) returns _ and any at in entries_behind(tree, listing) { at == id }
   }
