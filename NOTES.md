@@ -1,10 +1,7 @@
 # Notes
 
 ## Open questions
-- Should `--package` keep a branch if only a guess at an entry inside it names the package? With
-  `--expand` each entry has guesses of its own, so going by those alone could break rule 8. Today
-  the branch's own makers settle whether the survey is clean. So if /opt/ is put down to nobody,
-  /opt/x/baker.log doesn't fail `--package baker`, even with `--expand`.
+None.
 
 ## Rules that must always hold
 1. A file that a package lists, under any spelling of its path, is never called unowned. That
@@ -29,6 +26,7 @@
 12. `--package` never adds a finding or rewords one.
 13. A name that no package has never passes as clean.
 14. With `--since`, `--package` never leaves out what's `missing`, `altered`, `changed` or `removed`.
+15. `--package` never leaves out a leftover that the package's own former list has.
 
 ## Other rules
 - The folders and links on the way to a listed path count as listed.
@@ -105,9 +103,10 @@
 ## Other rules of `--package`
 - It keeps each `uncertain`, `unchecked`, `unread` and `skipped` finding, whoever that names, since
   what wasn't read may hide the package's mess.
-- With `--expand`, an entry is kept by its own makers. But if that would make the survey clean where
-  it isn't without `--expand`, or the other way around, the entries of the kept branches are kept
-  instead.
+- A former list has the folders and links on the way to its paths too. So a folder that's left over
+  is kept for each package that had a file in it, even if that file is gone or ignored.
+- A branch that's reported as "only the folder itself" isn't kept for the entries below it, which
+  have findings of their own.
 - A name is compared as it's printed, with its escapes and without an architecture. If several are
   unknown, the refusal gives the first.
 - A name in dpkg's log counts if any action or status line is about it, in dpkg.log or dpkg.log.1.

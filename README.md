@@ -84,14 +84,16 @@ the exit code. In the first example, adding `--package base` prints:
     surveyed 12 entries: 1 missing, 2 left out
 
 - A `missing` or `altered` finding is kept if NAME is one of its packages.
-- An `unowned` or `leftover` branch is kept if NAME is one of its makers, however weak the guess.
+- An `unowned` or `leftover` branch is kept if NAME's former list has it, or if NAME is one of its
+  makers, however weak the guess. It's also kept if NAME is a maker of any entry in it that
+  `--expand` would show after `--ignore`. So /opt/x/baker.log keeps /opt/ for baker.
 - With `--since`, every `missing`, `altered`, `changed` and `removed` finding is kept, whoever it
   names, and so is every `unowned` or `leftover` one that has no maker.
 - All that tells of something that wasn't read is always kept: `uncertain`, `unchecked`, `unread`
   and `skipped`.
 - `--ignore` comes first, so the summary only counts as left out what wasn't ignored.
-- With `--expand`, each entry is kept by its own makers, unless that would change whether the survey
-  is clean. Then the entries of the kept branches are shown instead.
+- With `--expand`, each entry is kept or left out by itself, unless that would change whether the
+  survey is clean. Then the entries of the kept branches are shown instead.
 
 NAME has to be spelled as the report prints it. The survey stops with exit code 2 unless it's an
 installed or former package, or one that's in dpkg's log.
@@ -148,7 +150,8 @@ now leads. A `removed` one has none.
 
 A million entries take about 9 seconds and 530 MB on four cores, plus the time to read the files'
 contents. `--save` takes 700 MB and writes 85 MB, and `--since` takes 14 seconds and up to 1.5 GB.
-`--package` with `--expand` takes up to half as long again, since it also finds the whole branches.
+`--package` takes up to half as long again as `--expand`, since it needs both the branches and their
+entries.
 
 ## Limits
 
@@ -160,8 +163,9 @@ contents. `--save` takes 700 MB and writes 85 MB, and `--since` takes 14 seconds
 - `--since` doesn't report an entry that's gone if an installed package owned its place without
   needing it. That's a path that dpkg has diverted away, a configuration file that has left its
   package's list, or the folder behind a listed link.
-- `--package` is only as good as the guesses. A package's own mess is left out if it isn't among the
-  makers, of which there are at most three, or if it's deep in a branch that isn't put down to it.
+- `--package` is only as good as the guesses. What a package made but never listed is left out if
+  it isn't among the makers, of which there are at most three. With `--since`, a new branch that's
+  put down to the wrong package is still left out.
 - Changed modes, owners and link targets are only found with `--since`, since lists don't record
   them.
 - Checksums are MD5, and a baseline is sealed with a CRC-32. They show accidents, but not forgeries.

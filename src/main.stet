@@ -12,7 +12,7 @@ import ./findings { Finding, Outcome }
 import ./history
 import ./ignoring { BadPattern, Ignored }
 import ./json_report
-import ./narrowing { UnknownPackage }
+import ./narrowing { Scope, UnknownPackage }
 import ./ownership
 import ./packages { Package }
 import ./scanning
@@ -169,12 +169,16 @@ fn narrow(
     }
   }
 
-  scope = narrowing.Scope { names: options.package, is_since: baseline is not none }
-  if not options.expand { return narrowing.narrow(scope, edit found) }
-
-  var unexpanded = find(Options { ..options, expand: false }, tree, lists, baseline)
-  ignored.drop_from(tree, edit unexpanded)
-  narrowing.narrow_expanded(scope, tree, unexpanded, edit found)
+  // A branch may be kept for an entry in it, and an entry for its branch, so both are needed.
+  var other = find(Options { ..options, expand: not options.expand }, tree, lists, baseline)
+  ignored.drop_from(tree, edit other)
+  expanded = if options.expand { found[..] } else { other[..] }
+  scope = Scope.new(options.package, baseline is not none, tree, lists.packages, expanded)
+  if options.expand {
+    narrowing.narrow_expanded(scope, tree, other, edit found)
+  } else {
+    narrowing.narrow(scope, edit found)
+  }
 }
 
 fn run(options: Options) -> Outcome {

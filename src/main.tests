@@ -1143,24 +1143,18 @@ test "with --expand, --package keeps each entry for its own makers" with scenari
   })
 }
 
-test "--expand doesn't fail a package for a branch that isn't put down to it" with scenarios {
-  with_base([("p.list", "")], () => {
-    write_file("t/opt/x/p.log", "")
+test "an entry deep in a branch fails its maker, with --expand or without" with scenarios {
+  with_base([("p.list", ""), ("t/opt/x/p.log", "")], () => {
     arguments = "t --former p.list --package p"
-    expect_report("{arguments} {each("", "--expand")}", 0, [])
-
-    // Once the package fails anyway, nothing keeps the entry out.
-    write_file("t/p.pid", "")
+    expect_report(arguments, 1, ["unowned   /opt/  (holds 2 entries, 0 bytes)"])
     expect_report("{arguments} --expand", 1, [
       "unowned   /opt/x/p.log",
       "            likely: p  (p.log is named after the package)",
-      "unowned   /p.pid",
-      "            likely: p  (p.pid is named after the package)",
     ])
   })
 }
 
-test "since a baseline, it doesn't fail one for an entry with no maker in another's branch"
+test "--expand doesn't fail a package for an entry with no maker in another's new branch"
     with scenarios {
   with_base([("p.list", "")], () => {
     save_baseline()

@@ -24,8 +24,32 @@ pub fn require_known(names: [Text], packages: [Package], log: [u8]) {
   }
 }
 
-// What the user asked to see.
-pub data Scope { names: List<Text>, is_since: Bool }
+// What the user asked to see. `listed` has the entries that the named packages' former lists have,
+// and `suspected` those that have a named maker of their own. Both have the folders above them too.
+pub type Scope { names: List<Text>, is_since: Bool, listed: Set<Id>, suspected: Set<Id> }
+
+// `expanded` is what the survey finds with --expand, less what's ignored.
+pub fn Scope.new(
+  names: [Text],
+  is_since: Bool,
+  tree: Tree,
+  packages: [Package],
+  expanded: [Finding],
+) -> Scope {
+  var listed = Set<Id>()
+  for package in packages {
+    if package.is_installed or not is_among(names, package.name) { continue }
+    for listing in package.listings { listed.extend(ownership.entries_behind(tree, listing)) }
+  }
+
+  suspects = expanded.filter(finding => is_branch(finding) and has_maker(names, finding))
+  Scope {
+    names,
+    is_since,
+    listed: tree.with_folders_above(listed),
+    suspected: tree.with_folders_above(Set.of(suspects.map(finding => finding.entry))),
+  }
+}
 
 // Whether it's mess that's put down only to other packages, or to none. Since a baseline, that only
 // goes for the strays that have a maker.
@@ -35,6 +59,8 @@ spec fn is_others(scope: Scope, finding: Finding) -> Bool {
       and every package in finding.packages { not is_named(scope.names, package) })
     or (finding.kind is :unowned | :leftover
       and not (scope.is_since and finding.makers.is_empty())
+      and not scope.listed.has(finding.entry)
+      and not (finding.is_whole and scope.suspected.has(finding.entry))
       and every maker in finding.makers { not is_named(scope.names, maker.package) })
 }
 
@@ -137,11 +163,18 @@ fn is_kept(scope: Scope, finding: Finding) -> Bool {
   claim result == not is_others(scope, finding)
 
   match finding.kind {
-    :missing | :altered => scope.is_since or finding.packages.any(package => scope.has(package))
-    :leftover | :unowned => (scope.is_since and finding.makers.is_empty())
-      or finding.makers.any(maker => scope.has(maker.package))
+    :missing | :altered =>
+      scope.is_since or finding.packages.any(package => is_among(scope.names, package))
+    :leftover | :unowned => has_maker(scope.names, finding)
+      or scope.listed.has(finding.entry)
+      or (finding.is_whole and scope.suspected.has(finding.entry))
+      or (scope.is_since and finding.makers.is_empty())
     :changed | :removed | :uncertain | :unchecked | :unread | :skipped => true
   }
 }
 
-fn Scope.has(self, package: Str) -> Bool { @names.has(printable(package)) }
+fn has_maker(names: [Text], finding: Finding) -> Bool {
+  finding.makers.any(maker => is_among(names, maker.package))
+}
+
+fn is_among(names: [Text], package: Str) -> Bool { names.has(printable(package)) }

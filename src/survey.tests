@@ -93,7 +93,7 @@ test "nor does it when the report is narrowed to a package" (
   ignored.drop_from(tree, edit expanded)
 
   names: List<Text> = [each(model.Name.all).name]
-  scope = narrowing.Scope { names, is_since: each(false, true) }
+  scope = narrowing.Scope.new(names, each(false, true), tree, packages, expanded)
   narrowing.narrow_expanded(scope, tree, whole, edit expanded)
   narrowing.narrow(scope, edit whole)
   expect findings.outcome_of(expanded) == findings.outcome_of(whole)

@@ -136,6 +136,18 @@ pub proof fn Tree.is_within_child(self, id: Int, top: Int) {
   if id != top { @is_within_child(@entries[id].parent, top) }
 }
 
+// Returns the entries, and each folder that any of them is in.
+pub fn Tree.with_folders_above(self, take ids: Set<Id>) -> Set<Id> {
+  var found = ids
+
+  // A folder comes before its entries, so one backward pass reaches the root.
+  for id in reverse 0..@entries.size {
+    if found.has(id) { found.add(@entries[id].parent) }
+  }
+
+  found
+}
+
 // Returns the one spelling of the entry's path that passes through no link.
 pub fn Tree.path_of(self, id: Id) -> Text {
   var names = List<Str>(), at = id
