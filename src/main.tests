@@ -1467,6 +1467,30 @@ test "--package keeps a branch for any entry in it that isn't ignored" with scen
   })
 }
 
+// This is what dpkg leaves once baker has taken over base's cat, and has been purged.
+fn lose_cat() {
+  log_install_and_purge("baker")
+  write_file("t/var/lib/dpkg/info/base.list", "/usr/bin/ls\n/etc/profile\n/var/log/dpkg.log\n")
+  remove("t/usr/bin/cat")
+}
+
+test "a file that was taken over and purged is removed, and one that an upgrade drops isn't"
+    with scenarios {
+  with_toolshed(() => {
+    lose_cat()
+    write_file("t/var/lib/dpkg/info/tools.list", "/usr/bin/hammer\n")
+    write_file(
+      "t/var/lib/dpkg/info/tools.md5sums",
+      "3aab45d91689e9a414e681d80c4eef5a  usr/bin/hammer\n",
+    )
+    write_file("t/usr/bin/hammer", "hammer 2")
+    remove("t/usr/bin/chisel")
+    arguments = "t --since s {each("", "--package tools")}"
+    expect_counted(arguments, 1, "1 removed", ["removed   /usr/bin/cat"])
+    expect_report("t", 0, [])
+  })
+}
+
 fn put_on_disk(world: World, top: Str) {
   for path, thing in world {
     match thing {
