@@ -87,6 +87,29 @@ test "so do those of a rewritten file" (drawn: History, sum_then: Contents?, sum
   expect_as_modeled(history, Flags {})
 }
 
+// Nor do they often lose a file that was owned, so this one always has the owned file /a/b at
+// first. Its checksum, and any listing that it has now, may go through a link in either tree.
+test "so do those of a file that loses its listing" (drawn: History, is_listed: Bool) {
+  var history = copy drawn
+  history.earlier.things.insert(0, ([:a, :b], :file(:abc, false)))
+  history.earlier.lists.push(Listed { parts: [:name(:a), :name(:b)], is_installed: true })
+  match each(0..4) {
+    0 => {}
+    1 => history.earlier.things.insert(0, ([:c], :link(false, [:name(:a)])))
+    2 => history.later.things.insert(0, ([:c], :link(true, [:name(:a)])))
+    else => history.later.things.insert(0, ([:a], :link(false, [:name(:c)])))
+  }
+
+  history.later.things.push(([each(model.Name.a, :c)], :folder))
+  history.checksums.push([:name(each(:a, :c)), :name(:b)])
+  history.later.lists.push(Listed {
+    parts: [:name(each(:a, :c)), :name(:b)],
+    is_installed: is_listed,
+  })
+
+  expect_as_modeled(history, Flags {})
+}
+
 test "the outcome never depends on --expand" (history: History, ignore: model.Patterns) {
   expect findings.outcome_of(compared(history, Flags { ignore }))
     == findings.outcome_of(compared(history, Flags { ignore, expand: true }))

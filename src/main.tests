@@ -1523,6 +1523,20 @@ fn write_lists(lists: [Listed], top: Str) {
   }
 }
 
+// The two trees are `then` and t. They only have a dpkg database if there are checksums for it.
+fn put_history_on_disk(history: model.History) {
+  sums = history.checksums.map(parts => "{md5_of_abc}  {spell(parts)}\n").join("")
+  for (top, state) in [("then", history.then()), ("t", history.now())] {
+    put_on_disk(state.world, top)
+    write_lists(state.lists, top)
+    if sums.is_empty() { continue }
+
+    write_file("{top}/var/lib/dpkg/status", "Package: base\nStatus: install ok installed\n")
+    write_file("{top}/var/lib/dpkg/info/base.list", "")
+    write_file("{top}/var/lib/dpkg/info/base.md5sums", sums)
+  }
+}
+
 fn arguments_for(flags: Flags, top: Str) -> Text {
   var arguments = "{top} --installed {top}-now --former {top}-gone"
   if flags.expand { arguments.add(" --expand") }
@@ -1562,11 +1576,7 @@ test "the report and the exit code of --since match the model" (
   drawn: Flags,
 ) with scenarios {
   with_files([], () => {
-    for (top, state) in [("then", history.then()), ("t", history.now())] {
-      put_on_disk(state.world, top)
-      write_lists(state.lists, top)
-    }
-
+    put_history_on_disk(history)
     save_baseline(arguments_for(Flags { cross_mounts: history.crossed_mounts }, "then"))
     flags = Flags { ..drawn, no_checksums: false }  // It's refused with --since.
     result = run_command("{arguments_for(flags, "t")} --since s")
@@ -1589,10 +1599,7 @@ fn expect_narrowed_as_modeled(
   is_crowded: Bool,
 ) {
   with_files([], () => {
-    for (top, state) in [("then", history.then()), ("t", history.now())] {
-      put_on_disk(state.world, top)
-      write_lists(state.lists, top)
-    }
+    put_history_on_disk(history)
 
     // Each name is then known, and some are the entries' names.
     for name in Wanted.all { write_file("known/{name}.list", "") }

@@ -271,8 +271,15 @@ pub data System { world: World, lists: List<Listed> }
 
 pub data Layer { things: List<(Names3, Thing)>, lists: List<Listed> }
 
-// The two systems share a layer, so that they have entries and lists in common.
-pub data History { always: Layer, earlier: Layer, later: Layer, crossed_mounts: Bool }
+// The two systems share a layer, so that they have entries and lists in common. `checksums` has the
+// paths that dpkg now has an installed package's checksum for, whether or not they're listed.
+pub data History {
+  always: Layer,
+  earlier: Layer,
+  later: Layer,
+  crossed_mounts: Bool,
+  checksums: List<Parts>,
+}
 
 fn History.with_layer(self, layer: Layer) -> System {
   System { world: world_of(layer.things + @always.things), lists: layer.lists + @always.lists }
@@ -330,6 +337,30 @@ fn change_at(then: System, now: System, path: Str) -> Text? {
   }
 }
 
+// Where the path would lead if the folders that it lacks were made.
+fn place_of(world: World, parts: [Part]) -> Text {
+  var place = ""
+  for count in 0..parts.size {
+    walked = walk(world, parts[..count], follows_last: true)
+    if walked.fault is not none or not is_folder(world, walked.at) { break }
+    place = "{walked.at}/{spell(parts[count..])}"
+  }
+
+  place
+}
+
+fn is_spelling(then: World, now: World, parts: [Part], path: Str) -> Bool {
+  own = path.split('/').filter_map(name => Name.from_name(name)).map(name => Part.name(name))
+  walked = walk(then, parts)
+  (walked.fault is none and walked.at == path) or place_of(now, parts) == place_of(now, own)
+}
+
+fn is_lost(then: World, now: System, checksums: [Parts], path: Str) -> Bool {
+  then[path] is :file(..)
+    and checksums.any(parts => is_spelling(then, now.world, parts, path))
+    and not now.lists.any(it => it.is_installed and is_spelling(then, now.world, it.parts, path))
+}
+
 // Returns the findings of --since, in order.
 pub fn modeled_since(history: History, flags: Flags) -> List<Line> {
   (saved, current) = (history.then(), history.now())
@@ -365,8 +396,11 @@ pub fn modeled_since(history: History, flags: Flags) -> List<Line> {
     if change_at(then, now, path) is some(why) { lines.push(Line { kind: "changed", path, why }) }
   }
 
-  gone =
-    then.world.keys().filter(path => is_known_absent(now.world, path) and not owned_then.has(path))
+  gone = then.world.keys().filter(path => {
+    is_known_absent(now.world, path)
+      and (not owned_then.has(path) or is_lost(then.world, now, history.checksums, path))
+  })
+
   for path in gone {
     if not gone.any(top => is_below(path, top)) { lines.push(Line { kind: "removed", path }) }
   }
