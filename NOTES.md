@@ -1,7 +1,9 @@
 # Notes
 
 ## Open questions
-None.
+- Does a configuration file's checksum in dpkg's status file make it `removed`, once the file has
+  left every list and is gone? Today it does, since that's all that the real dpkg leaves of one that
+  was taken over and purged. One that's marked `remove-on-upgrade` doesn't, as an upgrade dropped it.
 
 ## Rules that must always hold
 1. A file that a package lists, under any spelling of its path, is never called unowned. That
@@ -92,6 +94,9 @@ None.
 - An `uncertain` entry hasn't lost its owner, and one that was `uncertain` then had none.
 - A place that neither run could read has one finding, with today's reason. If only the baseline
   couldn't, the detail says so.
+- A checksum that has outlasted its listing is for the file that its path led to in the baseline,
+  and for the one that it would lead to now, after dpkg's diversions. Its value doesn't matter. Only
+  the links as they are now decide whether that file is still listed.
 - What a folder held is `removed` if the folder has become a file or a link.
 - All pipes, sockets and devices are `special`, so one that replaces another differs only by its
   mode or owner. Extended attributes aren't recorded.

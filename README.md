@@ -71,6 +71,9 @@ With `--since`:
   after an upgrade.
 - An entry that's gone is `removed` if no installed package owned it then. A removed folder is one
   finding, even with `--expand`. A new entry that an installed package owns isn't reported.
+- A regular file that's gone is also `removed` if no installed package lists it now, but dpkg's
+  database still has an installed package's checksum for it, under any spelling. That happens when a
+  package takes over another's file and is then purged. A file that an upgrade drops isn't reported.
 - Where dpkg's database is read, its folder and /var/log/dpkg.log are never `changed` or `removed`.
 - What either run couldn't read is `unread`, and a mount that either left out is `skipped`. Neither
   is evidence of a change or a removal.
@@ -129,7 +132,7 @@ out of it.
 | `missing` | An installed package lists it, and it isn't there. | 1 |
 | `altered` | Its checksum differs, or it isn't the regular file or folder that the lists need. | 1 |
 | `changed` | It differs from the baseline. | 1 |
-| `removed` | The baseline has it, no installed package owned it then, and it's gone. | 1 |
+| `removed` | The baseline has it, and it's gone. No installed package owned it then, or one has lost it. | 1 |
 | `leftover` | Only former packages list it, or something in it. | 1 |
 | `unowned` | No package lists it, or anything in it. | 1 |
 | `uncertain` | A listed path may lead to it, through a folder that wasn't read. | 3 |
@@ -160,9 +163,9 @@ entries.
 - A list that was cut at a line's end can't be told from a whole one.
 - Nothing in dpkg's own folder, /var/lib/dpkg, is reported as unowned or leftover. Nor is a
   configuration file that an installed package has dropped, while the status file names it.
-- `--since` doesn't report an entry that's gone if an installed package owned its place without
-  needing it. That's a path that dpkg has diverted away, a configuration file that has left its
-  package's list, or the folder behind a listed link.
+- `--since` can't see that a package has lost a link, or a file with no checksum, to one that took
+  it over. Nor does it report an entry that's gone if an installed package owned its place without
+  needing it, as with a path that dpkg has diverted away, or the folder behind a listed link.
 - `--package` is only as good as the guesses. What a package made but never listed is left out if
   it isn't among the makers, of which there are at most three. With `--since`, a new branch that's
   put down to the wrong package is still left out.

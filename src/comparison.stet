@@ -4,6 +4,7 @@ import ./changes { Difference }
 import ./database
 import ./faults
 import ./findings { Finding, Kind }
+import ./losses
 import ./matching { Match }
 import ./ownership { Standing }
 import ./packages { Package }
@@ -99,6 +100,7 @@ pub fn compare(
   packages: [Package],
   baseline: Baseline,
   has_dpkg: Bool,
+  unlisted_checksums: [Text],
   settings: Settings,
 ) -> List<Finding> {
   // What a listed path leads to is never called unowned.
@@ -182,7 +184,14 @@ pub fn compare(
   spec all_gaps = gaps
   var found = new_faults(tree, packages, baseline)
     + gaps
-    + removals(tree, baseline, standings_then, exempt_in(baseline.tree, has_dpkg))
+    + removals(
+      tree,
+      packages,
+      baseline,
+      unlisted_checksums,
+      standings_then,
+      exempt_in(baseline.tree, has_dpkg),
+    )
     + changed(tree, differences, standings, exempt_in(tree, has_dpkg), suspects)
     + strays
 
@@ -284,7 +293,9 @@ fn changed(
 
 fn removals(
   tree: Tree,
+  packages: [Package],
   baseline: Baseline,
+  unlisted_checksums: [Text],
   standings_then: [Standing],
   exempt: Set<Id>,
 ) -> List<Finding> {
@@ -300,8 +311,12 @@ fn removals(
   }
 
   matches = matching.matches_in(tree, baseline.tree)
+  absent_files = baseline.tree.regular_files().filter(was => matches[was] is :absent)
+  lost = losses.among(absent_files, baseline.tree, tree, packages, unlisted_checksums)
   is_gone = List.filled_by(matches.size, was => {
-    matches[was] is :absent and standings_then[was] is not :owned and not exempt.has(was)
+    matches[was] is :absent
+      and (standings_then[was] is not :owned or lost.has(was))
+      and not exempt.has(was)
   })
 
   var found = List<Finding>()

@@ -58,7 +58,9 @@ fn compared(history: History, flags: Flags) -> List<Finding> {
 
   measure(edit tree, now.world, files)
   packages.append(then.packages.map(package => Package { ..package, is_installed: false }))
-  var found = compare(tree, packages, then, false, Settings { expands: flags.expand, window: 0s })
+  checksums = history.checksums.map(parts => "/{spell(parts)}")
+  settings = Settings { expands: flags.expand, window: 0s }
+  var found = compare(tree, packages, then, false, checksums, settings)
   Ignored.new(tree, flags.ignore.map(pattern => pattern.text())).drop_from(tree, edit found)
   found
 }
@@ -100,7 +102,10 @@ test "so do those of a file that loses its listing" (drawn: History, is_listed: 
     else => history.later.things.insert(0, ([:a], :link(false, [:name(:c)])))
   }
 
-  history.later.things.push(([each(model.Name.a, :c)], :folder))
+  if each(false, true) {
+    history.later.things.push(([each(model.Name.a, :c)], :folder))
+  }
+
   history.checksums.push([:name(each(:a, :c)), :name(:b)])
   history.later.lists.push(Listed {
     parts: [:name(each(:a, :c)), :name(:b)],

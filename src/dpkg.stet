@@ -12,6 +12,7 @@ pub data Record {
   architecture: Text,
   state: State,
   conffiles: Map<Text, Md5?>,
+  dropped: Set<Text> = Set(),   // the configuration files that an upgrade was told to remove
   is_multi_arch: Bool = false,  // It can be installed for several architectures at once.
 }
 
@@ -45,23 +46,33 @@ fn record_of(fields: Map<Text, Field>) -> Record {
   name = fields.get("package") else fail BadLine { number, expected: "a Package field" }
   status = fields.get("status") else fail BadLine { number, expected: "a Status field" }
 
-  var conffiles = Map<Text, Md5?>()
+  var conffiles = Map<Text, Md5?>(), dropped = Set<Text>()
   if fields.get("conffiles") is some(field) {
     for at, line in field.more_lines {
       (path, md5) = parse_conffile(line)
         else fail BadLine { number: field.line_number + at + 1, expected: "a path and a checksum" }
 
       conffiles[path] = md5
+      if line.ends_with(dropped_flag) { dropped.add(path) }
     }
   }
 
   architecture = fields.get("architecture")?.value else ""
   is_multi_arch = fields.get("multi-arch") is some(field) and field.value.lower_ascii() == "same"
-  Record { name: name.value, architecture, state: state_of(status), conffiles, is_multi_arch }
+  Record {
+    name: name.value,
+    architecture,
+    state: state_of(status),
+    conffiles,
+    dropped,
+    is_multi_arch,
+  }
 }
 
+const dropped_flag = " remove-on-upgrade"
+
 fn parse_conffile(line: Str) -> (Text, Md5?)? {
-  entry = line.trim_suffix(" remove-on-upgrade").trim_suffix(" obsolete")
+  entry = line.trim_suffix(dropped_flag).trim_suffix(" obsolete")
   (path, some(hash)) = entry.cut_last(' ') else return none
 
   // These are dpkg's words for a file that it has no checksum for.
@@ -132,7 +143,7 @@ pub fn Record.listings(
 
   var listings = List<Listing>()
   for listed in list {
-    // A checksum with no listing is unused: another package has taken that file over.
+    // A checksum with no listing isn't compared: another package has taken that file over.
     var listing = Listing { path: listed.path, md5: md5sums.get(listed.path) }
     if @conffiles.get(listed.path) is some(md5) {
       listing = Listing { ..listing, md5, is_config: true }
@@ -148,13 +159,29 @@ pub fn Record.listings(
 
   // The status file can name configuration files that have left the list.
   for path, _ in @conffiles {
-    listings.push(Listing { path, is_expected: false })
+    listings.push(Listing { path, is_config: true, is_expected: false })
     if @diverted(path, diversions) is some(to) {
-      listings.push(Listing { path: to, is_expected: false })
+      listings.push(Listing { path: to, is_config: true, is_expected: false })
     }
   }
 
   listings
+}
+
+// Returns where dpkg put the files that have left the package's list, but still have its checksums.
+pub fn Record.unlisted_checksums(
+  self,
+  list: [Listing],
+  md5sums: Map<Text, Md5>,
+  diversions: Map<Text, Diversion>,
+) -> List<Text> {
+  var paths = Set.of(md5sums.keys())
+  for path, md5 in @conffiles {
+    if md5 is not none and not @dropped.has(path) { paths.add(path) }
+  }
+
+  for listed in list { _ = paths.swap_remove(listed.path) }
+  paths.keys().map(path => @diverted(path, diversions) else path)
 }
 
 fn Record.diverted(self, path: Str, diversions: Map<Text, Diversion>) -> Text? {

@@ -55,3 +55,18 @@ test "a diversion moves every package's file but the diverter's" {
   expect Record { ..record, name: "wrapper" }.listings(list, sums, diversions)
     == [Listing { path: "/bin/x", md5 }]
 }
+
+test "a checksum outlasts its listing, unless an upgrade was told to remove the file" {
+  head = "Package: a\nStatus: install ok installed\nConffiles:\n"
+  conffiles = [
+    "/etc/listed {hex}",
+    "/etc/taken {hex} obsolete",
+    "/etc/new newconffile",
+    "/etc/dropped {hex} {each("", "obsolete ")}remove-on-upgrade",
+  ]
+
+  record = parse_status(head + conffiles.map(line => " {line}\n").join(""))[0]
+  sums = Map.of_pairs(packages.parse_md5sums("{hex}  bin/listed\n{hex}  bin/taken\n"))
+  list = packages.parse_list("/bin/listed\n/etc/listed\n")
+  expect record.unlisted_checksums(list, sums, Map()).sorted() == ["/bin/taken", "/etc/taken"]
+}

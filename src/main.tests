@@ -1491,6 +1491,36 @@ test "a file that was taken over and purged is removed, and one that an upgrade 
   })
 }
 
+test "a file is only lost by a checksum of an installed package's, and if none lists it"
+    with scenarios {
+  with_toolshed(() => {
+    lose_cat()
+    write_file("now.list", "/usr/../usr/bin//cat")
+    expect_report("t --since s --former now.list", 1, ["removed   /usr/bin/cat"])
+    expect_report("t --since s --installed now.list", 1, [
+      "missing   /usr/bin/cat  (now lists /usr/../usr/bin//cat)",
+    ])
+
+    write_file("t/var/lib/dpkg/updates/0000", "Package: base\nStatus: deinstall ok config-files\n")
+    expect_report("t --since s --ignore ls --ignore /etc --ignore /var/log", 0, [])
+  })
+}
+
+test "a diverted file is lost from where dpkg put it, and not by being diverted" with scenarios {
+  with_toolshed(() => {
+    write_file("t/var/lib/dpkg/diversions", "/usr/bin/cat\n/usr/bin/cat.real\n:\n")
+    write_file("t/usr/bin/cat.real", "cat")
+    remove("t/usr/bin/cat")
+    expect_report("t --since s", 0, [])
+
+    write_file("t/usr/bin/cat", "a wrapper")
+    save_baseline()
+    lose_cat()
+    remove("t/usr/bin/cat.real")
+    expect_report("t --since s", 1, ["removed   /usr/bin/cat.real"])
+  })
+}
+
 fn put_on_disk(world: World, top: Str) {
   for path, thing in world {
     match thing {

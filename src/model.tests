@@ -97,20 +97,21 @@ pub fn visible_part(world: World, flags: Flags) -> World {
   visible
 }
 
-// `fault` is the finding that a path earns if it goes no further than `at`.
+// `fault` is the finding that a path earns if it goes no further than `at`, with `rest` to go.
 pub data Walk {
   at: Text = "",
   touched: List<Text> = [],
   links: List<Text> = [],
   fault: Line? = none,
+  rest: List<Part> = [],
 }
 
 fn Walk.go(edit self, world: World, parts: [Part], follows_last: Bool) {
   for index, part in parts {
-    if @fault is not none { return }
+    if @fault is not none { return @rest.extend(parts[index..]) }
     if not is_folder(world, @at) {
       @fault = Line { kind: "altered", path: @at, why: "it should be a folder" }
-      return
+      return @rest.extend(parts[index..])
     }
 
     next = if part is :name(name) { "{@at}/{name}" } else { parent_of(@at) }
@@ -121,7 +122,7 @@ fn Walk.go(edit self, world: World, parts: [Part], follows_last: Bool) {
         Line { kind: "missing", path: next }
       }
 
-      return
+      return @rest.extend(parts[index..])
     }
 
     @touched.push(next)
@@ -129,7 +130,7 @@ fn Walk.go(edit self, world: World, parts: [Part], follows_last: Bool) {
       @links.push(next)
       if @links.size > 40 {
         @fault = Line { kind: "altered", path: @links[0], why: "its links loop" }
-        return
+        return @rest.extend(parts[index..])
       }
 
       if is_absolute { @at = "" }
@@ -337,28 +338,22 @@ fn change_at(then: System, now: System, path: Str) -> Text? {
   }
 }
 
-// Where the path would lead if the folders that it lacks were made.
-fn place_of(world: World, parts: [Part]) -> Text {
-  var place = ""
-  for count in 0..parts.size {
-    walked = walk(world, parts[..count], follows_last: true)
-    if walked.fault is not none or not is_folder(world, walked.at) { break }
-    place = "{walked.at}/{spell(parts[count..])}"
-  }
-
-  place
-}
-
-fn is_spelling(then: World, now: World, parts: [Part], path: Str) -> Bool {
+// Whether the two paths lead to the same entry, or stop at the same place with as much left to go.
+fn is_same_place(world: World, parts: [Part], path: Str) -> Bool {
   own = path.split('/').filter_map(name => Name.from_name(name)).map(name => Part.name(name))
-  walked = walk(then, parts)
-  (walked.fault is none and walked.at == path) or place_of(now, parts) == place_of(now, own)
+  (a, b) = (walk(world, parts), walk(world, own))
+  a.fault == b.fault and a.rest == b.rest and (a.fault is not none or a.at == b.at)
 }
 
 fn is_lost(then: World, now: System, checksums: [Parts], path: Str) -> Bool {
+  is_checksummed = checksums.any(parts => {
+    walked = walk(then, parts)
+    (walked.fault is none and walked.at == path) or is_same_place(now.world, parts, path)
+  })
+
   then[path] is :file(..)
-    and checksums.any(parts => is_spelling(then, now.world, parts, path))
-    and not now.lists.any(it => it.is_installed and is_spelling(then, now.world, it.parts, path))
+    and is_checksummed
+    and not now.lists.any(it => it.is_installed and is_same_place(now.world, it.parts, path))
 }
 
 // Returns the findings of --since, in order.

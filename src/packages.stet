@@ -12,6 +12,9 @@ pub data Listing {
   is_expected: Bool = true,  // If not, the package owns whatever is there, but needs nothing to be.
 }
 
+// The status file can name a configuration file that no list has.
+pub fn Listing.is_in_list(self) -> Bool { @is_expected or not @is_config }
+
 pub table Action | is_install: Bool {
   unpack         | true
   configure      | true

@@ -180,8 +180,9 @@ pub type End =
   | too_many_links(first: Id)
   | unread(Id)
 
-// `passed` has the folders and links that the path depends on.
-pub data Route { end: End, passed: List<Id> }
+// `passed` has the folders and links that the path depends on, and `rest` the part of it that
+// couldn't be followed.
+pub data Route { end: End, passed: List<Id>, rest: Text = "" }
 
 // Resolves a path as Linux would if the tree were the root. A link in the last name is followed
 // only with `follow`, or if the path ends in a slash.
@@ -216,8 +217,14 @@ pub fn Tree.resolve(self, path: Str, follow: Bool = false) -> Route {
     }
 
     here = @entries[at]
-    if here.shape is :unknown { return Route { end: :unread(at), passed } }
-    if here.shape is not :folder { return Route { end: :not_folder(at), passed } }
+    if here.shape is :unknown {
+      return Route { end: :unread(at), passed, rest: rest_of(name, pending) }
+    }
+
+    if here.shape is not :folder {
+      return Route { end: :not_folder(at), passed, rest: rest_of(name, pending) }
+    }
+
     if name == "" or name == "." { continue }
 
     passed.push(at)
@@ -229,12 +236,16 @@ pub fn Tree.resolve(self, path: Str, follow: Bool = false) -> Route {
     next = @child(at, name) else return Route {
       end: if here.gap is none { :absent(at, name) } else { :unread(at) },
       passed,
+      rest: rest_of(name, pending),
     }
 
     if @entries[next].shape is :link(target) and (follow or not pending.is_empty()) {
       passed.push(next)
       links.push(next)
-      if links.size > max_links { return Route { end: :too_many_links(links[0]), passed } }
+      if links.size > max_links {
+        return Route { end: :too_many_links(links[0]), passed, rest: rest_of(name, pending) }
+      }
+
       if target.starts_with("/") { at = root }
       pending.extend(target.split('/').list().reversed())
     } else {
@@ -243,4 +254,9 @@ pub fn Tree.resolve(self, path: Str, follow: Bool = false) -> Route {
   }
 
   Route { end: :found(at), passed }
+}
+
+// `pending` has the names that come after this one, last first.
+fn rest_of(name: Str, pending: [Str]) -> Text {
+  ([name] + pending.reversed()).filter(part => part != "" and part != ".").join("/")
 }

@@ -18,11 +18,13 @@ in_tree() {
 }
 
 # Installs the package $1, with the script $2 as its postinst, and the remaining paths as its files.
+# It may take over the files of a package named giver.
 install_package() {
   name=$1
   mkdir -p "$name/DEBIAN"
   printf 'Package: %s\nVersion: 1\nArchitecture: all\nMaintainer: A\nDescription: a\n' "$name" \
     > "$name/DEBIAN/control"
+  echo 'Replaces: giver' >> "$name/DEBIAN/control"
   printf '#!/bin/sh\ncd "%s/tree"\n%s\n' "$PWD" "$2" > "$name/DEBIAN/postinst"
   chmod +x "$name/DEBIAN/postinst"
   shift 2
@@ -120,3 +122,23 @@ unowned   /var/log/rogue.log
 END
 [ "$code" = 1 ]
 "$PROGRAM" tree --since start.snap --package keeper --ignore /etc/alternatives --ignore '/usr/bin/sh*'
+
+# giver loses two files to a package that's then purged. The upgrade of shedder drops two on purpose.
+install_package giver true bin/given etc/given.conf bin/kept
+install_package shedder true bin/shed etc/shed.conf
+"$PROGRAM" tree --save start.snap
+install_package taker true bin/given etc/given.conf
+in_tree --purge taker
+rm -r shedder
+mkdir -p shedder/DEBIAN
+echo 'remove-on-upgrade /etc/shed.conf' > shedder/DEBIAN/conffiles
+install_package shedder true bin/new
+[ ! -e tree/usr/bin/shed ] && [ ! -e tree/etc/shed.conf ] || exit 1
+
+code=0
+"$PROGRAM" tree --since start.snap > out || code=$?
+diff - out <<'END'
+removed   /etc/given.conf
+removed   /usr/bin/given
+END
+[ "$code" = 1 ]
