@@ -1521,6 +1521,23 @@ test "a diverted file is lost from where dpkg put it, and not by being diverted"
   })
 }
 
+test "an upgrade after a quarter of an hour isn't taken for a time zone" with scenarios {
+  (noon, lag) = (1_799_409_600, each(0, 6))
+  log = "2027-01-08 12:00:00 install baker:all <none> 1\n"
+    + "2027-01-08 12:15:0{lag} upgrade baker:all 1 2\n"
+  with_base(
+    [("t/var/log/dpkg.log", log), ("t/mystery", ""), ("baker.list", "/usr/bin/oven")],
+    () => {
+      set_time("baker.list", noon)
+      set_time("t/mystery", noon + 15 * 60 + lag)
+      expect_report("t --former baker.list --package baker", 1, [
+        "unowned   /mystery",
+        "            possible: baker  (written while it was being set up or removed)",
+      ])
+    },
+  )
+}
+
 fn put_on_disk(world: World, top: Str) {
   for path, thing in world {
     match thing {
