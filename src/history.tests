@@ -34,6 +34,12 @@ test "the log is taken as UTC if no list's time fits it" {
     == ["a unpack 7201 7203", "a configure 7204 7209", "gone remove 7801 7801"]
 }
 
+fn log_in(zone: Duration, lines: [(Moment, Str)]) -> Text {
+  lines
+    .map(((when, what)) => "{time.format(when + zone)[..19].replace("T", " ")} {what}\n")
+    .join("")
+}
+
 // base is unpacked at 1s and a at 10s, and a is removed later, but not purged. Returns when the
 // log is taken to say that base was unpacked.
 fn unpacking_time(zone: Duration, removed_after: Duration) -> Moment {
@@ -43,7 +49,6 @@ fn unpacking_time(zone: Duration, removed_after: Duration) -> Moment {
     (at, "install a"),
     (at + removed_after, "remove a"),
   ]
-  text = lines.map(((when, what)) => "{time.format(when + zone)[..19].replace("T", " ")} {what}")
   base = packages.period_of_list(:unpack, Moment.from_seconds(1))
   removed = packages.period_of_list(:remove, at + removed_after)
   var known: List<Package> = [
@@ -51,7 +56,7 @@ fn unpacking_time(zone: Duration, removed_after: Duration) -> Moment {
     Package { name: "a", is_installed: false, periods: [removed] },
   ]
 
-  apply(text.join("\n"), edit known)
+  apply(log_in(zone, lines), edit known)
   known[0].periods[0].from
 }
 
@@ -64,4 +69,27 @@ test "the zone is found whenever a package was removed" {
   for seconds in 0..=3600 by 5 {
     expect unpacking_time(zone, Duration.from_seconds(seconds)) == Moment.from_seconds(1)
   }
+}
+
+// The times are near whole quarter hours, where one unpacking can be mistaken for another.
+type Quarters = Int where 0 <= it <= 8
+type Seconds = Int where 0 <= it <= 12
+data Unpacking { quarters: Quarters, seconds: Seconds, is_list_kept: Bool }
+
+fn Unpacking.time(self) -> Moment { Moment.from_seconds(@quarters * 15 * 60 + @seconds) }
+
+// Any of a's versions may have left a list. base's is older, and settles the zone if a's don't.
+test "the zone is found however often a package was upgraded" (unpackings: List<Unpacking>) {
+  (zone, start) = (Duration.from_seconds(each(-8 * 3600, 0, 5 * 3600 + 1800)), Moment.epoch() - 1h)
+  var lines: List<(Moment, Str)> = [(start, "install base")]
+  lines.append(unpackings.map(it => (it.time(), "upgrade a")).sorted_by(line => line.0))
+
+  var known: List<Package> = [with_list("base", start)]
+  known.append(unpackings.filter(it => it.is_list_kept).map(it => with_list("a", it.time())))
+  apply(log_in(zone, lines), edit known)
+  expect known[0].periods[0].from == start
+}
+
+fn with_list(name: Str, written: Moment) -> Package {
+  Package { name, is_installed: false, periods: [packages.period_of_list(:unpack, written)] }
 }
