@@ -66,7 +66,8 @@
   needs `--installed`, and neither reads the log nor takes dpkg's folder as owned. An info folder
   that can't be read in full stops the survey.
 - The time zone of dpkg's log is worked out from the latest list that fits it, or else taken as UTC.
-  That one zone is used for the whole log, so times from before a change of clocks are off.
+  A list that fits its package's log in more than one zone says nothing about the zone. The one zone
+  is used for the whole log, so times from before a change of clocks are off.
 - A branch gets at most three makers. A guess that fits more than three packages is dropped, and so
   is one that rests on a folder that all software shares, such as /tmp.
 - `--ignore` drops whole findings. It doesn't split a branch, or keep anything from being read.

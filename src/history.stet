@@ -50,25 +50,34 @@ table action_of(verb: Str) -> Action? {
 // The log is in local time, and doesn't name its zone. But dpkg writes a list just before it logs
 // the end of an unpacking, so the latest such pair shows what to add to get UTC.
 fn correction(events: [(Text, Period)], known: [Package]) -> Duration {
-  // A removed package's list has the time of its removal, which is no use here.
+  unpackings = events.filter(event => event.1.action is :unpack)
+  var ends = Map<Text, List<Moment>>()
+  for (name, logged) in unpackings { ends.get_or_insert(name, []).push(logged.to) }
+
   var list_times = Map<Text, Moment>()
   for package in known {
-    for period in package.periods {
-      if period.action is :unpack { _ = list_times.get_or_insert(package.name, period.to) }
-    }
+    // A removed package's list has the time of its removal, which is no use here.
+    written = package.periods.first_where(period => period.action is :unpack)?.to else continue
+
+    // If a list fits in several zones, nothing tells which of the unpackings wrote it.
+    fits = (ends.get(package.name) else continue).filter_map(end => shift_between(end, written))
+    if fits.all(shift => shift == fits[0]) { _ = list_times.get_or_insert(package.name, written) }
   }
 
-  for _, (name, logged) in reverse events {
-    if logged.action is not :unpack { continue }
-    list_time = list_times.get(name) else continue
-    seconds = (list_time - logged.to).seconds()
-    rounded = (seconds + zone_step / 2).floor_div(zone_step) * zone_step
-    if rounded.abs() <= max_zone and (seconds - rounded).abs() <= max_lag {
-      return Duration.from_seconds(rounded)
-    }
+  for _, (name, logged) in reverse unpackings {
+    written = list_times.get(name) else continue
+    if shift_between(logged.to, written) is some(shift) { return shift }
   }
 
   0s
+}
+
+// Returns none unless the two are the same time in two zones, give or take a little.
+fn shift_between(logged: Moment, written: Moment) -> Duration? {
+  seconds = (written - logged).seconds()
+  rounded = (seconds + zone_step / 2).floor_div(zone_step) * zone_step
+  if rounded.abs() > max_zone or (seconds - rounded).abs() > max_lag { return none }
+  Duration.from_seconds(rounded)
 }
 
 // These are in seconds.

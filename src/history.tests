@@ -93,3 +93,15 @@ test "the zone is found however often a package was upgraded" (unpackings: List<
 fn with_list(name: Str, written: Moment) -> Package {
   Package { name, is_installed: false, periods: [packages.period_of_list(:unpack, written)] }
 }
+
+// Returns what's added to the log's times, if a is unpacked at these and has these lists.
+fn correction_for(logged: [Int], written: [Int]) -> Duration {
+  log_text = log_in(2h, logged.map(seconds => (Moment.from_seconds(seconds), "upgrade a"[..])))
+  correction(parse(log_text), written.map(seconds => with_list("a", Moment.from_seconds(seconds))))
+}
+
+test "a list only says nothing if it fits in more than one zone" {
+  expect correction_for([0, 900], [each(0, 900)]) == 0s
+  expect correction_for([0, each(3, 906, 24 * 3600)], [0]) == -2h
+  expect correction_for([100, 900, 1800], [1800, 100]) == -2h
+}
