@@ -1538,6 +1538,15 @@ test "an upgrade after a quarter of an hour isn't taken for a time zone" with sc
   )
 }
 
+test "a name that the log was cut in isn't a package's" with scenarios {
+  with_toolshed(() => {
+    add_to("t/var/log/dpkg.log", "2001-01-03 00:00:00 install baker:all <none> 1\n")
+    add_to("t/var/log/dpkg.log", "2001-01-04 00:00:01 status installed bak")
+    expect_unknown("t", "bak")
+    expect_report("t --package baker", 0, [])
+  })
+}
+
 fn put_on_disk(world: World, top: Str) {
   for path, thing in world {
     match thing {
