@@ -1547,6 +1547,22 @@ test "a name that the log was cut in isn't a package's" with scenarios {
   })
 }
 
+// Either line would give /x a maker, by its name or by its time.
+test "wherever either log is cut, its last line counts for nothing" with scenarios {
+  log = each("t/var/log/dpkg.log", "t/var/log/dpkg.log.1")
+  whole = each("", "2001-09-09 00:00:00 install base:all <none> 1\n")
+  last = each("2001-09-09 02:46:40 install xy 1", "2001-09-09 02:46:40 status unpacked base 1")
+  with_base([(log, whole), ("t/x", "")], () => {
+    set_time("t/x", installed_at + 3600)
+    runs = ["t --ignore /var/log", "t --ignore /var/log --package x"]
+    uncut = runs.map(arguments => run_command(arguments))
+    for size in 1..=last.size {
+      write_file(log, "{whole}{last[..size]}")
+      expect runs.map(arguments => run_command(arguments)) == uncut
+    }
+  })
+}
+
 fn put_on_disk(world: World, top: Str) {
   for path, thing in world {
     match thing {
