@@ -65,6 +65,8 @@
   dpkg's diversions apply to it. It counts even if there's no status file, though the survey then
   needs `--installed`, and neither reads the log nor takes dpkg's folder as owned. An info folder
   that can't be read in full stops the survey.
+- In dpkg.log or dpkg.log.1, a last line with no line feed gives no name and no time, and doesn't
+  stop the survey.
 - The time zone of dpkg's log is worked out from the latest list that fits it, or else taken as UTC.
   A list that fits its package's log in more than one zone says nothing about the zone. The one zone
   is used for the whole log, so times from before a change of clocks are off.

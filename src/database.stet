@@ -48,8 +48,14 @@ pub fn read(top: io.Folder, tree: Tree) -> Database {
 
 // Returns dpkg's log, after the one that it last replaced. A log that isn't there is empty.
 pub fn read_log(top: io.Folder, tree: Tree) -> List<u8> {
-  earlier = read_file(top, tree, "{log}.1") else []
-  concat([earlier, "\n", read_file(top, tree, log) else []])
+  ["{log}.1", log].flat_map(file => without_cut_line(read_file(top, tree, file) else []))
+}
+
+// A line with no end may stop inside a name. The log only gives hints, so the rest of it still
+// counts.
+fn without_cut_line(take contents: List<u8>) -> List<u8> {
+  contents.truncate(if contents.find_last('\n') is some(at) { at + 1 } else { 0 })
+  contents
 }
 
 // If dpkg was interrupted, the numbered files in updates/ are newer than the status file.
