@@ -63,12 +63,21 @@ spec fn is_new_or_was_owned(tree: Tree, baseline: Baseline, id: Int) -> Bool {
   }
 }
 
-// Whether the baseline's entry is known to be gone, and no installed package owned it.
-spec fn is_removed(tree: Tree, baseline: Baseline, was: Int) -> Bool {
+// Whether the baseline's entry is known to be gone, and either no installed package owned it, or
+// it's a regular file that one has lost.
+spec fn is_removed(
+  tree: Tree,
+  packages: [Package],
+  baseline: Baseline,
+  unlisted_checksums: [Text],
+  was: Id,
+) -> Bool {
   opaque
 
   matching.match_in(tree, baseline.tree, was) is :absent
-    and not ownership.is_owned(baseline.tree, baseline.packages, was)
+    and (not ownership.is_owned(baseline.tree, baseline.packages, was)
+      or (baseline.tree.entries.get(was)?.shape is some(:file)
+        and losses.is_lost(baseline.tree, tree, packages, unlisted_checksums, was)))
 }
 
 spec fn was_known(faults_then: [Finding], fault: Finding) -> Bool {
@@ -141,7 +150,8 @@ pub fn compare(
 
   // The same goes for what's removed, which may be reported with a folder above it.
   claim every was in 0..baseline.tree.entries.size {
-    if is_removed(tree, baseline, was) and not is_exempt(baseline.tree, has_dpkg, was) {
+    if is_removed(tree, packages, baseline, unlisted_checksums, was)
+        and not is_exempt(baseline.tree, has_dpkg, was) {
       any finding in result {
         finding.kind is :removed and baseline.tree.is_within(was, finding.entry)
       }
@@ -149,7 +159,8 @@ pub fn compare(
   }
 
   claim every finding in result {
-    finding.kind is not :removed or is_removed(tree, baseline, finding.entry)
+    finding.kind is not :removed
+      or is_removed(tree, packages, baseline, unlisted_checksums, finding.entry)
   }
 
   // A fault is only left out if the baseline had it, and none is added.
@@ -181,17 +192,10 @@ pub fn compare(
   }
 
   gaps = gaps_in_either(tree, baseline)
-  spec all_gaps = gaps
+  exempt_then = exempt_in(baseline.tree, has_dpkg)
   var found = new_faults(tree, packages, baseline)
     + gaps
-    + removals(
-      tree,
-      packages,
-      baseline,
-      unlisted_checksums,
-      standings_then,
-      exempt_in(baseline.tree, has_dpkg),
-    )
+    + removals(tree, packages, baseline, unlisted_checksums, standings_then, exempt_then)
     + changed(tree, differences, standings, exempt_in(tree, has_dpkg), suspects)
     + strays
 
@@ -200,7 +204,6 @@ pub fn compare(
     found.count(finding => accuses(tree, finding, id)) == Int(standings[id] != :owned)
   }
 
-  prove every finding in all_gaps { found.has(finding) }
   found
 }
 
@@ -301,11 +304,13 @@ fn removals(
 ) -> List<Finding> {
   proved require are_owners(standings_then, baseline.tree, baseline.packages)
   claim every finding in result {
-    finding.kind is :removed and not finding.is_whole and is_removed(tree, baseline, finding.entry)
+    finding.kind is :removed
+      and not finding.is_whole
+      and is_removed(tree, packages, baseline, unlisted_checksums, finding.entry)
   }
 
   claim every was in 0..baseline.tree.entries.size {
-    if is_removed(tree, baseline, was) and not exempt.has(was) {
+    if is_removed(tree, packages, baseline, unlisted_checksums, was) and not exempt.has(was) {
       any finding in result { baseline.tree.is_within(was, finding.entry) }
     }
   }

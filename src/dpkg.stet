@@ -175,13 +175,30 @@ pub fn Record.unlisted_checksums(
   md5sums: Map<Text, Md5>,
   diversions: Map<Text, Diversion>,
 ) -> List<Text> {
-  var paths = Set.of(md5sums.keys())
-  for path, md5 in @conffiles {
-    if md5 is not none and not @dropped.has(path) { paths.add(path) }
+  claim every place in result {
+    (any path, _ in md5sums { place == @place_of(path, diversions) })
+      or any path, md5 in @conffiles {
+        md5 is not none and not @dropped.has(path) and place == @place_of(path, diversions)
+      }
   }
 
-  for listed in list { _ = paths.swap_remove(listed.path) }
-  paths.keys().map(path => @diverted(path, diversions) else path)
+  claim every path, _ in md5sums {
+    list.any(listed => listed.path == path) or result.has(@place_of(path, diversions))
+  }
+
+  claim every path, md5 in @conffiles {
+    md5 is none
+      or @dropped.has(path)
+      or list.any(listed => listed.path == path)
+      or result.has(@place_of(path, diversions))
+  }
+
+  in_list = Set.of(list.map(listed => listed.path))
+  conffiles =
+    @conffiles.keys().filter(path => @conffiles[path] is not none and not @dropped.has(path))
+  (md5sums.keys() + conffiles)
+    .filter(path => not in_list.has(path))
+    .map(path => @diverted(path, diversions) else path)
 }
 
 fn Record.diverted(self, path: Str, diversions: Map<Text, Diversion>) -> Text? {

@@ -11,8 +11,47 @@ fn place_of(tree: Tree, path: Str) -> Place {
   Place { end: route.end, rest: route.rest }
 }
 
-// Returns the files that a path in `checksummed` leads to, in either tree, and that no installed
-// package lists now. The files are entries of the baseline's tree, `then`.
+// Whether a checksum's path leads to the baseline's entry, in either tree, and no installed package
+// lists it now.
+pub spec fn is_lost(
+  then: Tree,
+  tree: Tree,
+  packages: [Package],
+  checksummed: [Text],
+  was: Id,
+) -> Bool {
+  opaque
+
+  then.path_of(was) returns _
+    and place_of(tree, then.path_of(was)) returns _
+    and (is_end_of_any(then, checksummed, :found(was))
+      or is_place_of_any(tree, checksummed, place_of(tree, then.path_of(was))))
+    and not is_listed(tree, packages, place_of(tree, then.path_of(was)))
+}
+
+spec fn is_end_of_any(tree: Tree, paths: [Text], end: End) -> Bool {
+  any path in paths {
+    tree.resolve(path) returns _ and tree.resolve(path).end == end
+  }
+}
+
+spec fn is_place_of_any(tree: Tree, paths: [Text], place: Place) -> Bool {
+  any path in paths {
+    place_of(tree, path) returns _ and place_of(tree, path) == place
+  }
+}
+
+spec fn is_listed(tree: Tree, packages: [Package], place: Place) -> Bool {
+  any package in packages {
+    package.is_installed and any listing in package.listings {
+      listing.is_in_list()
+        and place_of(tree, listing.path) returns _
+        and place_of(tree, listing.path) == place
+    }
+  }
+}
+
+// Returns the files that are lost. They're entries of the baseline's tree, `then`.
 pub fn among(
   files: [Id],
   then: Tree,
@@ -20,22 +59,48 @@ pub fn among(
   packages: [Package],
   checksummed: [Text],
 ) -> Set<Id> {
+  claim every was: Id {
+    result.has(was) == (files.has(was) and is_lost(then, tree, packages, checksummed, was))
+  }
+
   if checksummed.is_empty() { return Set() }
 
   ends_then = Set.of(checksummed.map(path => then.resolve(path).end))
   places_now = Set.of(checksummed.map(path => place_of(tree, path)))
-  found = files.filter(was => {
-    ends_then.has(:found(was)) or places_now.has(place_of(tree, then.path_of(was)))
-  })
+  prove every end: End { ends_then.has(end) == is_end_of_any(then, checksummed, end) }
+  prove every place: Place {
+    places_now.has(place) == is_place_of_any(tree, checksummed, place)
+  }
+
+  var found = Map<Id, Place>()
+  for at, was in files {
+    invariant every id, place in found {
+      then.path_of(id) returns _
+        and place_of(tree, then.path_of(id)) returns _
+        and place == place_of(tree, then.path_of(id))
+        and files.has(id)
+        and (ends_then.has(:found(id)) or places_now.has(place))
+    }
+
+    invariant every id in files[..at] {
+      found.has(id) or not is_lost(then, tree, packages, checksummed, id)
+    }
+
+    place = place_of(tree, then.path_of(was))
+    if ends_then.has(:found(was)) or places_now.has(place) { found[was] = place }
+  }
 
   // This is the usual case, and spares resolving every listed path.
   if found.is_empty() { return Set() }
 
   listed = listed_places(tree, packages)
-  Set.of(found.filter(was => not listed.has(place_of(tree, then.path_of(was)))))
+  found.retain((_, place) => not listed.has(place))
+  Set.of(found.keys())
 }
 
 fn listed_places(tree: Tree, packages: [Package]) -> Set<Place> {
+  claim every place: Place { result.has(place) == is_listed(tree, packages, place) }
+
   var places = Set<Place>()
   for package in packages {
     if not package.is_installed { continue }

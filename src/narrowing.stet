@@ -26,7 +26,7 @@ pub fn require_known(names: [Text], packages: [Package], log: [u8]) {
 
 // What the user asked to see. `listed` has the entries that the named packages' former lists have,
 // and `suspected` those that have a named maker of their own. Both have the folders above them too.
-pub type Scope { names: List<Text>, is_since: Bool, listed: Set<Id>, suspected: Set<Id> }
+pub data Scope { names: List<Text>, is_since: Bool, listed: Set<Id>, suspected: Set<Id> }
 
 // `expanded` is what the survey finds with --expand, less what's ignored.
 pub fn Scope.new(
@@ -36,19 +36,60 @@ pub fn Scope.new(
   packages: [Package],
   expanded: [Finding],
 ) -> Scope {
-  var listed = Set<Id>()
-  for package in packages {
-    if package.is_installed or not is_among(names, package.name) { continue }
-    for listing in package.listings { listed.extend(ownership.entries_behind(tree, listing)) }
+  claim result.names == names and result.is_since == is_since
+  claim tree.has_folders_of(result.listed)
+  claim every top: Id {
+    result.listed.has(top) == any id: Id {
+      tree.is_within(id, top) and has_listed(names, tree, packages, id)
+    }
+  }
+
+  claim every top: Id {
+    result.suspected.has(top) == any finding in expanded {
+      finding.kind is :leftover | :unowned
+        and tree.is_within(finding.entry, top)
+        and any maker in finding.makers { is_named(names, maker.package) }
+    }
   }
 
   suspects = expanded.filter(finding => is_branch(finding) and has_maker(names, finding))
   Scope {
     names,
     is_since,
-    listed: tree.with_folders_above(listed),
+    listed: tree.with_folders_above(listed_by(names, tree, packages)),
     suspected: tree.with_folders_above(Set.of(suspects.map(finding => finding.entry))),
   }
+}
+
+fn listed_by(names: [Text], tree: Tree, packages: [Package]) -> Set<Id> {
+  claim every id: Id { result.has(id) == has_listed(names, tree, packages, id) }
+
+  var listed = Set<Id>()
+  for done, package in packages {
+    invariant every id: Id {
+      listed.has(id) == has_listed(names, tree, packages[..done], id)
+    }
+
+    if package.is_installed or not is_among(names, package.name) { continue }
+    spec before = listed
+    for at, listing in package.listings {
+      invariant every id: Id {
+        listed.has(id)
+          == (before.has(id) or any earlier in package.listings[..at] {
+            ownership.entries_behind(tree, earlier) returns _
+              and ownership.entries_behind(tree, earlier).has(id)
+          })
+      }
+
+      listed.extend(ownership.entries_behind(tree, listing))
+    }
+
+    prove every id: Id {
+      listed.has(id) == (before.has(id) or ownership.needs(tree, package, id))
+    }
+  }
+
+  listed
 }
 
 // Whether it's mess that's put down only to other packages, or to none. Since a baseline, that only
@@ -109,11 +150,28 @@ spec fn is_expansion(found: [Finding], unexpanded: [Finding]) -> Bool {
     }
 }
 
+// Whether each leftover entry is in a branch of the unexpanded survey.
+spec fn is_in_branches(tree: Tree, found: [Finding], unexpanded: [Finding]) -> Bool {
+  every finding in found {
+    finding.kind is not :leftover or any branch in unexpanded {
+      branch.kind is :leftover and tree.is_within(finding.entry, branch.entry)
+    }
+  }
+}
+
 // Each entry of an expanded branch has makers of its own, but whether a survey is clean mustn't
 // depend on --expand. So if they'd change that, an entry goes with its branch instead.
 // `unexpanded` is what the same survey finds without --expand.
 pub fn narrow_expanded(scope: Scope, tree: Tree, unexpanded: [Finding], edit found: List<Finding>) {
+  proved require tree.has_folders_of(scope.listed)
   claim is_harmless(old found, found)
+
+  // What a named package's former list has is never left out.
+  claim if is_in_branches(tree, old found, unexpanded) {
+    every finding in old found {
+      if finding.kind is :leftover and scope.listed.has(finding.entry) { found.has(finding) }
+    }
+  }
 
   // Only an entry of a branch is treated otherwise than by `narrow`, and only if it has to be.
   claim every finding in old found {
@@ -126,6 +184,16 @@ pub fn narrow_expanded(scope: Scope, tree: Tree, unexpanded: [Finding], edit fou
   // What's left is clean just if the unexpanded survey's would be.
   claim if is_expansion(old found, unexpanded) {
     found.all(finding => finding.kind is :skipped) == is_clean_for(scope, unexpanded)
+  }
+
+  prove every finding in found {
+    every branch in unexpanded {
+      if scope.listed.has(finding.entry) and tree.is_within(finding.entry, branch.entry) {
+        scope.listed.has(branch.entry)
+      }
+    }
+  } by {
+    tree.has_all_above(scope.listed, finding.entry, branch.entry)
   }
 
   kept = unexpanded.filter(finding => is_kept(scope, finding))

@@ -137,15 +137,54 @@ pub proof fn Tree.is_within_child(self, id: Int, top: Int) {
 }
 
 // Returns the entries, and each folder that any of them is in.
-pub fn Tree.with_folders_above(self, take ids: Set<Id>) -> Set<Id> {
-  var found = ids
+pub fn Tree.with_folders_above(self, ids: Set<Id>) -> Set<Id> {
+  claim every top: Id {
+    result.has(top) == any id in ids { @is_within(id, top) }
+  }
+
+  claim @has_folders_of(result)
 
   // A folder comes before its entries, so one backward pass reaches the root.
+  var found = copy ids
   for id in reverse 0..@entries.size {
+    invariant every at in ids { found.has(at) }
+    invariant every top in found {
+      any at in ids { @is_within(at, top) }
+    }
+
+    invariant every at in id..@entries.size { not found.has(at) or found.has(@entries[at].parent) }
+
+    prove every at in ids {
+      if @is_within(at, id) { @is_within(at, @entries[id].parent) }
+    } by {
+      @is_within_parent(at, id)
+    }
+
     if found.has(id) { found.add(@entries[id].parent) }
   }
 
+  prove every top: Id {
+    every id in ids {
+      if @is_within(id, top) { found.has(top) }
+    }
+  } by {
+    @has_all_above(found, id, top)
+  }
+
   found
+}
+
+// Whether each entry's folder is among them too.
+pub spec fn Tree.has_folders_of(self, ids: Set<Id>) -> Bool {
+  every id in 0..@entries.size { not ids.has(id) or ids.has(@entries[id].parent) }
+}
+
+pub proof fn Tree.has_all_above(self, ids: Set<Id>, id: Id, top: Id) {
+  require @has_folders_of(ids)
+  claim if ids.has(id) and @is_within(id, top) { ids.has(top) }
+  decreases id
+
+  if 0 < id < @entries.size { @has_all_above(ids, @entries[id].parent, top) }
 }
 
 // Returns the one spelling of the entry's path that passes through no link.
