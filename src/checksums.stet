@@ -78,13 +78,7 @@ fn files_to_read(tree: Tree, packages: [Package], others: [Id]) -> List<Id> {
       }
     }
 
-    for at, listing in package.listings {
-      invariant every earlier in package.listings[..at] {
-        every id in 0..tree.entries.size {
-          if package.is_installed and is_for(tree, earlier, id) { files.has(id) }
-        }
-      }
-
+    for listing in package.listings {
       if not package.is_installed or listing.md5 is none { continue }
       :found(id) = tree.resolve(listing.path).end else continue
       if tree.entries[id].shape is :file { files.add(id) }

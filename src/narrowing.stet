@@ -65,11 +65,7 @@ fn listed_by(names: [Text], tree: Tree, packages: [Package]) -> Set<Id> {
   claim every id: Id { result.has(id) == has_listed(names, tree, packages, id) }
 
   var listed = Set<Id>()
-  for done, package in packages {
-    invariant every id: Id {
-      listed.has(id) == has_listed(names, tree, packages[..done], id)
-    }
-
+  for package in packages {
     if package.is_installed or not is_among(names, package.name) { continue }
     spec before = listed
     for at, listing in package.listings {

@@ -152,8 +152,6 @@ pub fn Tree.with_folders_above(self, ids: Set<Id>) -> Set<Id> {
       any at in ids { @is_within(at, top) }
     }
 
-    invariant every at in id..@entries.size { not found.has(at) or found.has(@entries[at].parent) }
-
     prove every at in ids {
       if @is_within(at, id) { @is_within(at, @entries[id].parent) }
     } by {
