@@ -191,14 +191,12 @@ pub fn compare(
     }
   }
 
-  gaps = gaps_in_either(tree, baseline)
   exempt_then = exempt_in(baseline.tree, has_dpkg)
   var found = new_faults(tree, packages, baseline)
-    + gaps
-    + removals(tree, packages, baseline, unlisted_checksums, standings_then, exempt_then)
-    + changed(tree, differences, standings, exempt_in(tree, has_dpkg), suspects)
-    + strays
-
+  found.append(removals(tree, packages, baseline, unlisted_checksums, standings_then, exempt_then))
+  found.append(changed(tree, differences, standings, exempt_in(tree, has_dpkg), suspects))
+  found.append(gaps_in_either(tree, baseline))
+  found.append(strays)
   findings.sort(edit found)
   prove every id in 0..tree.entries.size {
     found.count(finding => accuses(tree, finding, id)) == Int(standings[id] != :owned)
