@@ -65,6 +65,19 @@ expect_summary(
     f"surveyed {count * 113 + 9:,} entries: 2 leftover",
 )
 
+# The packages are installed again, and each then loses a file that it keeps a checksum for.
+with open("wide/var/lib/dpkg/status", "w") as out:
+    out.writelines(f"Package: p{number}\nStatus: install ok installed\n\n" for number in range(count))
+expect_summary(["wide", "--save", "wide.snap"], f"surveyed {count * 113 + 9:,} entries: nothing to report", 0)
+for number in range(count):
+    os.remove(f"wide/usr/lib/p{number}/1")
+    with open(f"wide/var/lib/dpkg/info/p{number}.list", "w") as out:
+        out.writelines(f"/lib/p{number}/{index}\n" for index in range(100) if index != 1)
+expect_summary(
+    ["wide", "--since", "wide.snap", "--package", "p1"],
+    f"surveyed {count * 112 + 9:,} entries: {count:,} removed",
+)
+
 depth = 3000
 os.mkdir("deep")
 os.mkdir("deep-lists")
@@ -96,6 +109,7 @@ try:
     both = ["deep", "--installed", "deep-lists/p.list", "--former", "q.list", "--expand"]
     expect_summary([*both, "--package", "p"], "surveyed 3,002 entries: 3,001 unowned")
     expect_summary([*both, "--package", "q"], "surveyed 3,002 entries: 3,001 left out", 0)
+    expect_summary([*both[:-1], "--package", "q"], "surveyed 3,002 entries: 1 left out", 0)
 
     deep = ["deep", "--installed", "deep-lists/p.list"]
     expect_summary([*deep, "--save", "deep.snap"], "surveyed 3,002 entries: nothing to report", 0)
