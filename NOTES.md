@@ -76,9 +76,10 @@
   A branch that stays has the same counts and makers as without it, and the summary counts each
   finding that's dropped. An empty folder that no pattern covers keeps the folders above it in the
   report, and so does anything unread or a skipped mount, even if a pattern covers that.
-- A pattern that begins with `/` or `./` matches from the root, also through links, and any other at
-  any depth. `/`, `./` or `.` alone is refused. Its links are the tree's as it is now, even for
-  what's `removed`.
+- A pattern that begins with `/` or `./` matches from the root, and any other at any depth. `/`, `./`
+  or `.` alone is refused. One from the root only goes through a link that it names without braces
+  or wildcards: there can be none, and no backslash, up to the end of the link's name. Its links are
+  the tree's as it is now, even for what's `removed`.
 - The survey isn't a snapshot, so nothing should be changing the tree while it runs.
 
 ## Other rules of baselines

@@ -111,7 +111,7 @@ installed or former package, or one that's in dpkg's log.
 | `--ignore PATTERN` | Leaves out findings at or below a match, as in `/var/cache` or `'*.pyc'`. It also leaves out an `unowned` or `leftover` folder that was fully read, isn't empty, and holds only what's ignored. It never leaves out `unread` or `unchecked`. |
 | `--package NAME` | Reports only that package's mess and what wasn't read, and with `--since`, all damage and the strays that have no maker. With several names, a finding needs only one. |
 | `--expand` | Reports each entry of a branch separately. |
-| `--window 10m` | Suspects a package of what was written this long after its installation. |
+| `--window 10m` | Suspects the last package to be installed of what was written up to this long afterward. |
 | `--no-checksums` | Doesn't compare contents. |
 | `--cross-mounts` | Reads other file systems that are mounted in the tree. |
 | `--json` | Prints one object for each finding, with `kind`, `path`, `is_folder`, `detail`, `packages` and `makers`. |
@@ -166,9 +166,23 @@ entries.
 - `--since` can't see that a package has lost a link, or a file with no checksum, to one that took
   it over. Nor does it report an entry that's gone if an installed package owned its place without
   needing it, as with a path that dpkg has diverted away, or the folder behind a listed link.
+- `--since` doesn't report a new package's missing files if their folder was already missing at the
+  baseline, nor a diversion that outlives its package and moved no file.
 - `--package` is only as good as the guesses. What a package made but never listed is left out if
-  it isn't among the makers, of which there are at most three. With `--since`, a new branch that's
-  put down to the wrong package is still left out.
+  it isn't among the makers. With `--since`, a new branch that's put down to the wrong package is
+  still left out. Without it, so is one with no maker, and any damage to another package's files.
+- A finding has at most three makers, and none with half of the best score or less. A guess that
+  fits more than three packages is dropped, as in a second when that many were being set up.
+- Times can mislead. `--window` only suspects the last package to be installed, a folder's change of
+  mode goes to whoever last wrote in it, and a file that's copied with its old time has no maker by
+  that time. In a copy of the tree, a `changed` entry's time is the copy's.
+- The time zone of dpkg's log is a guess, and one zone is used for all of it.
+- A pattern only goes through a link that it names without braces or wildcards, so
+  `'/{bin,sbin}/stray'` doesn't match /usr/bin/stray. Ignoring a link ignores all of the folder
+  behind it.
+- A baseline reads sparse files in full. An empty 20 GB /var/log/lastlog takes most of a minute.
+- A package whose md5sums doesn't end its last line stops every survey that reads dpkg's database,
+  even with `--no-checksums`.
 - Changed modes, owners and link targets are only found with `--since`, since lists don't record
   them.
 - Checksums are MD5, and a baseline is sealed with a CRC-32. They show accidents, but not forgeries.

@@ -27,6 +27,10 @@ test "a pattern can be spelled through a link" {
   expect ignores("/a[", "/a[")  // As in a shell, an unclosed bracket is an ordinary character.
 }
 
+test "but not through one that it names with braces or a wildcard, or after one" {
+  expect not ignores(each(`/var/{run,tmp}/a.pid`, "/var/r*/a.pid", "/v*/run/a.pid"), "/run/a.pid")
+}
+
 test "a link to the root is ignored by itself, and can be gone through" {
   expect ignores("/var/top", "/var/top") and not ignores("/var/top", "/a")
   expect ignores("/var/top/a", "/a")
