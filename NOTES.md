@@ -3,7 +3,7 @@
 ## Open questions
 - Does a configuration file's checksum in dpkg's status file make it `removed`, once the file has
   left every list and is gone? Today it does, since that's all that the real dpkg leaves of one that
-  was taken over and purged. One that's marked `remove-on-upgrade` doesn't, as an upgrade dropped it.
+  was taken over and purged. One marked `remove-on-upgrade` doesn't, as an upgrade dropped it.
 
 ## Rules that must always hold
 1. A file that a package lists, under any spelling of its path, is never called unowned. That
@@ -27,7 +27,8 @@
 11. A baseline is replaced whole or not at all, and one that's damaged is never used.
 12. `--package` never adds a finding or rewords one.
 13. A name that no package has never passes as clean.
-14. With `--since`, `--package` never leaves out what's `missing`, `altered`, `changed` or `removed`.
+14. With `--since`, `--package` never leaves out what's `missing`, `altered`, `changed` or
+    `removed`.
 15. `--package` never leaves out a leftover that the package's own former list has.
 
 ## Other rules
@@ -76,10 +77,10 @@
   A branch that stays has the same counts and makers as without it, and the summary counts each
   finding that's dropped. An empty folder that no pattern covers keeps the folders above it in the
   report, and so does anything unread or a skipped mount, even if a pattern covers that.
-- A pattern that begins with `/` or `./` matches from the root, and any other at any depth. `/`, `./`
-  or `.` alone is refused. One from the root only goes through a link that it names without braces
-  or wildcards: there can be none, and no backslash, up to the end of the link's name. Its links are
-  the tree's as it is now, even for what's `removed`.
+- A pattern that begins with `/` or `./` matches from the root, and any other at any depth. `/`,
+  `./` or `.` alone is refused. One from the root only goes through a link that it names without
+  braces or wildcards: there can be none, and no backslash, up to the end of the link's name. Its
+  links are the tree's as it is now, even for what's `removed`.
 - The survey isn't a snapshot, so nothing should be changing the tree while it runs.
 
 ## Other rules of baselines

@@ -219,8 +219,10 @@ path needs it or something inside it.
 - An entry that's in both is only called changed if its type, target, mode, owner or checksum
   differs. A mount's mode and owner don't count, nor does a checksum that's newly listed for that
   file. Each such entry is reported as changed, leftover, unowned or uncertain, unless it's dpkg's.
-- An entry is only called removed if it wasn't owned then, and what was read shows that it's gone.
-  Each such entry is reported, by itself or with a folder above it, unless it's dpkg's.
+- An entry is only called removed if what was read shows that it's gone, and either it wasn't owned
+  then, or it's a regular file that has one of dpkg's unlisted checksums and no installed package's
+  listing. Each such entry is reported, by itself or with a folder above it, unless it's dpkg's.
+  Whether two paths spell the same file is only tested.
 - Each missing, altered or unchecked finding of a plain survey is kept, unless it's one of the first
   two and the baseline had that kind at that path. No other is added.
 - Whatever either run marked as unread or left out as a mount is reported so.
@@ -231,12 +233,18 @@ that a package with a clean report left no mess.
 - A NAME is refused just if it's neither a package that was read nor a name that was found in dpkg's
   log. The run then stops.
 - No baseline is saved.
-- It leaves out just the missing and altered findings that have no NAME among their packages, and
-  the unowned, leftover and changed ones that have none among their makers.
+- With `--since`, it never leaves out what's missing, altered, changed or removed.
+- It never leaves out a leftover that a NAME's former list has.
+- It leaves out just two sorts of finding. One is a missing or altered one with no NAME among its
+  packages, without `--since`. The other is an unowned or leftover one that no NAME's former list
+  has, and that has no NAME among its makers or those of the entries in its branch. With `--since`,
+  that one also has to have some maker.
 - With `--expand`, it only departs from that rule for unowned and leftover entries, and only if the
   rule would change whether the report is clean.
-- Its report is clean with `--expand` just if it's clean without. The proof assumes that `--expand`
-  does nothing but split branches into their entries, which is only tested.
+- Its report is clean with `--expand` just if it's clean without.
+
+With `--expand`, the proofs of that last rule and of the one about former lists assume that the
+option does nothing but split branches into their entries, which is only tested.
 
 **The lists.**
 - Each line of a list, unless it's empty, becomes a listed path, and no path is made up. A line is
@@ -245,6 +253,8 @@ that a package with a clean report left no mess.
 - Each `--installed` or `--former` gives at least one package, or else stops the survey.
 - Each path in a dpkg package's list or configuration files stays listed, and so does its diverted
   place. The list's files are looked for where dpkg put them, with their own checksums.
+- If a path has left a dpkg package's list but still has its checksum, it's found, at the place
+  where dpkg put the file, unless it's marked `remove-on-upgrade`. No checksum is made up.
 - dpkg's log changes nothing that's listed. The times that are taken from it are only tested.
 
 **The rest of a run.**
@@ -279,10 +289,12 @@ that's checked at run time.
 | That `--expand` never changes whether a survey is clean | Generated trees, lists and patterns, with and without `--package` |
 | That a run narrows by its names, which entries it shows if `--expand` would change its outcome, and the count of what's left out | The model, against the whole program's JSON report, and examples |
 | Which packages a fault names, finding the names in dpkg's log, and how a name is printed | Examples, and the real dpkg |
+| That a log's last line counts for nothing if it's cut | A cut at each byte of it, in either log |
+| That a lost file is found under any spelling, only by an installed package's checksum, and though the status file still names it | The model, with links in either tree, examples, and the real dpkg taking files over and dropping them |
 | Spelling an entry's path, reporting branches as large as they can be, printing, and the other exit codes | The model, against the whole program's text report, and examples of JSON |
 | That a baseline reads back as it was saved, and that a damaged one is refused | A sample that's cut at each byte, and has each bit flipped |
 | That FILE is replaced whole or not at all | A kill, a power loss and a failing disk at each step |
 | That a FILE inside the tree is refused | Real links of each sort. A bind mount is only simulated. |
 | That an unchanged tree is clean, that the baseline's packages count as former ones, and that a removed folder is one finding | The model, generated trees, and the real dpkg |
 | The wording of a change, and which entries are dpkg's | Examples, and the model for types, targets and modes |
-| The guesses at a maker, and the times and time zone of dpkg's log | Examples |
+| The guesses at a maker, and the times and time zone of dpkg's log | Examples, and generated upgrades for the zone |
