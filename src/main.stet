@@ -287,7 +287,7 @@ fn run(options: Options) -> Outcome {
   findings.outcome_of(found)
 }
 
-fn main() -> u8 {
+pub fn main() -> u8 {
   options = cli.read<Options>("leftovers") catch e { return cli.report(e) }
   outcome = run(options) catch failure {
     message = match failure {

@@ -1,58 +1,12 @@
 // These tests run the real main on a simulated machine, where the test tree is the folder t.
 import file_details
 import json
-import system
 import server/scenarios { CommandResult, main_host, run_command, start_command, write_file }
+import ./scenes/machine {
+  add_link, add_to, close_off, expect_counted, expect_report, expect_trouble, expect_unknown,
+  installed_at, make_folder, read_report, remove, save_baseline, set_mode, set_time, with_files,
+}
 import ./model { Contents, Flags, Line, Listed, Names3, Thing, World, spell }
-
-// This is long before the simulated machine's date, which every other file has.
-const installed_at = 1_000_000_000
-
-fn with_files(files: [(Str, Str)], scene: fn()) {
-  scenarios.run(main, autostart: false, () => {
-    for (path, contents) in files {
-      write_file(path, contents)
-      if path.ends_with(".list") { set_time(path, installed_at) }
-    }
-
-    scene()
-  })
-}
-
-fn add_link(path: Str, target: Str) {
-  main_host().run_function(() => {
-    file_details.make_symlink(system.any_path(target), system.any_path(path))
-  })
-}
-
-fn make_folder(path: Str) {
-  main_host().run_function(() => io.make_folders(system.any_path(path)))
-}
-
-fn remove(path: Str) {
-  main_host().run_function(() => io.remove_tree(system.any_path(path)))
-}
-
-fn set_mode(path: Str, mode: Int) {
-  main_host().run_function(() => file_details.chmod(system.any_path(path), mode))
-}
-
-fn close_off(path: Str) { set_mode(path, 0) }
-
-fn set_time(path: Str, seconds: Int) {
-  time = system.FileTime.from_seconds(seconds)
-  main_host().run_function(() => file_details.set_times(system.any_path(path), time, time))
-}
-
-fn expect_report(arguments: Str, exit_code: Int, lines: [Str]) {
-  result = run_command(arguments)
-  expect result.stdout == lines.map(line => "{line}\n").join("")
-  expect result.exit_code == exit_code
-}
-
-fn expect_trouble(arguments: Str, message: Str) {
-  expect run_command(arguments) == CommandResult { exit_code: 2, stderr: "leftovers: {message}\n" }
-}
 
 test "a tree with merged folders is clean" with scenarios {
   with_files([("t/usr/bin/ls", ""), ("lists/core.list", "/.\n/bin\n/bin/ls\n")], () => {
@@ -713,8 +667,6 @@ test "a baseline is replaced whole or not at all" with scenarios {
   })
 }
 
-fn save_baseline(arguments: Str = "t") { expect run_command("{arguments} --save s").exit_code != 2 }
-
 test "old strays and faults aren't reported since a baseline, and new ones are" with scenarios {
   with_files([("t/old/a", ""), ("t/b", "edited"), ("t/c", ""), ("lists/p.list", "/c\n/d")], () => {
     write_file("lists/p.md5sums", "{md5_of_abc}  b\n")
@@ -1187,10 +1139,6 @@ test "--expand doesn't clear a package of a branch that's put down to it" with s
   })
 }
 
-fn expect_unknown(arguments: Str, name: Str) {
-  expect_trouble("{arguments} --package {name}", "--package {name}: no package has this name")
-}
-
 test "a name that's only close to a package's is refused in one line" with scenarios {
   with_base([("t/var/lib/dpkg/info/baker:amd64.list", "/usr/bin/oven\n")], () => {
     expect_report("t --package base --package baker --package dpkg", 0, [])
@@ -1278,29 +1226,29 @@ fn with_workshop(scene: fn()) {
   })
 }
 
-fn expect_narrowed(arguments: Str, exit_code: Int, counts: Str, lines: [Str]) {
-  expect_report(arguments, exit_code, lines)
-  expect run_command(arguments).stderr == "surveyed 27 entries: {counts}\n"
-}
-
 test "one package's findings are shown, and none for a name that it begins with" with scenarios {
   with_workshop(() => {
-    expect_narrowed("after --package tools", 1, "1 missing, 1 altered, 1 unowned, 6 left out", [
-      "missing   /usr/bin/shared  (listed by base, tools)",
-      "altered   /usr/bin/hammer  (its contents differ; listed by tools)",
-      "unowned   /var/log/tools.log",
-      "            likely: tools  (tools.log is named after the package)",
-    ])
-    expect_narrowed("after --package tool", 0, "9 left out", [])
+    expect_counted(
+      "after --package tools",
+      1,
+      "27 entries: 1 missing, 1 altered, 1 unowned, 6 left out",
+      [
+        "missing   /usr/bin/shared  (listed by base, tools)",
+        "altered   /usr/bin/hammer  (its contents differ; listed by tools)",
+        "unowned   /var/log/tools.log",
+        "            likely: tools  (tools.log is named after the package)",
+      ],
+    )
+    expect_counted("after --package tool", 0, "27 entries: 9 left out", [])
   })
 }
 
 test "two packages' findings are shown in JSON, less what's ignored" with scenarios {
   with_workshop(() => {
-    expect_narrowed(
+    expect_counted(
       "after --package base --package miller --ignore /usr/bin/cat --ignore /srv --json",
       1,
-      "1 missing, 1 unowned, 2 ignored, 5 left out",
+      "27 entries: 1 missing, 1 unowned, 2 ignored, 5 left out",
       [
         `{"kind":"missing","path":"/usr/bin/shared","is_folder":false,`
           + `"detail":"listed by base, tools","packages":["base","tools"],"makers":[]}`,
@@ -1327,8 +1275,8 @@ test "what's changed or removed since a baseline is shown for any package, unles
   with_workshop(() => {
     expect_report("before --save start.snap", 0, [])
     since = "after --since start.snap"
-    counts = "1 changed, 1 removed, 1 leftover, 1 unowned, 1 left out"
-    expect_narrowed("{since} --package baker", 1, counts, [
+    summary = "27 entries: 1 changed, 1 removed, 1 leftover, 1 unowned, 1 left out"
+    expect_counted("{since} --package baker", 1, summary, [
       "changed   /etc/profile  (contents)",
       "removed   /etc/motd",
       "leftover  /var/lib/bread/  (holds 2 entries, 3 bytes)",
@@ -1336,10 +1284,10 @@ test "what's changed or removed since a baseline is shown for any package, unles
       "unowned   /var/log/oven.log",
       "            possible: baker  (oven.log is named after its program oven)",
     ])
-    expect_narrowed(
+    expect_counted(
       "{since} --package base --ignore /etc/motd",
       1,
-      "1 changed, 1 ignored, 3 left out",
+      "27 entries: 1 changed, 1 ignored, 3 left out",
       ["changed   /etc/profile  (contents)"],
     )
   })
@@ -1377,11 +1325,6 @@ fn with_toolshed(scene: fn()) {
   })
 }
 
-fn add_to(path: Str, text: Str) {
-  before = scenarios.read_file(path) else panic("it's there")
-  write_file(path, "{before}{text}")
-}
-
 fn log_install_and_purge(name: Str) {
   add_to(
     "t/var/log/dpkg.log",
@@ -1395,11 +1338,6 @@ fn log_install_and_purge(name: Str) {
   )
 }
 
-fn expect_counted(arguments: Str, exit_code: Int, counts: Str, lines: [Str]) {
-  expect_report(arguments, exit_code, lines)
-  expect run_command(arguments).stderr.cut_text(" entries: ").1 == "{counts}\n"
-}
-
 test "since a baseline, --package keeps all damage, and the strays that have no maker"
     with scenarios {
   with_toolshed(() => {
@@ -1408,14 +1346,14 @@ test "since a baseline, --package keeps all damage, and the strays that have no 
     write_file("t/usr/bin/ls", "spoilt")
     write_file("t/etc/mystery", "?")
     write_file("t/var/log/tools.log", "used")
-    counts = "1 missing, 1 altered, 1 changed, 1 unowned, 1 left out"
-    expect_counted("t --since s --package rogue {each("", "--expand")}", 1, counts, [
+    summary = "21 entries: 1 missing, 1 altered, 1 changed, 1 unowned, 1 left out"
+    expect_counted("t --since s --package rogue {each("", "--expand")}", 1, summary, [
       "missing   /usr/bin/cat  (listed by base)",
       "altered   /usr/bin/ls  (its contents differ; listed by base)",
       "changed   /usr/bin/ls  (contents)",
       "unowned   /etc/mystery",
     ])
-    expect_counted("t --package rogue", 0, "4 left out", [])
+    expect_counted("t --package rogue", 0, "21 entries: 4 left out", [])
   })
 }
 
@@ -1437,7 +1375,7 @@ test "--package keeps a branch that its former list has, though three others are
     expect_counted(
       "t --package p4 {each("", "--ignore p4.conf")}",
       1,
-      "1 leftover",
+      "29 entries: 1 leftover",
       branch + makers,
     )
 
@@ -1446,7 +1384,12 @@ test "--package keeps a branch that its former list has, though three others are
       "leftover  /etc/vendor/p4.conf",
       "            listed: p4  (in its former file list; p4.conf is named after the package)",
     ]
-    expect_counted("t --package p4 --expand", 1, "2 leftover, 3 left out", folder + makers + file)
+    expect_counted(
+      "t --package p4 --expand",
+      1,
+      "29 entries: 2 leftover, 3 left out",
+      folder + makers + file,
+    )
   })
 }
 
@@ -1457,10 +1400,10 @@ test "--package keeps a branch for any entry in it that isn't ignored" with scen
     write_file("t/srv/y/baker.pyc", "1")
     write_file("t/srv/y/notes", "22")
     arguments = "t --package baker --ignore *.pyc"
-    expect_counted(arguments, 1, "1 unowned, 1 left out", [
+    expect_counted(arguments, 1, "27 entries: 1 unowned, 1 left out", [
       "unowned   /opt/  (holds 2 entries, 3 bytes)",
     ])
-    expect_counted("{arguments} --expand", 1, "1 unowned, 1 ignored, 5 left out", [
+    expect_counted("{arguments} --expand", 1, "27 entries: 1 unowned, 1 ignored, 5 left out", [
       "unowned   /opt/x/baker.log",
       "            likely: baker  (baker.log is named after the package)",
     ])
@@ -1486,7 +1429,7 @@ test "a file that was taken over and purged is removed, and one that an upgrade 
     write_file("t/usr/bin/hammer", "hammer 2")
     remove("t/usr/bin/chisel")
     arguments = "t --since s {each("", "--package tools")}"
-    expect_counted(arguments, 1, "1 removed", ["removed   /usr/bin/cat"])
+    expect_counted(arguments, 1, "18 entries: 1 removed", ["removed   /usr/bin/cat"])
     expect_report("t", 0, [])
   })
 }
@@ -1616,15 +1559,6 @@ fn arguments_for(flags: Flags, top: Str) -> Text {
   if flags.cross_mounts { arguments.add(" --cross-mounts") }
   for pattern in flags.ignore { arguments.add(" --ignore {pattern.text()}") }
   arguments
-}
-
-// Leaves out the makers, whose lines are indented.
-fn read_report(report: Str) -> List<Line> {
-  report.lines().filter(line => not line.starts_with(" ")).map(line => {
-    (head, detail) = line.cut_text("  (")
-    [kind, path] = head.words().list() else panic("a finding begins with its kind and its path")
-    model.line_of(kind, path, (detail else "").trim_suffix(")"))
-  })
 }
 
 test "the report and the exit code match the model" (
