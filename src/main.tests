@@ -2,6 +2,10 @@
 import file_details
 import json
 import server/scenarios { CommandResult, main_host, run_command, start_command, write_file }
+import ./scenes/databases {
+  Recorded, log_install_and_purge, log_of, md5_of, with_base, with_clean_baseline,
+  with_linked_database, write_database,
+}
 import ./scenes/machine {
   add_link, add_to, close_off, expect_counted, expect_report, expect_trouble, expect_unknown,
   installed_at, make_folder, read_report, remove, save_baseline, set_mode, set_time, with_files,
@@ -71,12 +75,10 @@ test "a branch is one finding, unless it's expanded" with scenarios {
   })
 }
 
-const md5_of_abc = "900150983cd24fb0d6963f7d28e17f72"
-
 test "files are compared with their checksums, under any spelling" with scenarios {
   names = ["same", "edited", "linked", "closed"]
   with_files([("lists/p.list", "/usr/bin/edited")], () => {
-    write_file("lists/p.md5sums", names.map(name => "{md5_of_abc}  bin/{name}\n").join(""))
+    write_file("lists/p.md5sums", names.map(name => "{md5_of("abc")}  bin/{name}\n").join(""))
     for name in ["same", "closed"] { write_file("t/usr/bin/{name}", "abc") }
     write_file("t/usr/bin/edited", "abd")
     add_link("t/bin", "usr/bin")
@@ -94,7 +96,7 @@ test "files are compared with their checksums, under any spelling" with scenario
 }
 
 test "a file with two checksums is compared with both" with scenarios {
-  lines = ["{md5_of_abc}  a\n", "d41d8cd98f00b204e9800998ecf8427e  ./a\n"]
+  lines = ["{md5_of("abc")}  a\n", "{md5_of("")}  ./a\n"]
   with_files([("t/a", each("", "abc")), ("lists/p.list", "")], () => {
     write_file("lists/p.md5sums", lines.join(""))
     expect_report("t --installed lists", 1, ["altered   /a  (its contents differ; listed by p)"])
@@ -103,7 +105,7 @@ test "a file with two checksums is compared with both" with scenarios {
 
 test "a former package's checksums list paths, and aren't compared" with scenarios {
   with_files([("t/etc/b", "edited"), ("now.list", "/etc"), ("gone/q.list", "")], () => {
-    write_file("gone/q.md5sums", "{md5_of_abc}  etc/b\n{md5_of_abc}  etc/removed\n")
+    write_file("gone/q.md5sums", "{md5_of("abc")}  etc/b\n{md5_of("abc")}  etc/removed\n")
     expect_report("t --installed now.list --former gone", 1, [
       "leftover  /etc/b",
       "            listed: q  (in its former file list)",
@@ -112,7 +114,7 @@ test "a former package's checksums list paths, and aren't compared" with scenari
 }
 
 test "checksums that can't be used stop the survey" with scenarios {
-  with_files([("t/a", "abc"), ("now.list", ""), ("lists/q.md5sums", "{md5_of_abc}  a")], () => {
+  with_files([("t/a", "abc"), ("now.list", ""), ("lists/q.md5sums", "{md5_of("abc")}  a")], () => {
     arguments = "t --installed now.list {each("--installed", "--former")} lists"
     expect_trouble(arguments, "lists/q.list: no such file or folder")
 
@@ -149,36 +151,8 @@ test "a link that stays in its folder of lists is followed" with scenarios {
   })
 }
 
-// The database is behind an absolute link, which has to be resolved inside the tree.
-fn with_dpkg(scene: fn()) {
-  status = """
-    Package: lib
-    Status: install ok installed
-    Architecture: amd64
-    Conffiles:
-     /etc/lib.conf {md5_of_abc}
-
-    Package: old
-    Status: deinstall ok config-files
-
-    """
-  files = [
-    ("t/db/status", status[..]),
-    ("t/db/info/lib:amd64.list", "/.\n/etc\n/etc/lib.conf\n"),
-    ("t/db/info/old.list", "/etc\n/etc/old.conf\n"),
-    ("t/etc/lib.conf", "edited"),
-    ("t/etc/old.conf", ""),
-  ]
-
-  with_files(files, () => {
-    make_folder("t/var/lib")
-    add_link("t/var/lib/dpkg", "/db")
-    scene()
-  })
-}
-
 test "the lists come from the tree's dpkg database" with scenarios {
-  with_dpkg(() => {
+  with_linked_database(() => {
     expect_report("t", 1, [
       "altered   /etc/lib.conf  (this configuration file was edited; listed by lib)",
       "leftover  /etc/old.conf",
@@ -189,7 +163,7 @@ test "the lists come from the tree's dpkg database" with scenarios {
 }
 
 test "dpkg's journal overrides its status file" with scenarios {
-  with_dpkg(() => {
+  with_linked_database(() => {
     write_file("t/db/updates/0000", "Package: old\nStatus: purge ok not-installed\n")
     write_file("t/db/updates/0001", "Package: old\nStatus: install ok unpacked\n")
     write_file("t/db/updates/tmp.i", "#padding")
@@ -199,7 +173,7 @@ test "dpkg's journal overrides its status file" with scenarios {
 
 test "a package that the journal moves to another architecture is still one package"
     with scenarios {
-  with_dpkg(() => {
+  with_linked_database(() => {
     scenarios.remove_file("t/db/info/lib:amd64.list")
     write_file("t/db/info/lib.list", "/etc/lib.conf\n")
     write_file(
@@ -211,7 +185,7 @@ test "a package that the journal moves to another architecture is still one pack
 }
 
 test "a diverted configuration file is owned, even after it has left its list" with scenarios {
-  with_dpkg(() => {
+  with_linked_database(() => {
     write_file("t/db/info/lib:amd64.list", each("/etc\n", "/etc/lib.conf\n"))
     write_file("t/db/diversions", "/etc/lib.conf\n/etc/lib.conf.real\n:\n")
     write_file("t/etc/lib.conf.real", "abc")
@@ -220,7 +194,7 @@ test "a diverted configuration file is owned, even after it has left its list" w
 }
 
 test "a configuration file that a package has dropped hides nothing in its way" with scenarios {
-  with_dpkg(() => {
+  with_linked_database(() => {
     write_file(
       "t/db/updates/0000",
       """
@@ -238,24 +212,10 @@ test "a configuration file that a package has dropped hides nothing in its way" 
 }
 
 test "a package that's half installed owns its files, and may have no list" with scenarios {
-  with_dpkg(() => {
+  with_linked_database(() => {
     stanzas = ["old", "new"].map(name => "Package: {name}\nStatus: install ok half-installed\n")
     write_file("t/db/updates/0000", stanzas.join("\n"))
     expect_report("t --no-checksums", 0, [])
-  })
-}
-
-// The one installed package, base, lists everything that's here.
-fn with_base(files: [(Str, Str)], scene: fn()) {
-  base = [
-    ("t/var/lib/dpkg/status", "Package: base\nStatus: install ok installed\n"),
-    ("t/var/lib/dpkg/info/base.list", "/usr/bin/ls\n/var/log\n"),
-    ("t/usr/bin/ls", ""),
-  ]
-
-  with_files(base + files, () => {
-    make_folder("t/var/log")
-    scene()
   })
 }
 
@@ -376,7 +336,7 @@ test "each list in dpkg's database counts, whatever the status file says" (
 }
 
 test "a list that's missing or unreadable stops the survey" with scenarios {
-  with_dpkg(() => {
+  with_linked_database(() => {
     scenarios.remove_file("t/db/info/lib:amd64.list")
     expect_trouble("t", "/var/lib/dpkg/info/lib.list: this installed package's list is missing")
     close_off("t/db/info")
@@ -385,9 +345,9 @@ test "a list that's missing or unreadable stops the survey" with scenarios {
 }
 
 test "a file of dpkg's that's cut short stops the survey" with scenarios {
-  with_dpkg(() => {
+  with_linked_database(() => {
     write_file("t/db/info/lib:amd64.list", "/etc/lib.conf\n/etc/old.conf\n")
-    write_file("t/db/info/lib:amd64.md5sums", "{md5_of_abc}  etc/old.co")
+    write_file("t/db/info/lib:amd64.md5sums", "{md5_of("abc")}  etc/old.co")
     expect_trouble("t", "/var/lib/dpkg/info/lib:amd64.md5sums: it ends in the middle of a line")
     write_file("t/db/info/lib:amd64.list", "/etc/lib.co")
     expect_trouble("t", "/var/lib/dpkg/info/lib:amd64.list: it ends in the middle of a line")
@@ -400,7 +360,7 @@ test "whichever of dpkg's files is cut inside a line, there's no survey" with sc
     ("updates/0000", "Package: q\nStatus: hold ok unpacked\nA: b\n"),
     ("diversions", "/a\n/c\nqq\n"),
     ("info/p.list", "/a\n/b\n"),
-    ("info/p.md5sums", "{md5_of_abc}  abc\n"),
+    ("info/p.md5sums", "{md5_of("abc")}  abc\n"),
     ("info/q.list", "/a\n"),
     ("info/unrecorded.list", "/a\n"),
   ]
@@ -421,7 +381,7 @@ test "whichever of dpkg's files is cut inside a line, there's no survey" with sc
 const max_disk_calls = 200
 
 test "whichever disk call fails, nothing is wrongly accused or passed" with scenarios {
-  with_dpkg(() => {
+  with_linked_database(() => {
     write_file("t/db/info/old.list", "/etc\n")
     write_file("t/db/diversions", "/etc/old.conf\n/etc/old.real\n:\n")
     write_file("t/db/updates/0000", "Package: new\nStatus: install ok unpacked\n")
@@ -430,7 +390,7 @@ test "whichever disk call fails, nothing is wrongly accused or passed" with scen
     write_file("t/db/info/unrecorded.list", "/gone\n")
     write_file("t/opt/a", "abc")
     write_file("lists/p.list", "")
-    write_file("lists/p.md5sums", "{md5_of_abc}  opt/a\n")
+    write_file("lists/p.md5sums", "{md5_of("abc")}  opt/a\n")
 
     // The one fault is the edited file, so a survey either finds just that, or says that it failed.
     call = each(0..max_disk_calls)
@@ -571,7 +531,7 @@ test "each finding can be a line of JSON" with scenarios {
 
 test "a folder that's altered or unchecked is said to be a folder" with scenarios {
   with_files([("t/b/c", ""), ("lists/p.list", "/b/c")], () => {
-    write_file("lists/p.md5sums", "{md5_of_abc}  a\n")
+    write_file("lists/p.md5sums", "{md5_of("abc")}  a\n")
     make_folder("t/a")
     close_off("t/b")
     lines = run_command("t --installed lists --json").stdout.lines().map(line => "{line}")
@@ -669,13 +629,13 @@ test "a baseline is replaced whole or not at all" with scenarios {
 
 test "old strays and faults aren't reported since a baseline, and new ones are" with scenarios {
   with_files([("t/old/a", ""), ("t/b", "edited"), ("t/c", ""), ("lists/p.list", "/c\n/d")], () => {
-    write_file("lists/p.md5sums", "{md5_of_abc}  b\n")
+    write_file("lists/p.md5sums", "{md5_of("abc")}  b\n")
     save_baseline("t --installed lists")
     expect_report("t --installed lists --since s", 0, [])
 
     scenarios.remove_file("t/c")
     for path in ["t/old/new", "t/old/branch/a"] { write_file(path, "") }
-    write_file("lists/p.md5sums", "{md5_of_abc}  b\n{md5_of_abc}  d\n")
+    write_file("lists/p.md5sums", "{md5_of("abc")}  b\n{md5_of("abc")}  d\n")
     make_folder("t/d")
     set_time("lists/p.list", installed_at)
     expect_report("t --installed lists --since s", 1, [
@@ -745,7 +705,7 @@ test "a new file isn't opened, so its mode doesn't split a branch" with scenario
 
 test "an entry that differs is changed, whoever owns it, and may be altered too" with scenarios {
   with_base([("t/old", "a")], () => {
-    write_file("t/var/lib/dpkg/info/base.md5sums", "{md5_of_abc}  usr/bin/ls\n")
+    write_file("t/var/lib/dpkg/info/base.md5sums", "{md5_of("abc")}  usr/bin/ls\n")
     write_file("t/usr/bin/ls", "abc")
     save_baseline()
     write_file("t/usr/bin/ls", "abd")
@@ -765,12 +725,12 @@ test "contents are only excused by a checksum that's new for that very file" wit
   with_files([("lists/p.list", "/usr/bin/a\n/usr/bin/b\n/usr/bin/c")], () => {
     for name in ["a", "b", "c"] { write_file("t/usr/bin/{name}", "old") }
     add_link("t/bin", "usr/bin")
-    write_file("lists/p.md5sums", "{md5_of_abc}  bin/a\n")
+    write_file("lists/p.md5sums", "{md5_of("abc")}  bin/a\n")
     save_baseline("t --installed lists")
 
     for name in ["a", "b", "c"] { write_file("t/usr/bin/{name}", "abc") }
-    write_file("lists/p.md5sums", "{md5_of_abc}  usr/bin/a\n{md5_of_abc}  bin/b\n")
-    write_file("gone/q.md5sums", "{md5_of_abc}  usr/bin/c\n")
+    write_file("lists/p.md5sums", "{md5_of("abc")}  usr/bin/a\n{md5_of("abc")}  bin/b\n")
+    write_file("gone/q.md5sums", "{md5_of("abc")}  usr/bin/c\n")
     write_file("gone/q.list", "")
     for path in ["lists/p.list", "gone/q.list"] { set_time(path, installed_at) }
     expect_report("t --installed lists --former gone --since s", 1, [
@@ -809,7 +769,7 @@ test "a change gets makers from its status-change time and a new target, and not
 }
 
 test "dpkg's folder and its log are only changed if its database isn't read" with scenarios {
-  with_dpkg(() => {
+  with_linked_database(() => {
     for path in ["t/db/lock", "t/var/log/dpkg.log"] { write_file(path, "") }
     write_file("all.list", "/var/lib/dpkg/lock")
     set_time("all.list", installed_at)
@@ -885,45 +845,30 @@ test "a baseline that can't be used is refused in one line" with scenarios {
   })
 }
 
-// Writes a tree that has the package base, with this checksum for ls, and one other package.
-fn write_system(top: Str, other: Str, list: Str, md5_of_ls: Str, files: [(Str, Str)]) {
-  names = ["base", other]
-  status = names.map(name => "Package: {name}\nStatus: install ok installed\n").join("\n")
-  sums = """
-    {md5_of_ls}  usr/bin/ls
-    8e54de56b0c5557e4637ba752068b8d6  usr/bin/cp
-    469d1f4fdb51ac97663996ac0c18b793  etc/profile
+// Writes a tree that has the package base, which shipped this ls, and one other package.
+fn write_system(top: Str, other: Recorded, ls: Str, files: [(Str, Str)]) {
+  base = Recorded {
+    name: "base",
+    paths: [
+      "/usr/bin/ls", "/usr/bin/cat", "/usr/bin/cp", "/usr/bin/mv", "/etc/profile", "/var/log",
+    ],
+    md5sums: [("usr/bin/ls", ls), ("usr/bin/cp", "cp 1"), ("etc/profile", "as shipped")],
+  }
 
-    """
-  paths = "/usr/bin/ls\n/usr/bin/cat\n/usr/bin/cp\n/usr/bin/mv\n/etc/profile\n/var/log\n"
-  write_file("{top}/var/lib/dpkg/status", status)
-  write_file("{top}/var/lib/dpkg/info/base.list", paths)
-  write_file("{top}/var/lib/dpkg/info/base.md5sums", sums)
-  write_file("{top}/var/lib/dpkg/info/{other}.list", list)
+  write_database(top, [base, other])
+  write_file("{top}/usr/bin/ls", ls)
   for (path, contents) in files { write_file("{top}/{path}", contents) }
 }
 
-fn log_of(packages: [Str]) -> Text {
-  var log = ""
-  for at, name in packages {
-    log.add("2001-01-0{at + 1} 00:00:00 install {name}:all <none> 1\n")
-    log.add("2001-01-0{at + 1} 00:00:01 status installed {name}:all 1\n")
-  }
-
-  log
-}
-
-// Saves start.snap from the tree `before`. The trees `after` and `purged` are what it later became.
-fn with_three_trees(scene: fn()) {
-  (ls_1, ls_2) = ("7c20df588c21c2a3ec9e71c69c54ca5a", "eb34b4944d1e8de1d913fcb089c864da")
-  (log, baker) = (log_of(["base", "baker"]), "/usr/bin/oven\n/var/lib/bread\n")
+// Saves start.snap from the tree `before`. The trees `after` and `purged` are what it later became:
+// one by being used, and the other by a purge of baker and an upgrade of base.
+fn with_later_copies_of_a_baseline(scene: fn()) {
+  baker = Recorded { name: "baker", paths: ["/usr/bin/oven", "/var/lib/bread"] }
+  tools = Recorded { name: "tools", paths: ["/usr/bin/saw"] }
   always: List<(Str, Str)> = [("var/lib/bread/rolls/1", "123"), ("var/cache/app/a.pyc", "a")]
-  until_purged: List<(Str, Str)> = [
-    ("usr/bin/ls", "ls 1"),
-    ("usr/bin/oven", "oven"),
-    ("etc/profile", "edited"),
-  ]
-  untouched: List<(Str, Str)> = [
+  until_purged: List<(Str, Str)> = [("usr/bin/oven", "oven"), ("etc/profile", "edited")]
+  once_purged: List<(Str, Str)> = [("usr/bin/saw", "saw"), ("etc/profile", "as shipped")]
+  until_used: List<(Str, Str)> = [
     ("usr/bin/cp", "cp 1"),
     ("usr/bin/mv", "mv 1"),
     ("etc/shells", "/bin/dash\n"),
@@ -931,35 +876,22 @@ fn with_three_trees(scene: fn()) {
     ("srv/site/index", "i"),
     ("srv/site/img/logo", "l"),
   ]
+  once_used: List<(Str, Str)> = [
+    ("usr/bin/cp", "cp 2"),
+    ("etc/shells", "/bin/bash\n"),
+    ("etc/motd/10-news", "hello\n"),
+    ("var/cache/app/b.pyc", "b"),
+    ("var/cache/new/x", "xx"),
+  ]
 
   with_files([("notes.txt", "/usr/bin/ls\n")], () => {
-    write_system("before", "baker", baker, ls_1, always + until_purged + untouched)
+    write_system("before", baker, "ls 1", always + until_purged + until_used)
+    write_system("after", baker, "ls 1", always + until_purged + once_used)
+    write_system("purged", tools, "ls 2", always + once_purged + until_used)
+
+    log = log_of(["base", "baker"])
     write_file("before/var/log/dpkg.log", log)
-
-    write_system(
-      "after",
-      "baker",
-      baker,
-      ls_1,
-      always + until_purged + [
-        ("usr/bin/cp", "cp 2"),
-        ("etc/shells", "/bin/bash\n"),
-        ("etc/motd/10-news", "hello\n"),
-        ("var/cache/app/b.pyc", "b"),
-        ("var/cache/new/x", "xx"),
-      ],
-    )
     write_file("after/var/log/dpkg.log", "{log}2001-01-03 00:00:00 startup packages configure\n")
-
-    write_system(
-      "purged",
-      "tools",
-      "/usr/bin/saw\n",
-      ls_2,
-      always
-        + untouched
-        + [("usr/bin/ls", "ls 2"), ("usr/bin/saw", "saw"), ("etc/profile", "as shipped")],
-    )
     write_file("purged/var/log/dpkg.log", log_of(["base", "baker", "tools"]))
 
     expect_report("before --save start.snap --ignore /srv", 0, [])
@@ -968,11 +900,11 @@ fn with_three_trees(scene: fn()) {
 }
 
 test "a system is clean against its own baseline" with scenarios {
-  with_three_trees(() => expect_report("before --since start.snap", 0, []))
+  with_later_copies_of_a_baseline(() => expect_report("before --since start.snap", 0, []))
 }
 
 test "a system that's kept elsewhere is compared, and the new kinds are counted" with scenarios {
-  with_three_trees(() => {
+  with_later_copies_of_a_baseline(() => {
     expect_report("after --since start.snap", 1, [
       "missing   /usr/bin/mv  (listed by base)",
       "altered   /usr/bin/cp  (its contents differ; listed by base)",
@@ -990,7 +922,7 @@ test "a system that's kept elsewhere is compared, and the new kinds are counted"
 }
 
 test "the new kinds can be ignored, and a removed folder isn't expanded" with scenarios {
-  with_three_trees(() => {
+  with_later_copies_of_a_baseline(() => {
     expect_report(
       "after --since start.snap --expand --ignore *.pyc --ignore /etc --ignore /usr",
       1,
@@ -1005,7 +937,7 @@ test "the new kinds can be ignored, and a removed folder isn't expanded" with sc
 
 test "a purge leaves leftovers, an upgrade changes nothing, and a restored file is changed"
     with scenarios {
-  with_three_trees(() => {
+  with_later_copies_of_a_baseline(() => {
     expect_report("purged --since start.snap", 1, [
       "changed   /etc/profile  (contents)",
       "leftover  /var/lib/bread/  (holds 2 entries, 3 bytes)",
@@ -1015,7 +947,7 @@ test "a purge leaves leftovers, an upgrade changes nothing, and a restored file 
 }
 
 test "the new kinds have no packages in JSON" with scenarios {
-  with_three_trees(() => {
+  with_later_copies_of_a_baseline(() => {
     expect_report("after --since start.snap --json --ignore /var --ignore /usr --ignore motd", 1, [
       `{"kind":"changed","path":"/etc/shells","is_folder":false,"detail":"contents",`
         + `"packages":[],"makers":[]}`,
@@ -1025,7 +957,7 @@ test "the new kinds have no packages in JSON" with scenarios {
 }
 
 test "a refusal names the baseline" with scenarios {
-  with_three_trees(() => {
+  with_later_copies_of_a_baseline(() => {
     inside = "after/../before/var/inside.snap"
     expect_trouble("before --save {inside}", "{inside}: a baseline can't be saved inside the tree")
     expect_trouble("after --since notes.txt", "notes.txt: it isn't a baseline")
@@ -1180,15 +1112,21 @@ test "--package can't be given with --save" with scenarios {
 }
 
 // In the tree `after`, baker has been purged, and it and tools have been run since `before`.
-fn with_workshop(scene: fn()) {
+fn with_mess_of_several_packages(scene: fn()) {
+  staying: List<Recorded> = [
+    Recorded {
+      name: "base",
+      paths: ["/usr/bin/ls", "/usr/bin/cat", "/usr/bin/shared", "/etc/profile", "/var/log", "/srv"],
+    },
+    Recorded {
+      name: "tools",
+      paths: ["/usr/bin/hammer", "/usr/bin/shared"],
+      md5sums: [("usr/bin/hammer", "hammer 1")],
+    },
+    Recorded { name: "tool", paths: ["/usr/bin/wrench"] },
+  ]
+  baker = Recorded { name: "baker", paths: ["/usr/bin/oven", "/var/lib/bread"] }
   always: List<(Str, Str)> = [
-    (
-      "var/lib/dpkg/info/base.list",
-      "/usr/bin/ls\n/usr/bin/cat\n/usr/bin/shared\n/etc/profile\n/var/log\n/srv\n",
-    ),
-    ("var/lib/dpkg/info/tools.list", "/usr/bin/hammer\n/usr/bin/shared\n"),
-    ("var/lib/dpkg/info/tools.md5sums", "475232960f853d7bbf568691efdcb6a0  usr/bin/hammer\n"),
-    ("var/lib/dpkg/info/tool.list", "/usr/bin/wrench\n"),
     ("usr/bin/ls", "ls"),
     ("usr/bin/wrench", "wrench"),
     ("usr/bin/hammer", "hammer 2"),
@@ -1196,15 +1134,11 @@ fn with_workshop(scene: fn()) {
     ("var/log/miller.log", "ground"),
     ("srv/notes", "n"),
   ]
-  records = ["base", "tools", "tool", "baker"].map(name => {
-    "Package: {name}\nStatus: install ok installed\n"
-  })
 
   log = log_of(["base", "tools", "tool", "miller", "baker"])
   purge = "2001-01-06 00:00:00 purge baker:all 1 <none>\n"
     + "2001-01-06 00:00:01 status not-installed baker:all <none>\n"
   files: List<(Str, Str)> = [
-    ("before/var/lib/dpkg/info/baker.list", "/usr/bin/oven\n/var/lib/bread\n"),
     ("before/usr/bin/oven", "oven"),
     ("before/etc/profile", "profile"),
     ("before/etc/motd", "hello"),
@@ -1218,8 +1152,8 @@ fn with_workshop(scene: fn()) {
       for top in ["before", "after"] { write_file("{top}/{path}", contents) }
     }
 
-    write_file("before/var/lib/dpkg/status", records.join("\n"))
-    write_file("after/var/lib/dpkg/status", records[..3].join("\n"))
+    write_database("before", staying + [baker])
+    write_database("after", staying)
     write_file("before/var/log/dpkg.log", log)
     write_file("after/var/log/dpkg.log", log + purge)
     scene()
@@ -1227,7 +1161,7 @@ fn with_workshop(scene: fn()) {
 }
 
 test "one package's findings are shown, and none for a name that it begins with" with scenarios {
-  with_workshop(() => {
+  with_mess_of_several_packages(() => {
     expect_counted(
       "after --package tools",
       1,
@@ -1244,7 +1178,7 @@ test "one package's findings are shown, and none for a name that it begins with"
 }
 
 test "two packages' findings are shown in JSON, less what's ignored" with scenarios {
-  with_workshop(() => {
+  with_mess_of_several_packages(() => {
     expect_counted(
       "after --package base --package miller --ignore /usr/bin/cat --ignore /srv --json",
       1,
@@ -1261,7 +1195,7 @@ test "two packages' findings are shown in JSON, less what's ignored" with scenar
 }
 
 test "a slip in a name stops the survey, and so does saving for one package" with scenarios {
-  with_workshop(() => {
+  with_mess_of_several_packages(() => {
     expect_unknown("after --package tools", "bakr")
     expect_trouble(
       "before --save start.snap --package baker",
@@ -1272,7 +1206,7 @@ test "a slip in a name stops the survey, and so does saving for one package" wit
 
 test "what's changed or removed since a baseline is shown for any package, unless it's ignored"
     with scenarios {
-  with_workshop(() => {
+  with_mess_of_several_packages(() => {
     expect_report("before --save start.snap", 0, [])
     since = "after --since start.snap"
     summary = "27 entries: 1 changed, 1 removed, 1 leftover, 1 unowned, 1 left out"
@@ -1293,54 +1227,9 @@ test "what's changed or removed since a baseline is shown for any package, unles
   })
 }
 
-const md5_of_cat = "d077f244def8a70e5ea758bd8352fcd8"
-
-// The tree t has base and tools, just as they were installed, and s is its baseline.
-fn with_toolshed(scene: fn()) {
-  records = ["base", "tools"].map(name => "Package: {name}\nStatus: install ok installed\n")
-  (status, log) = (records.join("\n"), log_of(["base", "tools"]))
-  base_sums = "44ba5ca65651b4f36f1927576dd35436  usr/bin/ls\n{md5_of_cat}  usr/bin/cat\n"
-  tools_sums = "475232960f853d7bbf568691efdcb6a0  usr/bin/hammer\n"
-    + "323e689c59c69d1c0b59297efd4149df  usr/bin/chisel\n"
-  files: List<(Str, Str)> = [
-    ("t/var/lib/dpkg/status", status),
-    (
-      "t/var/lib/dpkg/info/base.list",
-      "/usr/bin/ls\n/usr/bin/cat\n/etc/profile\n/var/log/dpkg.log\n",
-    ),
-    ("t/var/lib/dpkg/info/base.md5sums", base_sums),
-    ("t/var/lib/dpkg/info/tools.list", "/usr/bin/hammer\n/usr/bin/chisel\n"),
-    ("t/var/lib/dpkg/info/tools.md5sums", tools_sums),
-    ("t/var/log/dpkg.log", log),
-    ("t/usr/bin/ls", "ls"),
-    ("t/usr/bin/cat", "cat"),
-    ("t/usr/bin/hammer", "hammer 1"),
-    ("t/usr/bin/chisel", "chisel"),
-    ("t/etc/profile", "profile"),
-  ]
-
-  with_files(files, () => {
-    expect_report("t --save s", 0, [])
-    scene()
-  })
-}
-
-fn log_install_and_purge(name: Str) {
-  add_to(
-    "t/var/log/dpkg.log",
-    """
-      2001-01-03 00:00:00 install {name}:all <none> 1
-      2001-01-03 00:00:01 status installed {name}:all 1
-      2001-01-04 00:00:00 purge {name}:all 1 <none>
-      2001-01-04 00:00:01 status not-installed {name}:all <none>
-
-      """,
-  )
-}
-
 test "since a baseline, --package keeps all damage, and the strays that have no maker"
     with scenarios {
-  with_toolshed(() => {
+  with_clean_baseline(() => {
     log_install_and_purge("rogue")
     remove("t/usr/bin/cat")
     write_file("t/usr/bin/ls", "spoilt")
@@ -1359,7 +1248,7 @@ test "since a baseline, --package keeps all damage, and the strays that have no 
 
 test "--package keeps a branch that its former list has, though three others are named first"
     with scenarios {
-  with_toolshed(() => {
+  with_clean_baseline(() => {
     for name in ["p1", "p2", "p3", "p4"] {
       add_to("t/var/lib/dpkg/status", "\nPackage: {name}\nStatus: deinstall ok config-files\n")
       write_file("t/var/lib/dpkg/info/{name}.list", "/etc\n/etc/vendor\n/etc/vendor/{name}.conf\n")
@@ -1394,7 +1283,7 @@ test "--package keeps a branch that its former list has, though three others are
 }
 
 test "--package keeps a branch for any entry in it that isn't ignored" with scenarios {
-  with_toolshed(() => {
+  with_clean_baseline(() => {
     log_install_and_purge("baker")
     write_file("t/opt/x/baker.log", "hot")
     write_file("t/srv/y/baker.pyc", "1")
@@ -1419,13 +1308,10 @@ fn lose_cat() {
 
 test "a file that was taken over and purged is removed, and one that an upgrade drops isn't"
     with scenarios {
-  with_toolshed(() => {
+  with_clean_baseline(() => {
     lose_cat()
     write_file("t/var/lib/dpkg/info/tools.list", "/usr/bin/hammer\n")
-    write_file(
-      "t/var/lib/dpkg/info/tools.md5sums",
-      "3aab45d91689e9a414e681d80c4eef5a  usr/bin/hammer\n",
-    )
+    write_file("t/var/lib/dpkg/info/tools.md5sums", "{md5_of("hammer 2")}  usr/bin/hammer\n")
     write_file("t/usr/bin/hammer", "hammer 2")
     remove("t/usr/bin/chisel")
     arguments = "t --since s {each("", "--package tools")}"
@@ -1436,7 +1322,7 @@ test "a file that was taken over and purged is removed, and one that an upgrade 
 
 test "a file is only lost by a checksum of an installed package's, and if none lists it"
     with scenarios {
-  with_toolshed(() => {
+  with_clean_baseline(() => {
     lose_cat()
     write_file("now.list", "/usr/../usr/bin//cat")
     expect_report("t --since s --former now.list", 1, ["removed   /usr/bin/cat"])
@@ -1450,7 +1336,7 @@ test "a file is only lost by a checksum of an installed package's, and if none l
 }
 
 test "a diverted file is lost from where dpkg put it, and not by being diverted" with scenarios {
-  with_toolshed(() => {
+  with_clean_baseline(() => {
     write_file("t/var/lib/dpkg/diversions", "/usr/bin/cat\n/usr/bin/cat.real\n:\n")
     write_file("t/usr/bin/cat.real", "cat")
     remove("t/usr/bin/cat")
@@ -1482,7 +1368,7 @@ test "an upgrade after a quarter of an hour isn't taken for a time zone" with sc
 }
 
 test "a name that the log was cut in isn't a package's" with scenarios {
-  with_toolshed(() => {
+  with_clean_baseline(() => {
     add_to("t/var/log/dpkg.log", "2001-01-03 00:00:00 install baker:all <none> 1\n")
     add_to("t/var/log/dpkg.log", "2001-01-04 00:00:01 status installed bak")
     expect_unknown("t", "bak")
@@ -1529,7 +1415,7 @@ fn write_lists(lists: [Listed], top: Str) {
   for number, listed in lists {
     stem = "{top}-{if listed.is_installed { "now" } else { "gone" }}/p{number}"
     if listed.md5_of is some(contents) {
-      md5 = if contents is :abc { md5_of_abc } else { "d41d8cd98f00b204e9800998ecf8427e" }
+      md5 = md5_of(if contents is :abc { "abc" } else { "" })
       write_file("{stem}.md5sums", "{md5}  {spell(listed.parts)}\n")
       write_file("{stem}.list", "")
     } else {
@@ -1540,15 +1426,13 @@ fn write_lists(lists: [Listed], top: Str) {
 
 // The two trees are `then` and t. They only have a dpkg database if there are checksums for it.
 fn put_history_on_disk(history: model.History) {
-  sums = history.checksums.map(parts => "{md5_of_abc}  {spell(parts)}\n").join("")
+  md5sums: List<(Text, Text)> = history.checksums.map(parts => (spell(parts), "abc"))
   for (top, state) in [("then", history.then()), ("t", history.now())] {
     put_on_disk(state.world, top)
     write_lists(state.lists, top)
-    if sums.is_empty() { continue }
-
-    write_file("{top}/var/lib/dpkg/status", "Package: base\nStatus: install ok installed\n")
-    write_file("{top}/var/lib/dpkg/info/base.list", "")
-    write_file("{top}/var/lib/dpkg/info/base.md5sums", sums)
+    if not md5sums.is_empty() {
+      write_database(top, [Recorded { name: "base", paths: [], md5sums }])
+    }
   }
 }
 
