@@ -22,7 +22,7 @@ test "a file that's owned through a link keeps its folder from collapsing" {
   ) == ["*/opt/a/b /opt/a/b/c"]
 }
 
-test "a former package's files don't" {
+test "a former package's files don't keep their folder from collapsing" {
   expect grouped(["/a/listed", "/a/made"], [former("a", ["/a/listed"])])
     == ["*/a /a/listed /a/made"]
 }

@@ -26,7 +26,7 @@ test "an upgrade excuses only the contents" {
     == "mode 0755 -> 4755"
 }
 
-test "times and sizes never count" {
+test "times and sizes never count as a change" {
   later = Moment.from_seconds(1)
   expect detail(entry(:folder), Entry {
     ..entry(:folder),
@@ -36,7 +36,7 @@ test "times and sizes never count" {
   }) == ""
 }
 
-test "what wasn't read, then or now, is no evidence" {
+test "what wasn't read, then or now, is no evidence of a change" {
   (seen, unseen) = each(
     (entry(:file, md5: [1]), Entry { ..entry(:file), gap: :failed(:denied) }),
     (entry(:file, md5: [1]), Entry { ..entry(:unknown, 0), gap: :failed(:denied) }),

@@ -71,7 +71,11 @@ fn expect_as_modeled(history: History, flags: Flags) {
     == model.modeled_since(history, flags)
 }
 
-test "the findings match the model" (history: History, cross_mounts: Bool, ignore: model.Patterns) {
+test "the findings of --since match the model" (
+  history: History,
+  cross_mounts: Bool,
+  ignore: model.Patterns,
+) {
   expect_as_modeled(history, Flags {
     expand: each(false, true),
     cross_mounts,
@@ -80,7 +84,11 @@ test "the findings match the model" (history: History, cross_mounts: Bool, ignor
 }
 
 // Generated histories seldom rewrite a file that has a checksum, so this one always rewrites /a.
-test "so do those of a rewritten file" (drawn: History, sum_then: Contents?, sum_now: Contents?) {
+test "the findings of --since match the model for a rewritten file" (
+  drawn: History,
+  sum_then: Contents?,
+  sum_now: Contents?,
+) {
   var history = copy drawn
   history.earlier.things.insert(0, ([:a], :file(:empty, false)))
   history.later.things.insert(0, ([:a], :file(:abc, false)))
@@ -89,9 +97,12 @@ test "so do those of a rewritten file" (drawn: History, sum_then: Contents?, sum
   expect_as_modeled(history, Flags {})
 }
 
-// Nor do they often lose a file that was owned, so this one always has the owned file /a/b at
-// first. Its checksum, and any listing that it has now, may go through a link in either tree.
-test "so do those of a file that loses its listing" (drawn: History, is_listed: Bool) {
+// Generated histories seldom lose a file that was owned, so this one always has the owned file /a/b
+// at first. Its checksum, and any listing that it has now, may go through a link in either tree.
+test "the findings of --since match the model for a file that loses its listing" (
+  drawn: History,
+  is_listed: Bool,
+) {
   var history = copy drawn
   history.earlier.things.insert(0, ([:a, :b], :file(:abc, false)))
   history.earlier.lists.push(Listed { parts: [:name(:a), :name(:b)], is_installed: true })
@@ -115,7 +126,7 @@ test "so do those of a file that loses its listing" (drawn: History, is_listed: 
   expect_as_modeled(history, Flags {})
 }
 
-test "the outcome never depends on --expand" (history: History, ignore: model.Patterns) {
+test "the outcome of --since never depends on --expand" (history: History, ignore: model.Patterns) {
   expect findings.outcome_of(compared(history, Flags { ignore }))
     == findings.outcome_of(compared(history, Flags { ignore, expand: true }))
 }

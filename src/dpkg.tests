@@ -38,7 +38,7 @@ test "a configuration file's damaged checksum is refused, and isn't taken for no
     == Map.of_pairs([("/etc/a", none)])
 }
 
-test "damage never causes a panic" (position: u16, byte: u8) {
+test "a damaged status file never causes a panic" (position: u16, byte: u8) {
   var damaged = copy status.bytes
   damaged[Int(position) % damaged.size] = byte
   _ = parse_status(damaged) catch _ { return }

@@ -100,7 +100,7 @@ fn correction_for(logged: [Int], written: [Int]) -> Duration {
   correction(parse(log_text), written.map(seconds => with_list("a", Moment.from_seconds(seconds))))
 }
 
-test "a list only says nothing if it fits in more than one zone" {
+test "a list that fits the log only says nothing of its zone if it fits in more than one" {
   expect correction_for([0, 900], [each(0, 900)]) == 0s
   expect correction_for([0, each(3, 906, 24 * 3600)], [0]) == -2h
   expect correction_for([100, 900, 1800], [1800, 100]) == -2h

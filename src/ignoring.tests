@@ -27,7 +27,7 @@ test "a pattern can be spelled through a link" {
   expect ignores("/a[", "/a[")  // As in a shell, an unclosed bracket is an ordinary character.
 }
 
-test "but not through one that it names with braces or a wildcard, or after one" {
+test "a pattern doesn't go through a link that it names with braces or a wildcard, or after one" {
   expect not ignores(each(`/var/{run,tmp}/a.pid`, "/var/r*/a.pid", "/v*/run/a.pid"), "/run/a.pid")
 }
 

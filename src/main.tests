@@ -239,7 +239,8 @@ test "a list that dpkg has no record for is a former package's" with scenarios {
   })
 }
 
-test "such a list earns a warning, but leaves a clean tree clean" with scenarios {
+test "a list that dpkg has no record for earns a warning, but leaves a clean tree clean"
+    with scenarios {
   with_base([("t/var/lib/dpkg/info/baker:amd64.list", "/usr/bin/ls\n/usr/bin/gone\n")], () => {
     expect run_command("t") == CommandResult {
       stderr: warning_of("1 list", "baker:amd64.list") + "surveyed 12 entries: nothing to report\n",
@@ -247,7 +248,8 @@ test "such a list earns a warning, but leaves a clean tree clean" with scenarios
   })
 }
 
-test "such a list has its name and time as for --former, and dpkg's diversions" with scenarios {
+test "a list that dpkg has no record for has its name and time as for --former, and is diverted"
+    with scenarios {
   files = [
     ("t/var/lib/dpkg/info/baker:amd64.list", "/usr/bin/ls\n"),
     ("t/var/lib/dpkg/diversions", "/usr/bin/ls\n/usr/moved\nbase\n"),
@@ -267,7 +269,8 @@ test "such a list has its name and time as for --former, and dpkg's diversions" 
   })
 }
 
-test "such a list stops the survey if it's damaged, unreadable or out of sight" with scenarios {
+test "a list that dpkg has no record for stops the survey if it's damaged, unreadable or hidden"
+    with scenarios {
   (info, list) = ("/var/lib/dpkg/info", "/var/lib/dpkg/info/baker.list")
   with_files([("t/var/lib/dpkg/status", ""), ("t{list}", "/a\0\n")], () => {
     expect_trouble("t", "{list}: line 1: expected a path")
@@ -335,7 +338,7 @@ test "each list in dpkg's database counts, whatever the status file says" (
   })
 }
 
-test "a list that's missing or unreadable stops the survey" with scenarios {
+test "an installed package's list that's missing or unreadable stops the survey" with scenarios {
   with_linked_database(() => {
     scenarios.remove_file("t/db/info/lib:amd64.list")
     expect_trouble("t", "/var/lib/dpkg/info/lib.list: this installed package's list is missing")
@@ -467,7 +470,7 @@ test "a stray folder is ignored if all that it holds is" with scenarios {
   })
 }
 
-test "any other entry keeps its branch in the report, whole" with scenarios {
+test "one entry that isn't ignored keeps its branch in the report, whole" with scenarios {
   with_base(bytecode + [("t/opt/x/notes", "333")], () => {
     expect_report("t --ignore *.pyc", 1, ["unowned   /opt/  (holds 7 entries, 6 bytes)"])
     expect_report("t --ignore *.pyc --expand", 1, [
@@ -478,7 +481,8 @@ test "any other entry keeps its branch in the report, whole" with scenarios {
   })
 }
 
-test "so does an empty folder, or a mount that a pattern matches" with scenarios {
+test "an empty folder, or a mount that a pattern matches, keeps its branch from being ignored"
+    with scenarios {
   with_base([("t/opt/a.pyc", "")], () => {
     make_folder("t/opt/b")
     expect_report("t --ignore *.pyc", 1, ["unowned   /opt/  (holds 2 entries, 0 bytes)"])
@@ -903,7 +907,8 @@ test "a system is clean against its own baseline" with scenarios {
   with_later_copies_of_a_baseline(() => expect_report("before --since start.snap", 0, []))
 }
 
-test "a system that's kept elsewhere is compared, and the new kinds are counted" with scenarios {
+test "a tree that's kept elsewhere is compared, and what's changed or removed is counted"
+    with scenarios {
   with_later_copies_of_a_baseline(() => {
     expect_report("after --since start.snap", 1, [
       "missing   /usr/bin/mv  (listed by base)",
@@ -921,7 +926,7 @@ test "a system that's kept elsewhere is compared, and the new kinds are counted"
   })
 }
 
-test "the new kinds can be ignored, and a removed folder isn't expanded" with scenarios {
+test "a changed entry can be ignored, and a removed folder isn't expanded" with scenarios {
   with_later_copies_of_a_baseline(() => {
     expect_report(
       "after --since start.snap --expand --ignore *.pyc --ignore /etc --ignore /usr",
@@ -946,7 +951,7 @@ test "a purge leaves leftovers, an upgrade changes nothing, and a restored file 
   })
 }
 
-test "the new kinds have no packages in JSON" with scenarios {
+test "changed and removed findings have no packages in JSON" with scenarios {
   with_later_copies_of_a_baseline(() => {
     expect_report("after --since start.snap --json --ignore /var --ignore /usr --ignore motd", 1, [
       `{"kind":"changed","path":"/etc/shells","is_folder":false,"detail":"contents",`
@@ -956,7 +961,7 @@ test "the new kinds have no packages in JSON" with scenarios {
   })
 }
 
-test "a refusal names the baseline" with scenarios {
+test "a refusal of --save or --since names the baseline" with scenarios {
   with_later_copies_of_a_baseline(() => {
     inside = "after/../before/var/inside.snap"
     expect_trouble("before --save {inside}", "{inside}: a baseline can't be saved inside the tree")
@@ -1071,7 +1076,7 @@ test "--expand doesn't clear a package of a branch that's put down to it" with s
   })
 }
 
-test "a name that's only close to a package's is refused in one line" with scenarios {
+test "--package refuses a name that's only close to a package's, in one line" with scenarios {
   with_base([("t/var/lib/dpkg/info/baker:amd64.list", "/usr/bin/oven\n")], () => {
     expect_report("t --package base --package baker --package dpkg", 0, [])
     name = each("bak", "bakers", "Baker", "baker:amd64", "bak*", "base,baker", "oven")
@@ -1079,7 +1084,7 @@ test "a name that's only close to a package's is refused in one line" with scena
   })
 }
 
-test "a name is known from any list, or from a baseline, but not from an empty record"
+test "--package knows a name from any list, or from a baseline, but not from an empty record"
     with scenarios {
   with_base([("p.list", "")], () => {
     write_file("t/var/lib/dpkg/updates/0000", "Package: p\nStatus: install ok not-installed\n")
@@ -1090,7 +1095,7 @@ test "a name is known from any list, or from a baseline, but not from an empty r
   })
 }
 
-test "a name is known from dpkg's log, if that's read" with scenarios {
+test "--package knows a name from dpkg's log, if that's read" with scenarios {
   line = each("purge p:all 1 <none>", "status not-installed p:all <none>", "disappear p 1 <none>")
   log = each("t/var/log/dpkg.log", "t/var/log/dpkg.log.1")
   with_base([(log, "2001-01-01 00:00:00 {line}\n"), ("q.list", "")], () => {
@@ -1160,7 +1165,8 @@ fn with_mess_of_several_packages(scene: fn()) {
   })
 }
 
-test "one package's findings are shown, and none for a name that it begins with" with scenarios {
+test "--package shows one package's findings, and none for a name that it begins with"
+    with scenarios {
   with_mess_of_several_packages(() => {
     expect_counted(
       "after --package tools",
@@ -1177,7 +1183,7 @@ test "one package's findings are shown, and none for a name that it begins with"
   })
 }
 
-test "two packages' findings are shown in JSON, less what's ignored" with scenarios {
+test "--package shows two packages' findings in JSON, less what's ignored" with scenarios {
   with_mess_of_several_packages(() => {
     expect_counted(
       "after --package base --package miller --ignore /usr/bin/cat --ignore /srv --json",
@@ -1194,7 +1200,8 @@ test "two packages' findings are shown in JSON, less what's ignored" with scenar
   })
 }
 
-test "a slip in a name stops the survey, and so does saving for one package" with scenarios {
+test "a slip in --package's name stops the survey, and so does saving for one package"
+    with scenarios {
   with_mess_of_several_packages(() => {
     expect_unknown("after --package tools", "bakr")
     expect_trouble(
@@ -1445,7 +1452,7 @@ fn arguments_for(flags: Flags, top: Str) -> Text {
   arguments
 }
 
-test "the report and the exit code match the model" (
+test "the report and the exit code of a plain survey match the model" (
   things: List<(Names3, Thing)>,
   lists: List<Listed>,
   flags: Flags,
@@ -1536,7 +1543,7 @@ test "--package keeps the lines that the model does, word for word" (
 
 // Generated histories seldom bury a package's file in a branch, so these always do. It's either
 // named after the package b, or it's in the former list of p0.
-test "so it does of a file that's deep in a branch" (
+test "--package keeps the lines that the model does of a file that's deep in a branch" (
   drawn: model.History,
   flags: Flags,
   is_since: Bool,

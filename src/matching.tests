@@ -16,7 +16,7 @@ test "entries are matched by their paths, whatever their order and their types" 
   expect match_of(each("/b", "/a/z", "/c/a/b", "/z/a"), other) == "absent"
 }
 
-test "no link is followed" {
+test "no link is followed to match an entry" {
   expect match_of("/bin/ls", tree_of(["/usr/bin/ls", "/bin -> usr/bin"])) == "absent"
 }
 

@@ -21,7 +21,7 @@ test "a name matches at its start, and up to the end of a word" {
   expect guesses([each("/a/football", "/a/a.foo", "/a/...", "/a/é")]).is_empty()
 }
 
-test "programs and families of packages count too" {
+test "a branch can be named after a package's program, or a family of packages" {
   expect guesses(["/run/food.pid"]) == ["program_name foo-server"]
   expect guesses(["/var/lib/pg/"]) == ["family_name pg-common"]
 }

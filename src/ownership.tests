@@ -38,7 +38,7 @@ test "a file that a hidden link may lead to isn't called unowned" {
     == ["uncertain /data", "uncertain /data/db", "unowned /data/log"]
 }
 
-test "nor is it called leftover, since an installed package may own it" {
+test "a file that a hidden link may lead to isn't called leftover, as it may be owned" {
   packages = [installed("new", ["/secret/link/db"]), former("old", ["/db"])]
   expect strays(["/secret/?", "/db"], packages) == ["uncertain /db"]
 }

@@ -25,7 +25,7 @@ test "each entry is recorded, and no link is followed" {
     == ["/ folder", "/a folder", "/a/b file", "/c file", `/out link("/tmp")`, "/pipe special"]
 }
 
-test "so are its mode, its owner and when they last changed, even for the root" {
+test "each entry's mode and owner are recorded, with when they last changed, even for the root" {
   add_files(["a"])
   (path, id) = each(("t", root), ("t/a", 1))
   written = system.FileTime.from_seconds(1)
@@ -59,7 +59,7 @@ test "another file system is only entered on request" {
   expect outline(scanned(crosses_mounts: true)) == ["/ folder", "/proc folder", "/proc/1 file"]
 }
 
-test "whichever call fails, no file goes absent" {
+test "whichever disk call fails, no file goes absent from the scan" {
   paths = ["a/b/c", "a/d", "e/f", "g"]
   add_files(paths)
   Fs.failing_calls = [each(0..40)]

@@ -41,7 +41,10 @@ fn surveyed(world: World, lists: [Listed], expands: Bool = false) -> List<Findin
 }
 
 // main.tests compares the whole program with the model, but can't try as many worlds.
-test "the findings match the model" (things: List<(Names3, Thing)>, lists: List<Listed>) {
+test "the findings of a plain survey match the model" (
+  things: List<(Names3, Thing)>,
+  lists: List<Listed>,
+) {
   (world, expand) = (world_of(things), each(false, true))
   found = surveyed(world, lists, expand)
   expect found.map(finding => line_of(finding.kind.name, finding.path, finding.detail)).sorted()
@@ -78,7 +81,7 @@ test "the outcome never depends on --expand, whatever is ignored" (
 }
 
 // The packages have the entries' names, so a branch and its entries often have different makers.
-test "nor does it when the report is narrowed to a package" (
+test "the outcome never depends on --expand when the report is narrowed to a package" (
   things: List<(Names3, Thing)>,
   lists: List<(model.Name, Listed)>,
   ignore: model.Patterns,

@@ -16,7 +16,7 @@ test "a time belongs to every period that holds it" {
   expect guesses(packages, [120]) == ["during a b"]
 }
 
-test "a later time belongs to the last installation, within the window" {
+test "a time outside every period belongs to the last installation, within the window" {
   packages = [busy("a", :configure, 100, 100), busy("b", each(:trigger, :remove), 110, 110)]
   expect guesses(packages, [each(101, 160)]) == ["soon_after a"]
   expect guesses(packages, [each(99, 161, -1, 99_999_999_999)]).is_empty()
