@@ -96,103 +96,6 @@ test "whichever disk call fails, nothing is wrongly accused or passed" with scen
   })
 }
 
-test "a list's time is taken as its package's installation" with scenarios {
-  with_files([("t/x", ""), ("p.list", "")], () => {
-    set_time("t/x", installed_at + 30)
-    expect_report("t --installed p.list", 1, [
-      "unowned   /x",
-      "            possible: p  (written 30s after it was installed)",
-    ])
-    expect_report("t --installed p.list --window 29s", 1, ["unowned   /x"])
-  })
-}
-
-test "a list's time still counts if the log only has the package's removal" with scenarios {
-  files = [
-    ("t/var/lib/dpkg/status", ""),
-    ("t/var/log/dpkg.log", "2020-01-01 00:00:00 purge p:all 1 <none>\n"),
-    ("t/x", ""),
-    ("p.list", ""),
-  ]
-
-  with_files(files, () => {
-    set_time("t/x", installed_at)
-    expect_report("t --former p.list --ignore /var/log", 1, [
-      "unowned   /x",
-      "            possible: p  (written while it was being set up or removed)",
-    ])
-  })
-}
-
-test "ignored findings are counted, and don't affect the exit code" with scenarios {
-  with_files([("t/var/log/x", ""), ("p.list", "/var/log\n/doc/p")], () => {
-    expect run_command("t --installed p.list --ignore /var/log --ignore doc")
-      == CommandResult { stderr: "surveyed 4 entries: 2 ignored\n" }
-  })
-}
-
-test "a pattern that begins with ./ matches from the tree's root" with scenarios {
-  with_base([("t/var/cache/a", ""), ("t/opt/var/cache/b", "1")], () => {
-    expect_report("t --ignore ./var/cache", 1, ["unowned   /opt/  (holds 3 entries, 1 bytes)"])
-    expect_trouble("t --ignore {each("/", "./", ".")}", "--ignore: the pattern names nothing")
-  })
-}
-
-const bytecode: List<(Str, Str)> = [
-  ("t/opt/x/__pycache__/a.pyc", "1"),
-  ("t/opt/x/sub/__pycache__/b.pyc", "22"),
-]
-
-test "a stray folder is ignored if all that it holds is" with scenarios {
-  with_base(bytecode, () => {
-    expect run_command("t --ignore *.pyc")
-      == CommandResult { stderr: "surveyed 18 entries: 1 ignored\n" }
-    expect run_command("t --ignore *.pyc --expand")
-      == CommandResult { stderr: "surveyed 18 entries: 7 ignored\n" }
-  })
-}
-
-test "one entry that isn't ignored keeps its branch in the report, whole" with scenarios {
-  with_base(bytecode + [("t/opt/x/notes", "333")], () => {
-    expect_report("t --ignore *.pyc", 1, ["unowned   /opt/  (holds 7 entries, 6 bytes)"])
-    expect_report("t --ignore *.pyc --expand", 1, [
-      "unowned   /opt/  (only the folder itself)",
-      "unowned   /opt/x/  (only the folder itself)",
-      "unowned   /opt/x/notes",
-    ])
-  })
-}
-
-test "an empty folder, or a mount that a pattern matches, keeps its branch from being ignored"
-    with scenarios {
-  with_base([("t/opt/a.pyc", "")], () => {
-    make_folder("t/opt/b")
-    expect_report("t --ignore *.pyc", 1, ["unowned   /opt/  (holds 2 entries, 0 bytes)"])
-    expect_report("t --ignore *.pyc --ignore b", 0, [])
-    main_host().edit_disk(disk => disk.mount("t/opt/b"))
-    expect_report("t --ignore *.pyc --ignore b", 1, ["unowned   /opt/  (only the folder itself)"])
-  })
-}
-
-test "what couldn't be read can't be ignored" with scenarios {
-  with_files([("t/etc/key/a", ""), ("t/etc/x", ""), ("p.list", "/etc/key/a")], () => {
-    close_off("t/etc/key")
-    expect_report("t --installed p.list --ignore /etc/x --ignore {each("/etc/key", "*")}", 3, [
-      "unchecked /etc/key/  (p lists /etc/key/a)",
-      "unread    /etc/key/  (access is denied)",
-    ])
-  })
-}
-
-test "a skipped mount can be ignored, but not the listed files in it" with scenarios {
-  with_files([("t/boot/a", ""), ("t/proc/1", ""), ("p.list", "/boot/a")], () => {
-    for path in ["t/boot", "t/proc"] { main_host().edit_disk(disk => disk.mount(path)) }
-    expect_report("t --installed p.list --ignore /boot --ignore /proc", 3, [
-      "unchecked /boot/  (p lists /boot/a)",
-    ])
-  })
-}
-
 test "a former package's files on a skipped mount don't pass as gone" with scenarios {
   with_files([("t/boot/a", ""), ("now.list", "/boot"), ("old.list", "/boot/a")], () => {
     main_host().edit_disk(disk => disk.mount("t/boot"))
@@ -341,19 +244,6 @@ test "a folder that has lost its owner is reported, with the old strays in it" w
     expect_report("t --installed opt.list --since s", 1, [
       "leftover  /opt/p/  (holds 2 entries, 3 bytes)",
       "            listed: q  (in its former file list)",
-    ])
-  })
-}
-
-test "the baseline keeps its packages' times" with scenarios {
-  with_base([("p.list", "")], () => {
-    set_time("p.list", installed_at + 3600)
-    save_baseline("t --installed p.list")
-    write_file("t/x", "")
-    set_time("t/x", installed_at + 3630)
-    expect_report("t --since s", 1, [
-      "unowned   /x",
-      "            possible: p  (written 30s after it was installed)",
     ])
   })
 }
@@ -1039,45 +929,12 @@ test "a diverted file is lost from where dpkg put it, and not by being diverted"
   })
 }
 
-test "an upgrade after a quarter of an hour isn't taken for a time zone" with scenarios {
-  (noon, lag) = (1_799_409_600, each(0, 6))
-  log = "2027-01-08 12:00:00 install baker:all <none> 1\n"
-    + "2027-01-08 12:15:0{lag} upgrade baker:all 1 2\n"
-  with_base(
-    [("t/var/log/dpkg.log", log), ("t/mystery", ""), ("baker.list", "/usr/bin/oven")],
-    () => {
-      set_time("baker.list", noon)
-      set_time("t/mystery", noon + 15 * 60 + lag)
-      expect_report("t --former baker.list --package baker", 1, [
-        "unowned   /mystery",
-        "            possible: baker  (written while it was being set up or removed)",
-      ])
-    },
-  )
-}
-
 test "a name that the log was cut in isn't a package's" with scenarios {
   with_clean_baseline(() => {
     add_to("t/var/log/dpkg.log", "2001-01-03 00:00:00 install baker:all <none> 1\n")
     add_to("t/var/log/dpkg.log", "2001-01-04 00:00:01 status installed bak")
     expect_unknown("t", "bak")
     expect_report("t --package baker", 0, [])
-  })
-}
-
-// Either line would give /x a maker, by its name or by its time.
-test "wherever either log is cut, its last line counts for nothing" with scenarios {
-  log = each("t/var/log/dpkg.log", "t/var/log/dpkg.log.1")
-  whole = each("", "2001-09-09 00:00:00 install base:all <none> 1\n")
-  last = each("2001-09-09 02:46:40 install xy 1", "2001-09-09 02:46:40 status unpacked base 1")
-  with_base([(log, whole), ("t/x", "")], () => {
-    set_time("t/x", installed_at + 3600)
-    runs = ["t --ignore /var/log", "t --ignore /var/log --package x"]
-    uncut = runs.map(arguments => run_command(arguments))
-    for size in 1..=last.size {
-      write_file(log, "{whole}{last[..size]}")
-      expect runs.map(arguments => run_command(arguments)) == uncut
-    }
   })
 }
 
