@@ -22,11 +22,14 @@ pub table md5_of(contents: Str) -> Str {
   "cat"        => "d077f244def8a70e5ea758bd8352fcd8"
   "chisel"     => "323e689c59c69d1c0b59297efd4149df"
   "cp 1"       => "8e54de56b0c5557e4637ba752068b8d6"
+  "given"      => "b9f4c1cc743af7b09673ba380390d2f1"
   "hammer 1"   => "475232960f853d7bbf568691efdcb6a0"
   "hammer 2"   => "3aab45d91689e9a414e681d80c4eef5a"
   "ls"         => "44ba5ca65651b4f36f1927576dd35436"
   "ls 1"       => "7c20df588c21c2a3ec9e71c69c54ca5a"
   "ls 2"       => "eb34b4944d1e8de1d913fcb089c864da"
+  "shed"       => "5589981e31c4aa2e4034c2ac329ac25f"
+  "wrapper"    => "7c27535f88bae9519ceb14a8983c57ff"
   else         => panic("add the checksum of {contents} to this table")
 }
 

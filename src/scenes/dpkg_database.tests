@@ -1,10 +1,10 @@
 // Tests of what's read from the tree's dpkg database, and of a database that's damaged.
 import server/scenarios { CommandResult, run_command, write_file }
 import /src/model { Line }
-import ./databases { md5_of, with_base, with_linked_database }
+import ./databases { Recorded, log_of, md5_of, with_base, with_linked_database, write_database }
 import ./machine {
-  add_link, close_off, expect_report, expect_trouble, installed_at, read_report, set_time,
-  with_files,
+  add_link, close_off, add_to, expect_counted, expect_report, expect_trouble, installed_at,
+  read_report, set_time, with_files,
 }
 
 test "the lists come from the tree's dpkg database" with scenarios {
@@ -37,6 +37,37 @@ test "a package that the journal moves to another architecture is still one pack
       "Package: lib\nStatus: install ok unpacked\nArchitecture: all\n",
     )
     expect_report("t --ignore /etc/old.conf", 0, [])
+  })
+}
+
+test "a diverted file is checked where dpkg put it, while the journal removes a package"
+    with scenarios {
+  packages = [
+    Recorded {
+      name: "base",
+      paths: ["/usr/bin/cat", "/etc", "/var/log/dpkg.log"],
+      md5sums: [("usr/bin/cat", "cat")],
+    },
+    Recorded { name: "wrapper", paths: ["/usr/bin/cat"], md5sums: [("usr/bin/cat", "wrapper")] },
+    Recorded { name: "old", paths: ["/etc/old.conf", "/usr/bin/old"] },
+  ]
+  files = [
+    ("t/var/lib/dpkg/updates/0000", "Package: old\nStatus: deinstall ok config-files\n"),
+    ("t/var/lib/dpkg/diversions", "/usr/bin/cat\n/usr/bin/cat.real\nwrapper\n"),
+    ("t/usr/bin/cat", "wrapper"),
+    ("t/usr/bin/cat.real", "spoilt"),
+    ("t/etc/old.conf", "x"),
+  ]
+
+  with_files(files, () => {
+    write_database("t", packages)
+    write_file("t/var/log/dpkg.log", log_of(["base", "wrapper", "old"]))
+    add_to("t/var/log/dpkg.log", "2001-01-04 00:00:00 remove old:all 1 <none>\n")
+    expect_counted("t", 1, "22 entries: 1 altered, 1 leftover", [
+      "altered   /usr/bin/cat.real  (its contents differ; listed by base)",
+      "leftover  /etc/old.conf",
+      "            listed: old  (in its former file list; old.conf is named after the package)",
+    ])
   })
 }
 
@@ -210,6 +241,13 @@ test "a file of dpkg's that's cut short stops the survey" with scenarios {
     expect_trouble("t", "/var/lib/dpkg/info/lib:amd64.md5sums: it ends in the middle of a line")
     write_file("t/db/info/lib:amd64.list", "/etc/lib.co")
     expect_trouble("t", "/var/lib/dpkg/info/lib:amd64.list: it ends in the middle of a line")
+  })
+}
+
+test "a list that's cut inside its last path stops the survey, and is named" with scenarios {
+  with_base([], () => {
+    write_file("t/var/lib/dpkg/info/base.list", "/var/log/dpkg.log\n/usr/bin/l")
+    expect_trouble("t", "/var/lib/dpkg/info/base.list: it ends in the middle of a line")
   })
 }
 

@@ -1,7 +1,9 @@
 // Tests of the lists and checksums that --installed and --former name.
 import server/scenarios { write_file }
 import ./databases { md5_of, with_base }
-import ./machine { add_link, close_off, expect_report, expect_trouble, make_folder, with_files }
+import ./machine {
+  add_link, close_off, expect_counted, expect_report, expect_trouble, make_folder, with_files,
+}
 
 test "a folder with no list directly in it stops the survey" with scenarios {
   with_base([("saved/info/baker.list", "/var/lib/flour\n"), ("t/var/lib/flour", "")], () => {
@@ -89,5 +91,39 @@ test "a link that stays in its folder of lists is followed" with scenarios {
     add_link("lists/latest", "v1/../v1")
     add_link("lists/p.list", "latest/p")
     expect_report("t --installed lists", 0, [])
+  })
+}
+
+test "the faults of several lists are gathered, however their paths begin" with scenarios {
+  files = [
+    ("t/usr/bin/ls", "ls 2"),
+    ("t/opt", "a file"),
+    ("t/etc/profile", "profile"),
+    (
+      "lists/base.list",
+      "/usr/bin/ls\n./etc/profile\nusr/share/doc/base/a\n/usr/share/doc/base/b\n",
+    ),
+    ("lists/tools:amd64.list", "/opt/tools/saw\n/usr/share/doc/tools/a"),
+  ]
+
+  with_files(files, () => {
+    write_file("lists/base.md5sums", "{md5_of("ls 1")}  usr/bin/ls\n")
+    expect_counted("t --installed lists", 1, "7 entries: 1 missing, 2 altered", [
+      "missing   /usr/share  (3 paths listed by base, tools)",
+      "altered   /opt  (it should be a folder; tools lists /opt/tools/saw)",
+      "altered   /usr/bin/ls  (its contents differ; listed by base)",
+    ])
+    expect_counted(
+      "t --installed lists --no-checksums --json",
+      1,
+      "7 entries: 1 missing, 1 altered",
+      [
+        `{"kind":"missing","path":"/usr/share","is_folder":false,`
+          + `"detail":"3 paths listed by base, tools","packages":["base","tools"],"makers":[]}`,
+        `{"kind":"altered","path":"/opt","is_folder":false,`
+          + `"detail":"it should be a folder; tools lists /opt/tools/saw",`
+          + `"packages":["tools"],"makers":[]}`,
+      ],
+    )
   })
 }

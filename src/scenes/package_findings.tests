@@ -315,3 +315,23 @@ test "--expand doesn't clear a package of a branch that's put down to it" with s
     ])
   })
 }
+
+test "a branch that's shown entry by entry for --package counts what's ignored and left out"
+    with scenarios {
+  with_base(
+    [
+      ("t/usr/bin/oven", "o"),
+      ("t/opt/baker.log", "hot"),
+      ("t/opt/other", "x"),
+      ("t/srv/notes", "n"),
+      ("baker.list", "/usr/bin/oven"),
+    ],
+    () => {
+      arguments = "t --installed baker.list --package baker --ignore *.log --expand"
+      expect_counted(arguments, 1, "17 entries: 2 unowned, 1 ignored, 2 left out", [
+        "unowned   /opt/  (only the folder itself)",
+        "unowned   /opt/other",
+      ])
+    },
+  )
+}

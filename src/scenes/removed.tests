@@ -1,9 +1,11 @@
 // Tests of what --since calls removed.
 import server/scenarios { main_host, write_file }
-import ./databases { log_install_and_purge, md5_of, with_base, with_clean_baseline }
+import ./databases {
+  Recorded, write_database, log_install_and_purge, md5_of, with_base, with_clean_baseline,
+}
 import ./machine {
-  add_link, close_off, expect_counted, expect_report, installed_at, remove, save_baseline, set_mode,
-  set_time,
+  add_link, with_files, close_off, expect_counted, expect_report, installed_at, remove,
+  save_baseline, set_mode, set_time,
 }
 
 test "what no installed package owned is removed, even from a folder that one did" with scenarios {
@@ -83,6 +85,38 @@ test "a file is only lost by a checksum of an installed package's, and if none l
     write_file("t/var/lib/dpkg/updates/0000", "Package: base\nStatus: deinstall ok config-files\n")
     expect_report("t --since s --ignore ls --ignore /etc --ignore /var/log", 0, [])
   })
+}
+
+test "a configuration file is lost by its checksum, unless it's marked remove-on-upgrade"
+    with scenarios {
+  with_files(
+    [("t/etc/profile", "p"), ("t/etc/given.conf", "given"), ("t/etc/shed.conf", "shed")],
+    () => {
+      write_database("t", [
+        Recorded {
+          name: "base",
+          paths: ["/etc/profile", "/etc/given.conf", "/etc/shed.conf"],
+          conffiles: [("/etc/given.conf", "given"), ("/etc/shed.conf", "shed")],
+        },
+      ])
+      expect_counted("t --save s", 0, "11 entries: nothing to report", [])
+
+      for name in ["given", "shed"] { remove("t/etc/{name}.conf") }
+      write_file("t/var/lib/dpkg/info/base.list", "/etc/profile\n")
+      write_file(
+        "t/var/lib/dpkg/status",
+        """
+          Package: base
+          Status: install ok installed
+          Conffiles:
+           /etc/given.conf {md5_of("given")} obsolete
+           /etc/shed.conf {md5_of("shed")} remove-on-upgrade
+
+          """,
+      )
+      expect_counted("t --since s", 1, "9 entries: 1 removed", ["removed   /etc/given.conf"])
+    },
+  )
 }
 
 test "a diverted file is lost from where dpkg put it, and not by being diverted" with scenarios {

@@ -1,7 +1,34 @@
-// Tests of the makers that come from times: a list's own, and those in dpkg's log.
+// Tests of the guesses at a maker: from names and neighbors, a list's time, and dpkg's log.
 import server/scenarios { run_command, write_file }
-import ./databases { with_base }
-import ./machine { expect_report, installed_at, save_baseline, set_time, with_files }
+import ./databases { Recorded, log_of, write_database, with_base }
+import ./machine {
+  expect_counted, expect_report, installed_at, save_baseline, set_time, with_files,
+}
+
+test "a stray's makers come from its name, a listed sibling and its folder" with scenarios {
+  with_files([], () => {
+    write_database("t", [
+      Recorded { name: "base", paths: ["/etc/profile", "/run", "/var/log/dpkg.log"] },
+      Recorded { name: "baker", paths: ["/usr/bin/oven", "/var/lib/bread/recipe"] },
+    ])
+    write_file("t/var/log/dpkg.log", log_of(["base", "baker"]))
+    for path in ["etc/profile", "etc/profile.bak", "run/oven.pid", "usr/bin/oven"] {
+      write_file("t/{path}", "")
+    }
+
+    for name in ["recipe", "crumbs", "50-baker.conf"] { write_file("t/var/lib/bread/{name}", "") }
+    expect_counted("t", 1, "22 entries: 4 unowned", [
+      "unowned   /etc/profile.bak",
+      "            possible: base  (it lists /etc/profile)",
+      "unowned   /run/oven.pid",
+      "            possible: baker  (oven.pid is named after its program oven)",
+      "unowned   /var/lib/bread/50-baker.conf",
+      "            likely: baker  (50-baker.conf is named after the package; in its folder /var/lib/bread)",
+      "unowned   /var/lib/bread/crumbs",
+      "            possible: baker  (in its folder /var/lib/bread)",
+    ])
+  })
+}
 
 test "a list's time is taken as its package's installation" with scenarios {
   with_files([("t/x", ""), ("p.list", "")], () => {
