@@ -65,19 +65,13 @@ spec fn is_new_or_was_owned(tree: Tree, baseline: Baseline, id: Int) -> Bool {
 
 // Whether the baseline's entry is known to be gone, and either no installed package owned it, or
 // it's a regular file that one has lost.
-spec fn is_removed(
-  tree: Tree,
-  packages: [Package],
-  baseline: Baseline,
-  unlisted_checksums: [Text],
-  was: Id,
-) -> Bool {
+spec fn is_removed(tree: Tree, packages: [Package], baseline: Baseline, was: Id) -> Bool {
   opaque
 
   matching.match_in(tree, baseline.tree, was) is :absent
     and (not ownership.is_owned(baseline.tree, baseline.packages, was)
       or (baseline.tree.entries.get(was)?.shape is some(:file)
-        and losses.is_lost(baseline.tree, tree, packages, unlisted_checksums, was)))
+        and losses.is_lost(baseline.tree, tree, packages, was)))
 }
 
 spec fn was_known(faults_then: [Finding], fault: Finding) -> Bool {
@@ -109,7 +103,6 @@ pub fn compare(
   packages: [Package],
   baseline: Baseline,
   has_dpkg: Bool,
-  unlisted_checksums: [Text],
   settings: Settings,
 ) -> List<Finding> {
   // What a listed path leads to is never called unowned.
@@ -150,8 +143,7 @@ pub fn compare(
 
   // The same goes for what's removed, which may be reported with a folder above it.
   claim every was in 0..baseline.tree.entries.size {
-    if is_removed(tree, packages, baseline, unlisted_checksums, was)
-        and not is_exempt(baseline.tree, has_dpkg, was) {
+    if is_removed(tree, packages, baseline, was) and not is_exempt(baseline.tree, has_dpkg, was) {
       any finding in result {
         finding.kind is :removed and baseline.tree.is_within(was, finding.entry)
       }
@@ -159,8 +151,7 @@ pub fn compare(
   }
 
   claim every finding in result {
-    finding.kind is not :removed
-      or is_removed(tree, packages, baseline, unlisted_checksums, finding.entry)
+    finding.kind is not :removed or is_removed(tree, packages, baseline, finding.entry)
   }
 
   // A fault is only left out if the baseline had it, and none is added.
@@ -193,7 +184,7 @@ pub fn compare(
 
   exempt_then = exempt_in(baseline.tree, has_dpkg)
   var found = new_faults(tree, packages, baseline)
-  found.append(removals(tree, packages, baseline, unlisted_checksums, standings_then, exempt_then))
+  found.append(removals(tree, packages, baseline, standings_then, exempt_then))
   found.append(changed(tree, differences, standings, exempt_in(tree, has_dpkg), suspects))
   found.append(gaps_in_either(tree, baseline))
   found.append(strays)
@@ -296,7 +287,6 @@ fn removals(
   tree: Tree,
   packages: [Package],
   baseline: Baseline,
-  unlisted_checksums: [Text],
   standings_then: [Standing],
   exempt: Set<Id>,
 ) -> List<Finding> {
@@ -304,18 +294,18 @@ fn removals(
   claim every finding in result {
     finding.kind is :removed
       and not finding.is_whole
-      and is_removed(tree, packages, baseline, unlisted_checksums, finding.entry)
+      and is_removed(tree, packages, baseline, finding.entry)
   }
 
   claim every was in 0..baseline.tree.entries.size {
-    if is_removed(tree, packages, baseline, unlisted_checksums, was) and not exempt.has(was) {
+    if is_removed(tree, packages, baseline, was) and not exempt.has(was) {
       any finding in result { baseline.tree.is_within(was, finding.entry) }
     }
   }
 
   matches = matching.matches_in(tree, baseline.tree)
   absent_files = baseline.tree.regular_files().filter(was => matches[was] is :absent)
-  lost = losses.among(absent_files, baseline.tree, tree, packages, unlisted_checksums)
+  lost = losses.among(absent_files, baseline.tree, tree, packages)
   is_gone = List.filled_by(matches.size, was => {
     matches[was] is :absent
       and (standings_then[was] is not :owned or lost.has(was))

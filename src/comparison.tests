@@ -58,9 +58,10 @@ fn compared(history: History, flags: Flags) -> List<Finding> {
 
   measure(edit tree, now.world, files)
   packages.append(then.packages.map(package => Package { ..package, is_installed: false }))
-  checksums = history.checksums.map(parts => "/{spell(parts)}")
+  unlisted_checksums = history.checksums.map(parts => "/{spell(parts)}")
+  packages.push(Package { name: "base", is_installed: true, unlisted_checksums })
   settings = Settings { expands: flags.expand, window: 0s }
-  var found = compare(tree, packages, then, false, checksums, settings)
+  var found = compare(tree, packages, then, false, settings)
   Ignored.new(tree, flags.ignore.map(pattern => pattern.text())).drop_from(tree, edit found)
   found
 }

@@ -13,8 +13,6 @@ pub data Database {
   has_status: Bool = false,
   packages: List<Package> = [],
   unrecorded: List<Text> = [],  // the lists that no record accounts for, by name
-  // the paths that an installed package only has a checksum for
-  unlisted_checksums: List<Text> = [],
 }
 
 // Every list in info/ counts: one that isn't some record's is a former package's.
@@ -24,13 +22,11 @@ pub fn read(top: io.Folder, tree: Tree) -> Database {
   contents = read_whole_lines(top, tree, file) else []
   diversions = parsed(file, () => dpkg.parse_diversions(contents))
 
-  var found = List<Package>(), recorded = Set<Text>(), unlisted_checksums = List<Text>()
+  var found = List<Package>(), recorded = Set<Text>()
   for record in records else [] {
     if record.state is :not_installed { continue }
     stem = stem_of(tree, record)
-    (package, unlisted) = read_package(top, tree, record, "{info}/{stem}", diversions)
-    if package.is_installed { unlisted_checksums.append(unlisted) }
-    found.push(package)
+    found.push(read_package(top, tree, record, "{info}/{stem}", diversions))
     recorded.add("{stem}.list")
   }
 
@@ -43,7 +39,7 @@ pub fn read(top: io.Folder, tree: Tree) -> Database {
     found.push(Package { name: "dpkg", is_installed: true, listings: own_files(tree) })
   }
 
-  Database { has_status, packages: found, unrecorded, unlisted_checksums }
+  Database { has_status, packages: found, unrecorded }
 }
 
 // Returns dpkg's log, after the one that it last replaced. A log that isn't there is empty.
@@ -85,14 +81,13 @@ fn stem_of(tree: Tree, record: Record) -> Text {
   if find(tree, "{info}/{long_stem}.list") is none { record.name } else { long_stem }
 }
 
-// Returns the package, and the paths that it has a checksum for but doesn't list.
 fn read_package(
   top: io.Folder,
   tree: Tree,
   record: Record,
   stem: Str,
   diversions: Map<Text, Diversion>,
-) -> (Package, List<Text>) {
+) -> Package {
   list_contents = read_whole_lines(top, tree, "{stem}.list")
   if list_contents is none and record.state is :installed {
     fail BadSource { message: "{stem}.list: this installed package's list is missing" }
@@ -108,6 +103,7 @@ fn read_package(
     name: record.name,
     is_installed,
     listings: record.listings(list, sums, diversions),
+    unlisted_checksums: record.unlisted_checksums(list, sums, diversions),
   }
 
   if find(tree, "{stem}.list") is some(id) {
@@ -115,7 +111,7 @@ fn read_package(
     package.periods.push(packages.period_of_list(action, tree.entries[id].modified))
   }
 
-  (package, record.unlisted_checksums(list, sums, diversions))
+  package
 }
 
 // The name and the time are taken as for --former, but it was dpkg that placed the files.

@@ -11,33 +11,31 @@ fn place_of(tree: Tree, path: Str) -> Place {
   Place { end: route.end, rest: route.rest }
 }
 
-// Whether a checksum's path leads to the baseline's entry, in either tree, and no installed package
-// lists it now.
-pub spec fn is_lost(
-  then: Tree,
-  tree: Tree,
-  packages: [Package],
-  checksummed: [Text],
-  was: Id,
-) -> Bool {
+// Whether an installed package's unlisted checksum leads to the baseline's entry, in either tree,
+// and no installed package lists it now.
+pub spec fn is_lost(then: Tree, tree: Tree, packages: [Package], was: Id) -> Bool {
   opaque
 
   then.path_of(was) returns _
     and place_of(tree, then.path_of(was)) returns _
-    and (is_end_of_any(then, checksummed, :found(was))
-      or is_place_of_any(tree, checksummed, place_of(tree, then.path_of(was))))
+    and (is_end_of_checksum(then, packages, :found(was))
+      or is_place_of_checksum(tree, packages, place_of(tree, then.path_of(was))))
     and not is_listed(tree, packages, place_of(tree, then.path_of(was)))
 }
 
-spec fn is_end_of_any(tree: Tree, paths: [Text], end: End) -> Bool {
-  any path in paths {
-    tree.resolve(path) returns _ and tree.resolve(path).end == end
+spec fn is_end_of_checksum(tree: Tree, packages: [Package], end: End) -> Bool {
+  any package in packages {
+    package.is_installed and any path in package.unlisted_checksums {
+      tree.resolve(path) returns _ and tree.resolve(path).end == end
+    }
   }
 }
 
-spec fn is_place_of_any(tree: Tree, paths: [Text], place: Place) -> Bool {
-  any path in paths {
-    place_of(tree, path) returns _ and place_of(tree, path) == place
+spec fn is_place_of_checksum(tree: Tree, packages: [Package], place: Place) -> Bool {
+  any package in packages {
+    package.is_installed and any path in package.unlisted_checksums {
+      place_of(tree, path) returns _ and place_of(tree, path) == place
+    }
   }
 }
 
@@ -52,24 +50,22 @@ spec fn is_listed(tree: Tree, packages: [Package], place: Place) -> Bool {
 }
 
 // Returns the files that are lost. They're entries of the baseline's tree, `then`.
-pub fn among(
-  files: [Id],
-  then: Tree,
-  tree: Tree,
-  packages: [Package],
-  checksummed: [Text],
-) -> Set<Id> {
+pub fn among(files: [Id], then: Tree, tree: Tree, packages: [Package]) -> Set<Id> {
   claim every was: Id {
-    result.has(was) == (files.has(was) and is_lost(then, tree, packages, checksummed, was))
+    result.has(was) == (files.has(was) and is_lost(then, tree, packages, was))
   }
 
-  if checksummed.is_empty() { return Set() }
+  paths = unlisted_checksums_of(packages)
+  if paths.is_empty() { return Set() }
 
-  ends_then = Set.of(checksummed.map(path => then.resolve(path).end))
-  places_now = Set.of(checksummed.map(path => place_of(tree, path)))
-  prove every end: End { ends_then.has(end) == is_end_of_any(then, checksummed, end) }
+  ends_then = Set.of(paths.map(path => then.resolve(path).end))
+  places_now = Set.of(paths.map(path => place_of(tree, path)))
+  prove every end: End {
+    ends_then.has(end) == is_end_of_checksum(then, packages, end)
+  }
+
   prove every place: Place {
-    places_now.has(place) == is_place_of_any(tree, checksummed, place)
+    places_now.has(place) == is_place_of_checksum(tree, packages, place)
   }
 
   var found = Map<Id, Place>()
@@ -82,9 +78,7 @@ pub fn among(
         and (ends_then.has(:found(id)) or places_now.has(place))
     }
 
-    invariant every id in files[..at] {
-      found.has(id) or not is_lost(then, tree, packages, checksummed, id)
-    }
+    invariant every id in files[..at] { found.has(id) or not is_lost(then, tree, packages, id) }
 
     place = place_of(tree, then.path_of(was))
     if ends_then.has(:found(was)) or places_now.has(place) { found[was] = place }
@@ -96,6 +90,21 @@ pub fn among(
   listed = listed_places(tree, packages)
   found.retain((_, place) => not listed.has(place))
   Set.of(found.keys())
+}
+
+fn unlisted_checksums_of(packages: [Package]) -> List<Text> {
+  claim every path: Text {
+    result.has(path) == any package in packages {
+      package.is_installed and package.unlisted_checksums.has(path)
+    }
+  }
+
+  var paths = List<Text>()
+  for package in packages {
+    if package.is_installed { paths.extend(package.unlisted_checksums) }
+  }
+
+  paths
 }
 
 fn listed_places(tree: Tree, packages: [Package]) -> Set<Place> {

@@ -62,7 +62,6 @@ const trouble_code: u8 = 2
 data Lists {
   packages: List<Package>,
   has_dpkg: Bool,
-  unlisted_checksums: List<Text>,
   log: List<u8> = [],
   warnings: List<Text> = [],
 }
@@ -80,11 +79,7 @@ fn read_lists(options: Options, top: io.Folder, tree: Tree, baseline: Baseline?)
     all.append(then.packages.map(package => Package { ..package, is_installed: false }))
   }
 
-  var lists = Lists {
-    packages: all,
-    has_dpkg: from_dpkg.has_status,
-    unlisted_checksums: from_dpkg.unlisted_checksums,
-  }
+  var lists = Lists { packages: all, has_dpkg: from_dpkg.has_status }
 
   lists.warn_of_unrecorded(from_dpkg.unrecorded)
   if from_dpkg.has_status { lists.add_history(top, tree) }
@@ -141,9 +136,7 @@ fn find(options: Options, tree: Tree, lists: Lists, baseline: Baseline?) -> List
 
   settings = survey.Settings { expands: options.expand, window: options.window }
   if baseline is some(then) {
-    return comparison.compare(
-      tree, lists.packages, then, lists.has_dpkg, lists.unlisted_checksums, settings,
-    )
+    return comparison.compare(tree, lists.packages, then, lists.has_dpkg, settings)
   }
 
   var found = survey.survey(tree, lists.packages, settings)
@@ -233,7 +226,7 @@ fn run(options: Options) -> Outcome {
     options.no_checksums or checksums.measure(packages: surveyed) returned _
   }
 
-  claim before comparison.compare(_, surveyed, _, _, _, _) {
+  claim before comparison.compare(_, surveyed, _, _, _) {
     any comparison.files_to_measure returned files {
       checksums.measure(packages: surveyed, others: files) returned _
     }

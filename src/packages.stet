@@ -30,9 +30,15 @@ pub data Package {
   is_installed: Bool,
   listings: List<Listing> = [],
   periods: List<Period> = [],
+  // The paths that have left its list, though dpkg still has its checksums for them.
+  unlisted_checksums: List<Text> = [],
 }
 
-pub Package is Bytes { is_saved = true }
+// Only today's unlisted checksums say that a file was lost, so a baseline doesn't keep them.
+pub Package is Bytes {
+  is_saved = true
+  skip unlisted_checksums
+}
 
 // A package manager writes a list as it unpacks the package, or as it removes it.
 pub fn period_of_list(action: Action, modified: Moment) -> Period {
