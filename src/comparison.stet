@@ -4,6 +4,7 @@ import ./changes { Difference }
 import ./database
 import ./faults
 import ./findings { Finding, Kind }
+import ./inventory { Inventory }
 import ./losses
 import ./matching { Match }
 import ./ownership { Standing }
@@ -97,18 +98,20 @@ spec fn are_gaps_named(tree: Tree, found: [Finding]) -> Bool {
   }
 }
 
-// Returns the findings in the report's order. `packages` has the baseline's too, as former ones.
+// Returns the findings in the report's order. The inventory has the baseline's packages too, as
+// former ones.
 pub fn compare(
   tree: Tree,
-  packages: [Package],
+  inventory: Inventory,
   baseline: Baseline,
-  has_dpkg: Bool,
   settings: Settings,
 ) -> List<Finding> {
   // What a listed path leads to is never called unowned.
   claim every finding in result {
     every id in 0..tree.entries.size {
-      if accuses(tree, finding, id) { may_accuse(tree, packages, id, finding.kind is :unowned) }
+      if accuses(tree, finding, id) {
+        may_accuse(tree, inventory.packages, id, finding.kind is :unowned)
+      }
     }
   }
 
@@ -116,21 +119,22 @@ pub fn compare(
   claim every finding in result {
     every id, entry in tree.entries {
       if finding.is_whole and tree.is_within(id, finding.entry) {
-        entry.gap is none and not ownership.is_owned(tree, packages, id)
+        entry.gap is none and not ownership.is_owned(tree, inventory.packages, id)
       }
     }
   }
 
   // Each new stray is in exactly one finding, and no other entry is in any, unless a listed path
   // couldn't be followed.
-  claim ownership.has_hidden_path(tree, packages) or every id in 0..tree.entries.size {
+  claim ownership.has_hidden_path(tree, inventory.packages) or every id in 0..tree.entries.size {
     result.count(finding => accuses(tree, finding, id))
-      == Int(is_new_stray(tree, packages, baseline, id))
+      == Int(is_new_stray(tree, inventory.packages, baseline, id))
   }
 
   // Each entry that differs is reported, unless it's dpkg's, and no other is called changed.
   claim every id in 0..tree.entries.size {
-    if changes.has_changed(tree, packages, baseline, id) and not is_exempt(tree, has_dpkg, id) {
+    if changes.has_changed(tree, inventory.packages, baseline, id)
+        and not is_exempt(tree, inventory.has_dpkg, id) {
       any finding in result {
         (finding.kind is :changed and finding.entry == id) or accuses(tree, finding, id)
       }
@@ -138,12 +142,14 @@ pub fn compare(
   }
 
   claim every finding in result {
-    finding.kind is not :changed or changes.has_changed(tree, packages, baseline, finding.entry)
+    finding.kind is not :changed
+      or changes.has_changed(tree, inventory.packages, baseline, finding.entry)
   }
 
   // The same goes for what's removed, which may be reported with a folder above it.
   claim every was in 0..baseline.tree.entries.size {
-    if is_removed(tree, packages, baseline, was) and not is_exempt(baseline.tree, has_dpkg, was) {
+    if is_removed(tree, inventory.packages, baseline, was)
+        and not is_exempt(baseline.tree, inventory.has_dpkg, was) {
       any finding in result {
         finding.kind is :removed and baseline.tree.is_within(was, finding.entry)
       }
@@ -151,24 +157,26 @@ pub fn compare(
   }
 
   claim every finding in result {
-    finding.kind is not :removed or is_removed(tree, packages, baseline, finding.entry)
+    finding.kind is not :removed or is_removed(tree, inventory.packages, baseline, finding.entry)
   }
 
   // A fault is only left out if the baseline had it, and none is added.
-  claim every fault in faults.find(tree, packages) {
+  claim every fault in faults.find(tree, inventory.packages) {
     result.has(fault) or was_known(faults.find(baseline.tree, baseline.packages), fault)
   }
 
   claim every finding in result {
-    finding.kind is not :missing | :altered | :unchecked or faults.find(tree, packages).has(finding)
+    finding.kind is not :missing | :altered | :unchecked
+      or faults.find(tree, inventory.packages).has(finding)
   }
 
   // Whatever wasn't read, then or now, is said to be so.
   claim are_gaps_named(tree, result) and are_gaps_named(baseline.tree, result)
-  claim if ownership.has_hidden_path(tree, packages) {
+  claim if ownership.has_hidden_path(tree, inventory.packages) {
     result.any(finding => finding.kind is :unchecked)
   }
 
+  packages = inventory.packages
   matches = matching.matches_in(baseline.tree, tree)
   standings_then = ownership.standings_of(baseline.tree, baseline.packages)
   standings = standings_of_news(tree, packages, baseline, matches, standings_then)
@@ -182,10 +190,10 @@ pub fn compare(
     }
   }
 
-  exempt_then = exempt_in(baseline.tree, has_dpkg)
+  exempt_then = exempt_in(baseline.tree, inventory.has_dpkg)
   var found = new_faults(tree, packages, baseline)
   found.append(removals(tree, packages, baseline, standings_then, exempt_then))
-  found.append(changed(tree, differences, standings, exempt_in(tree, has_dpkg), suspects))
+  found.append(changed(tree, differences, standings, exempt_in(tree, inventory.has_dpkg), suspects))
   found.append(gaps_in_either(tree, baseline))
   found.append(strays)
   findings.sort(edit found)

@@ -61,7 +61,7 @@ fn compared(history: History, flags: Flags) -> List<Finding> {
   unlisted_checksums = history.checksums.map(parts => "/{spell(parts)}")
   packages.push(Package { name: "base", is_installed: true, unlisted_checksums })
   settings = Settings { expands: flags.expand, window: 0s }
-  var found = compare(tree, packages, then, false, settings)
+  var found = compare(tree, Inventory { packages }, then, settings)
   Ignored.new(tree, flags.ignore.map(pattern => pattern.text())).drop_from(tree, edit found)
   found
 }

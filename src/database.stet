@@ -1,6 +1,8 @@
 // Reads the dpkg database that's in the tree. Its paths are resolved in the tree like any others.
 import io
 import ./dpkg { Diversion, Record }
+import ./findings
+import ./inventory { Inventory }
 import ./packages { Action, Listing, Package }
 import ./sources { BadSource, parsed }
 import ./tree { Id, Tree }
@@ -9,14 +11,8 @@ pub const home = "/var/lib/dpkg"
 const info = "{home}/info"
 const log = "/var/log/dpkg.log"
 
-pub data Database {
-  has_status: Bool = false,
-  packages: List<Package> = [],
-  unrecorded: List<Text> = [],  // the lists that no record accounts for, by name
-}
-
 // Every list in info/ counts: one that isn't some record's is a former package's.
-pub fn read(top: io.Folder, tree: Tree) -> Database {
+pub fn read(top: io.Folder, tree: Tree) -> Inventory {
   records = read_records(top, tree)
   file = "{home}/diversions"
   contents = read_whole_lines(top, tree, file) else []
@@ -34,12 +30,22 @@ pub fn read(top: io.Folder, tree: Tree) -> Database {
   unrecorded = lists.filter(name => not recorded.has(name))
   for name in unrecorded { found.push(read_unrecorded(top, tree, name, diversions)) }
 
-  has_status = records is not none
-  if has_status {
+  has_dpkg = records is not none
+  if has_dpkg {
     found.push(Package { name: "dpkg", is_installed: true, listings: own_files(tree) })
   }
 
-  Database { has_status, packages: found, unrecorded }
+  Inventory { packages: found, has_dpkg, warnings: warnings_about(unrecorded) }
+}
+
+// One warning speaks for all of the lists that no record accounts for.
+fn warnings_about(unrecorded: [Text]) -> List<Text> {
+  first = findings.printable(unrecorded.first() else return [])
+  count = unrecorded.size.with_noun("list", "lists")
+  [
+    "dpkg has {count} that its status file doesn't account for, starting with {first}; "
+      + "each counts as a former package's",
+  ]
 }
 
 // Returns dpkg's log, after the one that it last replaced. A log that isn't there is empty.

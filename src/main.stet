@@ -7,14 +7,12 @@ import unix
 import ./baseline { Baseline }
 import ./checksums
 import ./comparison
-import ./database { Database }
 import ./findings { Finding, Outcome }
-import ./history
 import ./ignoring { BadPattern, Ignored }
+import ./inventory { Inventory, Sources }
 import ./json_report
 import ./narrowing { Scope, UnknownPackage }
 import ./ownership
-import ./packages { Package }
 import ./scanning
 import ./sources { BadSource }
 import ./storage
@@ -58,49 +56,12 @@ claim never uses files except [
 
 const trouble_code: u8 = 2
 
-// The warnings wait until nothing can stop the survey, so that a refusal is one line.
-data Lists {
-  packages: List<Package>,
-  has_dpkg: Bool,
-  log: List<u8> = [],
-  warnings: List<Text> = [],
-}
-
-fn read_lists(options: Options, top: io.Folder, tree: Tree, baseline: Baseline?) -> Lists {
-  from_dpkg = if options.no_dpkg { Database {} } else { database.read(top, tree) }
-  if not from_dpkg.has_status and options.installed.is_empty() {
-    fail BadSource { message: "without a dpkg database, name the lists with --installed" }
+fn Options.sources(self) -> Sources {
+  Sources {
+    reads_dpkg: not @no_dpkg,
+    installed: @installed.map(file => file.path()),
+    former: @former.map(file => file.path()),
   }
-
-  var all = take from_dpkg.packages
-  for lists in options.installed { all.append(sources.read_lists(lists.path(), true)) }
-  for lists in options.former { all.append(sources.read_lists(lists.path(), false)) }
-  if baseline is some(then) {
-    all.append(then.packages.map(package => Package { ..package, is_installed: false }))
-  }
-
-  var lists = Lists { packages: all, has_dpkg: from_dpkg.has_status }
-
-  lists.warn_of_unrecorded(from_dpkg.unrecorded)
-  if from_dpkg.has_status { lists.add_history(top, tree) }
-  lists
-}
-
-fn Lists.warn_of_unrecorded(edit self, names: [Text]) {
-  first = names.first() else return
-  @warnings.push(
-    "dpkg has {names.size.with_noun("list", "lists")} that its status file doesn't account for, "
-      + "starting with {findings.printable(first)}; each counts as a former package's"
-  )
-}
-
-// The log only improves the guesses, so the survey can do without it.
-fn Lists.add_history(edit self, top: io.Folder, tree: Tree) {
-  @log = database.read_log(top, tree) catch _ {
-    return @warnings.push("dpkg's log couldn't be read, so only the lists' times are used")
-  }
-
-  history.apply(@log, edit @packages)
 }
 
 fn refuse_conflicts(options: Options) {
@@ -125,21 +86,19 @@ spec fn has_unread(tree: Tree) -> Bool {
   any entry in tree.entries { entry.gap is some(:failed(_) | :unfinished) }
 }
 
-fn find(options: Options, tree: Tree, lists: Lists, baseline: Baseline?) -> List<Finding> {
+fn find(options: Options, tree: Tree, inventory: Inventory, baseline: Baseline?) -> List<Finding> {
   claim if has_unread(tree) or (baseline is some(then) and has_unread(then.tree)) {
     result.any(finding => finding.kind is :unread)
   }
 
-  claim if ownership.has_hidden_path(tree, lists.packages) {
+  claim if ownership.has_hidden_path(tree, inventory.packages) {
     result.any(finding => finding.kind is :unchecked)
   }
 
   settings = survey.Settings { expands: options.expand, window: options.window }
-  if baseline is some(then) {
-    return comparison.compare(tree, lists.packages, then, lists.has_dpkg, settings)
-  }
+  if baseline is some(then) { return comparison.compare(tree, inventory, then, settings) }
 
-  var found = survey.survey(tree, lists.packages, settings)
+  var found = survey.survey(tree, inventory.packages, settings)
   if options.save is not none {
     found.retain(finding => finding.kind is :unchecked | :unread | :skipped)
   }
@@ -150,7 +109,7 @@ fn find(options: Options, tree: Tree, lists: Lists, baseline: Baseline?) -> List
 fn narrow(
   options: Options,
   tree: Tree,
-  lists: Lists,
+  inventory: Inventory,
   baseline: Baseline?,
   ignored: Ignored,
   edit found: List<Finding>,
@@ -165,16 +124,16 @@ fn narrow(
   // Nor is a leftover that the package's own former list has.
   claim options.expand or every finding in old found {
     if finding.kind is :leftover
-        and narrowing.has_listed(options.package, tree, lists.packages, finding.entry) {
+        and narrowing.has_listed(options.package, tree, inventory.packages, finding.entry) {
       found.has(finding)
     }
   }
 
   // A branch may be kept for an entry in it, and an entry for its branch, so both are needed.
-  var other = find(Options { ..options, expand: not options.expand }, tree, lists, baseline)
+  var other = find(Options { ..options, expand: not options.expand }, tree, inventory, baseline)
   ignored.drop_from(tree, edit other)
   expanded = if options.expand { found[..] } else { other[..] }
-  scope = Scope.new(options.package, baseline is not none, tree, lists.packages, expanded)
+  scope = Scope.new(options.package, baseline is not none, tree, inventory.packages, expanded)
   if options.expand {
     narrowing.narrow_expanded(scope, tree, other, edit found)
   } else {
@@ -201,8 +160,8 @@ fn run(options: Options) -> Outcome {
 
   // A name that no package has never passes as clean, and no baseline is saved for one package.
   claim if succeeds {
-    any read_lists returned lists {
-      narrowing.require_known(options.package, lists.packages, lists.log) returned _
+    any Inventory.read returned inventory {
+      narrowing.require_known(options.package, inventory.packages, inventory.log) returned _
     }
   }
 
@@ -226,9 +185,9 @@ fn run(options: Options) -> Outcome {
     options.no_checksums or checksums.measure(packages: surveyed) returned _
   }
 
-  claim before comparison.compare(_, surveyed, _, _, _) {
+  claim before comparison.compare(_, surveyed, _, _) {
     any comparison.files_to_measure returned files {
-      checksums.measure(packages: surveyed, others: files) returned _
+      checksums.measure(packages: surveyed.packages, others: files) returned _
     }
   }
 
@@ -254,18 +213,23 @@ fn run(options: Options) -> Outcome {
     storage.require_writable(file.path())
   }
 
-  lists = read_lists(options, top, tree, baseline)
-  narrowing.require_known(options.package, lists.packages, lists.log)
+  inventory = Inventory.read(options.sources(), top, tree, baseline)
+  narrowing.require_known(options.package, inventory.packages, inventory.log)
   others = files_for_baseline(options, tree, baseline)
-  if not options.no_checksums { checksums.measure(top, edit tree, lists.packages, others) }
-  if options.save is some(file) { storage.save(file.path(), tree, lists.packages) }
-  for warning in lists.warnings { io.print_error("leftovers: {warning}") }
+  if not options.no_checksums {
+    checksums.measure(top, edit tree, inventory.packages, others)
+  }
 
-  var found = find(options, tree, lists, baseline)
+  if options.save is some(file) { storage.save(file.path(), tree, inventory.packages) }
+  for warning in inventory.warnings { io.print_error("leftovers: {warning}") }
+
+  var found = find(options, tree, inventory, baseline)
   total = found.size
   ignored.drop_from(tree, edit found)
   unignored = found.size
-  if not options.package.is_empty() { narrow(options, tree, lists, baseline, ignored, edit found) }
+  if not options.package.is_empty() {
+    narrow(options, tree, inventory, baseline, ignored, edit found)
+  }
 
   report = if options.json { json_report.as_json(found) } else { findings.as_text(found) }
   io.with_stdout(add => add(report))
