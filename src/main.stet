@@ -7,12 +7,13 @@ import unix
 import ./baseline { Baseline }
 import ./checksums
 import ./comparison
-import ./findings { Finding, Outcome }
+import ./findings { Outcome }
 import ./ignoring { BadPattern, Ignored }
 import ./inventory { Inventory, Sources }
 import ./json_report
-import ./narrowing { Scope, UnknownPackage }
+import ./narrowing { UnknownPackage }
 import ./ownership
+import ./reporting { Report, Request, has_unread }
 import ./scanning
 import ./sources { BadSource }
 import ./storage
@@ -64,6 +65,17 @@ fn Options.sources(self) -> Sources {
   }
 }
 
+// The tree is needed to follow the links in a pattern.
+fn Options.request(self, tree: Tree) -> Request {
+  Request {
+    expands: @expand,
+    window: @window,
+    is_saving: @save is not none,
+    ignored: Ignored.new(tree, @ignore),
+    names: @package,
+  }
+}
+
 fn refuse_conflicts(options: Options) {
   message = match (options.save, options.since, options.no_checksums) {
     (some(_), _, _) if not options.package.is_empty() => "--save can't be given with --package"
@@ -82,65 +94,6 @@ fn files_for_baseline(options: Options, tree: Tree, baseline: Baseline?) -> List
   if options.save is none { [] } else { tree.regular_files() }
 }
 
-spec fn has_unread(tree: Tree) -> Bool {
-  any entry in tree.entries { entry.gap is some(:failed(_) | :unfinished) }
-}
-
-fn find(options: Options, tree: Tree, inventory: Inventory, baseline: Baseline?) -> List<Finding> {
-  claim if has_unread(tree) or (baseline is some(then) and has_unread(then.tree)) {
-    result.any(finding => finding.kind is :unread)
-  }
-
-  claim if ownership.has_hidden_path(tree, inventory.packages) {
-    result.any(finding => finding.kind is :unchecked)
-  }
-
-  settings = survey.Settings { expands: options.expand, window: options.window }
-  if baseline is some(then) { return comparison.compare(tree, inventory, then, settings) }
-
-  var found = survey.survey(tree, inventory.packages, settings)
-  if options.save is not none {
-    found.retain(finding => finding.kind is :unchecked | :unread | :skipped)
-  }
-
-  found
-}
-
-fn narrow(
-  options: Options,
-  tree: Tree,
-  inventory: Inventory,
-  baseline: Baseline?,
-  ignored: Ignored,
-  edit found: List<Finding>,
-) {
-  claim narrowing.is_harmless(old found, found)
-
-  // Damage since a baseline is never left out, whoever is suspected of it.
-  claim baseline is none or every finding in old found {
-    finding.kind is not :missing | :altered | :changed | :removed or found.has(finding)
-  }
-
-  // Nor is a leftover that the package's own former list has.
-  claim options.expand or every finding in old found {
-    if finding.kind is :leftover
-        and narrowing.has_listed(options.package, tree, inventory.packages, finding.entry) {
-      found.has(finding)
-    }
-  }
-
-  // A branch may be kept for an entry in it, and an entry for its branch, so both are needed.
-  var other = find(Options { ..options, expand: not options.expand }, tree, inventory, baseline)
-  ignored.drop_from(tree, edit other)
-  expanded = if options.expand { found[..] } else { other[..] }
-  scope = Scope.new(options.package, baseline is not none, tree, inventory.packages, expanded)
-  if options.expand {
-    narrowing.narrow_expanded(scope, tree, other, edit found)
-  } else {
-    narrowing.narrow(scope, edit found)
-  }
-}
-
 fn run(options: Options) -> Outcome {
   // Whatever the options, what couldn't be read never passes as clean.
   claim if succeeds {
@@ -148,7 +101,7 @@ fn run(options: Options) -> Outcome {
   }
 
   claim if succeeds {
-    any find(_, measured, surveyed, _) returned _ {
+    any reporting.find(_, measured, surveyed, _, _) returned _ {
       result.exit_code == 3
         or not (has_unread(measured) or ownership.has_hidden_path(measured, surveyed.packages))
     }
@@ -169,14 +122,14 @@ fn run(options: Options) -> Outcome {
 
   // Nothing is printed but what the survey found, whatever is ignored or left out.
   claim before findings.as_text(shown) {
-    any find(asked, _, _, _) returned all {
-      asked.expand == options.expand and every finding in shown { all.has(finding) }
+    any reporting.find(_, _, _, _, expands) returned all {
+      expands == options.expand and every finding in shown { all.has(finding) }
     }
   }
 
   claim before json_report.as_json(shown) {
-    any find(asked, _, _, _) returned all {
-      asked.expand == options.expand and every finding in shown { all.has(finding) }
+    any reporting.find(_, _, _, _, expands) returned all {
+      expands == options.expand and every finding in shown { all.has(finding) }
     }
   }
 
@@ -207,7 +160,9 @@ fn run(options: Options) -> Outcome {
   baseline = if options.since is some(file) { storage.load(file.path()) } else { none }
   top = io.Folder.open_to_read(options.tree.path())
   var tree = scanning.scan(top, options.cross_mounts)
-  ignored = Ignored.new(tree, options.ignore)
+
+  // Each mistake on the command line is refused before the slow work of reading the files.
+  request = options.request(tree)
   if options.save is some(file) {
     storage.require_outside(file.path(), options.tree.path(), tree)
     storage.require_writable(file.path())
@@ -215,6 +170,7 @@ fn run(options: Options) -> Outcome {
 
   inventory = Inventory.read(options.sources(), top, tree, baseline)
   narrowing.require_known(options.package, inventory.packages, inventory.log)
+
   others = files_for_baseline(options, tree, baseline)
   if not options.no_checksums {
     checksums.measure(top, edit tree, inventory.packages, others)
@@ -223,28 +179,19 @@ fn run(options: Options) -> Outcome {
   if options.save is some(file) { storage.save(file.path(), tree, inventory.packages) }
   for warning in inventory.warnings { io.print_error("leftovers: {warning}") }
 
-  var found = find(options, tree, inventory, baseline)
-  total = found.size
-  ignored.drop_from(tree, edit found)
-  unignored = found.size
-  if not options.package.is_empty() {
-    narrow(options, tree, inventory, baseline, ignored, edit found)
-  }
-
-  report = if options.json { json_report.as_json(found) } else { findings.as_text(found) }
-  io.with_stdout(add => add(report))
-  io.print_error(
-    findings.summary(
-      found,
-      tree.entries.size,
-      ignored: total - unignored,
-      left_out: unignored - found.size,
-    )
-  )
-  findings.outcome_of(found)
+  report = Report.new(request, tree, inventory, baseline)
+  print(report, tree, as_json: options.json)
+  findings.outcome_of(report.findings)
 }
 
-pub fn main() -> u8 {
+fn print(report: Report, tree: Tree, as_json: Bool) {
+  found = report.findings
+  text = if as_json { json_report.as_json(found) } else { findings.as_text(found) }
+  io.with_stdout(add => add(text))
+  io.print_error(findings.summary(found, tree.entries.size, report.ignored, report.left_out))
+}
+
+fn main() -> u8 {
   options = cli.read<Options>("leftovers") catch e { return cli.report(e) }
   outcome = run(options) catch failure {
     message = match failure {
