@@ -19,9 +19,14 @@ fn sample_tree() -> Tree {
 // This has each sort of listing.
 fn sample_package() -> Package {
   var package = installed("p", ["/b/"])
-  package.listings.push(Listing { path: "/f", md5: List.filled(16, u8(8)), is_config: true })
-  package.listings.push(Listing { path: "/x", is_expected: false })
-  package.listings.push(Listing { path: "/y", is_config: true, is_expected: false })
+  package.listings.push(Listing {
+    path: "/f",
+    md5: List.filled(16, u8(8)),
+    origin: :config_in_list,
+  })
+
+  package.listings.push(Listing { path: "/x", origin: :optional })
+  package.listings.push(Listing { path: "/y", origin: :status_file })
   package.periods.push(packages.period_of_list(:unpack, Moment.from_seconds(1_000_000_000)))
   package
 }
@@ -74,7 +79,7 @@ test "a baseline is refused whichever of its bits is flipped" {
 }
 
 fn sealed(entries: List<Entry>) -> List<u8> {
-  var contents = concat([heading, bytes.encode(entries), bytes.encode(List<Package>())])
+  var contents = concat([heading, bytes.encode(entries), bytes.encode(List<SavedPackage>())])
   contents.put_le32(crc.crc32(0, contents))
   contents
 }

@@ -143,10 +143,10 @@ fn read_unrecorded(
 
 // No list has the database's files, but they aren't left over.
 fn own_files(tree: Tree) -> List<Listing> {
-  var listings: List<Listing> = [Listing { path: home, is_expected: false }]
+  var listings: List<Listing> = [Listing { path: home, origin: :optional }]
   folder = find(tree, home) else return listings
   for id in entries_below(tree, folder) {
-    listings.push(Listing { path: tree.path_of(id), is_expected: false })
+    listings.push(Listing { path: tree.path_of(id), origin: :optional })
   }
 
   listings

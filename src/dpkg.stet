@@ -128,7 +128,7 @@ pub fn Record.listings(
   // Each listed file is looked for where dpkg put it, with the checksum of its original path.
   claim every listed in list {
     any listing in result {
-      listing.is_expected
+      listing.origin.is_expected
         and listing.path == @place_of(listed.path, diversions)
         and listing.md5
           == if @conffiles.get(listed.path) is some(md5) { md5 } else { md5sums.get(listed.path) }
@@ -137,7 +137,7 @@ pub fn Record.listings(
 
   // Nothing else has to be there.
   claim every listing in result {
-    not listing.is_expected
+    not listing.origin.is_expected
       or any listed in list { listing.path == @place_of(listed.path, diversions) }
   }
 
@@ -146,11 +146,11 @@ pub fn Record.listings(
     // A checksum with no listing isn't compared: another package has taken that file over.
     var listing = Listing { path: listed.path, md5: md5sums.get(listed.path) }
     if @conffiles.get(listed.path) is some(md5) {
-      listing = Listing { ..listing, md5, is_config: true }
+      listing = Listing { ..listing, md5, origin: :config_in_list }
     }
 
     if @diverted(listed.path, diversions) is some(to) {
-      listings.push(Listing { path: listed.path, is_expected: false })
+      listings.push(Listing { path: listed.path, origin: :optional })
       listing.path = to
     }
 
@@ -159,9 +159,9 @@ pub fn Record.listings(
 
   // The status file can name configuration files that have left the list.
   for path, _ in @conffiles {
-    listings.push(Listing { path, is_config: true, is_expected: false })
+    listings.push(Listing { path, origin: :status_file })
     if @diverted(path, diversions) is some(to) {
-      listings.push(Listing { path: to, is_config: true, is_expected: false })
+      listings.push(Listing { path: to, origin: :status_file })
     }
   }
 

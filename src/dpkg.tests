@@ -51,7 +51,7 @@ test "a diversion moves every package's file but the diverter's" {
   md5 = packages.parse_md5(hex)
   record = Record { name: "x", architecture: "", state: :installed, conffiles: Map() }
   expect record.listings(list, sums, diversions)
-    == [Listing { path: "/bin/x", is_expected: false }, Listing { path: "/bin/x.real", md5 }]
+    == [Listing { path: "/bin/x", origin: :optional }, Listing { path: "/bin/x.real", md5 }]
   expect Record { ..record, name: "wrapper" }.listings(list, sums, diversions)
     == [Listing { path: "/bin/x", md5 }]
 }

@@ -32,7 +32,7 @@ spec fn is_in_place(tree: Tree, listing: Listing, end: End) -> Bool {
 // A path that needn't be there is only reported if nobody can tell whether it is.
 spec fn needs_report(tree: Tree, package: Package, listing: Listing, end: End) -> Bool {
   end is :unread(_)
-    or (package.is_installed and listing.is_expected and not is_in_place(tree, listing, end))
+    or (package.is_installed and listing.origin.is_expected and not is_in_place(tree, listing, end))
 }
 
 // Whether it's the right report of a listed path that ends there, and isn't in place.
@@ -140,7 +140,10 @@ fn fault_of(tree: Tree, package: Package, listing: Listing) -> Fault? {
   }
 
   end = tree.resolve(listing.path).end
-  if end is not :unread(_) and not (package.is_installed and listing.is_expected) { return none }
+  if end is not :unread(_) and not (package.is_installed and listing.origin.is_expected) {
+    return none
+  }
+
   match end {
     :found(id) => fault_at(tree, id, try change_in(tree.entries[id], listing))
     :absent(folder, name) => Fault {
@@ -162,7 +165,7 @@ fn change_in(entry: Entry, listing: Listing) -> Problem? {
   expected = try listing.md5
   match entry.shape {
     :file if (try entry.md5) == expected => none
-    :file => if listing.is_config { :edited } else { :contents }
+    :file => if listing.origin is :config_in_list { :edited } else { :contents }
     :folder | :link(_) | :special => :not_file
     :unknown => none  // It's reported as unread.
   }

@@ -42,7 +42,7 @@ spec fn is_place_of_checksum(tree: Tree, packages: [Package], place: Place) -> B
 spec fn is_listed(tree: Tree, packages: [Package], place: Place) -> Bool {
   any package in packages {
     package.is_installed and any listing in package.listings {
-      listing.is_in_list()
+      listing.origin.is_in_list
         and place_of(tree, listing.path) returns _
         and place_of(tree, listing.path) == place
     }
@@ -114,7 +114,7 @@ fn listed_places(tree: Tree, packages: [Package]) -> Set<Place> {
   for package in packages {
     if not package.is_installed { continue }
     for listing in package.listings {
-      if listing.is_in_list() { places.add(place_of(tree, listing.path)) }
+      if listing.origin.is_in_list { places.add(place_of(tree, listing.path)) }
     }
   }
 

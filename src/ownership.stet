@@ -215,7 +215,7 @@ pub fn entries_behind(tree: Tree, listing: Listing) -> List<Id> {
   claim if tree.resolve(listing.path).end is :found(id) { result.has(id) }
 
   // A path that may be absent, and is, needs nothing.
-  claim if listing.is_expected or tree.resolve(listing.path).end is :found(_) | :unread(_) {
+  claim if listing.origin.is_expected or tree.resolve(listing.path).end is :found(_) | :unread(_) {
     every id in tree.resolve(listing.path).passed { result.has(id) }
   } else {
     result.is_empty()
@@ -229,7 +229,7 @@ pub fn entries_behind(tree: Tree, listing: Listing) -> List<Id> {
   }
 
   route = tree.resolve(listing.path)
-  if not listing.is_expected and route.end is not :found(_) | :unread(_) { return [] }
+  if not listing.origin.is_expected and route.end is not :found(_) | :unread(_) { return [] }
 
   var entries = route.passed
   match route.end {

@@ -1,19 +1,24 @@
 // What the package lists say, whichever source they came from.
-import bytes { Bytes }
 import codec
 import system
 import ./tree { Md5 }
 
-// A path as a package spells it. One that ends in a slash is known to be a folder.
-pub data Listing {
-  path: Text,
-  md5: Md5? = none,
-  is_config: Bool = false,
-  is_expected: Bool = true,  // If not, the package owns whatever is there, but needs nothing to be.
+// How a path came to be a package's. If it isn't expected, the package owns whatever is there, but
+// needs nothing to be.
+// - `config_in_list` is in the list, and dpkg's status file calls it a configuration file.
+// - `optional` is a path that dpkg has diverted away, or one in the list that's made for dpkg's own
+//   folder.
+// - `status_file` is a configuration file as the status file names it, even once it has left the
+//   list.
+pub table Origin | is_in_list: Bool | is_expected: Bool {
+  list           | true             | true
+  config_in_list | true             | true
+  optional       | true             | false
+  status_file    | false            | false
 }
 
-// The status file can name a configuration file that no list has.
-pub fn Listing.is_in_list(self) -> Bool { @is_expected or not @is_config }
+// A path as a package spells it. One that ends in a slash is known to be a folder.
+pub data Listing { path: Text, md5: Md5? = none, origin: Origin = :list }
 
 pub table Action | is_install: Bool {
   unpack         | true
@@ -32,12 +37,6 @@ pub data Package {
   periods: List<Period> = [],
   // The paths that have left its list, though dpkg still has its checksums for them.
   unlisted_checksums: List<Text> = [],
-}
-
-// Only today's unlisted checksums say that a file was lost, so a baseline doesn't keep them.
-pub Package is Bytes {
-  is_saved = true
-  skip unlisted_checksums
 }
 
 // A package manager writes a list as it unpacks the package, or as it removes it.
@@ -69,7 +68,7 @@ pub fn parse_list(contents: [u8]) -> List<Listing> {
 
   claim if succeeds {
     every listing in result {
-      listing.is_expected and any line in lines_of(contents) {
+      listing.origin.is_expected and any line in lines_of(contents) {
         not line.is_empty() and is_from_root(listing.path, line)
       }
     }

@@ -112,7 +112,7 @@ test "a path that needn't be there, and isn't, changes no finding" (
   if fault.kind == "unchecked" { return }
 
   var extra = package_of(optional)
-  extra.listings[0].is_expected = false
+  extra.listings[0].origin = each(:optional, :status_file)
   packages = lists.map(listed => package_of(listed))
   expect surveyed_with(world, packages + [extra]).map(finding => without_guesses(finding))
     == surveyed_with(world, packages).map(finding => without_guesses(finding))
