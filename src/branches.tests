@@ -1,10 +1,12 @@
+import ./ownership
 import ./packages { Package }
 import ./sketch { former, installed, tree_of }
 
 // Gives each branch as its members, with a star if it's whole.
 fn grouped(lines: [Str], packages: [Package], expands: Bool = false) -> List<Text> {
   tree = tree_of(lines)
-  group(tree, ownership.standings_of(tree, packages), expands).map((_, branch) => {
+  judged = ownership.standings_of(tree, packages).map(standing => verdicts.verdict_for(standing))
+  group(tree, judged, expands).map((_, branch) => {
     paths = branch.members.map(id => tree.path_of(id)).join(" ")
     if branch.is_whole { "*{paths}" } else { paths }
   })

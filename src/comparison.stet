@@ -12,6 +12,7 @@ import ./packages { Package }
 import ./survey { Settings, accuses }
 import ./suspects { Suspects }
 import ./tree { Id, Tree }
+import ./verdicts { Verdict, verdict_for }
 
 // Returns the entries that are regular files in both, whose checksums `compare` needs.
 pub fn files_to_measure(tree: Tree, baseline: Baseline) -> List<Id> {
@@ -179,11 +180,11 @@ pub fn compare(
   packages = inventory.packages
   matches = matching.matches_in(baseline.tree, tree)
   standings_then = ownership.standings_of(baseline.tree, baseline.packages)
-  standings = standings_of_news(tree, packages, baseline, matches, standings_then)
+  verdicts = verdicts_since(tree, packages, baseline, matches, standings_then)
   differences = changes.find(tree, packages, baseline, matches)
   suspects = Suspects.new(tree, packages, settings.window)
 
-  strays = survey.strays(tree, standings, suspects, settings.expands)
+  strays = survey.strays(tree, verdicts, suspects, settings.expands)
   prove every finding in strays {
     every id in 0..tree.entries.size {
       if accuses(tree, finding, id) { may_accuse(tree, packages, id, finding.kind is :unowned) }
@@ -193,12 +194,12 @@ pub fn compare(
   exempt_then = exempt_in(baseline.tree, inventory.has_dpkg)
   var found = new_faults(tree, packages, baseline)
   found.append(removals(tree, packages, baseline, standings_then, exempt_then))
-  found.append(changed(tree, differences, standings, exempt_in(tree, inventory.has_dpkg), suspects))
+  found.append(changed(tree, differences, verdicts, exempt_in(tree, inventory.has_dpkg), suspects))
   found.append(gaps_in_either(tree, baseline))
   found.append(strays)
   findings.sort(edit found)
   prove every id in 0..tree.entries.size {
-    found.count(finding => accuses(tree, finding, id)) == Int(standings[id] != :owned)
+    found.count(finding => accuses(tree, finding, id)) == Int(verdicts[id].is_accused)
   }
 
   found
@@ -214,41 +215,43 @@ spec fn are_owners(standings: [Standing], tree: Tree, packages: [Package]) -> Bo
   }
 }
 
-// An old stray is given the standing `owned`, which keeps it out of every branch.
-fn standings_of_news(
+// A stray is only accused if it's new, or if it or a folder above it has lost its owner.
+fn verdicts_since(
   tree: Tree,
   packages: [Package],
   baseline: Baseline,
   matches: [Match],
   standings_then: [Standing],
-) -> List<Standing> {
+) -> List<Verdict> {
   proved require matching.are_matches(matches, baseline.tree, tree)
   proved require are_owners(standings_then, baseline.tree, baseline.packages)
-  claim result.size == tree.entries.size and every id, standing in result {
-    standing is :owned or not ownership.is_owned(tree, packages, id)
+  claim result.size == tree.entries.size and every id, verdict in result {
+    (verdict is :owned) == ownership.is_owned(tree, packages, id)
   }
 
   claim every id in 0..result.size {
-    every top, standing in result {
-      if tree.is_within(id, top) and standing is not :owned {
-        may_accuse(tree, packages, id, standing is :unowned)
+    every top, verdict in result {
+      if tree.is_within(id, top) and verdict.is_accused {
+        may_accuse(tree, packages, id, verdict is :unowned)
       }
     }
   }
 
-  claim ownership.has_hidden_path(tree, packages) or every id, standing in result {
-    (standing is not :owned) == is_new_stray(tree, packages, baseline, id)
+  claim ownership.has_hidden_path(tree, packages) or every id, verdict in result {
+    verdict.is_accused == is_new_stray(tree, packages, baseline, id)
   }
 
   standings = ownership.standings_of(tree, packages)
-  var news = List<Standing>()
+  var verdicts = List<Verdict>()
   for id, entry in tree.entries {
-    invariant news.size == id and every at, its in news { its is :owned or its == standings[at] }
-    invariant ownership.has_hidden_path(tree, packages) or every at, its in news {
-      (its is not :owned) == is_new_stray(tree, packages, baseline, at)
+    invariant verdicts.size == id and every at, its in verdicts {
+      its == verdict_for(standings[at]) or (its is :old_stray and standings[at] is not :owned)
     }
 
-    is_in_branch = entry.parent < id and news[entry.parent] is :unowned | :leftover
+    invariant ownership.has_hidden_path(tree, packages)
+      or every at, its in verdicts { its.is_accused == is_new_stray(tree, packages, baseline, at) }
+
+    is_in_branch = entry.parent < id and verdicts[entry.parent] is :unowned | :leftover
     is_news = is_in_branch or match matches[id] {
       :same(was) => standings_then[was] is :owned
       :absent => true
@@ -259,16 +262,17 @@ fn standings_of_news(
       or id == 0
       or is_in_branch == is_new_stray(tree, packages, baseline, entry.parent)
     proof new_stray_unfolds(tree, packages, baseline, id)
-    news.push(if is_news or standings[id] is :uncertain { standings[id] } else { :owned })
+    is_old_stray = standings[id] is :unowned | :leftover and not is_news
+    verdicts.push(if is_old_stray { :old_stray } else { verdict_for(standings[id]) })
   }
 
-  news
+  verdicts
 }
 
 fn changed(
   tree: Tree,
   differences: Map<Id, List<Difference>>,
-  standings: [Standing],
+  verdicts: [Verdict],
   exempt: Set<Id>,
   suspects: Suspects,
 ) -> List<Finding> {
@@ -277,14 +281,14 @@ fn changed(
   }
 
   claim every id, _ in differences {
-    standings.get(id) is some(:unowned | :leftover)
+    verdicts.get(id) is some(:unowned | :leftover)
       or exempt.has(id)
       or any finding in result { finding.entry == id }
   }
 
   var found = List<Finding>()
   for id, its in differences {
-    if standings[id] is :unowned | :leftover or exempt.has(id) { continue }
+    if verdicts[id] is :unowned | :leftover or exempt.has(id) { continue }
     found.push(changes.finding_for(tree, id, its, suspects))
   }
 

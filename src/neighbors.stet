@@ -1,7 +1,7 @@
 // Finds the packages that list a branch, or list something next to it.
 import ./clues { Clue, Sharers }
 import ./names
-import ./ownership { Standing }
+import ./ownership
 import ./packages { Listing, Package }
 import ./places
 import ./tree { End, Id, Tree, max_links, root }
@@ -48,9 +48,9 @@ fn add_name(edit packages: List<Text>, package: Str) {
   if packages.last() != package { packages.push(package) }
 }
 
-pub fn Neighbors.clues(self, tree: Tree, top: Id, members: [Id], standing: Standing) -> List<Clue> {
+pub fn Neighbors.clues(self, tree: Tree, top: Id, members: [Id], is_leftover: Bool) -> List<Clue> {
   var found = List<Clue>()
-  if standing is :leftover {
+  if is_leftover {
     found.push(Clue { sign: :listed, packages: @users[top], reason: "in its former file list" })
   }
 

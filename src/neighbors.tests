@@ -4,7 +4,7 @@ fn guesses(path: Str, lines: [Str], packages: [Package]) -> List<Text> {
   tree = tree_of(lines)
   :found(top) = tree.resolve(path).end else panic("the path is in the tree")
   standing = ownership.standings_of(tree, packages)[top]
-  found = Neighbors.new(tree, packages).clues(tree, top, [top], standing)
+  found = Neighbors.new(tree, packages).clues(tree, top, [top], standing is :leftover)
   found.flat_map(clue => clue.packages.map(package => "{clue.sign} {package}"))
 }
 

@@ -2,10 +2,11 @@
 import ./branches { Branch }
 import ./faults
 import ./findings { Finding, Kind, finding_at }
-import ./ownership { Standing }
+import ./ownership
 import ./packages { Package }
 import ./suspects { Suspects }
 import ./tree { Id, Tree }
+import ./verdicts { Verdict, verdict_for }
 
 pub data Settings {
   expands: Bool,     // Each entry has a finding of its own.
@@ -92,69 +93,64 @@ pub fn survey(tree: Tree, packages: [Package], settings: Settings) -> List<Findi
     finding.is_folder == (finding.kind is not :missing and tree.is_folder(finding.entry))
   }
 
-  standings = ownership.standings_of(tree, packages)
+  verdicts = ownership.standings_of(tree, packages).map(standing => verdict_for(standing))
   suspects = Suspects.new(tree, packages, settings.window)
   var found =
-    faults.find(tree, packages) + gaps(tree) + strays(tree, standings, suspects, settings.expands)
+    faults.find(tree, packages) + gaps(tree) + strays(tree, verdicts, suspects, settings.expands)
   findings.sort(edit found)
   found
 }
 
-spec fn is_called(kind: Kind, standing: Standing) -> Bool {
-  (standing, kind) is (:unowned, :unowned) | (:leftover, :leftover) | (:uncertain, :uncertain)
+spec fn is_called(kind: Kind, verdict: Verdict) -> Bool {
+  (verdict, kind) is (:unowned, :unowned) | (:leftover, :leftover) | (:uncertain, :uncertain)
 }
 
-pub fn strays(
-  tree: Tree,
-  standings: [Standing],
-  suspects: Suspects,
-  expands: Bool,
-) -> List<Finding> {
-  require standings.size == tree.entries.size
+pub fn strays(tree: Tree, verdicts: [Verdict], suspects: Suspects, expands: Bool) -> List<Finding> {
+  require verdicts.size == tree.entries.size
   claim every finding in result { finding.path == tree.path_of(finding.entry) }
   claim every finding in result { finding.is_folder == tree.is_folder(finding.entry) }
   claim every finding in result {
-    finding.entry < standings.size and is_called(finding.kind, standings[finding.entry])
+    finding.entry < verdicts.size and is_called(finding.kind, verdicts[finding.entry])
   }
 
   claim every finding in result {
     every id, entry in tree.entries {
       if finding.is_whole and tree.is_within(id, finding.entry) {
-        entry.gap is none and standings[id] != :owned
+        entry.gap is none and verdicts[id].is_accused
       }
     }
   }
 
-  claim every id in 0..standings.size {
-    result.count(finding => accuses(tree, finding, id)) == Int(standings[id] != :owned)
+  claim every id in 0..verdicts.size {
+    result.count(finding => accuses(tree, finding, id)) == Int(verdicts[id].is_accused)
   }
 
-  grouped = branches.group(tree, standings, expands)
+  grouped = branches.group(tree, verdicts, expands)
   var found = List<Finding>()
   for top, branch in grouped {
-    invariant every id in 0..standings.size {
+    invariant every id in 0..verdicts.size {
       found.count(finding => accuses(tree, finding, id)) == Int(any done, its in grouped {
         not _rest.has(done) and branches.covers(tree, done, its.is_whole, id)
       })
     }
 
-    makers = suspects.of_branch(tree, top, branch.members, standings[top])
-    found.push(Finding { ..stray(tree, top, branch, standings[top]), makers })
+    makers = suspects.of_branch(tree, top, branch.members, is_leftover: verdicts[top] is :leftover)
+    found.push(Finding { ..stray(tree, top, branch, verdicts[top]), makers })
   }
 
   found
 }
 
-fn stray(tree: Tree, top: Id, branch: Branch, standing: Standing) -> Finding {
+fn stray(tree: Tree, top: Id, branch: Branch, verdict: Verdict) -> Finding {
   claim result.entry == top
     and result.is_whole == branch.is_whole
-    and is_called(result.kind, standing)
+    and is_called(result.kind, verdict)
 
-  kind: Kind = match standing {
+  kind: Kind = match verdict {
     :unowned => :unowned
     :leftover => :leftover
     :uncertain => :uncertain
-    :owned => panic("an owned entry is in no branch")
+    :owned | :old_stray => panic("only an accused entry is in a branch")
   }
 
   detail = if kind is :uncertain {

@@ -3,7 +3,6 @@ import ./clues
 import ./findings { Maker }
 import ./names { Names }
 import ./neighbors { Neighbors }
-import ./ownership { Standing }
 import ./packages { Package }
 import ./timeline { Timeline }
 import ./tree { Id, Tree }
@@ -23,11 +22,11 @@ pub fn Suspects.of_branch(
   tree: Tree,
   top: Id,
   members: [Id],
-  standing: Standing,
+  is_leftover: Bool,
 ) -> List<Maker> {
   clues.rank(
     @names.clues(tree, top, members)
-      + @neighbors.clues(tree, top, members, standing)
+      + @neighbors.clues(tree, top, members, is_leftover)
       + @timeline.clues(members.map(id => tree.entries[id].modified))
   )
 }
