@@ -14,7 +14,7 @@ pub type Difference =
   | owner(from: Access, to: Access)
 
 // Whether an installed package gives this entry this checksum.
-spec fn is_listed(tree: Tree, packages: [Package], id: Int, md5: Md5) -> Bool {
+spec fn has_listed_checksum(tree: Tree, packages: [Package], id: Int, md5: Md5) -> Bool {
   any package in packages {
     package.is_installed and any listing in package.listings { gives(tree, listing, id, md5) }
   }
@@ -44,8 +44,8 @@ pub spec fn has_changed(tree: Tree, packages: [Package], baseline: Baseline, id:
   :same(was) = matching.match_in(baseline.tree, tree, id) else return false
   now = tree.entries.get(id) else return false
   has_new_checksum = now.md5 is some(md5)
-    and is_listed(tree, packages, id, md5)
-    and not is_listed(baseline.tree, baseline.packages, was, md5)
+    and has_listed_checksum(tree, packages, id, md5)
+    and not has_listed_checksum(baseline.tree, baseline.packages, was, md5)
 
   differs(baseline.tree.entries[was], now, has_new_checksum)
 }
@@ -89,7 +89,9 @@ pub fn finding_for(tree: Tree, id: Id, its: [Difference], suspects: Suspects) ->
 // Returns each checksum that an installed package gives, with the entry that it's for.
 fn listed_checksums(tree: Tree, packages: [Package]) -> Set<(Id, Md5)> {
   claim every id: Id {
-    every md5: Md5 { result.has((id, md5)) == is_listed(tree, packages, id, md5) }
+    every md5: Md5 {
+      result.has((id, md5)) == has_listed_checksum(tree, packages, id, md5)
+    }
   }
 
   var listed = Set<(Id, Md5)>()

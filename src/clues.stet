@@ -31,7 +31,7 @@ pub fn sharers_among(packages: [Text]) -> Sharers { copy packages.first_items(ma
 const max_makers = 3
 const likely_score = 50
 
-data Tally { score: Int = 0, is_listed: Bool = false, reasons: List<Text> = [] }
+data Tally { score: Int = 0, lists_branch: Bool = false, reasons: List<Text> = [] }
 
 // Returns the best makers first, and leaves out any with half of the best score or less.
 pub fn rank(clues: [Clue]) -> List<Maker> {
@@ -42,7 +42,7 @@ pub fn rank(clues: [Clue]) -> List<Maker> {
       edit tally = tallies.get_or_insert(package, Tally {})
       tally.reasons.push(clue.reason)
       if clue.sign is :listed {
-        tally.is_listed = true
+        tally.lists_branch = true
         tally.score += clue.sign.weight
       } else {
         tally.score += clue.sign.weight / clue.packages.size
@@ -63,5 +63,11 @@ pub fn rank(clues: [Clue]) -> List<Maker> {
 }
 
 fn confidence_of(tally: Tally) -> Confidence {
-  if tally.is_listed { :listed } else if tally.score >= likely_score { :likely } else { :possible }
+  if tally.lists_branch {
+    :listed
+  } else if tally.score >= likely_score {
+    :likely
+  } else {
+    :possible
+  }
 }

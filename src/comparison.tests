@@ -102,7 +102,7 @@ test "the findings of --since match the model for a rewritten file" (
 // at first. Its checksum, and any listing that it has now, may go through a link in either tree.
 test "the findings of --since match the model for a file that loses its listing" (
   drawn: History,
-  is_listed: Bool,
+  is_installed_now: Bool,
 ) {
   var history = copy drawn
   history.earlier.things.insert(0, ([:a, :b], :file(:abc, false)))
@@ -121,7 +121,7 @@ test "the findings of --since match the model for a file that loses its listing"
   history.checksums.push([:name(each(:a, :c)), :name(:b)])
   history.later.lists.push(Listed {
     parts: [:name(each(:a, :c)), :name(:b)],
-    is_installed: is_listed,
+    is_installed: is_installed_now,
   })
 
   expect_as_modeled(history, Flags {})

@@ -3,12 +3,13 @@
 import ./packages { Package }
 import ./tree { End, Id, Tree }
 
-// Where a path leads, or would if nothing were lacking. Two spellings of a path have one place.
-data Place { end: End, rest: Text }
+// Where a path leads, or would if nothing were lacking. Two spellings of a path have one
+// destination.
+data Destination { end: End, rest: Text }
 
-fn place_of(tree: Tree, path: Str) -> Place {
+fn destination_of(tree: Tree, path: Str) -> Destination {
   route = tree.resolve(path)
-  Place { end: route.end, rest: route.rest }
+  Destination { end: route.end, rest: route.rest }
 }
 
 // Whether an installed package's unlisted checksum leads to the baseline's entry, in either tree,
@@ -17,10 +18,10 @@ pub spec fn is_lost(then: Tree, tree: Tree, packages: [Package], was: Id) -> Boo
   opaque
 
   then.path_of(was) returns _
-    and place_of(tree, then.path_of(was)) returns _
+    and destination_of(tree, then.path_of(was)) returns _
     and (is_end_of_checksum(then, packages, :found(was))
-      or is_place_of_checksum(tree, packages, place_of(tree, then.path_of(was))))
-    and not is_listed(tree, packages, place_of(tree, then.path_of(was)))
+      or is_destination_of_checksum(tree, packages, destination_of(tree, then.path_of(was))))
+    and not is_in_installed_list(tree, packages, destination_of(tree, then.path_of(was)))
 }
 
 spec fn is_end_of_checksum(tree: Tree, packages: [Package], end: End) -> Bool {
@@ -31,20 +32,24 @@ spec fn is_end_of_checksum(tree: Tree, packages: [Package], end: End) -> Bool {
   }
 }
 
-spec fn is_place_of_checksum(tree: Tree, packages: [Package], place: Place) -> Bool {
+spec fn is_destination_of_checksum(
+  tree: Tree,
+  packages: [Package],
+  destination: Destination,
+) -> Bool {
   any package in packages {
     package.is_installed and any path in package.unlisted_checksums {
-      place_of(tree, path) returns _ and place_of(tree, path) == place
+      destination_of(tree, path) returns _ and destination_of(tree, path) == destination
     }
   }
 }
 
-spec fn is_listed(tree: Tree, packages: [Package], place: Place) -> Bool {
+spec fn is_in_installed_list(tree: Tree, packages: [Package], destination: Destination) -> Bool {
   any package in packages {
     package.is_installed and any listing in package.listings {
       listing.origin.is_in_list
-        and place_of(tree, listing.path) returns _
-        and place_of(tree, listing.path) == place
+        and destination_of(tree, listing.path) returns _
+        and destination_of(tree, listing.path) == destination
     }
   }
 }
@@ -59,36 +64,36 @@ pub fn among(files: [Id], then: Tree, tree: Tree, packages: [Package]) -> Set<Id
   if paths.is_empty() { return Set() }
 
   ends_then = Set.of(paths.map(path => then.resolve(path).end))
-  places_now = Set.of(paths.map(path => place_of(tree, path)))
+  destinations_now = Set.of(paths.map(path => destination_of(tree, path)))
   prove every end: End {
     ends_then.has(end) == is_end_of_checksum(then, packages, end)
   }
 
-  prove every place: Place {
-    places_now.has(place) == is_place_of_checksum(tree, packages, place)
+  prove every destination: Destination {
+    destinations_now.has(destination) == is_destination_of_checksum(tree, packages, destination)
   }
 
-  var found = Map<Id, Place>()
+  var found = Map<Id, Destination>()
   for at, was in files {
-    invariant every id, place in found {
+    invariant every id, destination in found {
       then.path_of(id) returns _
-        and place_of(tree, then.path_of(id)) returns _
-        and place == place_of(tree, then.path_of(id))
+        and destination_of(tree, then.path_of(id)) returns _
+        and destination == destination_of(tree, then.path_of(id))
         and files.has(id)
-        and (ends_then.has(:found(id)) or places_now.has(place))
+        and (ends_then.has(:found(id)) or destinations_now.has(destination))
     }
 
     invariant every id in files[..at] { found.has(id) or not is_lost(then, tree, packages, id) }
 
-    place = place_of(tree, then.path_of(was))
-    if ends_then.has(:found(was)) or places_now.has(place) { found[was] = place }
+    destination = destination_of(tree, then.path_of(was))
+    if ends_then.has(:found(was)) or destinations_now.has(destination) { found[was] = destination }
   }
 
   // This is the usual case, and spares resolving every listed path.
   if found.is_empty() { return Set() }
 
-  listed = listed_places(tree, packages)
-  found.retain((_, place) => not listed.has(place))
+  listed = listed_destinations(tree, packages)
+  found.retain((_, destination) => not listed.has(destination))
   Set.of(found.keys())
 }
 
@@ -107,16 +112,18 @@ fn unlisted_checksums_of(packages: [Package]) -> List<Text> {
   paths
 }
 
-fn listed_places(tree: Tree, packages: [Package]) -> Set<Place> {
-  claim every place: Place { result.has(place) == is_listed(tree, packages, place) }
+fn listed_destinations(tree: Tree, packages: [Package]) -> Set<Destination> {
+  claim every destination: Destination {
+    result.has(destination) == is_in_installed_list(tree, packages, destination)
+  }
 
-  var places = Set<Place>()
+  var destinations = Set<Destination>()
   for package in packages {
     if not package.is_installed { continue }
     for listing in package.listings {
-      if listing.origin.is_in_list { places.add(place_of(tree, listing.path)) }
+      if listing.origin.is_in_list { destinations.add(destination_of(tree, listing.path)) }
     }
   }
 
-  places
+  destinations
 }

@@ -40,7 +40,7 @@ pub fn Scope.new(
   claim tree.has_folders_of(result.listed)
   claim every top: Id {
     result.listed.has(top) == any id: Id {
-      tree.is_within(id, top) and has_listed(names, tree, packages, id)
+      tree.is_within(id, top) and is_in_former_list(names, tree, packages, id)
     }
   }
 
@@ -62,7 +62,9 @@ pub fn Scope.new(
 }
 
 fn listed_by(names: [Text], tree: Tree, packages: [Package]) -> Set<Id> {
-  claim every id: Id { result.has(id) == has_listed(names, tree, packages, id) }
+  claim every id: Id {
+    result.has(id) == is_in_former_list(names, tree, packages, id)
+  }
 
   var listed = Set<Id>()
   for package in packages {
@@ -90,7 +92,7 @@ fn listed_by(names: [Text], tree: Tree, packages: [Package]) -> Set<Id> {
 
 // Whether it's mess that's put down only to other packages, or to none. Since a baseline, that only
 // goes for the strays that have a maker.
-spec fn is_others(scope: Scope, finding: Finding) -> Bool {
+spec fn is_out_of_scope(scope: Scope, finding: Finding) -> Bool {
   (finding.kind is :missing | :altered
       and not scope.is_since
       and every package in finding.packages { not is_named(scope.names, package) })
@@ -106,7 +108,7 @@ spec fn is_named(names: [Text], package: Text) -> Bool {
 }
 
 // Whether a named package's former list has the entry, or a path that passes through it.
-pub spec fn has_listed(names: [Text], tree: Tree, packages: [Package], id: Int) -> Bool {
+pub spec fn is_in_former_list(names: [Text], tree: Tree, packages: [Package], id: Int) -> Bool {
   any package in packages {
     not package.is_installed
       and is_named(names, package.name)
@@ -114,20 +116,25 @@ pub spec fn has_listed(names: [Text], tree: Tree, packages: [Package], id: Int) 
   }
 }
 
-// Whether nothing was added or reworded, and all that tells of something unread is still there.
-pub spec fn is_harmless(given: [Finding], kept: [Finding]) -> Bool {
-  (every finding in kept { given.has(finding) }) and every finding in given {
+// A finding that was reworded would count as added.
+pub spec fn adds_nothing(given: [Finding], kept: [Finding]) -> Bool {
+  every finding in kept { given.has(finding) }
+}
+
+// Whether all that tells of something that wasn't read is still there.
+pub spec fn keeps_all_unread(given: [Finding], kept: [Finding]) -> Bool {
+  every finding in given {
     finding.kind is not :uncertain | :unchecked | :unread | :skipped or kept.has(finding)
   }
 }
 
 spec fn is_clean_for(scope: Scope, found: [Finding]) -> Bool {
-  every finding in found { finding.kind is :skipped or is_others(scope, finding) }
+  every finding in found { finding.kind is :skipped or is_out_of_scope(scope, finding) }
 }
 
 pub fn narrow(scope: Scope, edit found: List<Finding>) {
-  claim every finding in old found { found.has(finding) == not is_others(scope, finding) }
-  claim is_harmless(old found, found)
+  claim every finding in old found { found.has(finding) == not is_out_of_scope(scope, finding) }
+  claim adds_nothing(old found, found) and keeps_all_unread(old found, found)
 
   found.retain(finding => is_kept(scope, finding))
 }
@@ -160,7 +167,7 @@ spec fn is_in_branches(tree: Tree, found: [Finding], unexpanded: [Finding]) -> B
 // `unexpanded` is what the same survey finds without --expand.
 pub fn narrow_expanded(scope: Scope, tree: Tree, unexpanded: [Finding], edit found: List<Finding>) {
   proved require tree.has_folders_of(scope.listed)
-  claim is_harmless(old found, found)
+  claim adds_nothing(old found, found) and keeps_all_unread(old found, found)
 
   // What a named package's former list has is never left out.
   claim if is_in_branches(tree, old found, unexpanded) {
@@ -173,7 +180,7 @@ pub fn narrow_expanded(scope: Scope, tree: Tree, unexpanded: [Finding], edit fou
   claim every finding in old found {
     if finding.kind is not :leftover | :unowned
         or is_clean_for(scope, old found) == is_clean_for(scope, unexpanded) {
-      found.has(finding) == not is_others(scope, finding)
+      found.has(finding) == not is_out_of_scope(scope, finding)
     }
   }
 
@@ -224,7 +231,7 @@ fn entries_in(tree: Tree, branches: [Finding]) -> Set<Id> {
 // What wasn't read may hide any package's mess. So may damage since a baseline, as no guess can
 // clear a package of it.
 fn is_kept(scope: Scope, finding: Finding) -> Bool {
-  claim result == not is_others(scope, finding)
+  claim result == not is_out_of_scope(scope, finding)
 
   match finding.kind {
     :missing | :altered =>

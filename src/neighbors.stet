@@ -7,12 +7,12 @@ import ./places
 import ./tree { End, Id, Tree, max_links, root }
 
 // A name in a folder, whether or not anything has it now.
-data Place { folder: Id, name: Text }
+data NameInFolder { folder: Id, name: Text }
 
 // Each list has packages' names, in order and without repeats.
 pub type Neighbors {
   users: List<List<Text>>,  // by entry: who lists it, or needs it to reach something that they list
-  absent: Map<Place, List<Text>>,  // who lists a place that's empty, as a removed file's is
+  absent: Map<NameInFolder, List<Text>>,  // who lists a place that's empty, as a removed file's is
   linkers: Map<Id, List<Text>>,  // who lists a link that leads to the entry
 }
 
@@ -35,7 +35,7 @@ fn Neighbors.add(edit self, tree: Tree, package: Str, listing: Listing) {
 
   match tree.resolve(listing.path).end {
     :absent(folder, name) =>
-      add_name(edit @absent.get_or_insert(Place { folder, name }, []), package)
+      add_name(edit @absent.get_or_insert(NameInFolder { folder, name }, []), package)
     :found(id) => if tree.entries[id].shape is :link(_)
         and tree.resolve(listing.path, follow: true).end is :found(target) {
       add_name(edit @linkers.get_or_insert(target, []), package)
@@ -94,7 +94,8 @@ fn Neighbors.listers_along(self, tree: Tree, start: Id) -> Sharers {
 fn Neighbors.listers_of(self, tree: Tree, end: End) -> Sharers {
   match end {
     :found(id) => if places.is_common(tree, id) { [] } else { clues.sharers_among(@users[id]) }
-    :absent(folder, name) => clues.sharers_among(@absent.get(Place { folder, name }) else return [])
+    :absent(folder, name) =>
+      clues.sharers_among(@absent.get(NameInFolder { folder, name }) else return [])
     :not_folder(_) | :too_many_links(_) | :unread(_) => []
   }
 }

@@ -21,7 +21,12 @@ pub spec fn needs(tree: Tree, package: Package, id: Int) -> Bool {
 }
 
 // Whether a package of this sort needs the entry, or anything inside it, for a path that it lists.
-pub spec fn is_listed(tree: Tree, packages: [Package], top: Int, is_installed: Bool) -> Bool {
+pub spec fn is_needed_within(
+  tree: Tree,
+  packages: [Package],
+  top: Int,
+  is_installed: Bool,
+) -> Bool {
   any id in 0..tree.entries.size {
     tree.is_within(id, top) and is_needed(tree, packages, id, is_installed)
   }
@@ -34,7 +39,7 @@ spec fn is_needed(tree: Tree, packages: [Package], id: Int, is_installed: Bool) 
 }
 
 pub spec fn is_owned(tree: Tree, packages: [Package], id: Int) -> Bool {
-  id == root or is_listed(tree, packages, id, true)
+  id == root or is_needed_within(tree, packages, id, true)
 }
 
 // Whether any listed path goes into something that wasn't read.
@@ -72,8 +77,8 @@ pub fn standings_of(tree: Tree, packages: [Package]) -> List<Standing> {
   claim every id, standing in result { (standing is :owned) == is_owned(tree, packages, id) }
   claim every id, standing in result {
     match standing {
-      :unowned => not is_listed(tree, packages, id, false)
-      :leftover => is_listed(tree, packages, id, false)
+      :unowned => not is_needed_within(tree, packages, id, false)
+      :leftover => is_needed_within(tree, packages, id, false)
       :uncertain => has_hidden_path(tree, packages)
       :owned => true
     }

@@ -74,7 +74,7 @@ fn narrow(
   baseline: Baseline?,
   edit found: List<Finding>,
 ) {
-  claim narrowing.is_harmless(old found, found)
+  claim narrowing.adds_nothing(old found, found) and narrowing.keeps_all_unread(old found, found)
 
   // Damage since a baseline is never left out, whoever is suspected of it.
   claim baseline is none or every finding in old found {
@@ -84,7 +84,7 @@ fn narrow(
   // Nor is a leftover that the package's own former list has.
   claim request.expands or every finding in old found {
     if finding.kind is :leftover
-        and narrowing.has_listed(request.names, tree, inventory.packages, finding.entry) {
+        and narrowing.is_in_former_list(request.names, tree, inventory.packages, finding.entry) {
       found.has(finding)
     }
   }

@@ -64,7 +64,7 @@ pub fn survey(tree: Tree, packages: [Package], settings: Settings) -> List<Findi
   // It's only called leftover or uncertain with a reason.
   claim every finding in result {
     match finding.kind {
-      :leftover => ownership.is_listed(tree, packages, finding.entry, false)
+      :leftover => ownership.is_needed_within(tree, packages, finding.entry, false)
       :uncertain => ownership.has_hidden_path(tree, packages)
       else => true
     }

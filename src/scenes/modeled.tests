@@ -154,12 +154,18 @@ test "--package keeps the lines that the model does of a file that's deep in a b
   flags: Flags,
   is_since: Bool,
 ) with scenarios {
-  is_listed = each(false, true)
+  is_in_former_list = each(false, true)
   var history = copy drawn
   history.later.things.insert(0, ([:c, :c, :b], :file(:abc, false)))
-  if is_listed {
+  if is_in_former_list {
     history.later.lists.insert(0, Listed { parts: [:name(:c), :name(:c)], is_installed: false })
   }
 
-  expect_narrowed_as_modeled(history, flags, [if is_listed { :p0 } else { :b }], is_since, true)
+  expect_narrowed_as_modeled(
+    history,
+    flags,
+    [if is_in_former_list { :p0 } else { :b }],
+    is_since,
+    true,
+  )
 }
