@@ -44,6 +44,7 @@ spec fn may_accuse(tree: Tree, packages: [Package], id: Int, is_unowned: Bool) -
 }
 
 // Whether no installed package owns the entry, and it's new, or it or a folder above it was owned.
+// The claims only ask this when every listed path could be followed, so that no entry is uncertain.
 spec fn is_new_stray(tree: Tree, packages: [Package], baseline: Baseline, id: Int) -> Bool {
   opaque
 
@@ -184,8 +185,8 @@ pub fn compare(
   differences = changes.find(tree, packages, baseline, matches)
   suspects = Suspects.new(tree, packages, settings.window)
 
-  strays = survey.strays(tree, verdicts, suspects, settings.expands)
-  prove every finding in strays {
+  accusations = survey.accusations(tree, verdicts, suspects, settings.expands)
+  prove every finding in accusations {
     every id in 0..tree.entries.size {
       if accuses(tree, finding, id) { may_accuse(tree, packages, id, finding.kind is :unowned) }
     }
@@ -196,7 +197,7 @@ pub fn compare(
   found.append(removals(tree, packages, baseline, standings_then, exempt_then))
   found.append(changed(tree, differences, verdicts, exempt_in(tree, inventory.has_dpkg), suspects))
   found.append(gaps_in_either(tree, baseline))
-  found.append(strays)
+  found.append(accusations)
   findings.sort(edit found)
   prove every id in 0..tree.entries.size {
     found.count(finding => accuses(tree, finding, id)) == Int(verdicts[id].is_accused)

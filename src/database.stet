@@ -4,7 +4,8 @@ import ./dpkg { Diversion, Record }
 import ./findings
 import ./inventory { Inventory }
 import ./packages { Action, Listing, Package }
-import ./sources { BadSource, parsed }
+import ./refusal { Refusal }
+import ./sources { parsed }
 import ./tree { Id, Tree }
 
 pub const home = "/var/lib/dpkg"
@@ -96,7 +97,7 @@ fn read_package(
 ) -> Package {
   list_contents = read_whole_lines(top, tree, "{stem}.list")
   if list_contents is none and record.state is :installed {
-    fail BadSource { message: "{stem}.list: this installed package's list is missing" }
+    fail Refusal { message: "{stem}.list: this installed package's list is missing" }
   }
 
   list = parsed("{stem}.list", () => packages.parse_list(list_contents else []))
@@ -177,7 +178,7 @@ fn entries_below(tree: Tree, folder: Id) -> Set<Id> {
 fn read_whole_lines(top: io.Folder, tree: Tree, path: Str) -> List<u8>? {
   contents = try read_file(top, tree, path)
   if not contents.is_empty() and not contents.ends_with("\n") {
-    fail BadSource { message: "{path}: it ends in the middle of a line" }
+    fail Refusal { message: "{path}: it ends in the middle of a line" }
   }
 
   contents
@@ -203,4 +204,4 @@ fn find(tree: Tree, path: Str) -> Id? {
   }
 }
 
-fn unreadable(path: Str) -> BadSource { BadSource { message: "{path}: it couldn't be read" } }
+fn unreadable(path: Str) -> Refusal { Refusal { message: "{path}: it couldn't be read" } }

@@ -23,6 +23,9 @@ pub table Kind | outcome: Outcome | can_be_ignored: Bool {
   skipped      | :clean           | true
 }
 
+// A stray is known to have no installed owner, so an uncertain entry isn't one.
+pub fn Kind.is_stray(self) -> Bool { self is :leftover | :unowned }
+
 // `listed` isn't a guess: the package's list names the entry, or something in it.
 pub type Confidence = listed | likely | possible
 

@@ -75,11 +75,9 @@ pub fn Ignored.drop_from(self, tree: Tree, edit found: List<Finding>) {
 
   found.retain(finding => not (finding.kind.can_be_ignored and @has(finding.path)))
 
-  strays = found.filter(finding => finding.kind is :unowned | :leftover)
+  strays = found.filter(finding => finding.kind.is_stray())
   contents = @contents_of(tree, Set.of(strays.map(finding => finding.entry)))
-  found.retain(finding => {
-    not (finding.kind is :unowned | :leftover and contents[finding.entry] is :ignored)
-  })
+  found.retain(finding => not (finding.kind.is_stray() and contents[finding.entry] is :ignored))
 }
 
 // What a folder holds. A file or a link is `other`, if it was read.

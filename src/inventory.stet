@@ -5,7 +5,8 @@ import ./baseline { Baseline }
 import ./database
 import ./history
 import ./packages { Package }
-import ./sources { BadSource }
+import ./refusal { Refusal }
+import ./sources
 import ./tree { Tree }
 
 pub data Inventory {
@@ -23,7 +24,7 @@ pub data Sources { reads_dpkg: Bool, installed: List<Path>, former: List<Path> }
 pub fn Inventory.read(from: Sources, top: io.Folder, tree: Tree, baseline: Baseline?) -> Inventory {
   var inventory = if from.reads_dpkg { database.read(top, tree) } else { Inventory {} }
   if not inventory.has_dpkg and from.installed.is_empty() {
-    fail BadSource { message: "without a dpkg database, name the lists with --installed" }
+    fail Refusal { message: "without a dpkg database, name the lists with --installed" }
   }
 
   for path in from.installed { inventory.packages.append(sources.read_lists(path, true)) }

@@ -13,9 +13,9 @@ import ./inventory { Inventory, Sources }
 import ./json_report
 import ./narrowing { UnknownPackage }
 import ./ownership
+import ./refusal { Refusal }
 import ./reporting { Report, Request, has_unread }
 import ./scanning
-import ./sources { BadSource }
 import ./storage
 import ./survey
 import ./tree { Id, Tree }
@@ -85,7 +85,7 @@ fn refuse_conflicts(options: Options) {
     else => return
   }
 
-  fail BadSource { message }
+  fail Refusal { message }
 }
 
 // Returns the files that have to be read for a baseline's sake, whether or not they're listed.
@@ -196,7 +196,7 @@ fn main() -> u8 {
   outcome = run(options) catch failure {
     message = match failure {
       io.Error(e) => e.unquoted()
-      BadSource(e) => e.message
+      Refusal(e) => e.message
       BadPattern(e) => e.message
       UnknownPackage(e) => "--package {e.name}: no package has this name"
     }

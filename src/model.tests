@@ -232,7 +232,7 @@ fn gaps_in(world: World, opened: [Text]) -> List<Line> {
   })
 }
 
-// `words` has the kind of each entry that's to be reported as a stray.
+// `words` has the kind of each entry that's to be reported as leftover, unowned or uncertain.
 fn branches(world: World, words: Map<Text, Text>, gaps: [Line], flags: Flags) -> List<Line> {
   collapsible = world.keys().filter(
     top => not flags.expand and world.all((path, _) => {

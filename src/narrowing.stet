@@ -52,7 +52,7 @@ pub fn Scope.new(
     }
   }
 
-  suspects = expanded.filter(finding => is_branch(finding) and has_maker(names, finding))
+  suspects = expanded.filter(finding => finding.kind.is_stray() and has_maker(names, finding))
   Scope {
     names,
     is_since,
@@ -206,14 +206,12 @@ pub fn narrow_expanded(scope: Scope, tree: Tree, unexpanded: [Finding], edit fou
     return
   }
 
-  members = entries_in(tree, kept.filter(finding => is_branch(finding)))
+  members = entries_in(tree, kept.filter(finding => finding.kind.is_stray()))
   prove members.is_empty() or not is_clean_for(scope, unexpanded)
   found.retain(finding => {
-    if is_branch(finding) { members.has(finding.entry) } else { is_kept(scope, finding) }
+    if finding.kind.is_stray() { members.has(finding.entry) } else { is_kept(scope, finding) }
   })
 }
-
-fn is_branch(finding: Finding) -> Bool { finding.kind is :leftover | :unowned }
 
 fn entries_in(tree: Tree, branches: [Finding]) -> Set<Id> {
   claim every branch in branches { result.has(branch.entry) }

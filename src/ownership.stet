@@ -73,7 +73,7 @@ pub fn standings_of(tree: Tree, packages: [Package]) -> List<Standing> {
     }
   }
 
-  // Each standing is earned, so no stray passes for owned.
+  // Each standing is earned, so no entry passes for owned without an owner.
   claim every id, standing in result { (standing is :owned) == is_owned(tree, packages, id) }
   claim every id, standing in result {
     match standing {

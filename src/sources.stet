@@ -3,16 +3,14 @@ import file_details
 import io
 import system
 import ./packages { Listing, Package }
+import ./refusal { Refusal }
 import ./tree { max_links }
 
-// A source that's unreadable or damaged. The survey stops, since it would otherwise call that
-// package's files unowned.
-pub data BadSource { message: Text }
-
-// Calls `parse`, and names the file if a line in it is bad.
+// Calls `parse`, and names the file if a line in it is bad. That stops the survey, which would
+// otherwise call the package's files unowned.
 pub fn parsed<T: Owned>(file: Str, parse: fn() -> T fails packages.BadLine) -> T {
   parse() catch e {
-    fail BadSource { message: "{file}: line {e.number}: expected {e.expected}" }
+    fail Refusal { message: "{file}: line {e.number}: expected {e.expected}" }
   }
 }
 
@@ -35,7 +33,7 @@ pub fn read_lists(path: Path, is_installed: Bool) -> List<Package> {
   }
 
   if has_sums.is_empty() {
-    fail BadSource { message: "{path}: this folder has no NAME.list directly in it" }
+    fail Refusal { message: "{path}: this folder has no NAME.list directly in it" }
   }
 
   var found = List<Package>()
@@ -88,7 +86,7 @@ fn file_in(folder: Path, name: Str) -> Path {
   file: Path = "{folder}/{name}"
   is_out = leads_out(folder, name) catch e { fail io.error(file, e.reason) }
   if is_out {
-    fail BadSource { message: "{file}: it's a link that leaves the folder" }
+    fail Refusal { message: "{file}: it's a link that leaves the folder" }
   }
 
   file

@@ -4,7 +4,7 @@ import io
 import unix { FileControl, FileInfo }
 import ./baseline { Baseline }
 import ./packages { Package }
-import ./sources { BadSource }
+import ./refusal { Refusal }
 import ./tree { Tree }
 
 pub fn load(file: Path) -> Baseline {
@@ -12,11 +12,11 @@ pub fn load(file: Path) -> Baseline {
   var reader = io.reader(file)
   _ = reader.fill(baseline.heading.size)
   if not reader.buffered().starts_with(baseline.heading) {
-    fail BadSource { message: "{file}: it isn't a baseline" }
+    fail Refusal { message: "{file}: it isn't a baseline" }
   }
 
   baseline.decode(reader.read_all())
-    else fail BadSource { message: "{file}: this baseline is damaged or cut short" }
+    else fail Refusal { message: "{file}: this baseline is damaged or cut short" }
 }
 
 // Fails if the file's own name is in the tree, or if saving it would write there.
@@ -26,7 +26,7 @@ pub fn require_outside(file: Path, top: Path, tree: Tree) {
   if is_in_scanned_folder(file, tree)
       or is_in_scanned_folder(target, tree)
       or io.is_within(target, top) {
-    fail BadSource { message: "{file}: a baseline can't be saved inside the tree" }
+    fail Refusal { message: "{file}: a baseline can't be saved inside the tree" }
   }
 }
 

@@ -9,5 +9,5 @@ test "a folder of the tree is known by another path" {
   tree = scanning.scan(io.Folder.open_to_read("t"), false)
   io.rename("t/home", "elsewhere")
   require_outside("s", "t", tree)
-  expect require_outside("elsewhere/s", "t", tree) fails BadSource { .. }
+  expect require_outside("elsewhere/s", "t", tree) fails Refusal { .. }
 }

@@ -95,8 +95,9 @@ pub fn survey(tree: Tree, packages: [Package], settings: Settings) -> List<Findi
 
   verdicts = ownership.standings_of(tree, packages).map(standing => verdict_for(standing))
   suspects = Suspects.new(tree, packages, settings.window)
-  var found =
-    faults.find(tree, packages) + gaps(tree) + strays(tree, verdicts, suspects, settings.expands)
+  var found = faults.find(tree, packages)
+    + gaps(tree)
+    + accusations(tree, verdicts, suspects, settings.expands)
   findings.sort(edit found)
   found
 }
@@ -105,7 +106,13 @@ spec fn is_called(kind: Kind, verdict: Verdict) -> Bool {
   (verdict, kind) is (:unowned, :unowned) | (:leftover, :leftover) | (:uncertain, :uncertain)
 }
 
-pub fn strays(tree: Tree, verdicts: [Verdict], suspects: Suspects, expands: Bool) -> List<Finding> {
+// Returns the leftover, unowned and uncertain findings.
+pub fn accusations(
+  tree: Tree,
+  verdicts: [Verdict],
+  suspects: Suspects,
+  expands: Bool,
+) -> List<Finding> {
   require verdicts.size == tree.entries.size
   claim every finding in result { finding.path == tree.path_of(finding.entry) }
   claim every finding in result { finding.is_folder == tree.is_folder(finding.entry) }
@@ -135,13 +142,13 @@ pub fn strays(tree: Tree, verdicts: [Verdict], suspects: Suspects, expands: Bool
     }
 
     makers = suspects.of_branch(tree, top, branch.members, is_leftover: verdicts[top] is :leftover)
-    found.push(Finding { ..stray(tree, top, branch, verdicts[top]), makers })
+    found.push(Finding { ..accusation(tree, top, branch, verdicts[top]), makers })
   }
 
   found
 }
 
-fn stray(tree: Tree, top: Id, branch: Branch, verdict: Verdict) -> Finding {
+fn accusation(tree: Tree, top: Id, branch: Branch, verdict: Verdict) -> Finding {
   claim result.entry == top
     and result.is_whole == branch.is_whole
     and is_called(result.kind, verdict)
