@@ -1,6 +1,7 @@
 // Reads the dpkg database that's in the tree. Its paths are resolved in the tree like any others.
 import io
 import ./dpkg { Diversion, Record }
+import ./dpkg_log { DpkgLog }
 import ./findings
 import ./inventory { Inventory }
 import ./packages { Action, Listing, Package }
@@ -49,16 +50,9 @@ fn warnings_about(unrecorded: [Text]) -> List<Text> {
   ]
 }
 
-// Returns dpkg's log, after the one that it last replaced. A log that isn't there is empty.
-pub fn read_log(top: io.Folder, tree: Tree) -> List<u8> {
-  ["{log}.1", log].flat_map(file => without_cut_line(read_file(top, tree, file) else []))
-}
-
-// A line with no end may stop inside a name. The log only gives hints, so the rest of it still
-// counts.
-fn without_cut_line(take contents: List<u8>) -> List<u8> {
-  contents.truncate(if contents.find_last('\n') is some(at) { at + 1 } else { 0 })
-  contents
+// Reads dpkg's log, after the one that it last replaced. A log that isn't there is empty.
+pub fn read_log(top: io.Folder, tree: Tree) -> DpkgLog {
+  DpkgLog.parse(["{log}.1", log].filter_map(file => read_file(top, tree, file)))
 }
 
 // If dpkg was interrupted, the numbered files in updates/ are newer than the status file.

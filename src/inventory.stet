@@ -3,7 +3,6 @@
 import io
 import ./baseline { Baseline }
 import ./database
-import ./history
 import ./packages { Package }
 import ./refusal { Refusal }
 import ./sources
@@ -11,8 +10,8 @@ import ./tree { Tree }
 
 pub data Inventory {
   packages: List<Package> = [],
-  has_dpkg: Bool = false,  // dpkg's status file was read.
-  log: List<u8> = [],
+  has_dpkg: Bool = false,           // dpkg's status file was read.
+  logged_names: Set<Text> = Set(),  // the packages that dpkg's log mentions
   // These wait until nothing can stop the survey, so that a refusal is one line.
   warnings: List<Text> = [],
 }
@@ -39,9 +38,10 @@ pub fn Inventory.read(from: Sources, top: io.Folder, tree: Tree, baseline: Basel
 
 // The log only improves the guesses, so the survey can do without it.
 fn Inventory.add_log(edit self, top: io.Folder, tree: Tree) {
-  @log = database.read_log(top, tree) catch _ {
+  log = database.read_log(top, tree) catch _ {
     return @warnings.push("dpkg's log couldn't be read, so only the lists' times are used")
   }
 
-  history.apply(@log, edit @packages)
+  log.apply(edit @packages)
+  @logged_names = log.names
 }

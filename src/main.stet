@@ -114,7 +114,7 @@ fn run(options: Options) -> Outcome {
   // A name that no package has never passes as clean, and no baseline is saved for one package.
   claim if succeeds {
     any Inventory.read returned inventory {
-      narrowing.require_known(options.package, inventory.packages, inventory.log) returned _
+      narrowing.require_known(options.package, inventory) returned _
     }
   }
 
@@ -169,7 +169,7 @@ fn run(options: Options) -> Outcome {
   }
 
   inventory = Inventory.read(options.sources(), top, tree, baseline)
-  narrowing.require_known(options.package, inventory.packages, inventory.log)
+  narrowing.require_known(options.package, inventory)
 
   others = files_for_baseline(options, tree, baseline)
   if not options.no_checksums {

@@ -1,7 +1,7 @@
 // Narrows the report to some packages' findings. This comes after the survey and --ignore, so it
 // never changes who owns an entry, or a guess at its maker.
 import ./findings { Finding, printable }
-import ./history
+import ./inventory { Inventory }
 import ./ownership
 import ./packages { Package }
 import ./tree { Id, Tree }
@@ -9,15 +9,15 @@ import ./tree { Id, Tree }
 pub data UnknownPackage { name: Text }
 
 // Here and below, the names are spelled as the report prints them.
-pub fn require_known(names: [Text], packages: [Package], log: [u8]) {
+pub fn require_known(names: [Text], inventory: Inventory) {
   claim succeeds == every name in names {
-    (any package in packages { printable(package.name) == name })
-      or any logged in history.names_in(log) { printable(logged) == name }
+    (any package in inventory.packages { printable(package.name) == name })
+      or any logged in inventory.logged_names { printable(logged) == name }
   }
 
   if names.is_empty() { return }
 
-  known = packages.map(package => package.name) + history.names_in(log)
+  known = inventory.packages.map(package => package.name) + inventory.logged_names.keys()
   printed = Set.of(known.map(name => printable(name)))
   for name in names {
     if not printed.has(name) { fail UnknownPackage { name } }

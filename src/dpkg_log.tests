@@ -9,12 +9,15 @@ const log = """
   1970-01-01 02:10:00 startup packages purge
   1970-01-01 02:10:00 status installed a:all 1
   1970-01-01 02:10:01 purge gone:amd64 1 <none>
+
   """
+
+fn parsed(text: Str) -> DpkgLog { DpkgLog.parse([copy text.bytes]) }
 
 fn applied(list_seconds: Int) -> List<Text> {
   periods = [packages.period_of_list(:unpack, Moment.from_seconds(list_seconds))]
   var known: List<Package> = [Package { name: "a", is_installed: true, periods }]
-  apply(log, edit known)
+  parsed(log).apply(edit known)
   known.flat_map(package => package.periods.map(period => {
     "{package.name} {period.action} {period.from.seconds()} {period.to.seconds()}"
   }))
@@ -25,8 +28,19 @@ test "the log's zone is worked out from a list's time" {
 }
 
 test "the log names the packages of its actions and states, and no other word" {
-  more = "1970-01-01 03:00:00 disappear c 1 <none>\n1970-01-01 03:00:00 conffile /etc/d keep"
-  expect Set.of(names_in("{log}\n{more}")).keys() == ["a", "b", "gone", "c"]
+  more = "1970-01-01 03:00:00 disappear c 1 <none>\n1970-01-01 03:00:00 conffile /etc/d keep\n"
+  expect parsed("{log}{more}").names.keys() == ["a", "b", "gone", "c"]
+}
+
+test "a line with a damaged time gives a name, but doesn't begin or end an event" {
+  damaged = parsed(log.replace("02:10:00 startup", "25:10:00 startup").replace("02:10:01", "noon"))
+  expect damaged.names.has("gone")
+  expect damaged.events.map(event => event.period.to.seconds()) == [7203, 7800]
+}
+
+test "an event goes on from one of the log's files into the next" {
+  at = log.find_bytes("1970-01-01 02:00:03") else panic("it's there")
+  expect DpkgLog.parse([copy log.bytes[..at], copy log.bytes[at..]]) == parsed(log)
 }
 
 test "the log is taken as UTC if no list's time fits it" {
@@ -56,7 +70,7 @@ fn unpacking_time(zone: Duration, removed_after: Duration) -> Moment {
     Package { name: "a", is_installed: false, periods: [removed] },
   ]
 
-  apply(log_in(zone, lines), edit known)
+  parsed(log_in(zone, lines)).apply(edit known)
   known[0].periods[0].from
 }
 
@@ -86,7 +100,7 @@ test "the zone is found however often a package was upgraded" (unpackings: List<
 
   var known: List<Package> = [with_list("base", start)]
   known.append(unpackings.filter(it => it.is_list_kept).map(it => with_list("a", it.time())))
-  apply(log_in(zone, lines), edit known)
+  parsed(log_in(zone, lines)).apply(edit known)
   expect known[0].periods[0].from == start
 }
 
@@ -95,13 +109,14 @@ fn with_list(name: Str, written: Moment) -> Package {
 }
 
 // Returns what's added to the log's times, if a is unpacked at these and has these lists.
-fn correction_for(logged: [Int], written: [Int]) -> Duration {
+fn shift_for(logged: [Int], written: [Int]) -> Duration {
   log_text = log_in(2h, logged.map(seconds => (Moment.from_seconds(seconds), "upgrade a"[..])))
-  correction(parse(log_text), written.map(seconds => with_list("a", Moment.from_seconds(seconds))))
+  parsed(log_text)
+    .shift_to_utc(written.map(seconds => with_list("a", Moment.from_seconds(seconds))))
 }
 
 test "a list that fits the log only says nothing of its zone if it fits in more than one" {
-  expect correction_for([0, 900], [each(0, 900)]) == 0s
-  expect correction_for([0, each(3, 906, 24 * 3600)], [0]) == -2h
-  expect correction_for([100, 900, 1800], [1800, 100]) == -2h
+  expect shift_for([0, 900], [each(0, 900)]) == 0s
+  expect shift_for([0, each(3, 906, 24 * 3600)], [0]) == -2h
+  expect shift_for([100, 900, 1800], [1800, 100]) == -2h
 }
