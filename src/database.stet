@@ -140,7 +140,7 @@ fn read_unrecorded(
 fn own_files(tree: Tree) -> List<Listing> {
   var listings: List<Listing> = [Listing { path: home, origin: :optional }]
   folder = find(tree, home) else return listings
-  for id in entries_below(tree, folder) {
+  for id in tree.entries_below([folder]) {
     listings.push(Listing { path: tree.path_of(id), origin: :optional })
   }
 
@@ -151,21 +151,12 @@ fn own_files(tree: Tree) -> List<Listing> {
 pub fn working_entries(tree: Tree) -> Set<Id> {
   var entries = Set<Id>()
   if tree.resolve("{home}/").end is :found(folder) {
-    entries = entries_below(tree, folder)
     entries.add(folder)
+    entries.extend(tree.entries_below([folder]))
   }
 
   if tree.resolve(log).end is :found(id) { entries.add(id) }
   entries
-}
-
-fn entries_below(tree: Tree, folder: Id) -> Set<Id> {
-  var below = Set<Id>()
-  for id, entry in tree.entries {
-    if entry.parent == folder or below.has(entry.parent) { below.add(id) }
-  }
-
-  below
 }
 
 // dpkg ends each line that it writes, so a file that stops inside one has been cut short.

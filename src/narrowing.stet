@@ -206,24 +206,20 @@ pub fn narrow_expanded(scope: Scope, tree: Tree, unexpanded: [Finding], edit fou
     return
   }
 
-  members = entries_in(tree, kept.filter(finding => finding.kind.is_stray()))
+  members = members_of(tree, kept.filter(finding => finding.kind.is_stray()))
   prove members.is_empty() or not is_clean_for(scope, unexpanded)
   found.retain(finding => {
     if finding.kind.is_stray() { members.has(finding.entry) } else { is_kept(scope, finding) }
   })
 }
 
-fn entries_in(tree: Tree, branches: [Finding]) -> Set<Id> {
+// Returns the entries that the branches speak for.
+fn members_of(tree: Tree, branches: [Finding]) -> Set<Id> {
   claim every branch in branches { result.has(branch.entry) }
   claim result.is_empty() == branches.is_empty()
 
-  var entries = Set.of(branches.filter(branch => branch.is_whole).map(branch => branch.entry))
-  for id, entry in tree.entries {
-    if entries.has(entry.parent) { entries.add(id) }
-  }
-
-  for branch in branches { entries.add(branch.entry) }
-  entries
+  whole = branches.filter(branch => branch.is_whole).map(branch => branch.entry)
+  Set.of(branches.map(branch => branch.entry) + tree.entries_below(whole))
 }
 
 // What wasn't read may hide any package's mess. So may damage since a baseline, as no guess can

@@ -1,6 +1,6 @@
 // Decides who answers for each entry of the tree.
 import ./packages { Listing, Package }
-import ./tree { End, Id, Tree, root }
+import ./tree { End, Id, Tree, root, steps_of }
 
 // An entry has the highest standing that any list gives it, or gives anything inside it.
 pub table Standing | rank: Int {
@@ -259,13 +259,11 @@ fn names_in_doubt(tree: Tree, packages: [Package]) -> Set<Text> {
   var names = Set<Text>()
   for package in packages {
     for listing in package.listings {
-      if tree.resolve(listing.path).end is :unread(_) { names.add(last_name(listing.path)) }
+      if tree.resolve(listing.path).end is :unread(_) {
+        names.add(steps_of(listing.path).last() else "")
+      }
     }
   }
 
   names
-}
-
-fn last_name(path: Str) -> Text {
-  path.split('/').filter(name => name != "" and name != ".").last() else ""
 }

@@ -4,7 +4,7 @@ import io
 import system
 import ./packages { Listing, Package }
 import ./refusal { Refusal }
-import ./tree { max_links }
+import ./tree { max_links, steps_of }
 
 // Calls `parse`, and names the file if a line in it is bad. That stops the survey, which would
 // otherwise call the package's files unowned.
@@ -116,7 +116,7 @@ fn leads_out(folder: Path, file: Str) -> Bool {
       entered.clear()
     }
 
-    pending.append(names_of(target).reversed())
+    pending.append(steps_of(target).reversed().map(step => "{step}"))
   }
 
   false
@@ -134,9 +134,5 @@ fn after_folder(folder: Path, target: Str) -> Text? {
   if is_linked { try path.cut_text(given).1 } else { none }
 }
 
-fn names_of(path: Str) -> List<Text> {
-  path.split('/').filter(name => name != "" and name != ".").map(name => "{name}")
-}
-
 // Spells a//./b as /a/b/.
-fn tidy(path: Str) -> Text { "/{names_of(path).map(name => "{name}/").join("")}" }
+fn tidy(path: Str) -> Text { "/{steps_of(path).map(name => "{name}/").join("")}" }

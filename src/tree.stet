@@ -185,6 +185,23 @@ pub proof fn Tree.has_all_above(self, ids: Set<Id>, id: Id, top: Id) {
   if 0 < id < @entries.size { @has_all_above(ids, @entries[id].parent, top) }
 }
 
+// Returns all that the folders hold, at any depth, in the tree's order.
+pub fn Tree.entries_below(self, folders: [Id]) -> List<Id> {
+  claim not folders.is_empty() or result.is_empty()
+
+  var is_inside = List.filled(@entries.size, false), below = List<Id>()
+  for folder in folders { is_inside[folder] = true }
+
+  // A folder comes before its entries, so one forward pass finds them all.
+  for id in 1..@entries.size {
+    if not is_inside[@entries[id].parent] { continue }
+    is_inside[id] = true
+    below.push(id)
+  }
+
+  below
+}
+
 // Returns the one spelling of the entry's path that passes through no link.
 pub fn Tree.path_of(self, id: Id) -> Text {
   var names = List<Str>(), at = id
@@ -262,7 +279,7 @@ pub fn Tree.resolve(self, path: Str, follow: Bool = false) -> Route {
       return Route { end: :not_folder(at), passed, rest: rest_of(name, pending) }
     }
 
-    if name == "" or name == "." { continue }
+    if not is_step(name) { continue }
 
     passed.push(at)
     if name == ".." {
@@ -295,5 +312,11 @@ pub fn Tree.resolve(self, path: Str, follow: Bool = false) -> Route {
 
 // `pending` has the names that come after this one, last first.
 fn rest_of(name: Str, pending: [Str]) -> Text {
-  ([name] + pending.reversed()).filter(part => part != "" and part != ".").join("/")
+  ([name] + pending.reversed()).filter(part => is_step(part)).join("/")
 }
+
+// Returns the names that a path goes by, so a//./b has a and b.
+pub fn steps_of(path: Str) -> List<Str> { path.split('/').filter(name => is_step(name)) }
+
+// An empty name or a dot stays where it is.
+fn is_step(name: Str) -> Bool { name != "" and name != "." }

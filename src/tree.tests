@@ -47,3 +47,19 @@ test "40 links are followed, and 41 aren't" {
   expect tree.describe("{"/here".repeat(40)}/file") == "/file"
   expect tree.describe("{"/here".repeat(41)}/file") == "loop at /here"
 }
+
+test "what's below some folders is found once, and never through a link" {
+  tree = tree_of(["/a/b/c", "/a/link -> /d", "/d/e", "/f/g"])
+  folders = ["/f", "/a/b", "/a"].filter_map(path => if tree.resolve(path).end is :found(id) {
+    id
+  } else {
+    none
+  })
+
+  expect tree.entries_below(folders).map(id => tree.path_of(id))
+    == ["/a/b", "/a/b/c", "/a/link", "/f/g"]
+}
+
+test "a path's steps leave out empty names and single dots" {
+  expect steps_of("/a//./../.b/") == ["a", "..", ".b"]
+}
