@@ -1,47 +1,22 @@
-// Compares --since with the slow model. main.tests does too, but can't try as many worlds.
+// Compares --since with the slow model. scenes/modeled.tests does too, but can't try as many
+// worlds.
 import ./ignoring { Ignored }
 import ./model { Contents, Flags, History, Listed, System, World, line_of, spell }
-import ./packages { Listing }
-import ./tree { Access, Entry, Md5, Shape, root }
-
-fn md5_of(contents: Contents) -> Md5 { copy contents.name.bytes }
-
-fn scanned(world: World) -> Tree {
-  top = Entry { name: "", parent: root, shape: :folder, access: Access { mode: 0o755 } }
-  var tree = Tree.new(top), ids = Map.of_pairs([(top.name, root)])
-  for path, thing in world {
-    (folder, some(name)) = path.cut_last('/') else continue
-    shape: Shape = match thing {
-      :file(..) => :file
-      :folder | :closed_folder(_) => :folder
-      :link(is_absolute, parts) => :link(model.target_of(is_absolute, parts))
-    }
-
-    access = Access { mode: model.mode_of(thing) }
-    id = tree.add(Entry { name, parent: ids[folder], shape, access })
-    ids[path] = id
-    if thing is :closed_folder(barrier) {
-      tree.set_gap(id, if barrier is :mount { :mount_point } else { :failed(:denied) })
-    }
-  }
-
-  tree
-}
+import ./worlds { checksum_of, package_of, scanned }
 
 fn measure(edit tree: Tree, world: World, files: [Id]) {
   for id in files {
     :file(contents, is_locked) = world[tree.path_of(id).trim_suffix("/")] else continue
-    if is_locked { tree.set_gap(id, :failed(:denied)) } else { tree.set_md5(id, md5_of(contents)) }
+    if is_locked {
+      tree.set_gap(id, :failed(:denied))
+    } else {
+      tree.set_md5(id, checksum_of(contents))
+    }
   }
 }
 
-fn package_of(listed: Listed) -> Package {
-  listing = Listing { path: "/{spell(listed.parts)}", md5: listed.md5_of.map(it => md5_of(it)) }
-  Package { name: "p", is_installed: listed.is_installed, listings: [listing] }
-}
-
 fn saved(system: System, cross_mounts: Bool) -> Baseline {
-  var tree = scanned(model.visible_part(system.world, Flags { cross_mounts }))
+  var tree = scanned(system.world, Flags { cross_mounts })
   measure(edit tree, system.world, tree.regular_files())
   contents = baseline.encode(tree, system.lists.map(listed => package_of(listed)))
   baseline.decode(contents) else panic("it was just encoded")
@@ -49,7 +24,7 @@ fn saved(system: System, cross_mounts: Bool) -> Baseline {
 
 fn compared(history: History, flags: Flags) -> List<Finding> {
   (then, now) = (saved(history.then(), history.crossed_mounts), history.now())
-  var tree = scanned(model.visible_part(now.world, flags))
+  var tree = scanned(now.world, flags)
   var files = files_to_measure(tree, then), packages = now.lists.map(listed => package_of(listed))
   for listed in now.lists {
     if not listed.is_installed or listed.md5_of is none { continue }

@@ -1,46 +1,22 @@
 // Compares the survey with the slow model, in small generated worlds.
 import ./ignoring { Ignored }
 import ./model {
-  Flags, Listed, Names3, Parts, Thing, World, is_below, is_folder, line_of, modeled, spell,
-  visible_part, walk, world_of,
+  Flags, Listed, Names3, Parts, Thing, World, is_below, is_folder, line_of, modeled, visible_part,
+  walk, world_of,
 }
 import ./narrowing
-import ./sketch { former, installed, tree_of }
-
-fn as_tree(world: World) -> Tree {
-  lines = world.map((path, thing) => match thing {
-    :file(..) => "{path}"
-    :folder => "{path}/"
-    :closed_folder(_) => "{path}/?"
-    :link(is_absolute, parts) => "{path} -> {if is_absolute { "/" } else { "" }}{spell(parts)}"
-  })
-
-  var tree = tree_of(lines.map(line => line[..]))
-  for path, thing in world {
-    if thing is :closed_folder(:mount) and tree.resolve(path).end is :found(id) {
-      tree.set_gap(id, :mount_point)
-    }
-  }
-
-  tree
-}
-
-fn package_of(listed: Listed) -> Package {
-  path = "/{spell(listed.parts)}"
-  var package = if listed.is_installed { installed("now", [path]) } else { former("gone", [path]) }
-  if listed.md5_of is not none { package.listings[0].md5 = List.filled(16, u8(0)) }
-  package
-}
+import ./sketch { former }
+import ./worlds { package_of, scanned }
 
 fn surveyed_with(world: World, packages: [Package], expands: Bool = false) -> List<Finding> {
-  survey(as_tree(visible_part(world, Flags {})), packages, Settings { expands, window: 0s })
+  survey(scanned(world), packages, Settings { expands, window: 0s })
 }
 
 fn surveyed(world: World, lists: [Listed], expands: Bool = false) -> List<Finding> {
   surveyed_with(world, lists.map(listed => package_of(listed)), expands)
 }
 
-// main.tests compares the whole program with the model, but can't try as many worlds.
+// scenes/modeled.tests compares the whole program with the model, but can't try as many worlds.
 test "the findings of a plain survey match the model" (
   things: List<(Names3, Thing)>,
   lists: List<Listed>,
@@ -52,7 +28,7 @@ test "the findings of a plain survey match the model" (
 }
 
 fn reported(world: World, lists: [Listed], patterns: [Text], expands: Bool) -> List<Finding> {
-  tree = as_tree(visible_part(world, Flags {}))
+  tree = scanned(world)
   var found = surveyed(world, lists, expands)
   Ignored.new(tree, patterns).drop_from(tree, edit found)
   found
@@ -86,7 +62,7 @@ test "the outcome never depends on --expand when the report is narrowed to a pac
   lists: List<(model.Name, Listed)>,
   ignore: model.Patterns,
 ) {
-  tree = as_tree(visible_part(world_of(things), Flags {}))
+  tree = scanned(world_of(things))
   packages = model.Name.all.map(name => former(name.name, []))
     + lists.map(((name, listed)) => Package { ..package_of(listed), name: name.name })
   ignored = Ignored.new(tree, ignore.map(pattern => pattern.text()))
