@@ -1,6 +1,7 @@
 #!/bin/sh
 # Has the real dpkg install and remove packages in a tree with merged folders, and surveys it.
 set -eu
+. "$(dirname "$0")/reports.sh"
 umask 022
 PATH=$PATH:/usr/sbin:/sbin
 command -v dpkg-deb > /dev/null || { echo "dpkg isn't installed" > "$SKIP_FILE"; exit 0; }
@@ -58,9 +59,7 @@ echo changed | tee tree/usr/bin/ls > tree/etc/profile
 touch -d 2001-01-01 tree/etc/keeper.conf tree/var/log/dpkg.log
 find tree/var/lib/bread -exec touch -d 2001-01-01 {} +
 
-code=0
-"$PROGRAM" tree --former saved > out || code=$?
-diff - out <<'END'
+expect_report 1 tree --former saved <<'END'
 missing   /usr/bin/cat  (base lists /bin/cat)
 altered   /etc/profile  (this configuration file was edited; listed by base)
 altered   /usr/bin/ls  (its contents differ; base lists /bin/ls)
@@ -75,7 +74,6 @@ unowned   /var/log/dpkg.log
 unowned   /var/log/oven.log
             possible: baker  (oven.log is named after its program oven)
 END
-[ "$code" = 1 ]
 
 # The whole job with a baseline: save, install, run, purge and compare. No list is copied.
 mkdir -p tree/etc/alternatives
@@ -93,9 +91,7 @@ echo ran > tree/var/log/rogue.log
 in_tree --purge rogue old
 touch -d 2001-01-01 tree/var/log/rogue.log tree/var/lib/old/made tree/var/lib/old
 
-code=0
-"$PROGRAM" tree --since start.snap > out || code=$?
-diff - out <<'END'
+expect_report 1 tree --since start.snap <<'END'
 changed   /usr/bin/sh  (mode 0644 -> 4644)
             possible: rogue  (written while it was being set up or removed)
 changed   /usr/bin/shell  (target sh -> ls)
@@ -106,12 +102,9 @@ leftover  /var/lib/old/  (holds 1 entry, 0 bytes)
 unowned   /var/log/rogue.log
             likely: rogue  (rogue.log is named after the package)
 END
-[ "$code" = 1 ]
 
 # Only the log still has rogue's name.
-code=0
-"$PROGRAM" tree --since start.snap --package rogue > out || code=$?
-diff - out <<'END'
+expect_report 1 tree --since start.snap --package rogue <<'END'
 changed   /usr/bin/sh  (mode 0644 -> 4644)
             possible: rogue  (written while it was being set up or removed)
 changed   /usr/bin/shell  (target sh -> ls)
@@ -120,7 +113,6 @@ removed   /etc/alternatives/pager
 unowned   /var/log/rogue.log
             likely: rogue  (rogue.log is named after the package)
 END
-[ "$code" = 1 ]
 "$PROGRAM" tree --since start.snap --package keeper --ignore /etc/alternatives --ignore '/usr/bin/sh*'
 
 # giver loses two files to a package that's then purged. The upgrade of shedder drops two on purpose.
@@ -135,10 +127,7 @@ echo 'remove-on-upgrade /etc/shed.conf' > shedder/DEBIAN/conffiles
 install_package shedder true bin/new
 [ ! -e tree/usr/bin/shed ] && [ ! -e tree/etc/shed.conf ] || exit 1
 
-code=0
-"$PROGRAM" tree --since start.snap > out || code=$?
-diff - out <<'END'
+expect_report 1 tree --since start.snap <<'END'
 removed   /etc/given.conf
 removed   /usr/bin/given
 END
-[ "$code" = 1 ]

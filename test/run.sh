@@ -1,17 +1,7 @@
 #!/bin/sh
 # Runs the built program, $PROGRAM, on real links and odd files. It starts in an empty folder.
 set -eu
-
-# Runs the program, and compares its exit code with $1 and its report with standard input.
-expect_report() {
-  expected_code=$1
-  shift
-  cat > expected
-  code=0
-  "$PROGRAM" "$@" > out 2> err || code=$?
-  diff expected out
-  [ "$code" = "$expected_code" ] || { echo "$*: exit code $code: $(cat err)"; exit 1; }
-}
+. "$(dirname "$0")/reports.sh"
 
 # An absolute link names a folder that exists both in the tree and on the host.
 mkdir -p host "tree$PWD/host" tree/usr/bin lists
