@@ -17,11 +17,17 @@ fn destination_of(tree: Tree, path: Str) -> Destination {
 pub spec fn is_lost(then: Tree, tree: Tree, packages: [Package], was: Id) -> Bool {
   opaque
 
+  has_unlisted_checksum(then, tree, packages, was)
+    and not is_in_installed_list(tree, packages, destination_of(tree, then.path_of(was)))
+}
+
+spec fn has_unlisted_checksum(then: Tree, tree: Tree, packages: [Package], was: Id) -> Bool {
+  opaque
+
   then.path_of(was) returns _
     and destination_of(tree, then.path_of(was)) returns _
     and (is_end_of_checksum(then, packages, :found(was))
       or is_destination_of_checksum(tree, packages, destination_of(tree, then.path_of(was))))
-    and not is_in_installed_list(tree, packages, destination_of(tree, then.path_of(was)))
 }
 
 spec fn is_end_of_checksum(tree: Tree, packages: [Package], end: End) -> Bool {
@@ -60,8 +66,35 @@ pub fn among(files: [Id], then: Tree, tree: Tree, packages: [Package]) -> Set<Id
     result.has(was) == (files.has(was) and is_lost(then, tree, packages, was))
   }
 
+  var found = with_unlisted_checksums(files, then, tree, packages)
+
+  // This is the usual case, and spares resolving every listed path.
+  if found.is_empty() { return Set() }
+
+  listed = listed_destinations(tree, packages)
+  found.retain((_, destination) => not listed.has(destination))
+  Set.of(found.keys())
+}
+
+// Returns the files that an unlisted checksum leads to, with where their own paths lead now.
+fn with_unlisted_checksums(
+  files: [Id],
+  then: Tree,
+  tree: Tree,
+  packages: [Package],
+) -> Map<Id, Destination> {
+  claim every was in files {
+    result.has(was) or not has_unlisted_checksum(then, tree, packages, was)
+  }
+
+  claim every was, destination in result {
+    files.has(was)
+      and has_unlisted_checksum(then, tree, packages, was)
+      and destination == destination_of(tree, then.path_of(was))
+  }
+
   paths = unlisted_checksums_of(packages)
-  if paths.is_empty() { return Set() }
+  if paths.is_empty() { return Map() }
 
   ends_then = Set.of(paths.map(path => then.resolve(path).end))
   destinations_now = Set.of(paths.map(path => destination_of(tree, path)))
@@ -74,32 +107,21 @@ pub fn among(files: [Id], then: Tree, tree: Tree, packages: [Package]) -> Set<Id
   }
 
   var found = Map<Id, Destination>()
-  for at, was in files {
-    invariant every id, destination in found {
-      then.path_of(id) returns _
-        and destination_of(tree, then.path_of(id)) returns _
-        and destination == destination_of(tree, then.path_of(id))
-        and files.has(id)
-        and (ends_then.has(:found(id)) or destinations_now.has(destination))
-    }
-
-    invariant every id in files[..at] { found.has(id) or not is_lost(then, tree, packages, id) }
-
+  for was in files {
     destination = destination_of(tree, then.path_of(was))
     if ends_then.has(:found(was)) or destinations_now.has(destination) { found[was] = destination }
   }
 
-  // This is the usual case, and spares resolving every listed path.
-  if found.is_empty() { return Set() }
-
-  listed = listed_destinations(tree, packages)
-  found.retain((_, destination) => not listed.has(destination))
-  Set.of(found.keys())
+  found
 }
 
 fn unlisted_checksums_of(packages: [Package]) -> List<Text> {
-  claim every path: Text {
-    result.has(path) == any package in packages {
+  claim every package in packages {
+    not package.is_installed or every path in package.unlisted_checksums { result.has(path) }
+  }
+
+  claim every path in result {
+    any package in packages {
       package.is_installed and package.unlisted_checksums.has(path)
     }
   }

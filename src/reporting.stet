@@ -31,6 +31,15 @@ pub fn Report.new(
   inventory: Inventory,
   baseline: Baseline?,
 ) -> Report {
+  // What wasn't read is never ignored or left out.
+  claim if has_unread(tree) or (baseline is some(then) and has_unread(then.tree)) {
+    result.findings.any(finding => finding.kind is :unread)
+  }
+
+  claim if ownership.has_hidden_path(tree, inventory.packages) {
+    result.findings.any(finding => finding.kind is :unchecked)
+  }
+
   var found = find(request, tree, inventory, baseline, expands: request.expands)
   total = found.size
   request.ignored.drop_from(tree, edit found)
