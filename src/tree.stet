@@ -148,6 +148,8 @@ pub fn Tree.with_folders_above(self, ids: Set<Id>) -> Set<Id> {
   var found = copy ids
   for id in reverse 0..@entries.size {
     invariant every at in ids { found.has(at) }
+
+    // Nothing is added but the folders above them.
     invariant every top in found {
       any at in ids { @is_within(at, top) }
     }
