@@ -1,105 +1,166 @@
 # leftovers
 
-Surveys a Linux system tree against its package lists. It reports what's missing, altered or
-unowned, groups the unowned entries into branches, and suggests which package made each. Links are
-resolved inside the tree, so `/bin/ls` and `/usr/bin/ls` agree where the two folders are merged.
+`leftovers` tells a package maintainer what their software leaves behind. You give it a test tree,
+which is a folder that holds a Linux system, such as a chroot. It compares that tree with the file
+lists of its packages, or with a baseline that you saved earlier. It reports what's missing, altered
+or left over, and guesses which package is responsible. It never writes in the tree.
 
-Build it with `stet release -o out/leftovers`, and put out/ on your PATH.
+To build it, run `stet release -o out/leftovers`, and put out/ on your PATH.
 
-## An example
+## Finding out what a package did
 
-    mkdir -p tree/usr/bin tree/var/lib/bread/rolls tree/var/log now gone
-    ln -s /usr/bin tree/bin
-    touch tree/usr/bin/ls tree/var/lib/bread/rolls/1 tree/var/log/oven.log
-    printf '%s\n' /bin/ls /bin/cat /var/lib /var/log > now/base.list
-    printf '%s\n' /usr/bin/oven /var/lib/bread > gone/baker.list
-    touch -d 2020-01-01 now/base.list gone/baker.list
-    leftovers tree --installed now --former gone
+A real system has thousands of findings before you touch it. So save a baseline with `--save` first.
+Then install your package, run it, purge it, and ask with `--since` what has happened.
+
+This example does all of that in a tiny tree. Run it in an empty folder. It needs dpkg, but neither
+root nor a network.
+
+```sh
+# Make an empty tree with a dpkg database, and a way to run dpkg on it.
+mkdir -p tree/etc tree/var/lib/dpkg tree/var/log
+touch tree/var/lib/dpkg/status tree/var/log/dpkg.log
+echo Welcome > tree/etc/motd
+in_tree() {
+  PATH="$PATH:/usr/sbin:/sbin" dpkg --root="$PWD/tree" --log="$PWD/tree/var/log/dpkg.log" \
+    --force-not-root "$@" > /dev/null
+}
+
+# Build the package baker. Its program, oven, makes a mess in the tree that it's given.
+mkdir -p baker/DEBIAN baker/usr/bin
+printf '%s\n' 'Package: baker' 'Version: 1' 'Architecture: all' 'Maintainer: You' \
+  'Description: bakes' > baker/DEBIAN/control
+printf '%s\n' '#!/bin/sh' 'cd "$1"' 'echo Fresh bread >> etc/motd' \
+  'echo baked > var/log/baker.log' 'mkdir var/lib/baker' 'echo rye > var/lib/baker/loaf' \
+  > baker/usr/bin/oven
+chmod 755 baker/DEBIAN baker/usr/bin/oven
+dpkg-deb --root-owner-group --build baker > /dev/null
+
+# Save a baseline, install, run, purge and compare.
+leftovers tree --save start.snap
+in_tree --install baker.deb
+sleep 2; tree/usr/bin/oven tree; sleep 2
+in_tree --purge baker
+leftovers tree --since start.snap --window 0s
+```
+
+It prints a summary of each run, and before the second, three findings:
+
+```text
+surveyed 9 entries: nothing to report
+changed   /etc/motd  (contents)
+unowned   /var/lib/baker/  (holds 1 entry, 4 bytes)
+            likely: baker  (baker is named after the package)
+unowned   /var/log/baker.log
+            likely: baker  (baker.log is named after the package)
+surveyed 21 entries: 1 changed, 2 unowned
+```
+
+The run edited a file, and baker left a folder and a log behind. The exit code is 1, where a clean
+tree's would be 0. The pauses and `--window 0s` only keep guesses from the clock out of this output,
+and you don't need them in real use.
+
+The report and this page use a few words in a special sense:
+- An **entry** is a file, a folder, a link or anything else that has a name in the tree.
+- An installed package **owns** the paths in its list, and the folders and links on the way to them.
+  Links are resolved inside the tree, so `/bin/ls` and `/usr/bin/ls` agree if /bin leads to
+  /usr/bin.
+- A **stray** is an entry that no installed package owns. It's `leftover` if a former package listed
+  it or something in it, and otherwise `unowned`.
+- A **branch** is a stray together with all that it holds, reported as one finding.
+- A **maker** is a package that may have made a stray or a change, as baker is above.
+
+## What's proved
+
+The compiler proves these rules for every input. Most are about one step of a run, and take the tree
+and the lists as they were read. The first six hold before `--ignore` and `--package` are applied.
+
+- The entry that a listed path resolves to is never called unowned, by itself or in a branch.
+- A branch is one finding only if all of it was read, and no installed package owns any of it.
+- In a plain survey, each entry that isn't owned is in exactly one `leftover`, `unowned` or
+  `uncertain` finding, and an owned one is in none. With `--since`, that goes for the strays that
+  count as new, so long as every listed path could be followed.
+- Each path that an installed package expects is reported, unless it's there and nothing that was
+  read contradicts its checksum. Nothing else is called missing or altered. `--since` only leaves
+  such a finding out if the baseline had it too.
+- With `--since`, an entry is only called changed if its type, target, mode, owner or checksum
+  differs, and each such entry is reported unless it's dpkg's. A mount's mode and owner don't count,
+  nor does a checksum that's newly listed for that file.
+- An entry is only called removed if what was read shows that it's gone, and either it wasn't owned
+  then, or it's a file that an installed package has lost. Each such entry is reported, by itself or
+  with a folder above it, unless it's dpkg's.
+- If the survey finishes, and an entry was marked as unread, now or in the baseline, or a listed
+  path goes into something unread, the exit code is 3, whatever the options.
+- Each regular file that an installed package has a checksum for is checksummed or marked as unread,
+  unless you give `--no-checksums`. So is every regular file before a baseline is saved.
+- `--ignore` drops just the findings that a pattern covers, and the stray folders that were fully
+  read, aren't empty and hold only what's ignored. It never drops an `unread` or `unchecked` one.
+- `--package` refuses a name that it doesn't know, and never adds or rewords a finding. It leaves
+  out just what its rules below say, taking each finding's packages and makers as given. So a clean
+  report doesn't prove that a package left no mess. With `--expand`, the proof assumes that this
+  option only splits branches, and doesn't cover all of the choice of entries that's made when
+  `--expand` would change the outcome.
+- Each line of a list that isn't empty becomes a listed path, and no path is made up. dpkg's
+  diversions and its log make no listed path disappear.
+- Only the file that `--save` names is written, and only after it has passed the check that it's
+  outside the tree.
+
+The proofs don't rule out a panic. `stet prove --list-claims` prints each claim in full.
+
+## What's only tested
+
+- That the scan records the tree as it is, and marks what it couldn't read, is tested against a slow
+  model, with real modes, and with each disk call failing in turn. Mounts are only simulated.
+- That paths resolve as they do in Linux, and never to the host's files, is tested against the
+  kernel. Which folders and links a path needs, which entries are uncertain, and whether two paths
+  spell the same lost file are tested against the model.
+- Finding the lists, and parsing checksums and dpkg's database, are tested with examples, with files
+  that are cut short, and with the real dpkg. The checksums themselves are compared with md5sum's.
+- That a run hands each step the right tree, lists, patterns and names is tested against the model.
+  So are what a pattern matches, which entries `--package` shows with `--expand`, the report's text,
+  the other exit codes, that an unchanged tree is clean, and that `--expand` only splits branches
+  and never changes whether a survey is clean.
+- That a baseline reads back, that a damaged one is refused, and that it's replaced whole or not at
+  all, are tested with flipped bits, kills and power losses. The check that it's outside the tree is
+  tested with real links.
+- The guesses at a maker, the packages that a fault names, which entries are dpkg's own, and the
+  names, times and time zone in dpkg's log are tested with examples and with the real dpkg.
+
+`stet prove` runs the proofs, and `stet test --scripts` runs the tests. A module's tests are beside
+it in src/, those of the whole program are in src/scenes/ by subject, and test/ tries the built
+program, including this page's examples.
+
+## A survey without a baseline
+
+A plain survey compares the tree with its lists alone. A tree that has a dpkg database needs no
+options. For any other, name the lists of the installed packages, and of any former ones:
+
+```sh
+mkdir -p plain/usr/bin plain/var/lib/bread/rolls plain/var/log now gone
+ln -s /usr/bin plain/bin
+touch plain/usr/bin/ls plain/var/lib/bread/rolls/1 plain/var/log/oven.log
+printf '%s\n' /bin/ls /bin/cat /var/lib /var/log > now/base.list
+printf '%s\n' /usr/bin/oven /var/lib/bread > gone/baker.list
+touch -d 2020-01-01 now/base.list gone/baker.list
+leftovers plain --installed now --former gone
+```
 
 That prints:
 
-    missing   /usr/bin/cat  (base lists /bin/cat)
-    leftover  /var/lib/bread/  (holds 2 entries, 0 bytes)
-                listed: baker  (in its former file list)
-    unowned   /var/log/oven.log
-                possible: baker  (oven.log is named after its program oven)
-    surveyed 12 entries: 1 missing, 1 leftover, 1 unowned
+```text
+missing   /usr/bin/cat  (base lists /bin/cat)
+leftover  /var/lib/bread/  (holds 2 entries, 0 bytes)
+            listed: baker  (in its former file list)
+unowned   /var/log/oven.log
+            possible: baker  (oven.log is named after its program oven)
+surveyed 12 entries: 1 missing, 1 leftover, 1 unowned
+```
 
-A tree that has a dpkg database needs no options. But dpkg forgets a purged package's files. So
-before the purge, either save a baseline, as below, or copy the `.list` files from the tree's
-/var/lib/dpkg/info to a folder, keeping their times, and give that folder to `--former`.
+dpkg forgets a purged package's files. To keep them known, either save a baseline while the package
+is installed, or copy its `.list` file from the tree's /var/lib/dpkg/info to a folder, keeping its
+time, and give that folder to `--former`.
 
 A list in /var/lib/dpkg/info that the status file doesn't account for counts as a former package's
 too. One warning counts such lists and names the first, and it doesn't change the exit code.
-
-## What did one package do?
-
-A real system has thousands of findings before you touch it. Save a baseline first, and the report
-has only what's happened since. Here, as root, we save a copy of Debian, install a package in it, run
-that, purge it and compare:
-
-    leftovers debian --save start.snap
-    chroot debian apt-get install baker
-    chroot debian oven --bake
-    chroot debian apt-get purge baker
-    leftovers debian --since start.snap
-
-That might print:
-
-    changed   /usr/bin/find  (mode 0755 -> 4755)
-                possible: baker  (written while it was being set up or removed)
-    changed   /usr/bin/sh  (target dash -> bash)
-                likely: bash  (a link here leads to its files)
-    removed   /etc/alternatives/pager
-    unowned   /var/log/baker.log
-                likely: baker  (baker.log is named after the package)
-
-A baseline has every entry's type, mode, owner and group, links' targets, regular files' checksums,
-and the installed packages with their lists and times. `--ignore` doesn't affect it. The tree can be
-moved or copied afterward, since entries are matched by their paths that pass through no link.
-
-With `--since`:
-- The baseline's packages count as former ones too. One that was installed after the baseline and
-  then purged isn't in it, so what that leaves is `unowned`, unless you give its list to `--former`.
-- An entry is only `unowned` or `leftover` if it's new, or if it or a folder above it has lost its
-  installed owner. So a new file in an old unowned folder is reported by itself.
-- A `missing` or `altered` finding is left out if the tree had that kind at that path then.
-- Any other entry that differs is `changed`, and may be `altered` too. The detail has each of
-  `contents`, `target`, `mode` and `owner` that differs, or else a change of type, between `file`,
-  `folder`, `link` and `special`. Times never count, nor does what a folder holds.
-- Contents don't count if they match an installed package's checksum that's new for that file, as
-  after an upgrade.
-- An entry that's gone is `removed` if no installed package owned it then. A removed folder is one
-  finding, even with `--expand`. A new entry that an installed package owns isn't reported.
-- A regular file that's gone is also `removed` if no installed package lists it now, but dpkg's
-  database still has an installed package's checksum for it, under any spelling. That happens when a
-  package takes over another's file and is then purged. A file that an upgrade drops isn't reported.
-- Where dpkg's database is read, its folder and /var/log/dpkg.log are never `changed` or `removed`.
-- What either run couldn't read is `unread`, and a mount that either left out is `skipped`. Neither
-  is evidence of a change or a removal.
-
-## Only one package's findings
-
-`--package NAME` leaves out the mess that isn't put down to that package, so that it doesn't affect
-the exit code. In the first example, adding `--package base` prints:
-
-    missing   /usr/bin/cat  (base lists /bin/cat)
-    surveyed 12 entries: 1 missing, 2 left out
-
-- A `missing` or `altered` finding is kept if NAME is one of its packages.
-- An `unowned` or `leftover` branch is kept if NAME's former list has it, or if NAME is one of its
-  makers, however weak the guess. It's also kept if NAME is a maker of any entry in it that
-  `--expand` would show after `--ignore`. So /opt/x/baker.log keeps /opt/ for baker.
-- With `--since`, every `missing`, `altered`, `changed` and `removed` finding is kept, whoever it
-  names, and so is every `unowned` or `leftover` one that has no maker.
-- All that tells of something that wasn't read is always kept: `uncertain`, `unchecked`, `unread`
-  and `skipped`.
-- `--ignore` comes first, so the summary only counts as left out what wasn't ignored.
-- With `--expand`, each entry is kept or left out by itself, unless that would change whether the
-  survey is clean. Then the entries of the kept branches are shown instead.
-
-NAME has to be spelled as the report prints it. The survey stops with exit code 2 unless it's an
-installed or former package, or one that's in dpkg's log.
 
 ## Options
 
@@ -143,18 +204,60 @@ out of it.
 The highest code wins, and 2 means that the survey couldn't be made. The summary goes to standard
 error. In both formats a backslash is written as `\\`, and an unprintable byte as `\xNN`.
 
-A maker is `listed` if its former list has the branch. `likely` and `possible` are guesses, from:
-- **Names:** of packages, and of the programs that they ship.
-- **Neighbors:** who lists the folder around it, a file that it's named after, or a link's other end.
-- **Times:** when dpkg's log says that each package was set up, or else when its list was written.
+A maker is `listed` if its former list has the branch. A `likely` or `possible` one is a guess,
+which rests on three sorts of clue:
+- An entry may be named after a package, or after a program that it ships.
+- A package may list the folder around it, a file that it's named after, or a link's other end.
+- It may have been written when dpkg's log says that a package was set up, or else when that
+  package's list was written.
 
 A `changed` entry's makers come only from its status-change time, and from where a repointed link
 now leads. A `removed` one has none.
 
-A million entries take about 9 seconds and 530 MB on four cores, plus the time to read the files'
-contents. `--save` takes 700 MB and writes 85 MB, and `--since` takes 14 seconds and up to 1.5 GB.
-`--package` takes up to half as long again as `--expand`, since it needs both the branches and their
-entries.
+## The rules of `--since`
+
+A baseline has every entry's type, mode, owner and group, links' targets, regular files' checksums,
+and the installed packages with their lists and times. `--ignore` doesn't affect it. The tree can be
+moved or copied afterward, since entries are matched by their paths that pass through no link.
+
+- The baseline's packages count as former ones too. One that was installed after the baseline and
+  then purged isn't in it, so what that leaves is `unowned`, unless you give its list to `--former`.
+- An entry is only `unowned` or `leftover` if it's new, or if it or a folder above it has lost its
+  installed owner. So a new file in an old unowned folder is reported by itself.
+- A `missing` or `altered` finding is left out if the tree had that kind at that path then.
+- Any other entry that differs is `changed`, and may be `altered` too. The detail has each of
+  `contents`, `target`, `mode` and `owner` that differs, or else a change of type, between `file`,
+  `folder`, `link` and `special`. Times never count, nor does what a folder holds.
+- Contents don't count if they match an installed package's checksum that's new for that file, as
+  after an upgrade.
+- An entry that's gone is `removed` if no installed package owned it then. A removed folder is one
+  finding, even with `--expand`. A new entry that an installed package owns isn't reported.
+- A regular file that's gone is also `removed` if no installed package lists it now, but dpkg's
+  database still has an installed package's checksum for it, under any spelling. That happens when a
+  package takes over another's file and is then purged. A file that an upgrade drops isn't reported.
+- Where dpkg's database is read, its folder and /var/log/dpkg.log are never `changed` or `removed`.
+- What either run couldn't read is `unread`, and a mount that either left out is `skipped`. Neither
+  is evidence of a change or a removal.
+
+## The rules of `--package`
+
+`--package NAME` leaves out the mess that isn't put down to that package, so that it doesn't affect
+the exit code.
+
+- A `missing` or `altered` finding is kept if NAME is one of its packages.
+- An `unowned` or `leftover` branch is kept if NAME's former list has it, or if NAME is one of its
+  makers, however weak the guess. It's also kept if NAME is a maker of any entry in it that
+  `--expand` would show after `--ignore`. So /opt/x/baker.log keeps /opt/ for baker.
+- With `--since`, every `missing`, `altered`, `changed` and `removed` finding is kept, whoever it
+  names, and so is every `unowned` or `leftover` one that has no maker.
+- All that tells of something that wasn't read is always kept: `uncertain`, `unchecked`, `unread`
+  and `skipped`.
+- `--ignore` comes first, so the summary only counts as left out what wasn't ignored.
+- With `--expand`, each entry is kept or left out by itself, unless that would change whether the
+  survey is clean. Then the entries of the kept branches are shown instead.
+
+NAME has to be spelled as the report prints it. The survey stops with exit code 2 unless it's an
+installed or former package, or one that's in dpkg's log.
 
 ## Limits
 
@@ -176,7 +279,8 @@ entries.
 - Times can mislead. `--window` only suspects the last package to be installed, a folder's change of
   mode goes to whoever last wrote in it, and a file that's copied with its old time has no maker by
   that time. In a copy of the tree, a `changed` entry's time is the copy's.
-- The time zone of dpkg's log is a guess, and one zone is used for all of it.
+- The time zone of dpkg's log is a guess. One zone is used for all of it, so times from before a
+  change of clocks are off.
 - A pattern only goes through a link that it names without braces or wildcards, so
   `'/{bin,sbin}/stray'` doesn't match /usr/bin/stray. Ignoring a link ignores all of the folder
   behind it.
@@ -188,113 +292,7 @@ entries.
 - Checksums are MD5, and a baseline is sealed with a CRC-32. They show accidents, but not forgeries.
 - `--save` can't tell that FILE's folder is in the tree if it's only there by a bind mount below a
   folder that wasn't read, such as a skipped mount.
-
-## What's proved
-
-Most of these rules are proved of one step of a run. That a run hands each step the right tree,
-lists, patterns and names is only tested, as is all that's in the next section.
-
-**The findings** of a plain survey, for the tree and the lists as they were read, and before
-`--ignore` and `--package`. Here an entry is *owned* if it's the root, or if an installed package's
-path needs it or something inside it.
-- The entry that a listed path resolves to is never called unowned, by itself or in a branch. If the
-  package is installed, it isn't called leftover or uncertain either.
-- A branch is one finding only if all of it was read, and none of it is owned.
-- Each entry that isn't owned is in exactly one leftover, unowned or uncertain finding, and an owned
-  one is in none. `leftover` needs a former package that lists part of it, and `uncertain` needs a
-  listed path that goes into something unread.
-- Each entry that was marked as unread is reported so, and each mount that was left out is reported
-  as skipped.
-- Each path that an installed package expects is reported, unless it's there and nothing that was
-  read contradicts its checksum. Nothing else is called missing or altered.
-- Any package's path that goes into something unread is reported as unchecked, and nothing else is.
-- A name is only called missing from a folder that was fully read and has no such entry.
-
-**The findings of `--since`,** for the tree, the lists and the baseline as they were read, and before
-`--ignore` and `--package`.
-- The first two rules above still hold.
-- If every listed path could be followed, an entry is in a leftover, unowned or uncertain finding
-  just if it isn't owned, and either it's new, or it or a folder above it has lost its owner. It's
-  in only one.
-- An entry that's in both is only called changed if its type, target, mode, owner or checksum
-  differs. A mount's mode and owner don't count, nor does a checksum that's newly listed for that
-  file. Each such entry is reported as changed, leftover, unowned or uncertain, unless it's dpkg's.
-- An entry is only called removed if what was read shows that it's gone, and either it wasn't owned
-  then, or it's a regular file that has one of dpkg's unlisted checksums and no installed package's
-  listing. Each such entry is reported, by itself or with a folder above it, unless it's dpkg's.
-  Whether two paths spell the same file is only tested.
-- Each missing, altered or unchecked finding of a plain survey is kept, unless it's one of the first
-  two and the baseline had that kind at that path. No other is added.
-- Whatever either run marked as unread or left out as a mount is reported so.
-
-**`--package`.** These rules take each finding's packages and makers as given. So they don't prove
-that a package with a clean report left no mess.
-- It never adds a finding or rewords one.
-- A NAME is refused just if it's neither a package that was read nor a name that was found in dpkg's
-  log. The run then stops.
-- No baseline is saved.
-- With `--since`, it never leaves out what's missing, altered, changed or removed.
-- It never leaves out a leftover that a NAME's former list has.
-- It leaves out just two sorts of finding. One is a missing or altered one with no NAME among its
-  packages, without `--since`. The other is an unowned or leftover one that no NAME's former list
-  has, and that has no NAME among its makers or those of the entries in its branch. With `--since`,
-  that one also has to have some maker.
-- With `--expand`, it only departs from that rule for unowned and leftover entries, and only if the
-  rule would change whether the report is clean.
-- Its report is clean with `--expand` just if it's clean without.
-
-With `--expand`, the proofs of that last rule and of the one about former lists assume that the
-option does nothing but split branches into their entries, which is only tested.
-
-**The lists.**
-- Each line of a list, unless it's empty, becomes a listed path, and no path is made up. A line is
-  only refused for a NUL byte. Refusing a dpkg list that ends inside a line is only tested.
-- No line of a plain `NAME.md5sums` is passed over.
-- Each `--installed` or `--former` gives at least one package, or else stops the survey.
-- Each path in a dpkg package's list or configuration files stays listed, and so does its diverted
-  place. The list's files are looked for where dpkg put them, with their own checksums.
-- If a path has left a dpkg package's list but still has its checksum, it's found, at the place
-  where dpkg put the file, unless it's marked `remove-on-upgrade`. No checksum is made up.
-- dpkg's log changes nothing that's listed. The times that are taken from it are only tested.
-
-**The rest of a run.**
-- Unless `--no-checksums` is given, each regular file that an installed package has a checksum for
-  is checksummed, or else marked as unread.
-- Each regular file is checksummed, or else marked as unread, before a baseline is saved.
-- If the survey finishes, and an entry was marked as unread, now or in the baseline, or a listed
-  path is unchecked, the exit code is 3, whatever the options.
-- Only the file that `--save` names is written, and only after it has passed the check that it's
-  outside the tree. That check itself is only tested.
-- `--ignore` drops just the findings that a pattern covers, and the unowned or leftover folders that
-  were fully read, aren't empty, and hold only entries that are ignored in one of those two ways.
-  It never drops an unread or unchecked finding, and changes none that it keeps.
-- Resolving a path always ends.
-
-The compiler checks that the program changes no file but by that one save, and at run time it's
-confined to the paths on its command line. The proofs don't rule out a panic, such as for an index
-that's checked at run time.
-
-## What's only tested
-
-| Where the proofs stop | What tests it |
-|-|-|
-| That the scan records the tree as it is, and marks what it couldn't read | A slow model, a failure of each disk call in turn, and real modes 000, 111 and 444. Mounts are only simulated. |
-| That paths resolve as they do in Linux, and never to the host's files | The kernel, in random trees, and real links to the host |
-| Which folders and links a path needs, and which entries a hidden link makes uncertain | The model, and worlds whose closed folders hide links |
-| Finding the list files, passing them all to the survey, and parsing a checksum's line and dpkg's status, journal and diversions | The model, examples, files cut inside each line, and the real dpkg installing and purging packages, or being killed as it does |
-| That each list in dpkg's database counts, and the warning about those with no record | Generated status files and lists |
-| Which links leave a folder of lists | The kernel, in folders of random links |
-| That a checksum is right | md5sum |
-| What a pattern matches, and that a run applies its patterns | The model, and examples with wildcards |
-| That `--expand` never changes whether a survey is clean | Generated trees, lists and patterns, with and without `--package` |
-| That a run narrows by its names, which entries it shows if `--expand` would change its outcome, and the count of what's left out | The model, against the whole program's JSON report, and examples |
-| Which packages a fault names, finding the names in dpkg's log, and how a name is printed | Examples, and the real dpkg |
-| That a log's last line counts for nothing if it's cut | A cut at each byte of it, in either log |
-| That a lost file is found under any spelling, only by an installed package's checksum, and though the status file still names it | The model, with links in either tree, examples, and the real dpkg taking files over and dropping them |
-| Spelling an entry's path, reporting branches as large as they can be, printing, and the other exit codes | The model, against the whole program's text report, and examples of JSON |
-| That a baseline reads back as it was saved, and that a damaged one is refused | A sample that's cut at each byte, and has each bit flipped |
-| That FILE is replaced whole or not at all | A kill, a power loss and a failing disk at each step |
-| That a FILE inside the tree is refused | Real links of each sort. A bind mount is only simulated. |
-| That an unchanged tree is clean, that the baseline's packages count as former ones, and that a removed folder is one finding | The model, generated trees, and the real dpkg |
-| The wording of a change, and which entries are dpkg's | Examples, and the model for types, targets and modes |
-| The guesses at a maker, and the times and time zone of dpkg's log | Examples, and generated upgrades for the zone |
+- A million entries take about 9 seconds and 530 MB on four cores, plus the time to read the files'
+  contents. `--save` takes 700 MB and writes 85 MB, and `--since` takes 14 seconds and up to 1.5 GB.
+  `--package` takes up to half as long again as `--expand`, since it needs both the branches and
+  their entries.
