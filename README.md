@@ -16,7 +16,7 @@ This example does all of that in a tiny tree. Run it in an empty folder. It need
 root nor a network.
 
 ```sh
-# Make an empty tree with a dpkg database, and a way to run dpkg on it.
+# Make a tiny tree with a dpkg database, and a way to run dpkg on it.
 mkdir -p tree/etc tree/var/lib/dpkg tree/var/log
 touch tree/var/lib/dpkg/status tree/var/log/dpkg.log
 echo Welcome > tree/etc/motd
@@ -43,7 +43,7 @@ in_tree --purge baker
 leftovers tree --since start.snap --window 0s
 ```
 
-It prints a summary of each run, and before the second, three findings:
+The first line of its output is from the save, and the rest is from the comparison:
 
 ```text
 surveyed 9 entries: nothing to report
